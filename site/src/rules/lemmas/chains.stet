@@ -1,0 +1,51 @@
+// What the proof of `joined` needs.
+part of chains
+
+spec fn has_roots(members: [Bool], roots: [Bool], reached: [Bool]) -> Bool {
+  every cell in 0..cell_count {
+    if members[cell] and roots[cell] { reached[cell] }
+  }
+}
+
+spec fn has_spread(members: [Bool], reached: [Bool], cell: Int) -> Bool {
+  every next in 0..cell_count {
+    if are_neighbors(cell, next) and members[next] { reached[next] }
+  }
+}
+
+proof fn root_is_joined(members: [Bool], roots: [Bool], cell: Cell) {
+  require members.size == cell_count and roots.size == cell_count
+  require members[cell] and roots[cell]
+  claim is_joined(members, roots, cell)
+
+  spec chain = Chain { cells: [cell] }
+  prove is_chain(members, roots, chain.cells)
+}
+
+proof fn neighbor_is_joined(members: [Bool], roots: [Bool], from: Cell, to: Cell) {
+  require members.size == cell_count and roots.size == cell_count
+  require is_joined(members, roots, from) and are_neighbors(from, to) and members[to]
+  claim is_joined(members, roots, to)
+
+  prove every chain: Chain {
+    if is_chain(members, roots, chain.cells) and chain.cells[chain.cells.size - 1] == from {
+      is_joined(members, roots, to)
+    }
+  } by {
+    spec longer = Chain { cells: chain.cells + [to] }
+    prove is_chain(members, roots, longer.cells)
+  }
+}
+
+proof fn chain_is_reached(members: [Bool], roots: [Bool], reached: [Bool], chain: [Cell], at: Int) {
+  require members.size == cell_count and roots.size == cell_count and reached.size == cell_count
+  require is_chain(members, roots, chain) and 0 <= at < chain.size
+  require has_roots(members, roots, reached)
+  require every cell in 0..cell_count {
+    if reached[cell] { has_spread(members, reached, cell) }
+  }
+
+  claim reached[chain[at]]
+
+  if at > 0 { chain_is_reached(members, roots, reached, chain, at - 1) }
+}
