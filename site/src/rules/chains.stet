@@ -19,11 +19,21 @@ pub spec fn is_joined(members: [Bool], roots: [Bool], cell: Int) -> Bool {
   }
 }
 
+// Whether every member beside this cell has been reached.
+pub spec fn has_spread(members: [Bool], reached: [Bool], cell: Int) -> Bool {
+  every next in 0..cell_count {
+    if are_neighbors(cell, next) and members[next] { reached[next] }
+  }
+}
+
 // The members that a chain joins to a root.
 pub fn joined(members: [Bool], roots: [Bool]) -> List<Bool> {
   require members.size == cell_count and roots.size == cell_count
   claim result.size == cell_count
   claim every cell in 0..cell_count { result[cell] == is_joined(members, roots, cell) }
+  claim every cell in 0..cell_count {
+    if result[cell] { has_spread(members, result, cell) }
+  }
 
   var reached = List.filled(cell_count, false), waiting = List<Cell>()
   for cell in 0..cell_count {

@@ -7,12 +7,6 @@ spec fn has_roots(members: [Bool], roots: [Bool], reached: [Bool]) -> Bool {
   }
 }
 
-spec fn has_spread(members: [Bool], reached: [Bool], cell: Int) -> Bool {
-  every next in 0..cell_count {
-    if are_neighbors(cell, next) and members[next] { reached[next] }
-  }
-}
-
 proof fn root_is_joined(members: [Bool], roots: [Bool], cell: Cell) {
   require members.size == cell_count and roots.size == cell_count
   require members[cell] and roots[cell]

@@ -1,0 +1,77 @@
+// Loose chunks. A chunk is all the pieces that have its number, and each piece fills one cell.
+import ./chains
+import ./grid { Cell, are_neighbors, cell_count }
+import ./load { Load }
+
+// `home` is the cell that the piece broke away from.
+pub data Piece { chunk: Int, cell: Cell, home: Cell, load: Load }
+
+pub spec fn fat_in(pieces: [Piece]) -> Int { pieces.sum(piece => piece.load.fat) }
+
+pub spec fn are_apart(pieces: [Piece]) -> Bool {
+  every j in 0..pieces.size {
+    every i in 0..j { pieces[i].cell != pieces[j].cell }
+  }
+}
+
+// Gives a new number to each part of a chunk that may have been cut apart.
+pub fn split(edit pieces: List<Piece>, chunk: Int, edit next_number: Int) {
+  claim pieces.size == old pieces.size and fat_in(pieces) == fat_in(old pieces)
+  claim every i in 0..pieces.size {
+    pieces[i].cell == (old pieces)[i].cell and pieces[i].load == (old pieces)[i].load
+  }
+
+  // Pieces that were side by side in one chunk are still in one chunk.
+  claim every i in 0..pieces.size {
+    every j in 0..pieces.size {
+      if are_bonded((old pieces)[i], (old pieces)[j]) { are_bonded(pieces[i], pieces[j]) }
+    }
+  }
+
+  while pieces.first_where(piece => piece.chunk == chunk) is some(first) {
+    invariant pieces.size == old pieces.size and fat_in(pieces) == fat_in(old pieces)
+    invariant every i in 0..pieces.size {
+      pieces[i].cell == (old pieces)[i].cell and pieces[i].load == (old pieces)[i].load
+    }
+
+    invariant every i in 0..pieces.size {
+      every j in 0..pieces.size {
+        if are_bonded((old pieces)[i], (old pieces)[j]) { are_bonded(pieces[i], pieces[j]) }
+      }
+    }
+
+    part = part_around(pieces, chunk, first.cell)
+    for edit piece in pieces {
+      if piece.chunk == chunk and part[piece.cell] { piece.chunk = next_number }
+    }
+
+    next_number += 1
+  }
+}
+
+pub spec fn are_bonded(a: Piece, b: Piece) -> Bool {
+  a.chunk == b.chunk and are_neighbors(a.cell, b.cell)
+}
+
+// The cells of a chunk that are joined to `start`.
+fn part_around(pieces: [Piece], chunk: Int, start: Cell) -> List<Bool> {
+  claim result.size == cell_count
+  claim every a in pieces {
+    every b in pieces {
+      if a.chunk == chunk and are_bonded(a, b) { result[a.cell] == result[b.cell] }
+    }
+  }
+
+  var members = List.filled(cell_count, false), roots = List.filled(cell_count, false)
+  for at, piece in pieces {
+    invariant members.size == cell_count
+    invariant every done in pieces[..at] {
+      if done.chunk == chunk { members[done.cell] }
+    }
+
+    if piece.chunk == chunk { members[piece.cell] = true }
+  }
+
+  roots[start] = true
+  chains.joined(members, roots)
+}
