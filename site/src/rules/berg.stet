@@ -1,7 +1,7 @@
 // All the solid muck: what's stuck to the walls, and the chunks that have come free.
-import ./chains { Chain, is_chain, is_joined }
-import ./grid { Cell, cell_count, columns }
-import ./ground { Plan, is_by_wall, takes_chunks }
+import ./chains { is_joined }
+import ./grid { Cell, Direction, cell_count, columns }
+import ./ground { Ground, Plan, is_by_wall, takes_chunks }
 import ./load { Load }
 import ./pieces { Piece, are_apart, fat_in }
 
@@ -17,6 +17,18 @@ pub type Berg {
     takes_chunks(@plan, piece.cell) and @stuck[piece.cell].is_empty()
   }
   claim are_apart(@loose)
+  // Only a cut can take away stuck muck.
+  claim every method except [cut_stuck, release] {
+    every cell in 0..cell_count {
+      @stuck[cell].fat >= (old @stuck)[cell].fat and @stuck[cell].fiber >= (old @stuck)[cell].fiber
+    }
+  }
+  // Only `move_chunk` takes loose muck to another cell.
+  claim every method except [move_chunk] {
+    every piece in @loose {
+      (old self).is_stuck(piece.cell) or any before in old @loose { before.cell == piece.cell }
+    }
+  }
 
 pub spec fn Berg.fat(self) -> Int { @stuck.sum(load => load.fat) + fat_in(@loose) }
 
@@ -95,6 +107,96 @@ fn Berg.release(edit self) {
 
   @next_chunk += 1
   pieces.split(edit @loose, chunk, edit @next_chunk)
+}
+
+// Takes a bite out of the loose piece in this cell, and returns it. The chunk may fall apart.
+pub fn Berg.cut_loose(edit self, cell: Cell, bite: Load) -> Load {
+  claim @fat() == old @fat() - result.fat
+
+  at = @loose.find_where(piece => piece.cell == cell) else return Load {}
+  removed = @loose[at].load.remove(bite)
+  if @loose[at].load.is_empty() {
+    gone = @loose.swap_remove(at)
+    pieces.split(edit @loose, gone.chunk, edit @next_chunk)
+  }
+
+  removed
+}
+
+// Whether a piece of this chunk could be in the cell.
+spec fn Berg.has_room(self, chunk: Int, cell: Int) -> Bool {
+  0 <= cell < cell_count
+    and @plan[cell] is :tunnel | :outlet
+    and @stuck[cell] == Load {}
+    and every other in @loose { other.chunk == chunk or other.cell != cell }
+}
+
+// Whether there's room for all of a chunk, if it's shifted by this many cells.
+pub fn Berg.fits(self, chunk: Int, offset: Int) -> Bool {
+  claim result == every piece in @loose {
+    if piece.chunk == chunk { @has_room(chunk, piece.cell + offset) }
+  }
+
+  for piece in @loose {
+    if piece.chunk != chunk { continue }
+    cell = piece.cell + offset
+    if not takes_chunks(@plan, cell) or @is_stuck(cell) { return false }
+    if @loose.any(other => other.cell == cell and other.chunk != chunk) { return false }
+  }
+
+  true
+}
+
+// Moves a chunk by one cell, or returns false if it doesn't fit there.
+pub fn Berg.move_chunk(edit self, chunk: Int, direction: Direction) -> Bool {
+  claim result == (old self).fits(chunk, direction.offset)
+  claim @fat() == old @fat() and @loose.size == old @loose.size
+
+  // The chunk moves as one rigid thing, and nothing else moves.
+  claim every i, before in old @loose {
+    step = if result and before.chunk == chunk { direction.offset } else { 0 }
+    @loose[i].cell == before.cell + step and @loose[i].chunk == before.chunk
+  }
+
+  if not @fits(chunk, direction.offset) { return false }
+  for edit piece in @loose {
+    if piece.chunk == chunk { piece.cell += direction.offset }
+  }
+
+  true
+}
+
+// Makes a chunk stick where it is, or returns false if it has nothing to stick to.
+pub fn Berg.set_chunk(edit self, chunk: Int) -> Bool {
+  claim @fat() == old @fat()
+
+  if not @loose.any(piece => piece.chunk == chunk and @has_hold(piece.cell)) { return false }
+  if not @is_all_in(chunk, :tunnel) { return false }
+  while @loose.find_where(piece => piece.chunk == chunk) is some(at) {
+    piece = @loose.swap_remove(at)
+    @stuck[piece.cell] = piece.load
+  }
+
+  true
+}
+
+// Removes a chunk if all of it has reached the outlet, and returns its pieces.
+pub fn Berg.discharge(edit self, chunk: Int) -> List<Piece> {
+  claim @fat() == old @fat() - fat_in(result)
+  claim every piece in result { @plan[piece.cell] == :outlet }
+  claim result.is_empty() or every piece in @loose { piece.chunk != chunk }
+
+  var gone = List<Piece>()
+  if not @is_all_in(chunk, :outlet) { return gone }
+  while @loose.find_where(piece => piece.chunk == chunk) is some(at) {
+    gone.push(@loose.swap_remove(at))
+  }
+
+  gone
+}
+
+fn Berg.is_all_in(self, chunk: Int, ground: Ground) -> Bool {
+  @loose.all(piece => piece.chunk != chunk or @plan[piece.cell] == ground)
 }
 
 fn filled(stuck: [Load]) -> List<Bool> { stuck.map(load => not load.is_empty()) }

@@ -53,3 +53,71 @@ test "one cut can free several chunks, and a corner is no connection" {
     """
   expect not berg.stick(cell_at(3, 2) - 1, lump)
 }
+
+// Cuts the rags that a sketch's chunks hang by.
+fn freed(drawing: Str) -> Berg {
+  var berg = berg_of(drawing)
+  for cell in 0..cell_count {
+    if berg.stuck[cell].fiber > 0 { _ = berg.cut_stuck(cell, everything) }
+  }
+
+  berg
+}
+
+fn chunk_at(berg: Berg, column: Int, row: Int) -> Int {
+  berg.loose.first_where(piece => piece.cell == cell_at(column, row))?.chunk
+    else panic("no chunk is there")
+}
+
+fn push(edit berg: Berg, chunk: Int, direction: Direction) {
+  while berg.move_chunk(chunk, direction) {}
+}
+
+const throat = """
+  ###########
+  #.~...#.>>#
+  #.oo....>>#
+  #.oo....>>#
+  #.oo..#.>>#
+  #.....#.>>#
+  ###########
+  """
+
+test "a chunk jams at a gap that's too low, and gets through once it's trimmed" {
+  var berg = freed(throat)
+  push(edit berg, chunk_at(berg, 2, 2), :right)
+  expect berg.discharge(chunk_at(berg, 4, 2)).is_empty()
+  expect sketch_of(berg, 11, 7) == """
+    ###########
+    #.....#.>>#
+    #...aa..>>#
+    #...aa..>>#
+    #...aa#.>>#
+    #.....#.>>#
+    ###########
+    """
+
+  _ = berg.cut_loose(cell_at(4, 4), everything)
+  _ = berg.cut_loose(cell_at(5, 4), everything)
+  chunk = chunk_at(berg, 4, 2)
+  for _ in 0..3 { expect berg.move_chunk(chunk, :right) }
+  expect berg.discharge(chunk).is_empty()  // Its tail is still in the tunnel.
+  expect berg.move_chunk(chunk, :right)
+  expect berg.discharge(chunk).size == 4 and berg.loose.is_empty()
+}
+
+test "a chunk that's cut through falls into two, which get in each other's way" {
+  var berg = freed("########\n#..~...#\n#.ooo..#\n#......#\n########")
+  _ = berg.cut_loose(cell_at(3, 2), everything)
+  push(edit berg, chunk_at(berg, 2, 2), :right)
+  expect sketch_of(berg, 8, 5) == "########\n#......#\n#..ab..#\n#......#\n########"
+}
+
+test "a chunk can set against a wall, but not in open water" {
+  var berg = freed(throat)
+  chunk = chunk_at(berg, 2, 2)
+  expect not berg.set_chunk(chunk)
+  push(edit berg, chunk, :right)
+  expect berg.set_chunk(chunk)
+  expect berg.loose.is_empty() and berg.stuck[cell_at(4, 2)] == lump
+}
