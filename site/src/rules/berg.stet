@@ -18,7 +18,7 @@ pub type Berg {
   }
   claim are_apart(@loose)
   // Only a cut can take away stuck muck.
-  claim every method except [cut_stuck, release] {
+  claim every method except [cut, cut_stuck, release] {
     every cell in 0..cell_count {
       @stuck[cell].fat >= (old @stuck)[cell].fat and @stuck[cell].fiber >= (old @stuck)[cell].fiber
     }
@@ -61,8 +61,20 @@ pub fn Berg.stick(edit self, cell: Cell, load: Load) -> Bool {
   true
 }
 
-// Takes a bite out of stuck muck, and returns it. Whatever has then lost its hold comes free.
-pub fn Berg.cut_stuck(edit self, cell: Cell, bite: Load) -> Load {
+// What's in a cell, whether it's stuck or loose.
+pub fn Berg.load_at(self, cell: Cell) -> Load {
+  @loose.first_where(piece => piece.cell == cell)?.load else @stuck[cell]
+}
+
+// Takes a bite out of whatever is in a cell, and returns it.
+pub fn Berg.cut(edit self, cell: Cell, bite: Load) -> Load {
+  claim @fat() == old @fat() - result.fat
+
+  if @is_stuck(cell) { @cut_stuck(cell, bite) } else { @cut_loose(cell, bite) }
+}
+
+// After the bite, whatever has lost its hold comes free.
+fn Berg.cut_stuck(edit self, cell: Cell, bite: Load) -> Load {
   spec left = (old @stuck).with_item_at(cell, (old @stuck)[cell].without(bite))
 
   claim @fat() == old @fat() - result.fat
@@ -109,8 +121,8 @@ fn Berg.release(edit self) {
   pieces.split(edit @loose, chunk, edit @next_chunk)
 }
 
-// Takes a bite out of the loose piece in this cell, and returns it. The chunk may fall apart.
-pub fn Berg.cut_loose(edit self, cell: Cell, bite: Load) -> Load {
+// After the bite, the chunk may fall apart.
+fn Berg.cut_loose(edit self, cell: Cell, bite: Load) -> Load {
   claim @fat() == old @fat() - result.fat
 
   at = @loose.find_where(piece => piece.cell == cell) else return Load {}

@@ -19,10 +19,10 @@ test "muck sticks to a wall or to other muck, and not in open water" {
 
 test "a chunk hangs by its last rag, and comes free when that is cut" {
   var berg = berg_of(pillar)
-  expect berg.cut_stuck(cell_at(3, 4), everything) == lump
+  expect berg.cut(cell_at(3, 4), everything) == lump
   expect berg.loose.is_empty()
 
-  expect berg.cut_stuck(cell_at(3, 1), everything) == Load { fiber: 1 }
+  expect berg.cut(cell_at(3, 1), everything) == Load { fiber: 1 }
   expect sketch_of(berg, 7, 6) == """
     #######
     #.....#
@@ -35,14 +35,14 @@ test "a chunk hangs by its last rag, and comes free when that is cut" {
 
 test "a cut that doesn't go right through frees nothing" {
   var berg = berg_of(pillar)
-  _ = berg.cut_stuck(cell_at(3, 1), everything)
-  expect berg.cut_stuck(cell_at(3, 4), Load { fat: 3 }) == Load { fat: 3 }
+  _ = berg.cut(cell_at(3, 1), everything)
+  expect berg.cut(cell_at(3, 4), Load { fat: 3 }) == Load { fat: 3 }
   expect berg.loose.is_empty()
 }
 
 test "one cut can free several chunks, and a corner is no connection" {
   var berg = berg_of("#######\n#..o..#\n#.ooo.#\n#..o..#\n#.....#\n#######")
-  _ = berg.cut_stuck(cell_at(3, 2), everything)
+  _ = berg.cut(cell_at(3, 2), everything)
   expect sketch_of(berg, 7, 6) == """
     #######
     #..o..#
@@ -58,7 +58,7 @@ test "one cut can free several chunks, and a corner is no connection" {
 fn freed(drawing: Str) -> Berg {
   var berg = berg_of(drawing)
   for cell in 0..cell_count {
-    if berg.stuck[cell].fiber > 0 { _ = berg.cut_stuck(cell, everything) }
+    if berg.stuck[cell].fiber > 0 { _ = berg.cut(cell, everything) }
   }
 
   berg
@@ -97,8 +97,8 @@ test "a chunk jams at a gap that's too low, and gets through once it's trimmed" 
     ###########
     """
 
-  _ = berg.cut_loose(cell_at(4, 4), everything)
-  _ = berg.cut_loose(cell_at(5, 4), everything)
+  _ = berg.cut(cell_at(4, 4), everything)
+  _ = berg.cut(cell_at(5, 4), everything)
   chunk = chunk_at(berg, 4, 2)
   for _ in 0..3 { expect berg.move_chunk(chunk, :right) }
   expect berg.discharge(chunk).is_empty()  // Its tail is still in the tunnel.
@@ -108,7 +108,7 @@ test "a chunk jams at a gap that's too low, and gets through once it's trimmed" 
 
 test "a chunk that's cut through falls into two, which get in each other's way" {
   var berg = freed("########\n#..~...#\n#.ooo..#\n#......#\n########")
-  _ = berg.cut_loose(cell_at(3, 2), everything)
+  _ = berg.cut(cell_at(3, 2), everything)
   push(edit berg, chunk_at(berg, 2, 2), :right)
   expect sketch_of(berg, 8, 5) == "########\n#......#\n#..ab..#\n#......#\n########"
 }

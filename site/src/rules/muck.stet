@@ -1,0 +1,100 @@
+// Accounts for every unit of fat. Other modules can only change a Muck through these methods, so
+// its rules hold whatever the water, the tools and the player do.
+import ./berg { Berg }
+import ./grid { Cell, Direction }
+import ./ground { Plan }
+import ./load { Load }
+import ./pieces { Piece }
+
+// `afloat` has what each drop of water carries. The last three fields count units of fat.
+pub type Muck {
+  pub readonly berg: Berg,
+  pub readonly afloat: List<Load> = [],
+  pub readonly poured: Int = 0,
+  pub readonly hauled: Int = 0,
+  pub readonly past_outlet: Int = 0,
+}
+  // Every unit of fat is floating, stuck, hauled out or past the outlet.
+  claim @poured == @afloat.sum(load => load.fat) + @berg.fat() + @hauled + @past_outlet
+  claim every method except [pour, lay] { @poured == old @poured }
+  // Fat that has left the sewer never comes back.
+  claim every method { @hauled >= old @hauled and @past_outlet >= old @past_outlet }
+
+pub data Tally { floating: Int, stuck: Int, hauled: Int, past_outlet: Int }
+
+// Where a drop of water leaves. What's spilled on the street is shoveled up and hauled away.
+pub type Exit = outlet | street
+
+pub fn Muck.new(plan: Plan) -> Muck { Muck { berg: Berg(plan) } }
+
+// A loose chunk counts as floating.
+pub fn Muck.tally(self) -> Tally {
+  claim result.floating + result.stuck + result.hauled + result.past_outlet == @poured
+
+  Tally {
+    floating: @afloat.sum(load => load.fat) + @berg.loose.sum(piece => piece.load.fat),
+    stuck: @berg.stuck.sum(load => load.fat),
+    hauled: @hauled,
+    past_outlet: @past_outlet,
+  }
+}
+
+// Puts muck straight on the wall, as if it had been poured long ago.
+pub fn Muck.lay(edit self, cell: Cell, load: Load) -> Bool {
+  claim @poured == old @poured + (if result { load.fat } else { 0 })
+
+  if not @berg.stick(cell, load) { return false }
+  @poured += load.fat
+  true
+}
+
+// Adds a drop, which comes last in `afloat`.
+pub fn Muck.pour(edit self, load: Load) {
+  claim @poured == old @poured + load.fat and @afloat == old @afloat + [load]
+
+  @afloat.push(load)
+  @poured += load.fat
+}
+
+// Removes a drop. The last one takes its place in `afloat`.
+pub fn Muck.drain(edit self, drop: Size, exit: Exit) {
+  load = @afloat.swap_remove(drop)
+  match exit {
+    :outlet => @past_outlet += load.fat
+    :street => @hauled += load.fat
+  }
+}
+
+// Has a drop leave some of its load in a cell, if it can stick there.
+pub fn Muck.settle(edit self, drop: Size, cell: Cell, wanted: Load) {
+  load = @afloat[drop].remove(wanted)
+  if not @berg.stick(cell, load) { @afloat[drop].add(load) }
+}
+
+// Has a drop take a bite out of a cell, and carry it off.
+pub fn Muck.scour(edit self, drop: Size, cell: Cell, bite: Load) {
+  removed = @berg.cut(cell, bite)
+  @afloat[drop].add(removed)
+}
+
+// Takes a bite out of a cell and hauls it out. Returns what there was.
+pub fn Muck.chip(edit self, cell: Cell, bite: Load) -> Load {
+  claim @hauled == old @hauled + result.fat
+
+  removed = @berg.cut(cell, bite)
+  @hauled += removed.fat
+  removed
+}
+
+pub fn Muck.move_chunk(edit self, chunk: Int, direction: Direction) -> Bool {
+  @berg.move_chunk(chunk, direction)
+}
+
+pub fn Muck.set_chunk(edit self, chunk: Int) -> Bool { @berg.set_chunk(chunk) }
+
+// Lets a chunk go if all of it has reached the outlet, and returns its pieces.
+pub fn Muck.discharge(edit self, chunk: Int) -> List<Piece> {
+  gone = @berg.discharge(chunk)
+  @past_outlet += gone.sum(piece => piece.load.fat)
+  gone
+}
