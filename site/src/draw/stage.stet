@@ -1,0 +1,54 @@
+// What every shader needs to know about the frame that's being drawn.
+import gpu
+import graphics as g
+import shading { Camera2d, Rgb, Rgba, Vec2, rgb, rgba, transparent, vec2 }
+import ../rules/grid { cell_count, columns, rows }
+import ../sewer/layout { Ring, middle_of }
+import ./paint
+
+pub const world_size = vec2(F32(columns), F32(rows))
+
+// A camera for the textures that cover just the grid.
+pub const whole_world = Camera2d { top_left: vec2(0, 0), size: world_size }
+
+// `pixel_size` is in cells. `daylight` and `rain` go from 0 to 1. `headlamp` is where the player
+// is working.
+pub data Stage { time: F32, pixel_size: F32, daylight: F32, rain: F32, headlamp: Vec2 }
+
+pub fn Stage.cover(self, distance: F32) -> F32 { paint.cover(distance, @pixel_size) }
+
+// The light that falls on the street.
+pub fn Stage.skylight(self) -> Rgb {
+  dusk = @daylight * (1 - @daylight) * 4
+  day = rgb(1, 0.97, 0.9).mix(rgb(0.5, 0.56, 0.66), @rain)
+  rgb(0.13, 0.16, 0.3).mix(day, @daylight) + rgb(0.2, 0.03, -0.04) * dusk
+}
+
+// Reads a texture that covers the grid.
+pub fn read(texture: g.Texture, at: Vec2) -> Rgba { texture.sample(at / world_size) }
+
+// A map of the hollows. Red is how far a place is inside the masonry, green is the same for the
+// drains, and blue is for the tunnel alone.
+pub fn survey(rings: [Ring]) -> g.Texture {
+  clearances = gpu.Buffer.of(List.filled_by(cell_count, cell => {
+    at = middle_of(cell)
+    tunnel = layout.tunnel_clearance(rings, at)
+    rgba(max(tunnel, layout.chamber_clearance(at)), layout.drain_clearance(at), tunnel, 1)
+  }))
+
+  g.create_texture_by_drawing(
+    columns,
+    rows,
+    transparent,
+    (edit pass) => pass.fill_with_alpha(
+      :replace,
+      pixel => clearances.items().get(pixel.row() * columns + pixel.column()) else transparent,
+    ),
+    sampler: g.Sampler { repeats: false, srgb: false, mipmaps: false },
+  )
+}
+
+// Reads the map, which has solid ground beneath it.
+pub fn hollows_at(map: g.Texture, at: Vec2) -> Rgba {
+  read(map, at) - max(at.y - world_size.y + 0.5, 0)
+}
