@@ -5,7 +5,7 @@ import graphics
 import shading { Camera2d, vec2 }
 import ./draw/picture
 import ./draw/stage { Stage, world_size }
-import ./sewer/street { Street }
+import ./sewer/sewer { Sewer, step_seconds }
 
 var screen: HTMLCanvasElement? = none
 var has_gpu: Bool? = none
@@ -26,9 +26,20 @@ task find_gpu {
 task play {
   run while @has_gpu == true and @screen is some(canvas)
 
-  map = stage.survey(Street.dripping_lane.rings())
+  var scene = Sewer(:dripping_lane, 1)
+  map = stage.survey(scene.street.rings())
+  var last_frame = await Window.next_frame(), unspent = step_seconds / 4
   loop {
-    _ = await Window.next_frame()
+    now = await Window.next_frame()
+
+    // Steps are all the same length. A hidden tab gets no frames, so the gap is limited.
+    unspent = min(unspent + F32(now - last_frame) / 1000, 3.25 * step_seconds)
+    last_frame = now
+    while unspent >= step_seconds {
+      scene.step()
+      unspent -= step_seconds
+    }
+
     graphics.resize_to_display(canvas)
     pixel_size = max(world_size.x / F32(canvas.width), world_size.y / F32(canvas.height))
     size = vec2(F32(canvas.width), F32(canvas.height)) * pixel_size
@@ -36,8 +47,9 @@ task play {
     picture.draw(
       canvas,
       camera,
-      Stage { time: 0, pixel_size, daylight: 1, rain: 0, headlamp: vec2(0, 0) },
+      Stage { time: scene.seconds(), pixel_size, daylight: 1, rain: 0, headlamp: vec2(0, 0) },
       map,
+      scene,
     )
   }
 }

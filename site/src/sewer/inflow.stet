@@ -1,0 +1,55 @@
+// What comes into the sewer: cold water from upstream, and whatever the buildings pour away.
+import shading { Vec2, vec2 }
+import ../rules/load { Load }
+import ./day { Day }
+import ./dice { Dice }
+import ./flow { drops_per_cell }
+import ./layout { Building, cell_under }
+import ./sewage { Sewage }
+import ./water { Drop }
+
+// Where the main from upstream empties into the cistern.
+pub const inlet = vec2(4.6, 25)
+
+// In cells of water a second.
+const dry_weather_flow: F32 = 36
+const storm_flow: F32 = 40
+const drain_flow: F32 = 7
+
+// What a building's waste is like. `fat` and `fiber` are the units in an average drop.
+data Waste { warmth: F32, fat: F32, fiber: F32 }
+
+table waste_from(building: Building) -> Waste {
+  :chip_shop  => Waste { warmth: 1, fat: 1.6, fiber: 0 }
+  :flats      => Waste { warmth: 0.5, fat: 0.3, fiber: 0.06 }
+  :kebab_shop => Waste { warmth: 1, fat: 1.4, fiber: 0.01 }
+  :laundry    => Waste { warmth: 0.9, fat: 0, fiber: 0.06 }
+}
+
+pub fn pour_in(edit sewage: Sewage, edit dice: Dice, day: Day, seconds: F32) {
+  main_flow = dry_weather_flow + storm_flow * day.rain()
+  for _ in 0..dice.about(main_flow * drops_per_cell * seconds) {
+    drop = Drop {
+      at: inlet + dice.scatter(1.2),
+      velocity: vec2(11, 2),
+      foam: 0.3,
+      luck: dice.roll(),
+    }
+
+    admit(edit sewage, drop, Load { fat: dice.about(0.03), fiber: dice.about(0.002) })
+  }
+
+  for building in Building.all {
+    waste = waste_from(building)
+    for _ in 0..dice.about(day.bustle(building) * drain_flow * drops_per_cell * seconds) {
+      at = vec2(building.drain, 20) + dice.scatter(0.6)
+      drop = Drop { at, velocity: vec2(0, 2), warmth: waste.warmth, luck: dice.roll() }
+      admit(edit sewage, drop, Load { fat: dice.about(waste.fat), fiber: dice.about(waste.fiber) })
+    }
+  }
+}
+
+// A pipe that's backed up can't force any more in.
+fn admit(edit sewage: Sewage, drop: Drop, load: Load) {
+  if sewage.water.flow.fullness(cell_under(drop.at)) < 1.5 { sewage.pour(drop, load) }
+}

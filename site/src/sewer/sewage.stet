@@ -1,0 +1,35 @@
+// The water and the muck together. A drop's load is at the same index in `muck.afloat` as the drop
+// is in `water.drops`, so drops only come and go through this module.
+import ../rules/ground { Plan }
+import ../rules/load { Load }
+import ../rules/muck { Exit, Muck }
+import ./layout { river_level, street_level }
+import ./water { Drop, Water }
+
+pub type Sewage { pub water: Water, pub muck: Muck }
+
+pub fn Sewage.new(plan: Plan) -> Sewage { Sewage { water: Water(), muck: Muck(plan) } }
+
+// Returns the new drop's index.
+pub fn Sewage.pour(edit self, drop: Drop, load: Load = Load {}) -> ignorable Size {
+  @water.drops.push(drop)
+  @muck.pour(load)
+  @water.drops.size - 1
+}
+
+// Removes the drops that have reached the river, or have run off along the street.
+pub fn Sewage.drain(edit self) {
+  for index in reverse 0..@water.drops.size {
+    exit = exit_of(@water.drops[index]) else continue
+    _ = @water.drops.swap_remove(index)
+    @muck.drain(index, exit)
+  }
+}
+
+fn exit_of(drop: Drop) -> Exit? {
+  if drop.at.y > river_level + 0.5 and drop.at.x < layout.outfall.right { return :outlet }
+
+  // Each drop finds a gutter at its own distance from the manhole, so a flood thins out.
+  has_run_off = (drop.at.x - layout.manhole.right).abs() > 8 + drop.luck * 20
+  if drop.at.y < street_level and has_run_off { :street } else { none }
+}
