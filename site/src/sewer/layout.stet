@@ -7,14 +7,14 @@ import ../rules/grid { Cell, cell_at, cell_count, column_of, columns, row_of, ro
 import ../rules/ground { Ground, Plan }
 
 pub const street_level: F32 = 18
-pub const river_level: F32 = 66
+pub const river_level: F32 = 67.5
 
 pub data Room { left: F32, top: F32, right: F32, bottom: F32 }
 
 pub const cistern = Room { left: 3, top: 21, right: 21, bottom: 42 }
 pub const gate = Room { left: 22, top: 35, right: 24, bottom: 42 }
 pub const manhole = Room { left: 28, top: 10, right: 32, bottom: 36 }
-pub const outfall = Room { left: -99, top: 48, right: 27, bottom: 71 }
+pub const outfall = Room { left: -99, top: 48, right: 27, bottom: 72 }
 
 // A full cistern spills over this into the manhole, so a shut gate can't flood the street.
 const weir = Room { left: 18, top: 21, right: 30, bottom: 25 }

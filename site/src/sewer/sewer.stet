@@ -1,8 +1,10 @@
 // One street's sewer, and everything that happens in it.
 import ./day { Day }
 import ./dice { Dice }
+import ./grease
 import ./inflow
-import ./layout
+import ./opening
+import ./passage
 import ./sewage { Sewage }
 import ./street { Street }
 
@@ -14,10 +16,14 @@ pub type Sewer {
   pub readonly sewage: Sewage,
   steps: Int = 0,
   dice: Dice,
+  clean_openness: List<F32>,
 }
 
 pub fn Sewer.new(street: Street, seed: Int) -> Sewer {
-  Sewer { street, sewage: Sewage(layout.plan(street.rings())), dice: Dice(seed) }
+  var dice = Dice(seed)
+  sewage = opening.fill(street, edit dice)
+  clean_openness = passage.when_clean(sewage.muck.berg.plan)
+  Sewer { street, sewage, dice, clean_openness }
 }
 
 pub fn Sewer.seconds(self) -> F32 { F32(@steps) * step_seconds }
@@ -29,9 +35,12 @@ pub fn Sewer.step(edit self) {
   day = @day()
   inflow.pour_in(edit @sewage, edit @dice, day, step_seconds)
   @sewage.water.step(@openness(), step_seconds)
+  grease.step(edit @sewage, edit @dice, step_seconds)
   @sewage.drain()
 }
 
 fn Sewer.openness(self) -> List<F32> {
-  @sewage.muck.berg.plan.map(ground => if ground == :wall { F32(0) } else { 1 })
+  var openness = copy @clean_openness
+  passage.add_stuck_muck(edit openness, @sewage.muck.berg)
+  openness
 }

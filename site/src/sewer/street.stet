@@ -7,50 +7,64 @@ pub table Street | title: Str {
   tallow_row     | "Tallow Row"
 }
 
+// A fatberg that's there when work begins. It reaches `reach` cells each way from its middle, and
+// grows `thickness` cells out from the wall at its thickest.
+pub data Mound { x: F32, y: F32, reach: F32, thickness: F32 }
+
+pub table Street.mounds(self) -> List<Mound> {
+  :dripping_lane => [mound(76, 38, 24, 5.9)]
+  :lard_street   => [mound(58, 36, 17, 5.2), mound(94, 38, 18, 6.1)]
+  :tallow_row    => [mound(72, 37, 22, 6.3), mound(101, 39, 11, 4.5), mound(97, 56, 13, 3.4)]
+}
+
 pub fn Street.rings(self) -> List<Ring> {
   match self {
     // One wide bend.
     :dripping_lane => [
       ring(34, 35.5, 6.5),
-      ring(106, 39.5, 6.5),
-      ring(114, 42, 6),
-      ring(118, 49, 4.6),
-      ring(115, 56, 5.2),
-      ring(107, 59, 5.5),
-      ring(24, 60, 5.5),
+      ring(106, 38.5, 6.5),
+      ring(113, 40.5, 6),
+      ring(117, 44.5, 5.2),
+      ring(118.5, 49, 4.6),
+      ring(117, 53.5, 5),
+      ring(112, 56.5, 5.5),
+      ring(105, 57.5, 5.5),
+      ring(24, 58.5, 5.5),
     ]
     // A tighter bend, and a pinch in the lower gallery.
     :lard_street => [
       ring(34, 35.5, 6.5),
-      ring(70, 36.5, 7.5),
-      ring(108, 39, 6),
+      ring(70, 36.2, 7.2),
+      ring(108, 38.5, 6.2),
       ring(116, 42, 5),
-      ring(119, 49, 4),
-      ring(116, 55, 4.8),
-      ring(108, 57, 5.5),
-      ring(72, 58.5, 5.5),
-      ring(62, 60.5, 3.6),
-      ring(56, 60.5, 3.6),
-      ring(46, 59.5, 5.5),
-      ring(24, 60, 5.5),
+      ring(119, 48.5, 4),
+      ring(116, 54, 4.8),
+      ring(108, 56.5, 5.5),
+      ring(72, 57.5, 5.5),
+      ring(62, 59.8, 3.3),
+      ring(56, 59.9, 3.3),
+      ring(46, 58, 5.5),
+      ring(24, 58.5, 5.5),
     ]
-    // A narrow bend, and a sump that holds back whatever floats.
+    // A narrow bend, and a dip where the roof comes down to the water.
     :tallow_row => [
       ring(34, 35.5, 6.5),
-      ring(60, 37, 7),
-      ring(92, 37.5, 7.5),
-      ring(110, 40, 5.5),
+      ring(60, 36.3, 7),
+      ring(92, 37, 7.2),
+      ring(110, 39.5, 5.5),
       ring(118, 43, 4.2),
-      ring(120, 49, 3.2),
-      ring(117, 54, 4.2),
+      ring(120, 48.5, 3.2),
+      ring(117, 53.5, 4.2),
       ring(108, 56, 5),
-      ring(88, 57, 5),
-      ring(72, 62.5, 4.6),
-      ring(62, 62.5, 4.6),
-      ring(46, 59, 5),
-      ring(24, 59.5, 5),
+      ring(86, 57, 5),
+      ring(72, 61.5, 4),
+      ring(62, 61.5, 4),
+      ring(48, 58.5, 5),
+      ring(24, 59, 5),
     ]
   }
 }
 
 fn ring(x: F32, y: F32, radius: F32) -> Ring { Ring { x, y, radius } }
+
+fn mound(x: F32, y: F32, reach: F32, thickness: F32) -> Mound { Mound { x, y, reach, thickness } }

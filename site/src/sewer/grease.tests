@@ -1,0 +1,58 @@
+import ../rules/grid { cell_at }
+import ./tank { add_block, add_drop, empty_tank }
+
+// Holds the drops where they are, at their speeds, for this many steps.
+fn hold(edit tank: Sewage, steps: Int, seed: Int = 1) {
+  var dice = Dice(seed)
+  drops = copy tank.water.drops
+  for _ in 0..steps {
+    step(edit tank, edit dice, 1.0 / 60.0)
+    tank.water.drops = copy drops
+  }
+}
+
+fn fat_left_by(warmth: F32, speed: F32) -> Int {
+  var tank = empty_tank()
+  add_block(edit tank, 5, 5, 10, Load { fiber: 1 })
+  add_drop(edit tank, cell_at(5, 9), Load { fat: 3 }, warmth: warmth, speed: speed)
+  hold(edit tank, 600)
+  tank.muck.tally().stuck
+}
+
+test "fat settles only from water that's both cool and slow" {
+  expect fat_left_by(0, 0) == 3
+  expect fat_left_by(0.5, 0) == 0
+  expect fat_left_by(0, 15) == 0
+}
+
+test "rags catch far more fat than bare brick does" {
+  var tank = empty_tank()
+  add_block(edit tank, 1, 12, 10, Load { fiber: 1 })
+  for column in 1..=12 {
+    add_drop(edit tank, cell_at(column, 10), Load { fat: 1 })
+    add_drop(edit tank, cell_at(column + 16, 10), Load { fat: 1 })
+  }
+
+  hold(edit tank, 20)
+  stuck = tank.muck.berg.stuck
+  expect stuck[cell_at(1, 10)..cell_at(14, 10)].sum(load => load.fat) >= 11
+  expect stuck[cell_at(15, 10)..cell_at(30, 10)].sum(load => load.fat) <= 3
+}
+
+test "fiber snags on the wall, and not in open water" {
+  var tank = empty_tank()
+  add_drop(edit tank, cell_at(5, 10), Load { fiber: 1 })
+  add_drop(edit tank, cell_at(15, 5), Load { fiber: 1 })
+  hold(edit tank, 2000)
+  expect tank.muck.afloat == [Load {}, Load { fiber: 1 }]
+}
+
+test "a flush wears away soft fat, but not hard fat or rag" {
+  var tank = empty_tank()
+  add_block(edit tank, 5, 5, 10, Load { fat: soft_lump, fiber: 1 })
+  add_block(edit tank, 9, 9, 10, Load { fat: full_lump })
+  for column in [5, 9] { add_drop(edit tank, cell_at(column, 9), Load {}, speed: 35) }
+  hold(edit tank, 600)
+  expect tank.muck.berg.stuck[cell_at(5, 10)] == Load { fiber: 1 }
+  expect tank.muck.berg.stuck[cell_at(9, 10)] == Load { fat: full_lump }
+}

@@ -1,0 +1,22 @@
+// A small, closed tank to try things in.
+import shading { Vec2, vec2 }
+import ../rules/grid { Cell, cell_at }
+import ../rules/load { Load }
+import ../rules/sketch { plan_of }
+import ./layout { middle_of }
+import ./sewage { Sewage }
+import ./water { Drop }
+
+// It's 30 cells wide and 10 high, from column 1 and row 1.
+pub fn empty_tank() -> Sewage { Sewage(plan_of("#\n" + "#{".".repeat(30)}\n".repeat(10))) }
+
+pub fn add_drop(edit tank: Sewage, cell: Cell, load: Load, warmth: F32 = 0, speed: F32 = 0) {
+  tank.pour(Drop { at: middle_of(cell), velocity: vec2(speed, 0), warmth }, load)
+}
+
+// Builds a block up from the floor. `right` and `top` are part of it.
+pub fn add_block(edit tank: Sewage, left: Int, right: Int, top: Int, load: Load) {
+  for row in reverse top..11 {
+    for column in left..=right { expect tank.muck.lay(cell_at(column, row), load) }
+  }
+}
