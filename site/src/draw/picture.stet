@@ -1,14 +1,16 @@
 // Puts a frame together, from the back of the scene to the front.
 import browser
 import graphics as g
-import shading { Camera2d, black, rgb, transparent }
+import shading { Camera2d, black, rgb, smoothstep, transparent }
 import ../rules/grid { columns, rows }
 import ../sewer/layout { street_level }
 import ../sewer/sewer { Sewer }
 import ./earth
+import ./fat
+import ./flotsam
 import ./light
 import ./liquid
-import ./stage { Stage, read, whole_world }
+import ./stage { Stage, hollows_at, read, whole_world }
 
 pub fn draw(
   canvas: HTMLCanvasElement,
@@ -28,6 +30,11 @@ pub fn draw(
     liquid.draw_field(edit pass, sewer.sewage.water.drops)
   })
 
+  stuck = frame.render_to_texture(columns * 8, rows * 8, transparent, (edit pass) => {
+    pass.camera = whole_world
+    fat.draw_field(edit pass, fat.stuck_lumps(sewer.sewage.muck.berg))
+  })
+
   frame.render_to_screen(black, (edit pass) => {
     pass.camera = camera
     pass.fill(pixel => {
@@ -44,6 +51,14 @@ pub fn draw(
     })
 
     light.draw_lamps(edit pass, stage)
+    flotsam.draw_globs(edit pass, stage, lighting, sewer.sewage)
+    pass.fill_with_alpha(:premultiplied, pixel => {
+      at = pixel.position_2d()
+      spread = 1 + smoothstep(0.8, 0, hollows_at(map, at).r) * 1.5
+      fat.shade(stage, stuck, at, read(lighting, at).rgb(), spread: spread)
+    })
+
+    flotsam.draw_rags(edit pass, stage, lighting, flotsam.rags_in(sewer.sewage))
     pass.fill_with_alpha(:alpha, pixel => earth.cutaway(stage, map, lighting, pixel.position_2d()))
   })
 }
