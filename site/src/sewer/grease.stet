@@ -86,11 +86,13 @@ fn wear_rate(drop: Drop) -> F32 {
   smoothstep(melting_warmth, 1, drop.warmth) * 2 + smoothstep(18, 32, drop.velocity.length()) * 6
 }
 
-// Water only wears down soft fat, and leaves rags alone.
+// Cool water only wears down soft fat, and no water takes rags.
 fn wear(edit sewage: Sewage, edit dice: Dice, index: Size) {
+  drop = sewage.water.drops[index]
   direction = Direction.all[(dice.roll() * 4).to_int_clamped(0, 3)]
-  near = cell_under(sewage.water.drops[index].at) + direction.offset
-  if sewage.muck.berg.is_stuck(near) and 0 < sewage.muck.berg.stuck[near].fat <= soft_lump {
+  near = cell_under(drop.at) + direction.offset
+  hardest = if drop.warmth > melting_warmth { full_lump } else { soft_lump }
+  if sewage.muck.berg.is_stuck(near) and 0 < sewage.muck.berg.stuck[near].fat <= hardest {
     sewage.muck.scour(index, near, Load { fat: 2 })
   }
 }

@@ -56,3 +56,11 @@ test "a flush wears away soft fat, but not hard fat or rag" {
   expect tank.muck.berg.stuck[cell_at(5, 10)] == Load { fiber: 1 }
   expect tank.muck.berg.stuck[cell_at(9, 10)] == Load { fat: full_lump }
 }
+
+test "hot water melts even hard fat" {
+  var tank = empty_tank()
+  add_block(edit tank, 9, 9, 10, Load { fat: full_lump })
+  add_drop(edit tank, cell_at(9, 9), Load {}, warmth: 1)
+  hold(edit tank, 3000)
+  expect tank.muck.afloat == [Load { fat: full_lump }]
+}

@@ -41,11 +41,21 @@ pub fn pour_in(edit sewage: Sewage, edit dice: Dice, day: Day, seconds: F32) {
 
   for building in Building.all {
     waste = waste_from(building)
+    warm_pipe(edit sewage, building, waste.warmth * day.bustle(building))
     for _ in 0..dice.about(day.bustle(building) * drain_flow * drops_per_cell * seconds) {
       at = vec2(building.drain, 20) + dice.scatter(0.6)
       drop = Drop { at, velocity: vec2(0, 2), warmth: waste.warmth, luck: dice.roll() }
       admit(edit sewage, drop, Load { fat: dice.about(waste.fat), fiber: dice.about(waste.fiber) })
     }
+  }
+}
+
+// A running drain stays hot even if it's backed up, so it melts its way through a plug of fat.
+fn warm_pipe(edit sewage: Sewage, building: Building, warmth: F32) {
+  if warmth == 0 { return }
+  for edit drop in sewage.water.drops {
+    is_in_pipe = (drop.at.x - building.drain).abs() < 1 and layout.street_level < drop.at.y < 31
+    if is_in_pipe { drop.warmth = max(drop.warmth, warmth) }
   }
 }
 

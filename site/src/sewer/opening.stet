@@ -5,7 +5,7 @@ import ../rules/grid { Cell, cell_count }
 import ../rules/load { Load }
 import ./dice { Dice }
 import ./flow { drops_per_cell }
-import ./layout { Ring, middle_of, tunnel_clearance }
+import ./layout { Building, Ring, middle_of, tunnel_clearance }
 import ./sewage { Sewage }
 import ./street { Mound, Street }
 import ./water { Drop }
@@ -50,6 +50,12 @@ fn lay_mound(edit sewage: Sewage, rings: [Ring], mound: Mound, grain: Vec2) {
 
 fn is_in_mound(rings: [Ring], mound: Mound, grain: Vec2, at: Vec2) -> Bool {
   if abs(at.y - mound.y) > 9 or abs(at.x - mound.x) > mound.reach { return false }
+
+  // Hot water has kept a chimney open under each drain.
+  wander = noise(at * 0.3 + grain) * 1.6 - 0.8
+  is_under_drain = Building.all.any(building => abs(at.x + wander - building.drain) < 1.3)
+  if is_under_drain and at.y < mound.y + 1 and mound.y < layout.outfall.top { return false }
+
   swelling = smoothstep(mound.reach, mound.reach * 0.2, abs(at.x - mound.x))
 
   // Fat floats, so more of it is on the roof than on the floor.
