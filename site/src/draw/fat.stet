@@ -7,6 +7,7 @@ import shading {
 import ../rules/berg { Berg }
 import ../rules/grid { Cell }
 import ../rules/load { Load }
+import ../sewer/chunks { Sighting }
 import ../sewer/grease { full_lump }
 import ../sewer/layout { middle_of }
 import ./stage { Stage, read }
@@ -41,6 +42,15 @@ pub fn stuck_lumps(berg: Berg) -> List<Lump> {
   }
 
   lumps
+}
+
+// A loose chunk is whiter than stuck fat, or red if it's too big to get away.
+pub fn loose_lumps(pieces: [Sighting]) -> List<Lump> {
+  pieces.filter(seen => seen.piece.load.fat > 0).map(seen => {
+    lump = Lump(seen.at, seen.piece.home, seen.piece.load)
+    tint = if seen.will_fit { rgb(1.12, 1.25, 1.45) } else { rgb(1.15, 0.45, 0.42) }
+    Lump { ..lump, color: lump.color * tint }
+  })
 }
 
 // Alpha is the density, and the color is scaled by it.

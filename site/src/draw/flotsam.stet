@@ -5,6 +5,7 @@ import shading {
   Quad, Rgb, Rgba, Vec2, abs, direction, fract, random, rgb, saturate, sin, smoothstep, vec2,
 }
 import ../rules/grid { Cell }
+import ../sewer/chunks { Sighting }
 import ../sewer/grease { melting_warmth }
 import ../sewer/layout { middle_of }
 import ../sewer/sewage { Sewage }
@@ -40,9 +41,13 @@ fn Glob.color_at(self, stage: Stage, at: Vec2, light: Rgb) -> Rgba {
 }
 
 // A rag that's set in fat lies still.
-pub fn buried_rag(at: Vec2, home: Cell) -> Rag {
+fn buried_rag(at: Vec2, home: Cell) -> Rag {
   span = direction(random(home + 7) * 1.8 - 0.9) * 1.7
   Rag { root: at - span / 2, span, luck: random(home), flutter: 0 }
+}
+
+pub fn rags_in_chunks(pieces: [Sighting]) -> List<Rag> {
+  pieces.filter(seen => seen.piece.load.fiber > 0).map(seen => buried_rag(seen.at, seen.piece.home))
 }
 
 // The rags that are adrift or stuck. One that has snagged streams in the current, or hangs if

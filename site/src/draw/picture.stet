@@ -1,8 +1,9 @@
 // Puts a frame together, from the back of the scene to the front.
 import browser
 import graphics as g
-import shading { Camera2d, black, rgb, smoothstep, transparent }
+import shading { Camera2d, Rgb, Vec2, black, rgb, smoothstep, transparent }
 import ../rules/grid { columns, rows }
+import ../sewer/chunks { Sighting }
 import ../sewer/layout { street_level }
 import ../sewer/sewer { Sewer }
 import ./earth
@@ -12,6 +13,15 @@ import ./light
 import ./liquid
 import ./stage { Stage, hollows_at, read, whole_world }
 
+// The textures that the last pass reads. Each covers the grid.
+data Layers {
+  map: g.Texture,
+  light: g.Texture,
+  water: g.Texture,
+  stuck: g.Texture,
+  loose: g.Texture,
+}
+
 pub fn draw(
   canvas: HTMLCanvasElement,
   camera: Camera2d,
@@ -20,45 +30,77 @@ pub fn draw(
   sewer: Sewer,
 ) {
   var frame = g.Frame.new(canvas)
-  lighting = frame.render_to_texture(columns * 2, rows * 2, transparent, (edit pass) => {
-    pass.camera = whole_world
-    pass.fill(pixel => light.light_at(stage, pixel.position_2d()))
-  })
-
-  water = frame.render_to_texture(columns * 6, rows * 6, transparent, (edit pass) => {
-    pass.camera = whole_world
-    liquid.draw_field(edit pass, sewer.sewage.water.drops)
-  })
-
-  stuck = frame.render_to_texture(columns * 8, rows * 8, transparent, (edit pass) => {
-    pass.camera = whole_world
-    fat.draw_field(edit pass, fat.stuck_lumps(sewer.sewage.muck.berg))
-  })
+  berg = sewer.sewage.muck.berg
+  pieces = sewer.chunks.sightings(berg)
+  layers = Layers {
+    map,
+    light: layer(
+      edit frame,
+      2,
+      (edit pass) => pass.fill(pixel => light.light_at(stage, pixel.position_2d())),
+    ),
+    water: layer(
+      edit frame,
+      6,
+      (edit pass) => liquid.draw_field(edit pass, sewer.sewage.water.drops),
+    ),
+    stuck: layer(edit frame, 8, (edit pass) => fat.draw_field(edit pass, fat.stuck_lumps(berg))),
+    loose: layer(edit frame, 8, (edit pass) => fat.draw_field(edit pass, fat.loose_lumps(pieces))),
+  }
 
   frame.render_to_screen(black, (edit pass) => {
     pass.camera = camera
-    pass.fill(pixel => {
-      at = pixel.position_2d()
-      (wet, lit) = (liquid.sample(stage, water, at), read(lighting, at).rgb())
-      behind = if at.y < street_level {
-        rgb(0.4, 0.6, 0.8)
-      } else {
-        earth.back_wall(stage, map, at + wet.bend) * lit
-      }
-
-      if wet.coverage == 0 { return behind }
-      behind.mix(liquid.shade(stage, water, wet, at, behind, lit), wet.coverage)
-    })
-
+    pass.fill(pixel => backdrop(stage, layers, pixel.position_2d()))
     light.draw_lamps(edit pass, stage)
-    flotsam.draw_globs(edit pass, stage, lighting, sewer.sewage)
-    pass.fill_with_alpha(:premultiplied, pixel => {
-      at = pixel.position_2d()
-      spread = 1 + smoothstep(0.8, 0, hollows_at(map, at).r) * 1.5
-      fat.shade(stage, stuck, at, read(lighting, at).rgb(), spread: spread)
-    })
-
-    flotsam.draw_rags(edit pass, stage, lighting, flotsam.rags_in(sewer.sewage))
-    pass.fill_with_alpha(:alpha, pixel => earth.cutaway(stage, map, lighting, pixel.position_2d()))
+    draw_muck(edit pass, stage, layers, sewer, pieces)
+    pass.fill_with_alpha(
+      :alpha,
+      pixel => earth.cutaway(stage, map, layers.light, pixel.position_2d()),
+    )
   })
+}
+
+fn layer(edit frame: g.Frame, pixels_per_cell: Int, paint: fn(edit g.RenderPass)) -> g.Texture {
+  frame.render_to_texture(
+    columns * pixels_per_cell,
+    rows * pixels_per_cell,
+    transparent,
+    (edit pass) => {
+      pass.camera = whole_world
+      paint(edit pass)
+    },
+  )
+}
+
+// The far wall, and the water in front of it.
+fn backdrop(stage: Stage, layers: Layers, at: Vec2) -> Rgb {
+  (wet, lit) = (liquid.sample(stage, layers.water, at), read(layers.light, at).rgb())
+  behind = if at.y < street_level {
+    rgb(0.4, 0.6, 0.8)
+  } else {
+    earth.back_wall(stage, layers.map, at + wet.bend) * lit
+  }
+
+  if wet.coverage == 0 { return behind }
+  behind.mix(liquid.shade(stage, layers.water, wet, at, behind, lit), wet.coverage)
+}
+
+fn draw_muck(
+  edit pass: g.RenderPass,
+  stage: Stage,
+  layers: Layers,
+  sewer: Sewer,
+  pieces: [Sighting],
+) {
+  flotsam.draw_globs(edit pass, stage, layers.light, sewer.sewage)
+  pass.fill_with_alpha(:premultiplied, pixel => {
+    at = pixel.position_2d()
+    lit = read(layers.light, at).rgb()
+    spread = 1 + smoothstep(0.8, 0, hollows_at(layers.map, at).r) * 1.5
+    loose = fat.shade(stage, layers.loose, at, lit)
+    loose + fat.shade(stage, layers.stuck, at, lit, spread: spread) * (1 - loose.a)
+  })
+
+  rags = flotsam.rags_in(sewer.sewage) + flotsam.rags_in_chunks(pieces)
+  flotsam.draw_rags(edit pass, stage, layers.light, rags)
 }

@@ -1,4 +1,5 @@
 // One street's sewer, and everything that happens in it.
+import ./chunks { Chunks }
 import ./day { Day }
 import ./dice { Dice }
 import ./grease
@@ -14,6 +15,7 @@ pub const step_seconds = 1 / F32(steps_per_second)
 pub type Sewer {
   pub readonly street: Street,
   pub readonly sewage: Sewage,
+  pub readonly chunks: Chunks = Chunks(),
   steps: Int = 0,
   dice: Dice,
   clean_openness: List<F32>,
@@ -36,11 +38,13 @@ pub fn Sewer.step(edit self) {
   inflow.pour_in(edit @sewage, edit @dice, day, step_seconds)
   @sewage.water.step(@openness(), step_seconds)
   grease.step(edit @sewage, edit @dice, step_seconds)
+  @chunks.step(edit @sewage, step_seconds)
   @sewage.drain()
 }
 
 fn Sewer.openness(self) -> List<F32> {
   var openness = copy @clean_openness
   passage.add_stuck_muck(edit openness, @sewage.muck.berg)
+  @chunks.clog(edit openness, @sewage.muck.berg)
   openness
 }

@@ -1,0 +1,97 @@
+// Follows each loose chunk, from when it comes free until it sets again or floats off down the
+// river.
+import shading { Vec2, vec2 }
+import ../rules/berg { Berg }
+import ../rules/grid { Cell }
+import ../rules/pieces { Piece }
+import ./drift { Motion, setting_seconds }
+import ./escape { can_escape }
+import ./flow { gravity }
+import ./layout { middle_of, river_level }
+import ./passage
+import ./sewage { Sewage }
+
+// `will_fit` says whether it's small enough for every gap between here and the outlet.
+pub type Chunk { pub readonly motion: Motion, pub readonly will_fit: Bool }
+
+// A chunk that has been counted as past the outlet, and is only there to be watched.
+pub type Runaway { pub readonly pieces: List<Piece>, offset: Vec2, velocity: Vec2 }
+
+// `escaped` counts the chunks that have reached the river.
+pub type Chunks {
+  pub readonly by_number: Map<Int, Chunk> = Map(),
+  pub readonly runaways: List<Runaway> = [],
+  pub readonly escaped: Int = 0,
+}
+
+pub fn Chunks.new() -> Chunks { Chunks {} }
+
+pub fn Chunks.step(edit self, edit sewage: Sewage, seconds: F32) {
+  for number, cells in cells_by_chunk(sewage.muck.berg) {
+    if not @by_number.has(number) {
+      @by_number[number] = Chunk {
+        motion: Motion(),
+        will_fit: can_escape(sewage.muck.berg.plan, cells),
+      }
+    }
+
+    edit motion = @by_number[number].motion
+    motion.step(edit sewage.muck, sewage.water.flow, number, cells, seconds)
+    if motion.idle_seconds > setting_seconds and sewage.muck.set_chunk(number) { continue }
+
+    pieces = sewage.muck.discharge(number)
+    if pieces.is_empty() { continue }
+    @runaways.push(Runaway { pieces, offset: motion.offset, velocity: motion.velocity })
+    @escaped += 1
+  }
+
+  loose = sewage.muck.berg.loose
+  @by_number.retain((number, _) => loose.any(piece => piece.chunk == number))
+  for edit runaway in @runaways { runaway.float(seconds) }
+  @runaways.retain(runaway => runaway.offset.x > -60)
+}
+
+fn cells_by_chunk(berg: Berg) -> Map<Int, List<Cell>> {
+  var cells = Map<Int, List<Cell>>()
+  for piece in berg.loose { cells.get_or_insert(piece.chunk, []).push(piece.cell) }
+  cells
+}
+
+pub fn Chunks.shove(edit self, number: Int, impulse: Vec2) {
+  if edit @by_number.get(number) is some(chunk) { chunk.motion.velocity += impulse }
+}
+
+pub fn Chunks.clog(self, edit openness: List<F32>, berg: Berg) {
+  for piece in berg.loose {
+    if @by_number.get(piece.chunk) is some(chunk) {
+      passage.narrow(edit openness, piece.cell, chunk.motion.openness())
+    }
+  }
+}
+
+// A piece of a chunk, and where it appears to be, which may be between two cells.
+pub data Sighting { piece: Piece, at: Vec2, will_fit: Bool }
+
+pub fn Chunks.sightings(self, berg: Berg) -> List<Sighting> {
+  var seen = berg.loose.map(piece => {
+    chunk = @by_number.get(piece.chunk)
+    at = middle_of(piece.cell) + (chunk?.motion.offset else Vec2.zero())
+    Sighting { piece, at, will_fit: chunk?.will_fit else true }
+  })
+
+  for runaway in @runaways {
+    for piece in runaway.pieces {
+      seen.push(Sighting { piece, at: middle_of(piece.cell) + runaway.offset, will_fit: true })
+    }
+  }
+
+  seen
+}
+
+fn Runaway.float(edit self, seconds: F32) {
+  sunk = @pieces.count(piece => middle_of(piece.cell).y + @offset.y > river_level)
+  wet = F32(sunk) / F32(@pieces.size)
+  pull = (vec2(-6, 0) - @velocity) * (wet * 8)
+  @velocity += (vec2(0, gravity * (1 - wet * 2.2)) + pull) * seconds
+  @offset += @velocity * seconds
+}
