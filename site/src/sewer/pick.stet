@@ -1,0 +1,87 @@
+// The pick. The player chalks a line, and the pick works along it a cell at a time. What it chips
+// off is hauled out.
+import shading { Vec2 }
+import ../rules/berg { Berg }
+import ../rules/grid { Cell, Direction, cell_at, column_of, row_of }
+import ../rules/load { Load }
+import ../rules/muck { Muck }
+import ./layout { cell_under, middle_of }
+
+const most_marks = 80
+
+// How long a chip takes to be thrown up to the street.
+pub const flight_seconds: F32 = 1.1
+
+pub data Chip { from: Vec2, age: F32 = 0 }
+
+// `marks` are the cells that are still to be cut, in order. `swing` goes from 0 to 1 during a blow.
+pub type Pick {
+  pub readonly marks: List<Cell> = [],
+  pub readonly swing: F32 = 0,
+  pub readonly chips: List<Chip> = [],
+}
+
+pub fn Pick.new() -> Pick { Pick {} }
+
+// The line takes no diagonal steps, so that it leaves a gap that can be seen.
+pub fn Pick.chalk(edit self, berg: Berg, from: Vec2, to: Vec2) {
+  var here = cell_under(from)
+  goal = cell_under(to)
+  loop {
+    @mark(berg, here)
+    if here == goal { return }
+    across =
+      cell_at(column_of(here) + (column_of(goal) - column_of(here)).clamp(-1, 1), row_of(here))
+    down = cell_at(column_of(here), row_of(here) + (row_of(goal) - row_of(here)).clamp(-1, 1))
+    is_across_better = stray(across, from, to) < stray(down, from, to)
+    here = if down == here or (across != here and is_across_better) { across } else { down }
+  }
+}
+
+// How far a cell is from the line, on some scale.
+fn stray(cell: Cell, from: Vec2, to: Vec2) -> F32 {
+  (middle_of(cell) - from).cross(to - from).abs()
+}
+
+pub fn Pick.mark(edit self, berg: Berg, cell: Cell) {
+  target = if berg.plan[cell] == :wall { beside_wall(berg, cell) else return } else { cell }
+  if berg.load_at(target).is_empty() or @marks.has(target) or @marks.size == most_marks { return }
+  @marks.push(target)
+}
+
+// A line that strays onto the brickwork marks the muck next to it, so a wall is easy to follow.
+fn beside_wall(berg: Berg, cell: Cell) -> Cell? {
+  for distance in 1..=2 {
+    for direction in [Direction.down, :up, :left, :right] {
+      near = Cell.of(cell + direction.offset * distance) else continue
+      if berg.plan[near] != :wall { return near }
+    }
+  }
+
+  none
+}
+
+pub fn Pick.rub_out(edit self) { @marks.clear() }
+
+pub fn Pick.step(edit self, edit muck: Muck, seconds: F32) {
+  for edit chip in @chips { chip.age += seconds }
+  @chips.retain(chip => chip.age < flight_seconds)
+  @marks.retain(cell => not muck.berg.load_at(cell).is_empty())
+
+  cell = @marks.first() else {
+    @swing = 0
+    return
+  }
+
+  load = muck.berg.load_at(cell)
+  @swing += seconds / seconds_to_cut(load)
+  if @swing < 1 { return }
+  _ = muck.chip(cell, load)
+  @chips.push(Chip { from: middle_of(cell) })
+  @swing = 0
+}
+
+// Hard fat takes longer, and so does sawing through a rag.
+fn seconds_to_cut(load: Load) -> F32 {
+  0.06 + F32(load.fat) * 0.008 + F32(min(load.fiber, 2)) * 0.06
+}

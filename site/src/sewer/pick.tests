@@ -1,0 +1,50 @@
+import shading { vec2 }
+import ./sewage { Sewage }
+import ./tank { add_block, empty_tank }
+
+fn work(edit pick: Pick, edit tank: Sewage, steps: Int) {
+  for _ in 0..steps { pick.step(edit tank.muck, 1.0 / 60.0) }
+}
+
+fn tank_with_block(load: Load) -> Sewage {
+  var tank = empty_tank()
+  add_block(edit tank, 5, 9, 6, load)
+  tank
+}
+
+test "a chalked line is cut in order, and frees what's above it only at the last blow" {
+  var tank = tank_with_block(Load { fat: 4 }), pick = Pick()
+  pick.chalk(tank.muck.berg, vec2(2.5, 9.5), vec2(12.5, 9.5))
+  expect pick.marks == List.filled_by(5, k => cell_at(5 + k, 9))
+
+  while tank.muck.hauled < 20 {
+    expect tank.muck.berg.loose.is_empty()
+    work(edit pick, edit tank, 1)
+  }
+
+  expect tank.muck.berg.loose.size == 15 and tank.muck.tally().stuck == 20
+}
+
+test "a slanting line leaves no two marks that only meet at a corner" {
+  var tank = tank_with_block(Load { fat: 4 }), pick = Pick()
+  pick.chalk(tank.muck.berg, vec2(9.5, 10.5), vec2(5.5, 6.5))
+  expect pick.marks.size == 9
+  for k in 1..9 { expect grid.are_neighbors(pick.marks[k - 1], pick.marks[k]) }
+}
+
+test "a line in the brickwork marks the muck beside it" {
+  var tank = tank_with_block(Load { fat: 4 }), pick = Pick()
+  pick.chalk(tank.muck.berg, vec2(2.5, 12.5), vec2(12.5, 12.5))
+  expect pick.marks == List.filled_by(5, k => cell_at(5 + k, 10))
+}
+
+test "hard fat and rags take longer to cut" {
+  expect seconds_to_cut(Load { fat: 1 }) < seconds_to_cut(Load { fat: 12 })
+  expect seconds_to_cut(Load { fat: 12 }) < seconds_to_cut(Load { fat: 12, fiber: 1 })
+}
+
+test "a line can start and end anywhere" (ends: [F32; 4]) {
+  var tank = tank_with_block(Load { fat: 4 }), pick = Pick()
+  pick.chalk(tank.muck.berg, vec2(ends[0], ends[1]), vec2(ends[2], ends[3]))
+  expect pick.marks.all(cell => tank.muck.berg.is_stuck(cell))
+}
