@@ -50,7 +50,9 @@ fn settle(edit sewage: Sewage, edit dice: Dice, index: Size, seconds: F32) {
   }
 
   if load.fat > 0 and dice.chance(fat_rate * calm * seconds) {
-    thickest = if dice.chance(0.4) { full_lump } else { soft_lump }
+    // Fat spreads into a nook more readily than off a tip, so it grows in lumps and not as lace.
+    spreads = dice.chance(if is_nook(sewage.muck.berg, cell) { F32(0.8) } else { 0.15 })
+    thickest = if spreads { soft_lump } else { full_lump }
     target = thin_lump_beside(sewage.muck.berg, cell, thickest) else cell
     room = full_lump - sewage.muck.berg.stuck[target].fat
     sewage.muck.settle(index, target, Load { fat: max(room, 0) })
@@ -67,6 +69,12 @@ fn grip(berg: Berg, cell: Cell) -> (F32, F32) {
   }
 
   rates
+}
+
+fn is_nook(berg: Berg, cell: Cell) -> Bool {
+  Direction.all.count(
+    way => berg.is_stuck(cell + way.offset) or berg.plan[cell + way.offset] == :wall
+  ) >= 2
 }
 
 // Fat thickens what's there before it spreads into the open.

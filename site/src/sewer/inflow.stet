@@ -12,8 +12,8 @@ import ./water { Drop }
 pub const inlet = vec2(4.6, 25)
 
 // In cells of water a second.
-const dry_weather_flow: F32 = 36
-const storm_flow: F32 = 40
+const dry_weather_flow: F32 = 30
+const storm_flow: F32 = 36
 const drain_flow: F32 = 7
 
 // What a building's waste is like. `fat` and `fiber` are the units in an average drop.

@@ -17,7 +17,7 @@ pub const manhole = Room { left: 28, top: 10, right: 32, bottom: 36 }
 pub const outfall = Room { left: -99, top: 48, right: 27, bottom: 72 }
 
 // A full cistern spills over this into the manhole, so a shut gate can't flood the street.
-const weir = Room { left: 18, top: 21, right: 30, bottom: 25 }
+pub const weir = Room { left: 18, top: 21, right: 30, bottom: 25 }
 const sluice = Room { left: 18, top: gate.top, right: 35, bottom: gate.bottom }
 
 // Each building has a drain, which runs straight down to the upper gallery.
@@ -36,6 +36,11 @@ pub fn middle_of(cell: Cell) -> Vec2 { vec2(F32(column_of(cell)) + 0.5, F32(row_
 // The cell that has this place in it, or else the nearest one.
 pub fn cell_under(at: Vec2) -> Cell {
   cell_at(at.x.to_int_clamped(0, columns - 1), at.y.to_int_clamped(0, rows - 1))
+}
+
+// Roughly which way the water runs.
+pub fn downstream(at: Vec2) -> Vec2 {
+  vec2(if at.y < outfall.top { F32(1) } else { -1 }, 0)
 }
 
 // How far inside the room a place is. It's negative outside.

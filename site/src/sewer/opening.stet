@@ -1,6 +1,6 @@
 // What a sewer has in it when work begins: years of old fat, and the water that's held up behind
 // it.
-import shading { Vec2, abs, noise, smoothstep, vec2 }
+import shading { Vec2, abs, noise, sin, smoothstep, vec2 }
 import ../rules/grid { Cell, cell_count }
 import ../rules/load { Load }
 import ./dice { Dice }
@@ -10,7 +10,7 @@ import ./sewage { Sewage }
 import ./street { Mound, Street }
 import ./water { Drop }
 
-const pool_level: F32 = 35
+pub const pool_level: F32 = 35
 
 pub fn fill(street: Street, edit dice: Dice) -> Sewage {
   rings = street.rings()
@@ -50,6 +50,10 @@ fn lay_mound(edit sewage: Sewage, rings: [Ring], mound: Mound, grain: Vec2) {
 
 fn is_in_mound(rings: [Ring], mound: Mound, grain: Vec2, at: Vec2) -> Bool {
   if abs(at.y - mound.y) > 9 or abs(at.x - mound.x) > mound.reach { return false }
+
+  // The stream has kept a winding channel open through the middle.
+  channel = mound.y + 1 + sin(at.x * 0.22 + grain.x) * 0.9
+  if abs(at.y - channel) < mound.gap / 2 { return false }
 
   // Hot water has kept a chimney open under each drain.
   wander = noise(at * 0.3 + grain) * 1.6 - 0.8

@@ -4,9 +4,9 @@ import ../rules/berg { Berg }
 import ../rules/grid { Direction, cell_count }
 import ../rules/ground { Plan, is_by_wall }
 
-const beside_brick: F32 = 0.975
-const beside_fat: F32 = 0.9
-const through_rag: F32 = 0.85
+const beside_brick: F32 = 0.99
+const beside_fat: F32 = 0.978
+const through_rag: F32 = 0.92
 
 // The sewer with nothing in it.
 pub fn when_clean(plan: Plan) -> List<F32> {

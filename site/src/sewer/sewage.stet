@@ -1,5 +1,7 @@
 // The water and the muck together. A drop's load is at the same index in `muck.afloat` as the drop
 // is in `water.drops`, so drops only come and go through this module.
+import shading { Vec2, vec2 }
+import ../rules/grid { columns }
 import ../rules/ground { Plan }
 import ../rules/load { Load }
 import ../rules/muck { Exit, Muck }
@@ -23,6 +25,21 @@ pub fn Sewage.drain(edit self) {
     exit = exit_of(@water.drops[index]) else continue
     _ = @water.drops.swap_remove(index)
     @muck.drain(index, exit)
+  }
+}
+
+// The water's surface above the upper gallery's floor, in the four columns from `left`. It's the
+// highest place where two rows are wet all the way across, so a splash or a fall doesn't count.
+pub fn Sewage.surface_at(self, left: F32) -> F32 {
+  var surface = street_level - 2
+  while surface < layout.cistern.bottom and not @is_pool(vec2(left, surface)) { surface += 1 }
+  surface
+}
+
+fn Sewage.is_pool(self, top_left: Vec2) -> Bool {
+  corner = layout.cell_under(top_left)
+  every across in 0..4 {
+    @water.flow.is_wet(corner + across) and @water.flow.is_wet(corner + across + columns)
   }
 }
 

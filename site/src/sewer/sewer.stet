@@ -1,21 +1,36 @@
 // One street's sewer, and everything that happens in it.
+import shading { Vec2, mix, saturate }
+import ../rules/grid { cell_at }
 import ./chunks { Chunks }
 import ./day { Day }
 import ./dice { Dice }
+import ./gate { Gate }
 import ./grease
 import ./inflow
+import ./jet { Jet }
+import ./layout { cistern, manhole, street_level }
 import ./opening
 import ./passage
+import ./pick { Pick }
 import ./sewage { Sewage }
 import ./street { Street }
 
 pub const steps_per_second = 60
 pub const step_seconds = 1 / F32(steps_per_second)
 
+// `spray_at` is where the jet is being aimed, if it's on. The two levels are the water's surface in
+// the manhole and in the cistern, smoothed over the waves.
 pub type Sewer {
   pub readonly street: Street,
   pub readonly sewage: Sewage,
   pub readonly chunks: Chunks = Chunks(),
+  pub pick: Pick = Pick(),
+  pub readonly jet: Jet = Jet(),
+  pub spray_at: Vec2? = none,
+  pub gate: Gate = Gate(),
+  pub readonly manhole_level: F32 = opening.pool_level,
+  cistern_level: F32 = opening.pool_level,
+  pub readonly flooded_seconds: F32 = 0,
   steps: Int = 0,
   dice: Dice,
   clean_openness: List<F32>,
@@ -32,19 +47,44 @@ pub fn Sewer.seconds(self) -> F32 { F32(@steps) * step_seconds }
 
 pub fn Sewer.day(self) -> Day { Day.after(@seconds()) }
 
+pub fn Sewer.is_flooding(self) -> Bool { @manhole_level < street_level }
+
+// How full the cistern is, from 0 to 1.
+pub fn Sewer.flush_saved(self) -> F32 {
+  saturate((cistern.bottom - @cistern_level) / (cistern.bottom - layout.weir.bottom))
+}
+
+pub fn Sewer.chalk(edit self, from: Vec2, to: Vec2) { @pick.chalk(@sewage.muck.berg, from, to) }
+
 pub fn Sewer.step(edit self) {
   @steps += 1
   day = @day()
   inflow.pour_in(edit @sewage, edit @dice, day, step_seconds)
+  @work_tools()
   @sewage.water.step(@openness(), step_seconds)
   grease.step(edit @sewage, edit @dice, step_seconds)
   @chunks.step(edit @sewage, step_seconds)
   @sewage.drain()
+  @read_gauges()
+}
+
+fn Sewer.work_tools(edit self) {
+  @gate.step(step_seconds)
+  @pick.step(edit @sewage.muck, step_seconds)
+  if @spray_at is some(target) { @jet.aim(@sewage.muck.berg, target) } else { @jet.stop() }
+  @jet.step(edit @sewage, edit @chunks, edit @dice, step_seconds)
 }
 
 fn Sewer.openness(self) -> List<F32> {
   var openness = copy @clean_openness
   passage.add_stuck_muck(edit openness, @sewage.muck.berg)
   @chunks.clog(edit openness, @sewage.muck.berg)
+  @gate.block(edit openness)
   openness
+}
+
+fn Sewer.read_gauges(edit self) {
+  @manhole_level = mix(@manhole_level, @sewage.surface_at(manhole.left), 0.05)
+  @cistern_level = mix(@cistern_level, @sewage.surface_at(cistern.right - 4), 0.05)
+  if @is_flooding() { @flooded_seconds += step_seconds }
 }

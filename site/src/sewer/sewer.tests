@@ -55,3 +55,37 @@ test "a long chunk jams the bend, and sets there" {
   hard = List.filled_by(berg.stuck.size, cell => cell).filter(cell => berg.stuck[cell].fat >= 10)
   expect hard.count(cell => column_of(cell) > 100 and row_of(cell) < 52) >= 60
 }
+
+// How much water is going along a stretch of the upper gallery, in cells a second.
+fn flow_in_gallery(sewer: Sewer) -> Int {
+  in_gallery = sewer.sewage.water.drops.filter(drop => 35 < drop.at.x < 55 and 29 < drop.at.y < 46)
+  in_gallery.sum(drop => drop.velocity.x.round().to_int_clamped(-99, 99)) / (20 * 3)
+}
+
+test "a shut gate saves up water without flooding the street, and opening it sends a surge" {
+  var sewer = clean_sewer(:dripping_lane)
+  run(edit sewer, 12)
+  usual_flow = flow_in_gallery(sewer)
+  expect sewer.flush_saved() < 0.6
+
+  sewer.gate.is_shut = true
+  run(edit sewer, 4)
+  expect flow_in_gallery(sewer) < usual_flow / 2
+  run(edit sewer, 12)
+  expect sewer.flush_saved() > 0.95 and sewer.flooded_seconds == 0
+
+  sewer.gate.is_shut = false
+  run(edit sewer, 2)
+  expect flow_in_gallery(sewer) > usual_flow * 2
+}
+
+test "left alone, the fatberg grows and the water climbs to the street" {
+  set_time_limit(120s)
+  var sewer = Sewer(:dripping_lane, 1)
+  at_first = sewer.sewage.muck.tally().stuck
+  run(edit sewer, 30)
+  expect sewer.flooded_seconds == 0
+
+  run(edit sewer, 90)
+  expect sewer.is_flooding() and sewer.sewage.muck.tally().stuck > at_first + 200
+}

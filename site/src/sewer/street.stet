@@ -8,13 +8,14 @@ pub table Street | title: Str {
 }
 
 // A fatberg that's there when work begins. It reaches `reach` cells each way from its middle, and
-// grows `thickness` cells out from the wall at its thickest.
-pub data Mound { x: F32, y: F32, reach: F32, thickness: F32 }
+// grows `thickness` cells out from the wall at its thickest. The water has `gap` cells to get
+// through.
+pub data Mound { x: F32, y: F32, reach: F32, thickness: F32, gap: F32 }
 
 pub table Street.mounds(self) -> List<Mound> {
-  :dripping_lane => [mound(76, 38, 24, 5.9)]
-  :lard_street   => [mound(58, 36, 17, 5.2), mound(94, 38, 18, 6.1)]
-  :tallow_row    => [mound(72, 37, 22, 6.3), mound(101, 39, 11, 4.5), mound(97, 56, 13, 3.4)]
+  :dripping_lane => [mound(75, 37.5, 26, 7.5, 4.1)]
+  :lard_street   => [mound(58, 36, 17, 6, 4.6), mound(94, 38, 18, 7, 4.1)]
+  :tallow_row    => [mound(72, 37, 24, 7.5, 3.8), mound(101, 38, 11, 5, 4.5), mound(97, 56, 13, 4, 4)]
 }
 
 pub fn Street.rings(self) -> List<Ring> {
@@ -67,4 +68,6 @@ pub fn Street.rings(self) -> List<Ring> {
 
 fn ring(x: F32, y: F32, radius: F32) -> Ring { Ring { x, y, radius } }
 
-fn mound(x: F32, y: F32, reach: F32, thickness: F32) -> Mound { Mound { x, y, reach, thickness } }
+fn mound(x: F32, y: F32, reach: F32, thickness: F32, gap: F32) -> Mound {
+  Mound { x, y, reach, thickness, gap }
+}

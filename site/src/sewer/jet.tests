@@ -1,0 +1,32 @@
+import ../rules/grid { cell_at }
+import ./tank { add_block, empty_tank }
+
+fn spray(edit tank: Sewage, target: Vec2, steps: Int) -> Jet {
+  var jet = Jet(), chunks = Chunks(), dice = Dice(1)
+  for _ in 0..steps {
+    jet.aim(tank.muck.berg, target)
+    jet.step(edit tank, edit chunks, edit dice, 1.0 / 60.0)
+  }
+
+  jet
+}
+
+test "the jet washes fat into the water, and leaves the rag" {
+  var tank = empty_tank()
+  add_block(edit tank, 15, 15, 10, Load { fat: 12, fiber: 1 })
+  _ = spray(edit tank, vec2(15.5, 10.5), 300)
+  expect tank.muck.berg.stuck[cell_at(15, 10)] == Load { fiber: 1 }
+  expect tank.muck.tally().floating == 12 and tank.water.drops.size > 100
+}
+
+test "the nozzle stands on whichever side is open" {
+  var tank = empty_tank()
+  add_block(edit tank, 1, 15, 1, Load { fat: 12 })
+  jet = spray(edit tank, vec2(14.5, 5.5), 1)
+  expect jet.nozzle.x > 19 and jet.heading.x < -0.7
+}
+
+test "the jet doesn't run when it's aimed deep in the earth" {
+  var tank = empty_tank()
+  expect not spray(edit tank, vec2(80, 50), 30).is_spraying and tank.water.drops.is_empty()
+}
