@@ -1,14 +1,28 @@
-// The page: it finds a GPU, and draws the sewer on each frame.
+// The page: it passes orders to the game, steps it 60 times a second, and draws it on each frame.
 import browser
 import gpu
 import graphics
-import shading { Camera2d, vec2 }
-import ./draw/picture
-import ./draw/stage { Stage, world_size }
-import ./sewer/sewer { Sewer, step_seconds }
+import shading { vec2 }
+import widgets/shortcuts { Command }
+import widgets/tooltips
+import ./controls
+import ./draw/picture { Painter }
+import ./game { Game, Order }
+import ./panel { Panel }
+import ./sewer/sewer { step_seconds }
+
+// The gauges are easier to read if they don't change on every frame.
+const report_milliseconds = 200.0
+
+const commands: List<Command<Order>> = [
+  Command { id: :choose(:pick), label: "Take the pick", keys: "1" },
+  Command { id: :choose(:jet), label: "Take the jet", keys: "2" },
+  Command { id: :swing_gate, label: "Shut or open the gate", keys: "g" },
+]
 
 var screen: HTMLCanvasElement? = none
 var has_gpu: Bool? = none
+var keys = shortcuts.Listener()
 
 // A browser may take its GPU away, as after a long sleep, and then have none for a while.
 task find_gpu {
@@ -23,44 +37,62 @@ task find_gpu {
   }
 }
 
+// The game waits while there's no GPU, and goes on from where it was when there is one again.
 task play {
-  run while @has_gpu == true and @screen is some(canvas)
-
-  var scene = Sewer(:dripping_lane, 1)
-  map = stage.survey(scene.street.rings())
-  var last_frame = await Window.next_frame(), unspent = step_seconds / 4
+  var game = Game(:dripping_lane, Random.below(1000)), painter = Painter()
+  var last_frame = await Window.next_frame(), last_report = -report_milliseconds
+  var unspent = step_seconds / 4
   loop {
     now = await Window.next_frame()
+    elapsed = F32(now - replace(edit last_frame, now)) / 1000
+    orders = controls.take_orders()
+    for order in orders { game.obey(order) }
+    canvas = (if @has_gpu == true { @screen } else { none }) else {
+      painter = Painter()
+      continue
+    }
 
-    // Steps are all the same length. A hidden tab gets no frames, so the gap is limited.
-    unspent = min(unspent + F32(now - last_frame) / 1000, 3.25 * step_seconds)
-    last_frame = now
+    // Steps are all the same length. A slow machine gets slow motion, and not ever longer frames.
+    unspent = min(unspent + elapsed, 2.25 * step_seconds)
     while unspent >= step_seconds {
-      scene.step()
+      game.step()
       unspent -= step_seconds
     }
 
-    graphics.resize_to_display(canvas)
-    pixel_size = max(world_size.x / F32(canvas.width), world_size.y / F32(canvas.height))
-    size = vec2(F32(canvas.width), F32(canvas.height)) * pixel_size
-    camera = Camera2d { top_left: (world_size - size) / 2, size }
-    picture.draw(
+    if now - last_report >= report_milliseconds or orders.any(order => order is not :point(_)) {
+      controls.publish(game.report())
+      last_report = now
+    }
+
+    graphics.resize_to_display(canvas, most_pixels: 2_600_000)
+    painter.draw(
       canvas,
-      camera,
-      Stage { time: scene.seconds(), pixel_size, daylight: 1, rain: 0, headlamp: vec2(0, 0) },
-      map,
-      scene,
+      controls.viewport.camera(vec2(F32(canvas.width), F32(canvas.height))),
+      game,
     )
   }
 }
 
 view Page() {
-  <main>
-    <canvas
-      role="img"
-      aria-label="A cutaway of a sewer under a street."
-      on.mount={@screen = element}
-    ></canvas>
-    if @has_gpu == false { <p>"This page needs WebGPU."</p> }
+  <main
+    class="dark"
+    on.keydown={if @keys.press(event, commands) is some(order) { controls.send(order) }}
+  >
+    <div class="scene">
+      <canvas
+        role="img"
+        aria-label="A cutaway of a street and its sewer, which a fatberg is blocking."
+        on.mount={@screen = element}
+        on.pointerdown={controls.press(event)}
+        on.pointermove={controls.move(event)}
+        on.pointerup={controls.lift(event)}
+        on.pointercancel={controls.lift(event)}
+        on.wheel={controls.turn_wheel(event)}
+        on.contextmenu={event.prevent_default()}
+      ></canvas>
+      if @has_gpu == false { <p class="no-gpu">"This page needs WebGPU."</p> }
+    </div>
+    if controls.report is some(report) { <Panel report={report}/> }
+    <tooltips.Tooltips/>
   </main>
 }

@@ -2,16 +2,18 @@
 import browser
 import graphics as g
 import shading { Camera2d, Rgb, Vec2, black, rgb, smoothstep, transparent }
+import ../game { Game }
 import ../rules/grid { columns, rows }
 import ../sewer/chunks { Sighting }
 import ../sewer/layout { street_level }
 import ../sewer/sewer { Sewer }
+import ../sewer/street { Street }
 import ./earth
 import ./fat
 import ./flotsam
 import ./light
 import ./liquid
-import ./stage { Stage, hollows_at, read, whole_world }
+import ./stage { Stage, hollows_at, read, survey, whole_world }
 
 // The textures that the last pass reads. Each covers the grid.
 data Layers {
@@ -22,13 +24,39 @@ data Layers {
   loose: g.Texture,
 }
 
-pub fn draw(
+// Keeps the map of a street from frame to frame. It's no use once the GPU has been lost.
+pub type Painter { surveyed: (Street, g.Texture)? = none }
+
+pub fn Painter.new() -> Painter { Painter {} }
+
+fn Painter.map_of(edit self, street: Street) -> g.Texture {
+  if @surveyed is some((known, map)) and known == street { return map }
+  map = survey(street.rings())
+  @surveyed = (street, map)
+  map
+}
+
+pub fn Painter.draw(edit self, canvas: HTMLCanvasElement, camera: Camera2d, game: Game) {
+  day = game.sewer.day()
+  stage = Stage {
+    time: game.sewer.seconds(),
+    pixel_size: camera.size.y / F32(canvas.height),
+    daylight: day.daylight(),
+    rain: day.rain(),
+    headlamp: game.hand,
+  }
+
+  draw_frame(canvas, camera, stage, @map_of(game.sewer.street), game)
+}
+
+fn draw_frame(
   canvas: HTMLCanvasElement,
   camera: Camera2d,
   stage: Stage,
   map: g.Texture,
-  sewer: Sewer,
+  game: Game,
 ) {
+  sewer = game.sewer
   var frame = g.Frame.new(canvas)
   berg = sewer.sewage.muck.berg
   pieces = sewer.chunks.sightings(berg)

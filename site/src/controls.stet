@@ -1,0 +1,60 @@
+// What passes between the page and the game: orders one way, and a report the other.
+import shading { Vec2, vec2 }
+import extra/gestures
+import ./game { Order, Report }
+import ./viewport { Viewport }
+
+pub var report: Report? = none
+pub var viewport = Viewport()
+
+var orders: List<Order> = []
+var pointers = gestures.Pointers.new()
+
+// Whether the pointer that's down is using a tool, and not moving the view.
+var is_working = false
+
+pub fn send(order: Order) { @orders.push(order) }
+
+pub fn take_orders() -> List<Order> { @orders.take() }
+
+pub fn publish(latest: Report) { @report = latest }
+
+// One finger, or the main button, uses the tool. Two fingers, or another button, move the view.
+pub fn press(event: PointerEvent) {
+  @pointers.press(event)
+  @is_working = event.button == 0 and @pointers.count() == 1
+  send(if @is_working { :press(place_of(event)) } else { :release })
+}
+
+pub fn move(event: PointerEvent) {
+  motion = @pointers.move(event)
+  if @is_working or @pointers.count() == 0 {
+    send(:point(place_of(event)))
+  } else if motion is some(gesture) {
+    follow(event, gesture)
+  }
+}
+
+pub fn lift(event: PointerEvent) {
+  @pointers.lift(event)
+  @is_working = false
+  send(:release)
+}
+
+pub fn turn_wheel(event: PointerEvent) {
+  event.prevent_default()
+  follow(event, gestures.wheel(event, always_zooms: true))
+}
+
+fn follow(event: PointerEvent, motion: gestures.Motion) {
+  to = vec2(F32(motion.x), F32(motion.y))
+  @viewport.follow(size_of(event), to - vec2(F32(motion.dx), F32(motion.dy)), to, F32(motion.scale))
+}
+
+fn size_of(event: PointerEvent) -> Vec2 {
+  vec2(F32(max(event.width, 1.0)), F32(max(event.height, 1.0)))
+}
+
+fn place_of(event: PointerEvent) -> Vec2 {
+  @viewport.place_under(size_of(event), vec2(F32(event.x), F32(event.y)))
+}

@@ -1,0 +1,112 @@
+// The job of clearing a street: it takes the player's orders, and reports how the work is going.
+import shading { Vec2, vec2 }
+import ./rules/muck { Tally }
+import ./sewer/day { Day }
+import ./sewer/layout { street_level }
+import ./sewer/sewer { Sewer }
+import ./sewer/street { Street }
+
+pub table Tool | label: Str | hint: Str {
+  pick         | "Pick"     | "Drag to chalk a cut. Slice the fat small, then cut it off the wall."
+  jet          | "Jet"      | "Hold to wash fat away or shove a chunk. It can't cut rag."
+}
+
+// Places are in cells.
+pub type Order = choose(Tool) | swing_gate | press(Vec2) | point(Vec2) | release | begin(Street)
+
+// A street is clear once no more than this much of its fatberg is left.
+pub const clear_percent = 15
+
+const meters_per_cell: F32 = 0.2
+
+// `fat_left` is a percentage of the fatberg that was there at first. `headroom` is how far the
+// water is below the street, in meters.
+pub data Report {
+  street: Street,
+  tool: Tool,
+  day: Day,
+  tally: Tally,
+  fat_left: Int,
+  headroom: F32,
+  is_flooding: Bool,
+  is_gate_shut: Bool,
+  flush_saved: F32,
+  is_jammed: Bool,
+  outcome: Outcome?,
+}
+
+pub data Outcome { seconds: F32, flooded_seconds: F32, chunks: Int }
+
+// `hand` is where the player is pointing.
+pub type Game {
+  pub readonly sewer: Sewer,
+  pub readonly tool: Tool = :pick,
+  pub readonly hand: Vec2 = vec2(75, 37),
+  is_pressed: Bool = false,
+  fat_at_first: Int,
+  outcome: Outcome? = none,
+  seed: Int,
+}
+
+pub fn Game.new(street: Street, seed: Int) -> Game {
+  sewer = Sewer(street, seed)
+  Game { fat_at_first: solid_fat(sewer), sewer, seed }
+}
+
+// Cutting a chunk free isn't enough. It has to leave.
+fn solid_fat(sewer: Sewer) -> Int {
+  berg = sewer.sewage.muck.berg
+  berg.stuck.sum(load => load.fat) + berg.loose.sum(piece => piece.load.fat)
+}
+
+pub fn Game.obey(edit self, order: Order) {
+  match order {
+    :choose(tool) => {
+      @tool = tool
+      @sewer.pick.rub_out()
+    }
+    :swing_gate => @sewer.gate.is_shut = not @sewer.gate.is_shut
+    :press(at) => {
+      (@hand, @is_pressed) = (at, true)
+      @move_hand(at)
+    }
+    :point(at) => @move_hand(at)
+    :release => @is_pressed = false
+    :begin(street) => self = Game(street, @seed + 1)
+  }
+}
+
+fn Game.move_hand(edit self, to: Vec2) {
+  if @is_pressed and @tool == :pick { @sewer.chalk(@hand, to) }
+  @hand = to
+}
+
+pub fn Game.step(edit self) {
+  @sewer.spray_at = if @is_pressed and @tool == :jet { @hand } else { none }
+  @sewer.step()
+  if @outcome is none and @fat_left() <= clear_percent {
+    @outcome = Outcome {
+      seconds: @sewer.seconds(),
+      flooded_seconds: @sewer.flooded_seconds,
+      chunks: @sewer.chunks.escaped,
+    }
+  }
+}
+
+fn Game.fat_left(self) -> Int { (solid_fat(@sewer) * 100).ceil_div(@fat_at_first) }
+
+pub fn Game.report(self) -> Report {
+  Report {
+    street: @sewer.street,
+    tool: @tool,
+    day: @sewer.day(),
+    tally: @sewer.sewage.muck.tally(),
+    fat_left: @fat_left(),
+    headroom: max(@sewer.manhole_level - street_level, 0) * meters_per_cell,
+    is_flooding: @sewer.is_flooding(),
+    is_gate_shut: @sewer.gate.is_shut,
+    flush_saved: @sewer.flush_saved(),
+    is_jammed: @sewer.chunks.by_number.any((_, chunk) => not chunk.will_fit),
+    outcome: @outcome,
+  }
+}

@@ -1,0 +1,40 @@
+fn run(edit game: Game, seconds: Int) {
+  for _ in 0..seconds * sewer.steps_per_second { game.step() }
+}
+
+fn drag(edit game: Game, from: Vec2, to: Vec2) {
+  for order in [Order.press(from), :point(to), :release] { game.obey(order) }
+}
+
+test "a drag with the pick is cut, and pointing alone does nothing" {
+  var game = Game(:dripping_lane, 1)
+  for at in [vec2(72, 28), vec2(72, 46)] { game.obey(:point(at)) }
+  run(edit game, 1)
+  expect game.report().tally.hauled == 0
+
+  drag(edit game, vec2(72, 28), vec2(72, 46))
+  run(edit game, 3)
+  expect game.report().tally.hauled > 30 and game.sewer.pick.marks.is_empty()
+}
+
+test "changing tools rubs out the chalk, and the jet runs only while it's held" {
+  var game = Game(:dripping_lane, 1)
+  drag(edit game, vec2(72, 28), vec2(72, 46))
+  game.obey(:choose(:jet))
+  game.obey(:press(vec2(92, 34)))
+  run(edit game, 1)
+  expect game.sewer.jet.is_spraying and game.report().tally.hauled == 0
+
+  game.obey(:release)
+  game.step()
+  expect not game.sewer.jet.is_spraying
+}
+
+test "a new street starts with all of its fatberg" {
+  var game = Game(:dripping_lane, 1)
+  game.obey(:swing_gate)
+  game.obey(:begin(:tallow_row))
+  report = game.report()
+  expect report.street == :tallow_row and report.fat_left == 100
+  expect not report.is_gate_shut and report.outcome is none
+}

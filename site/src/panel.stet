@@ -1,0 +1,77 @@
+// The tools and the gauges along the bottom of the window.
+import icons { Icon }
+import ./controls
+import ./game { Report, Tool, clear_percent }
+import ./rules/muck { Tally }
+
+pub view Panel(report: Report) {
+  <footer class="panel">
+    <div class="tools">
+      <div class="segmented" role="group" aria-label="Tool">
+        for tool in Tool.all {
+          <button
+            aria-pressed={report.tool == tool}
+            data-tip={tool.hint}
+            data-tip-keys="{Int(tool) + 1}"
+            on.click={controls.send(:choose(tool))}
+          >
+            <Icon name={if tool == :pick { icons.pickaxe } else { icons.shower_head }}/>
+            {tool.label}
+          </button>
+        }
+      </div>
+      <GateButton report={report}/>
+    </div>
+    <Gauges report={report}/>
+    <Ledger tally={report.tally}/>
+  </footer>
+}
+
+// The button fills up as the cistern does.
+view GateButton(report: Report) {
+  saved = if report.is_gate_shut { (report.flush_saved * 100).to_int_clamped(0, 100) } else { 0 }
+
+  <button
+    class="gate"
+    style.background-size="{saved}% 100%"
+    data-tip="Shut the gate to save up water, and open it to flush chunks along."
+    data-tip-keys="G"
+    on.click={controls.send(:swing_gate)}
+  >
+    <Icon name={icons.waves}/>
+    if report.is_gate_shut { "Flush!" } else { "Shut the gate" }
+  </button>
+}
+
+view Gauges(report: Report) {
+  <dl class="gauges">
+    <div>
+      <dt>"Fatberg left"</dt>
+      <dd class="fat-left">"{report.fat_left}%" <small>" goal {clear_percent}%"</small></dd>
+    </div>
+    <div>
+      <dt>"Water"</dt>
+      <dd class="headroom" class.warning={report.headroom < 1.2} class.danger={report.is_flooding}>
+        if report.is_flooding { "In the street!" } else { "{report.headroom.to_fixed(1)} m down" }
+      </dd>
+    </div>
+  </dl>
+}
+
+// Where every unit of fat is.
+view Ledger(tally: Tally) {
+  <div class="ledger">
+    <div class="shares" aria-hidden="true">
+      <span class="floating" style.flex-grow={tally.floating}></span>
+      <span class="stuck" style.flex-grow={tally.stuck}></span>
+      <span class="hauled" style.flex-grow={tally.hauled}></span>
+      <span class="gone" style.flex-grow={tally.past_outlet}></span>
+    </div>
+    <dl aria-label="Units of fat">
+      <div class="floating"><dt>"Floating"</dt><dd>{tally.floating.with_commas()}</dd></div>
+      <div class="stuck"><dt>"Stuck"</dt><dd>{tally.stuck.with_commas()}</dd></div>
+      <div class="hauled"><dt>"Hauled out"</dt><dd>{tally.hauled.with_commas()}</dd></div>
+      <div class="gone"><dt>"Past the outlet"</dt><dd>{tally.past_outlet.with_commas()}</dd></div>
+    </dl>
+  </div>
+}
