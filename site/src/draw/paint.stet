@@ -1,5 +1,7 @@
 // Shapes and patterns that the shaders share. A shape is its distance, which is negative inside.
-import shading { Rgb, Rgba, Vec2, abs, floor, fract, noise, random, saturate, vec2 }
+import gpu
+import graphics as g
+import shading { Quad, Rgb, Rgba, Vec2, abs, floor, fract, noise, random, saturate, vec2 }
 
 pub fn disc(at: Vec2, center: Vec2, radius: F32) -> F32 { (at - center).length() - radius }
 
@@ -36,4 +38,20 @@ pub fn brick_at(at: Vec2, size: Vec2) -> Brick {
   inset =
     min((0.5 - abs(fract(place.x) - 0.5)) * size.x, (0.5 - abs(fract(place.y) - 0.5)) * size.y)
   Brick { shade: tile_random(place), inset }
+}
+
+// Draws one thing that's within `reach` of its center. `color` is given a place from that center,
+// and returns a premultiplied color.
+pub inline fn draw_one(
+  edit pass: g.RenderPass,
+  center: Vec2,
+  reach: Vec2,
+  color: pure fn(Vec2) -> Rgba,
+) {
+  pass.draw_quads(
+    gpu.Buffer.of([center]),
+    :premultiplied,
+    middle => Quad.rectangle(middle, reach * 2, 0),
+    (pixel, middle) => color(pixel.position_2d() - middle),
+  )
 }

@@ -10,10 +10,12 @@ import ../sewer/sewer { Sewer }
 import ../sewer/street { Street }
 import ./earth
 import ./fat
+import ./fixtures
 import ./flotsam
 import ./light
 import ./liquid
 import ./stage { Stage, hollows_at, read, survey, whole_world }
+import ./tools
 
 // The textures that the last pass reads. Each covers the grid.
 data Layers {
@@ -80,11 +82,15 @@ fn draw_frame(
     pass.camera = camera
     pass.fill(pixel => backdrop(stage, layers, pixel.position_2d()))
     light.draw_lamps(edit pass, stage)
+    fixtures.draw_underground(edit pass, stage)
+    fixtures.draw_skip(edit pass, stage, sewer.sewage.muck.hauled)
     draw_muck(edit pass, stage, layers, sewer, pieces)
     pass.fill_with_alpha(
       :alpha,
       pixel => earth.cutaway(stage, map, layers.light, pixel.position_2d()),
     )
+    fixtures.draw_gate(edit pass, stage, sewer.gate)
+    tools.draw(edit pass, stage, game)
   })
 }
 

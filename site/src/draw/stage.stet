@@ -24,6 +24,9 @@ pub fn Stage.skylight(self) -> Rgb {
   rgb(0.13, 0.16, 0.3).mix(day, @daylight) + rgb(0.2, 0.03, -0.04) * dusk
 }
 
+// The same, with what the lamps and the shop windows add after dark.
+pub fn Stage.streetlight(self) -> Rgb { @skylight() + rgb(0.3, 0.2, 0.08) * (1 - @daylight) }
+
 // Reads a texture that covers the grid.
 pub fn read(texture: g.Texture, at: Vec2) -> Rgba { texture.sample(at / world_size) }
 

@@ -22,9 +22,11 @@ const bites: F32 = 26
 const bite = Load { fat: 2 }
 const shove: F32 = 26
 
+// `reach` is how far the spray goes before it hits something.
 pub type Jet {
   pub readonly nozzle: Vec2 = Vec2.zero(),
   pub readonly heading: Vec2 = vec2(1, 0),
+  pub readonly reach: F32 = 0,
   pub readonly is_spraying: Bool = false,
 }
 
@@ -44,6 +46,8 @@ pub fn Jet.aim(edit self, berg: Berg, target: Vec2) {
   chosen = best else return @stop()
   @nozzle = if @is_spraying { @nozzle.mix(chosen.nozzle, 0.25) } else { chosen.nozzle }
   @heading = (target - @nozzle).normalize() else chosen.heading
+  landing = first_hit(berg, @nozzle, @heading).map(((front, _)) => front) else target
+  @reach = (landing - @nozzle).length()
   @is_spraying = true
 }
 
