@@ -3,6 +3,7 @@ import gpu
 import graphics as g
 import shading {
   Quad, Rgb, Rgba, Vec2, mix, noise, random, rgb, saturate, smoothstep, transparent, vec2, vec3,
+  white,
 }
 import ../rules/berg { Berg }
 import ../rules/grid { Cell }
@@ -10,6 +11,7 @@ import ../rules/load { Load }
 import ../sewer/chunks { Sighting }
 import ../sewer/grease { full_lump }
 import ../sewer/layout { middle_of }
+import ./paint { mottle }
 import ./stage { Stage, read }
 
 // With these two, cells that are side by side merge, and a cut that's one cell wide stays open.
@@ -20,19 +22,22 @@ const fresh = rgb(0.95, 0.62, 0.1)
 const aged = rgb(0.8, 0.7, 0.46)
 const grime = rgb(0.36, 0.24, 0.1)
 
-pub data Lump { at: Vec2, color: Rgb, weight: F32 }
+// A lump's grain comes from its `home`, so it keeps its looks when it floats away.
+pub data Lump { at: Vec2, home: Vec2, hardness: F32, tint: Rgb = white }
 
-// A lump's looks come from its home cell, so it keeps them when it floats away.
 pub fn Lump.new(at: Vec2, home: Cell, load: Load) -> Lump {
-  hardness = saturate(F32(load.fat) / F32(full_lump))
-  stain = smoothstep(0.5, 0.85, noise(middle_of(home) * vec2(0.3, 0.6))) * hardness
-  color = fresh.mix(aged, smoothstep(0.15, 0.7, hardness)).mix(grime, stain * 0.8)
-  swell = 0.72 + noise(middle_of(home) * 0.55) * 0.3 + random(home * 3 + 2) * 0.08
-  Lump {
-    at: at + (vec2(random(home * 3), random(home * 3 + 1)) - 0.5) * 0.3,
-    color: color * swell,
-    weight: mix(1, 1.1, saturate(hardness * 3)),
-  }
+  Lump { at, home: middle_of(home), hardness: saturate(F32(load.fat) / F32(full_lump)) }
+}
+
+// Fresh fat is yellow. Old fat is pale, stained and flecked with grit.
+fn Lump.color_at(self, at: Vec2) -> Rgba {
+  grain = @home + at - @at
+  curds = noise(grain.rotate(vec2(0.75, 0.4))) * 0.7 + noise(grain.rotate(vec2(1.1, -1.7))) * 0.3
+  stain = smoothstep(0.45, 0.8, mottle(grain * vec2(0.25, 0.6))) * @hardness
+  grit = smoothstep(0.82, 0.9, noise(grain.rotate(vec2(2.3, 1.2)))) * @hardness
+  wax = fresh.mix(aged, smoothstep(0.15, 0.7, @hardness)).mix(grime, saturate(stain * 0.8 + grit))
+  density = saturate(1 - (at - @at).length_squared() / (lump_radius * lump_radius)).powi(2)
+  (wax * @tint * (0.72 + curds * 0.4)).opaque() * (density * (0.85 + curds * 0.45))
 }
 
 pub fn stuck_lumps(berg: Berg) -> List<Lump> {
@@ -49,7 +54,7 @@ pub fn loose_lumps(pieces: [Sighting]) -> List<Lump> {
   pieces.filter(seen => seen.piece.load.fat > 0).map(seen => {
     lump = Lump(seen.at, seen.piece.home, seen.piece.load)
     tint = if seen.will_fit { rgb(1.12, 1.25, 1.45) } else { rgb(1.15, 0.45, 0.42) }
-    Lump { ..lump, color: lump.color * tint }
+    Lump { ..lump, tint }
   })
 }
 
@@ -59,10 +64,7 @@ pub fn draw_field(edit pass: g.RenderPass, lumps: [Lump]) {
     gpu.Buffer.of(lumps),
     :sum,
     lump => Quad.square(lump.at, lump_radius),
-    (pixel, lump) => {
-      lump.color.opaque()
-        * (saturate(1 - (pixel.uv * 2 - 1).length_squared()).powi(2) * lump.weight)
-    },
+    (pixel, lump) => lump.color_at(pixel.position_2d()),
   )
 }
 
@@ -74,10 +76,10 @@ pub fn shade(stage: Stage, fat: g.Texture, at: Vec2, light: Rgb, spread: F32 = 1
   coverage = stage.cover((surface_density - density) * 0.6)
   if coverage == 0 { return transparent.mix(rgb(0, 0, 0).opaque(), shadow) }
 
-  (across, down) = (vec2(0.25, 0), vec2(0, 0.25))
+  (across, down) = (vec2(0.16, 0), vec2(0, 0.16))
   slope = vec2(height(fat, at + across), height(fat, at + down))
     - vec2(height(fat, at - across), height(fat, at - down))
-  normal = vec3(-slope.x, -slope.y, 0.45).normalize_or_zero()
+  normal = vec3(-slope.x, -slope.y, 0.3).normalize_or_zero()
   facing = saturate(normal.dot(vec3(-0.3, -0.62, 0.72)))
   gloss = saturate(normal.dot(vec3(-0.2, -0.42, 0.885))).powi(70) * 0.4
 

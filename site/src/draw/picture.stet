@@ -74,8 +74,8 @@ fn draw_frame(
       6,
       (edit pass) => liquid.draw_field(edit pass, sewer.sewage.water.drops),
     ),
-    stuck: layer(edit frame, 8, (edit pass) => fat.draw_field(edit pass, fat.stuck_lumps(berg))),
-    loose: layer(edit frame, 8, (edit pass) => fat.draw_field(edit pass, fat.loose_lumps(pieces))),
+    stuck: layer(edit frame, 12, (edit pass) => fat.draw_field(edit pass, fat.stuck_lumps(berg))),
+    loose: layer(edit frame, 12, (edit pass) => fat.draw_field(edit pass, fat.loose_lumps(pieces))),
   }
 
   frame.render_to_screen(black, (edit pass) => {

@@ -52,12 +52,14 @@ fn is_in_mound(rings: [Ring], mound: Mound, grain: Vec2, at: Vec2) -> Bool {
   if abs(at.y - mound.y) > 9 or abs(at.x - mound.x) > mound.reach { return false }
 
   // The stream has kept a winding channel open through the middle.
-  channel = mound.y + 1 + sin(at.x * 0.22 + grain.x) * 0.9
-  if abs(at.y - channel) < mound.gap / 2 { return false }
+  channel = mound.y + 0.6 + sin(at.x * 0.3 + grain.x) * 1.3
+  if abs(at.y - channel) < mound.gap / 2 - 0.4 + noise(at * 0.55 + grain).powi(2) * 1.6 {
+    return false
+  }
 
   // Hot water has kept a chimney open under each drain.
-  wander = noise(at * 0.3 + grain) * 1.6 - 0.8
-  is_under_drain = Building.all.any(building => abs(at.x + wander - building.drain) < 1.3)
+  wander = sin(at.y * 0.8 + grain.y) * smoothstep(mound.y - 7, mound.y - 3, at.y)
+  is_under_drain = Building.all.any(building => abs(at.x + wander - building.drain) < 1.1)
   if is_under_drain and at.y < mound.y + 1 and mound.y < layout.outfall.top { return false }
 
   swelling = smoothstep(mound.reach, mound.reach * 0.2, abs(at.x - mound.x))
