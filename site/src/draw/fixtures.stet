@@ -6,7 +6,7 @@ import shading {
 import ../sewer/gate { Gate }
 import ../sewer/inflow { inlet }
 import ../sewer/layout { manhole, street_level }
-import ./paint { box, disc, draw_one, layer, mottle, stroke }
+import ./paint { box, disc, draw_one, layer, mottle, over, stroke }
 import ./stage { Stage }
 
 pub const skip_at = vec2(15, street_level - 1.6)
@@ -48,8 +48,6 @@ pub fn draw_gate(edit pass: g.RenderPass, stage: Stage, gate: Gate) {
     )
   })
 }
-
-fn over(top: Rgba, under: Rgba) -> Rgba { top + under * (1 - top.a) }
 
 // A riveted plate, with stripes along its bottom edge.
 fn leaf(stage: Stage, at: Vec2) -> Rgba {

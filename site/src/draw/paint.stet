@@ -21,6 +21,9 @@ pub fn cover(distance: F32, pixel_size: F32) -> F32 { saturate(0.5 - distance / 
 // Paints over a premultiplied color.
 pub fn layer(under: Rgba, color: Rgb, coverage: F32) -> Rgba { under.mix(color.opaque(), coverage) }
 
+// Puts one premultiplied color in front of another.
+pub fn over(top: Rgba, under: Rgba) -> Rgba { top + under * (1 - top.a) }
+
 // A number from 0 to 1 that's the same all over each unit square.
 pub fn tile_random(at: Vec2) -> F32 {
   random(floor(at.x).to_int_clamped(-9999, 9999) * 7919 + floor(at.y).to_int_clamped(-9999, 9999))

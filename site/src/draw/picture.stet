@@ -1,11 +1,11 @@
 // Puts a frame together, from the back of the scene to the front.
 import browser
 import graphics as g
-import shading { Camera2d, Rgb, Vec2, black, rgb, smoothstep, transparent }
+import shading { Camera2d, Rgb, Vec2, black, rgb, smoothstep, transparent, vec2 }
 import ../game { Game }
 import ../rules/grid { columns, rows }
 import ../sewer/chunks { Sighting }
-import ../sewer/layout { street_level }
+import ../sewer/layout { river_level, street_level }
 import ../sewer/sewer { Sewer }
 import ../sewer/street { Street }
 import ./earth
@@ -14,8 +14,12 @@ import ./fixtures
 import ./flotsam
 import ./light
 import ./liquid
+import ./paint { over }
+import ./signs
+import ./sky
 import ./stage { Stage, hollows_at, read, survey, whole_world }
 import ./tools
+import ./town
 
 // The textures that the last pass reads. Each covers the grid.
 data Layers {
@@ -43,6 +47,7 @@ pub fn Painter.draw(edit self, canvas: HTMLCanvasElement, camera: Camera2d, game
   stage = Stage {
     time: game.sewer.seconds(),
     pixel_size: camera.size.y / F32(canvas.height),
+    hour: day.hour(),
     daylight: day.daylight(),
     rain: day.rain(),
     headlamp: game.hand,
@@ -81,6 +86,7 @@ fn draw_frame(
   frame.render_to_screen(black, (edit pass) => {
     pass.camera = camera
     pass.fill(pixel => backdrop(stage, layers, pixel.position_2d()))
+    signs.draw(edit pass, stage)
     light.draw_lamps(edit pass, stage)
     fixtures.draw_underground(edit pass, stage)
     fixtures.draw_skip(edit pass, stage, sewer.sewage.muck.hauled)
@@ -90,6 +96,10 @@ fn draw_frame(
       pixel => earth.cutaway(stage, map, layers.light, pixel.position_2d()),
     )
     fixtures.draw_gate(edit pass, stage, sewer.gate)
+    if stage.rain > 0 {
+      pass.fill_with_alpha(:alpha, pixel => sky.rain_at(stage, pixel.position_2d()))
+    }
+
     tools.draw(edit pass, stage, game)
   })
 }
@@ -109,14 +119,21 @@ fn layer(edit frame: g.Frame, pixels_per_cell: Int, paint: fn(edit g.RenderPass)
 // The far wall, and the water in front of it.
 fn backdrop(stage: Stage, layers: Layers, at: Vec2) -> Rgb {
   (wet, lit) = (liquid.sample(stage, layers.water, at), read(layers.light, at).rgb())
-  behind = if at.y < street_level {
-    rgb(0.4, 0.6, 0.8)
-  } else {
-    earth.back_wall(stage, layers.map, at + wet.bend) * lit
-  }
-
+  behind = scenery(stage, layers.map, at + wet.bend, lit)
   if wet.coverage == 0 { return behind }
   behind.mix(liquid.shade(stage, layers.water, wet, at, behind, lit), wet.coverage)
+}
+
+fn scenery(stage: Stage, map: g.Texture, at: Vec2, light: Rgb) -> Rgb {
+  if at.y < street_level {
+    return over(town.color_at(stage, at), sky.color_at(stage, at).opaque()).rgb()
+  }
+
+  wall = earth.back_wall(stage, map, at) * light
+  arch = sky.arch_at(at)
+  if arch > 1 { return wall }
+  view = sky.color_at(stage, vec2(at.x * 2 + 200, street_level - (at.y - river_level).abs() * 1.6))
+  (wall * 1.7).mix(view, stage.cover(arch))
 }
 
 fn draw_muck(
@@ -132,7 +149,7 @@ fn draw_muck(
     lit = read(layers.light, at).rgb()
     spread = 1 + smoothstep(0.8, 0, hollows_at(layers.map, at).r) * 1.5
     loose = fat.shade(stage, layers.loose, at, lit)
-    loose + fat.shade(stage, layers.stuck, at, lit, spread: spread) * (1 - loose.a)
+    over(loose, fat.shade(stage, layers.stuck, at, lit, spread: spread))
   })
 
   rags = flotsam.rags_in(sewer.sewage) + flotsam.rags_in_chunks(pieces)

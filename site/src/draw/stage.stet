@@ -13,7 +13,7 @@ pub const whole_world = Camera2d { top_left: vec2(0, 0), size: world_size }
 
 // `pixel_size` is in cells. `daylight` and `rain` go from 0 to 1. `headlamp` is where the player
 // is working.
-pub data Stage { time: F32, pixel_size: F32, daylight: F32, rain: F32, headlamp: Vec2 }
+pub data Stage { time: F32, pixel_size: F32, hour: F32, daylight: F32, rain: F32, headlamp: Vec2 }
 
 pub fn Stage.cover(self, distance: F32) -> F32 { paint.cover(distance, @pixel_size) }
 
