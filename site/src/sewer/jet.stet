@@ -7,6 +7,7 @@ import ../rules/grid { Cell }
 import ../rules/load { Load }
 import ./chunks { Chunks }
 import ./dice { Dice }
+import ./grease { soft_lump }
 import ./layout { cell_under }
 import ./sewage { Sewage }
 import ./water { Drop }
@@ -17,9 +18,8 @@ const speed: F32 = 48
 
 // Each of these is how many there are in a second.
 const drops_sprayed: F32 = 30
-const bites: F32 = 26
+const bites: F32 = 20
 
-const bite = Load { fat: 2 }
 const shove: F32 = 26
 
 // `reach` is how far the spray goes before it hits something.
@@ -90,7 +90,8 @@ pub fn Jet.step(self, edit sewage: Sewage, edit chunks: Chunks, edit dice: Dice,
   }
 
   splash = sewage.pour(Drop { at: front, velocity: dice.scatter(12), foam: 1, luck: dice.roll() })
-  sewage.muck.scour(splash, cell, bite)
+  is_soft = sewage.muck.berg.load_at(cell).fat <= soft_lump
+  sewage.muck.scour(splash, cell, Load { fat: if is_soft { soft_lump } else { 1 } })
 }
 
 fn is_open(berg: Berg, cell: Cell) -> Bool {

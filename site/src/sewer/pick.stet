@@ -83,5 +83,5 @@ pub fn Pick.step(edit self, edit muck: Muck, seconds: F32) {
 
 // Hard fat takes longer, and so does sawing through a rag.
 fn seconds_to_cut(load: Load) -> F32 {
-  0.06 + F32(load.fat) * 0.008 + F32(min(load.fiber, 2)) * 0.06
+  0.06 + F32(load.fat) * 0.017 + F32(min(load.fiber, 2)) * 0.06
 }
