@@ -18,6 +18,7 @@ const commands: List<Command<Order>> = [
   Command { id: :choose(:pick), label: "Take the pick", keys: "1" },
   Command { id: :choose(:jet), label: "Take the jet", keys: "2" },
   Command { id: :swing_gate, label: "Shut or open the gate", keys: "g" },
+  Command { id: :call_crew, label: "Call or dismiss the crew", keys: "c" },
 ]
 
 var screen: HTMLCanvasElement? = none

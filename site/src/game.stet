@@ -1,5 +1,6 @@
 // The job of clearing a street: it takes the player's orders, and reports how the work is going.
 import shading { Vec2, vec2 }
+import ./crew/crew { Crew }
 import ./rules/muck { Tally }
 import ./sewer/day { Day }
 import ./sewer/layout { street_level }
@@ -12,10 +13,20 @@ pub table Tool | label: Str | hint: Str {
 }
 
 // Places are in cells.
-pub type Order = choose(Tool) | swing_gate | press(Vec2) | point(Vec2) | release | begin(Street)
+pub type Order =
+  | choose(Tool)
+  | swing_gate
+  | call_crew
+  | press(Vec2)
+  | point(Vec2)
+  | release
+  | begin(Street)
 
 // A street is clear once no more than this much of its fatberg is left.
-pub const clear_percent = 15
+pub const clear_percent = 20
+
+// How long the crew stays in a street that it has cleared.
+const rest_seconds: F32 = 12
 
 const meters_per_cell: F32 = 0.2
 
@@ -32,17 +43,19 @@ pub data Report {
   is_gate_shut: Bool,
   flush_saved: F32,
   is_jammed: Bool,
+  has_crew: Bool,
   outcome: Outcome?,
 }
 
 pub data Outcome { seconds: F32, flooded_seconds: F32, chunks: Int }
 
-// `hand` is where the player is pointing.
+// `hand` is where the player is pointing. Pressing there takes the tools back from the crew.
 pub type Game {
   pub readonly sewer: Sewer,
   pub readonly tool: Tool = :pick,
-  pub readonly hand: Vec2 = vec2(75, 37),
+  hand: Vec2 = vec2(75, 37),
   is_pressed: Bool = false,
+  crew: Crew? = none,
   fat_at_first: Int,
   outcome: Outcome? = none,
   seed: Int,
@@ -66,13 +79,18 @@ pub fn Game.obey(edit self, order: Order) {
       @sewer.pick.rub_out()
     }
     :swing_gate => @sewer.gate.is_shut = not @sewer.gate.is_shut
+    :call_crew => {
+      @crew = if @crew is none { Crew(@hand) } else { none }
+      @sewer.pick.rub_out()
+    }
     :press(at) => {
+      if @crew.take() is not none { @sewer.pick.rub_out() }
       (@hand, @is_pressed) = (at, true)
       @move_hand(at)
     }
     :point(at) => @move_hand(at)
     :release => @is_pressed = false
-    :begin(street) => self = Game(street, @seed + 1)
+    :begin(street) => self = Game { ..Game(street, @seed + 1), crew: @crew }
   }
 }
 
@@ -83,6 +101,7 @@ fn Game.move_hand(edit self, to: Vec2) {
 
 pub fn Game.step(edit self) {
   @sewer.spray_at = if @is_pressed and @tool == :jet { @hand } else { none }
+  if edit @crew is some(crew) { crew.work(edit @sewer) }
   @sewer.step()
   if @outcome is none and @fat_left() <= clear_percent {
     @outcome = Outcome {
@@ -91,7 +110,13 @@ pub fn Game.step(edit self) {
       chunks: @sewer.chunks.escaped,
     }
   }
+
+  has_rested = @outcome is some(outcome) and @sewer.seconds() > outcome.seconds + rest_seconds
+  if has_rested and @crew is not none { @obey(:begin(@sewer.street.next())) }
 }
+
+// Where the tool is, whoever has it.
+pub fn Game.workplace(self) -> Vec2 { @crew?.spot else @hand }
 
 fn Game.fat_left(self) -> Int { (solid_fat(@sewer) * 100).ceil_div(@fat_at_first) }
 
@@ -107,6 +132,7 @@ pub fn Game.report(self) -> Report {
     is_gate_shut: @sewer.gate.is_shut,
     flush_saved: @sewer.flush_saved(),
     is_jammed: @sewer.chunks.by_number.any((_, chunk) => not chunk.will_fit),
+    has_crew: @crew is not none,
     outcome: @outcome,
   }
 }

@@ -38,3 +38,28 @@ test "a new street starts with all of its fatberg" {
   expect report.street == :tallow_row and report.fat_left == 100
   expect not report.is_gate_shut and report.outcome is none
 }
+
+test "the crew can clear every street, and then moves on to the next" {
+  set_time_limit(300s)
+  var game = Game(:dripping_lane, 1)
+  game.obey(:call_crew)
+  for street in Street.all {
+    while game.outcome is none and game.sewer.seconds() < 240 { run(edit game, 1) }
+    report = game.report()
+    expect report.street == street and report.outcome is some(outcome) and outcome.chunks >= 10
+    expect report.tally.past_outlet > report.tally.hauled / 2
+
+    run(edit game, 13)
+    expect game.sewer.street == street.next()
+  }
+}
+
+test "a press takes the tools back from the crew" {
+  var game = Game(:dripping_lane, 1)
+  game.obey(:call_crew)
+  game.step()
+  expect game.report().has_crew and not game.sewer.pick.marks.is_empty()
+
+  game.obey(:press(vec2(10, 10)))
+  expect not game.report().has_crew and game.sewer.pick.marks.is_empty()
+}

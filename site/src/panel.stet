@@ -21,6 +21,15 @@ pub view Panel(report: Report) {
         }
       </div>
       <GateButton report={report}/>
+      <button
+        aria-pressed={report.has_crew}
+        data-tip="Have the crew take over, and watch how it's done."
+        data-tip-keys="C"
+        on.click={controls.send(:call_crew)}
+      >
+        <Icon name={icons.hard_hat}/>
+        "Crew"
+      </button>
     </div>
     <Gauges report={report}/>
     <Ledger tally={report.tally}/>

@@ -50,7 +50,7 @@ pub fn Painter.draw(edit self, canvas: HTMLCanvasElement, camera: Camera2d, game
     hour: day.hour(),
     daylight: day.daylight(),
     rain: day.rain(),
-    headlamp: game.hand,
+    headlamp: game.workplace(),
   }
 
   draw_frame(canvas, camera, stage, @map_of(game.sewer.street), game)

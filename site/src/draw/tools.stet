@@ -25,9 +25,9 @@ pub fn draw(edit pass: g.RenderPass, stage: Stage, game: Game) {
   } else if pick.marks.first() is some(cell) {
     draw_pick(edit pass, stage, middle_of(cell), pick.swing)
   } else if game.tool == :pick {
-    draw_pick(edit pass, stage, game.hand, 0)
+    draw_pick(edit pass, stage, game.workplace(), 0)
   } else {
-    draw_jet(edit pass, stage, game.hand - vec2(1, 0), vec2(1, 0), 0)
+    draw_jet(edit pass, stage, game.workplace() - vec2(1, 0), vec2(1, 0), 0)
   }
 }
 

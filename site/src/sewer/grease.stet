@@ -12,7 +12,7 @@ import ./water { Drop }
 pub const melting_warmth: F32 = 0.4
 
 // Nothing settles from water that's any quicker than this, in cells a second.
-const settling_speed: F32 = 14
+const settling_speed: F32 = 12
 
 // A lump is soft until it has more fat than this, and hardens until it's full.
 pub const soft_lump = 4
@@ -23,9 +23,9 @@ const fat_on_rag: F32 = 14
 const fat_on_fat: F32 = 3
 const fat_on_brick: F32 = 0.12
 const fiber_on_muck: F32 = 2.5
-const fiber_on_brick: F32 = 0.5
+const fiber_on_brick: F32 = 0.25
 
-const buoyancy: F32 = 22
+const buoyancy: F32 = 12
 
 pub fn step(edit sewage: Sewage, edit dice: Dice, seconds: F32) {
   for index in 0..sewage.water.drops.size {
@@ -91,7 +91,7 @@ fn thin_lump_beside(berg: Berg, cell: Cell, thickest: Int) -> Cell? {
 // How often a drop takes fat off a lump beside it, in times a second. Hot water melts fat, and a
 // flush tears it away.
 fn wear_rate(drop: Drop) -> F32 {
-  smoothstep(melting_warmth, 1, drop.warmth) * 2 + smoothstep(18, 32, drop.velocity.length()) * 6
+  smoothstep(melting_warmth, 1, drop.warmth) * 2 + smoothstep(15, 28, drop.velocity.length()) * 6
 }
 
 // Cool water only wears down soft fat, and no water takes rags.

@@ -20,10 +20,10 @@ const drain_flow: F32 = 7
 data Waste { warmth: F32, fat: F32, fiber: F32 }
 
 table waste_from(building: Building) -> Waste {
-  :chip_shop  => Waste { warmth: 1, fat: 1.6, fiber: 0 }
-  :flats      => Waste { warmth: 0.5, fat: 0.3, fiber: 0.06 }
-  :kebab_shop => Waste { warmth: 1, fat: 1.4, fiber: 0.01 }
-  :laundry    => Waste { warmth: 0.9, fat: 0, fiber: 0.06 }
+  :chip_shop  => Waste { warmth: 1, fat: 1.2, fiber: 0 }
+  :flats      => Waste { warmth: 0.5, fat: 0.3, fiber: 0.04 }
+  :kebab_shop => Waste { warmth: 1, fat: 1.1, fiber: 0.01 }
+  :laundry    => Waste { warmth: 0.9, fat: 0, fiber: 0.04 }
 }
 
 pub fn pour_in(edit sewage: Sewage, edit dice: Dice, day: Day, seconds: F32) {

@@ -1,6 +1,7 @@
 // One street's sewer, and everything that happens in it.
 import shading { Vec2, mix, saturate }
 import ../rules/grid { cell_at }
+import ../rules/grid { Cell }
 import ./chunks { Chunks }
 import ./day { Day }
 import ./dice { Dice }
@@ -55,6 +56,10 @@ pub fn Sewer.flush_saved(self) -> F32 {
 }
 
 pub fn Sewer.chalk(edit self, from: Vec2, to: Vec2) { @pick.chalk(@sewage.muck.berg, from, to) }
+
+pub fn Sewer.chalk_cells(edit self, cells: [Cell]) {
+  for cell in cells { @pick.mark(@sewage.muck.berg, cell) }
+}
 
 pub fn Sewer.step(edit self) {
   @steps += 1

@@ -49,7 +49,7 @@ test "a long chunk jams the bend, and sets there" {
   run(edit sewer, 1)
   expect sewer.chunks.by_number.all((_, chunk) => not chunk.will_fit)
 
-  run(edit sewer, 25)
+  run(edit sewer, 35)
   berg = sewer.sewage.muck.berg
   expect berg.loose.size < 70
   hard = List.filled_by(berg.stuck.size, cell => cell).filter(cell => berg.stuck[cell].fat >= 10)
@@ -86,6 +86,6 @@ test "left alone, the fatberg grows and the water climbs to the street" {
   run(edit sewer, 30)
   expect sewer.flooded_seconds == 0
 
-  run(edit sewer, 90)
+  run(edit sewer, 130)
   expect sewer.is_flooding() and sewer.sewage.muck.tally().stuck > at_first + 200
 }

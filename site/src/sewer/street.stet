@@ -7,6 +7,8 @@ pub table Street | title: Str {
   tallow_row     | "Tallow Row"
 }
 
+pub fn Street.next(self) -> Street { Street.all[(Int(self) + 1) % Street.all.size] }
+
 // A fatberg that's there when work begins. It reaches `reach` cells each way from its middle, and
 // grows `thickness` cells out from the wall at its thickest. The water has `gap` cells to get
 // through.
@@ -54,12 +56,12 @@ pub fn Street.rings(self) -> List<Ring> {
       ring(92, 37, 7.2),
       ring(110, 39.5, 5.5),
       ring(118, 43, 4.2),
-      ring(120, 48.5, 3.2),
+      ring(120, 48.5, 3.4),
       ring(117, 53.5, 4.2),
       ring(108, 56, 5),
       ring(86, 57, 5),
-      ring(72, 61.5, 4),
-      ring(62, 61.5, 4),
+      ring(72, 59.8, 4),
+      ring(62, 60, 4),
       ring(48, 58.5, 5),
       ring(24, 59, 5),
     ]

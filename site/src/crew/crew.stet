@@ -1,0 +1,68 @@
+// A crew that does the work while the player watches. It has the player's tools and nothing more.
+import shading { Vec2, direction }
+import ../rules/grid { Cell }
+import ../sewer/grease { soft_lump }
+import ../sewer/layout { middle_of, street_level }
+import ../sewer/sewer { Sewer, step_seconds }
+import ./cuts
+
+const pause_seconds: F32 = 0.3
+const spray_seconds: F32 = 1.5
+
+// A flush would flood the street if the water were any higher than this.
+const safe_level = street_level + 15
+
+// `busy_seconds` is how long it will be until the crew looks for more to do. `spot` is where it's
+// working.
+pub type Crew { pub readonly spot: Vec2, is_spraying: Bool = false, busy_seconds: F32 = 0 }
+
+pub fn Crew.new(spot: Vec2) -> Crew { Crew { spot } }
+
+pub fn Crew.work(edit self, edit sewer: Sewer) {
+  tend_gate(edit sewer)
+  if sewer.pick.marks.first() is some(cell) {
+    @spot = middle_of(cell)
+  } else {
+    @busy_seconds -= step_seconds
+  }
+
+  if @busy_seconds < 0 { @find_work(edit sewer) }
+  sewer.spray_at = if @is_spraying { @spot + direction(sewer.seconds() * 5) * 1.5 } else { none }
+}
+
+fn Crew.find_work(edit self, edit sewer: Sewer) {
+  (@is_spraying, @busy_seconds) = (false, pause_seconds)
+  if jammed_chunk(sewer) is some(cells) { return sewer.chalk_cells(cuts.halving(cells)) }
+
+  berg = sewer.sewage.muck.berg
+  slab = cuts.best_slab(berg) else return
+  is_soft =
+    slab.edge.all(cell => berg.stuck[cell].fat <= soft_lump + 1 and berg.stuck[cell].fiber == 0)
+  if is_soft and slab.edge.first() is some(cell) and middle_of(cell) != @spot {
+    (@spot, @is_spraying, @busy_seconds) = (middle_of(cell), true, spray_seconds)
+  } else {
+    sewer.chalk_cells(slab.edge)
+  }
+}
+
+fn jammed_chunk(sewer: Sewer) -> List<Cell>? {
+  for number, chunk in sewer.chunks.by_number {
+    if chunk.motion.idle_seconds < (if chunk.will_fit { F32(5) } else { 1 }) { continue }
+    cells =
+      sewer.sewage.muck.berg.loose.filter(piece => piece.chunk == number).map(piece => piece.cell)
+    if not cells.is_empty() { return cells }
+  }
+
+  none
+}
+
+// Saves up a flush whenever there's room for one, and lets it go when the cistern is full.
+fn tend_gate(edit sewer: Sewer) {
+  if sewer.gate.is_shut {
+    sewer.gate.is_shut = sewer.flush_saved() < 0.95
+  } else {
+    is_needed = sewer.chunks.by_number.any((_, chunk) => chunk.motion.idle_seconds > 2)
+    sewer.gate.is_shut =
+      is_needed and sewer.manhole_level > safe_level and sewer.flush_saved() < 0.5
+  }
+}
