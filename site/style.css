@@ -56,3 +56,30 @@ canvas { position: absolute; inset: 0; width: 100%; height: 100%; touch-action: 
 .stuck { --tone: var(--stuck); }
 .hauled { --tone: var(--hauled); }
 .gone { --tone: var(--gone); }
+
+.street-sign, .advice, .cleared {
+  position: absolute;
+  border-radius: 0.6rem;
+  background: rgb(20 15 14 / 85%);
+}
+
+.street-sign { top: 0.6rem; left: 0.6rem; display: flex; align-items: center; gap: 0.25rem; padding: 0.2rem; }
+.street-sign select { width: auto; border-color: transparent; background-color: transparent; font: 700 1rem var(--font-heading); }
+.clock { min-width: 5.5rem; color: var(--muted-foreground); font-size: 0.85rem; font-variant-numeric: tabular-nums; }
+
+.advice, .cleared { inset: auto 0 0.75rem; width: fit-content; max-width: calc(100% - 3.5rem); margin: 0 auto; }
+.advice { padding: 0.4rem 0.9rem; text-align: center; pointer-events: none; }
+.urgent { background: rgb(150 24 18 / 92%); }
+
+.cleared { display: flex; flex-wrap: wrap; align-items: center; gap: 0.5rem 1.5rem; padding: 0.6rem 1rem; }
+.cleared h2 { margin: 0; color: var(--primary-text); }
+.cleared p { margin: 0; }
+
+.help ul { display: grid; gap: 0.5rem; margin: 0; }
+.help b { color: var(--primary-text); }
+
+@media (max-width: 480px) {
+  .tools { flex: 1 1 100%; flex-wrap: nowrap; }
+  .tools button { padding-inline: 0.55rem; }
+  .gate { flex: 1; min-width: 0; }
+}

@@ -3,27 +3,19 @@ import browser
 import gpu
 import graphics
 import shading { vec2 }
-import widgets/shortcuts { Command }
 import widgets/tooltips
 import ./controls
 import ./draw/picture { Painter }
-import ./game { Game, Order }
+import ./game { Game }
+import ./notices { Notices }
 import ./panel { Panel }
 import ./sewer/sewer { step_seconds }
 
 // The gauges are easier to read if they don't change on every frame.
 const report_milliseconds = 200.0
 
-const commands: List<Command<Order>> = [
-  Command { id: :choose(:pick), label: "Take the pick", keys: "1" },
-  Command { id: :choose(:jet), label: "Take the jet", keys: "2" },
-  Command { id: :swing_gate, label: "Shut or open the gate", keys: "g" },
-  Command { id: :call_crew, label: "Call or dismiss the crew", keys: "c" },
-]
-
 var screen: HTMLCanvasElement? = none
 var has_gpu: Bool? = none
-var keys = shortcuts.Listener()
 
 // A browser may take its GPU away, as after a long sleep, and then have none for a while.
 task find_gpu {
@@ -75,10 +67,7 @@ task play {
 }
 
 view Page() {
-  <main
-    class="dark"
-    on.keydown={if @keys.press(event, commands) is some(order) { controls.send(order) }}
-  >
+  <main class="dark" on.keydown={controls.press_key(event)}>
     <div class="scene">
       <canvas
         role="img"
@@ -91,6 +80,7 @@ view Page() {
         on.wheel={controls.turn_wheel(event)}
         on.contextmenu={event.prevent_default()}
       ></canvas>
+      if controls.report is some(report) { <Notices report={report}/> }
       if @has_gpu == false { <p class="no-gpu">"This page needs WebGPU."</p> }
     </div>
     if controls.report is some(report) { <Panel report={report}/> }

@@ -1,13 +1,22 @@
 // What passes between the page and the game: orders one way, and a report the other.
 import shading { Vec2, vec2 }
 import extra/gestures
+import widgets/shortcuts { Command }
 import ./game { Order, Report }
 import ./viewport { Viewport }
+
+pub const commands: List<Command<Order>> = [
+  Command { id: :choose(:pick), label: "Take the pick", keys: "1" },
+  Command { id: :choose(:jet), label: "Take the jet", keys: "2" },
+  Command { id: :swing_gate, label: "Shut or open the gate", keys: "g" },
+  Command { id: :call_crew, label: "Call or dismiss the crew", keys: "c" },
+]
 
 pub var report: Report? = none
 pub var viewport = Viewport()
 
 var orders: List<Order> = []
+var keys = shortcuts.Listener()
 var pointers = gestures.Pointers.new()
 
 // Whether the pointer that's down is using a tool, and not moving the view.
@@ -18,6 +27,10 @@ pub fn send(order: Order) { @orders.push(order) }
 pub fn take_orders() -> List<Order> { @orders.take() }
 
 pub fn publish(latest: Report) { @report = latest }
+
+pub fn press_key(event: KeyEvent) {
+  if @keys.press(event, commands) is some(order) { send(order) }
+}
 
 // One finger, or the main button, uses the tool. Two fingers, or another button, move the view.
 pub fn press(event: PointerEvent) {

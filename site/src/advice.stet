@@ -1,0 +1,42 @@
+// The words that tell the player how things stand.
+import ./game { Outcome, Report }
+import ./sewer/day { Day }
+
+const forecast_hours: F32 = 4
+
+// The one thing that the player most needs to know.
+pub fn advice(report: Report) -> Str {
+  if report.is_flooding {
+    return "The street is flooding! Cut a way through for the water."
+  }
+
+  if report.is_jammed {
+    return "That red chunk is too big to get away. Cut it up before it sets."
+  }
+
+  if report.is_gate_shut and report.flush_saved > 0.95 { return "The cistern is full. Flush!" }
+  if report.day.rain() > 0 { return "Storm water is pouring in." }
+  if report.day.hours_to_storm() < forecast_hours { return "A storm is coming. Make room for it." }
+  if report.has_crew {
+    "The crew is at work. Touch the sewer to take over."
+  } else {
+    report.tool.hint
+  }
+}
+
+pub fn clock(day: Day) -> Text {
+  minutes = (day.hours * 60).to_int_clamped()
+  "Day {minutes / 1440 + 1}, {(minutes / 60 % 24).zero_pad(2)}:{(minutes % 60 / 10 * 10).zero_pad(2)}"
+}
+
+pub fn summary(outcome: Outcome) -> Text {
+  flooded = outcome.flooded_seconds.ceil().to_int_clamped()
+  street = if flooded == 0 {
+    "The street stayed dry."
+  } else {
+    "The street was flooded for {flooded.with_noun("second", "seconds")}."
+  }
+
+  seconds = outcome.seconds.to_int_clamped()
+  "It took {seconds / 60}:{(seconds % 60).zero_pad(2)}, and {outcome.chunks.with_noun("chunk", "chunks")} got away. {street}"
+}

@@ -1,0 +1,23 @@
+import ./game { Game }
+
+test "the clock counts days and tens of minutes" {
+  expect clock(Day { hours: 10 }) == "Day 1, 10:00"
+  expect clock(Day { hours: 49.6 }) == "Day 3, 01:30"
+}
+
+test "the summary gives the time, the chunks and the flooding" {
+  expect summary(Outcome { seconds: 125.5, flooded_seconds: 0, chunks: 1 })
+    == "It took 2:05, and 1 chunk got away. The street stayed dry."
+  expect summary(Outcome { seconds: 59, flooded_seconds: 6.2, chunks: 14 })
+    == "It took 0:59, and 14 chunks got away. The street was flooded for 7 seconds."
+}
+
+test "the most urgent advice comes first" {
+  calm = Game(:dripping_lane, 1).report()
+  expect advice(calm) == calm.tool.hint
+  expect advice(Report { ..calm, day: Day { hours: 23 } }).starts_with("A storm is coming")
+  expect advice(Report { ..calm, day: Day { hours: 28 } }).starts_with("Storm water")
+  expect advice(Report { ..calm, is_gate_shut: true, flush_saved: 1 }).ends_with("Flush!")
+  expect advice(Report { ..calm, is_jammed: true }).starts_with("That red chunk")
+  expect advice(Report { ..calm, is_jammed: true, is_flooding: true }).starts_with("The street is")
+}

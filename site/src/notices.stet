@@ -1,0 +1,86 @@
+// What's written over the scene: the street's name, advice, help, and the news that it's clear.
+import icons { Icon }
+import widgets/dialog
+import widgets/shortcuts
+import ./advice { advice, clock, summary }
+import ./controls
+import ./game { Outcome, Report, clear_percent }
+import ./sewer/street { Street }
+
+pub view Notices(report: Report) {
+  var is_helping = false
+
+  <header class="street-sign">
+    <select aria-label="Street" value={report.street} on.change={controls.send(:begin(value))}>
+      for street in Street.all { <option value={street.name}>{street.title}</option> }
+    </select>
+    <span class="clock">{clock(report.day)}</span>
+    <button
+      class="icon ghost"
+      aria-label="Start again"
+      data-tip="Start again"
+      on.click={controls.send(:begin(report.street))}
+    >
+      <Icon name={icons.rotate_ccw}/>
+    </button>
+    <button
+      class="icon ghost"
+      aria-label="How to play"
+      data-tip="How to play"
+      on.click={@is_helping = true}
+    >
+      <Icon name={icons.info}/>
+    </button>
+  </header>
+  if report.outcome is some(outcome) {
+    <Cleared street={report.street} outcome={outcome}/>
+  } else {
+    <p class="advice" class.urgent={report.is_flooding or report.is_jammed} role="status">
+      {advice(report)}
+    </p>
+  }
+  if @is_helping { <Help on.close={@is_helping = false}/> }
+}
+
+// The sewer goes on running behind this, for anyone who'd like to stay and watch.
+view Cleared(street: Street, outcome: Outcome) {
+  <section class="cleared" role="status">
+    <div>
+      <h2>"{street.title} is clear!"</h2>
+      <p>{summary(outcome)}</p>
+    </div>
+    <button class="primary" on.click={controls.send(:begin(street.next()))}>
+      "On to {street.next().title}"
+    </button>
+  </section>
+}
+
+view Help(on.close) {
+  <dialog.Dialog aria-label="How to play" on.close={on.close()}>
+    <div class="stack help">
+      <h1>"Clearing the Fatberg"</h1>
+      <p>
+        "Warm grease from the shops cools onto snagged rags, and the water backs up toward the street. "
+        "Get the fatberg down to {clear_percent}% of its size."
+      </p>
+      <ul>
+        <li>
+          <b>"The pick"</b>
+          " follows the line that you drag. A chunk comes free when its last link to the wall is cut, and floating it out is far quicker than chipping it all."
+        </li>
+        <li><b>"A red chunk"</b>" is too big for the way out. It will jam, and then set again."</li>
+        <li>
+          <b>"The jet"</b>
+          " makes short work of soft yellow fat, and shoves chunks along. It can't cut rag, and what it washes off may settle again."
+        </li>
+        <li>
+          <b>"The gate"</b>
+          " saves up water for a flush, which lifts stranded chunks and scours soft fat."
+        </li>
+      </ul>
+      <p>"Scroll or pinch to zoom. Drag with two fingers, or the right button, to look around."</p>
+      <shortcuts.Sheet commands={controls.commands}/>
+      <button class="primary" on.click={on.close()}>"Back to work"</button>
+    </div>
+  </dialog.Dialog>
+}
