@@ -49,12 +49,13 @@ pub fn stuck_lumps(berg: Berg) -> List<Lump> {
   lumps
 }
 
-// A loose chunk is whiter than stuck fat, or red if it's too big to get away.
+// A loose chunk is whiter than stuck fat, or red if it's too big to get away. It flashes as it
+// comes free.
 pub fn loose_lumps(pieces: [Sighting]) -> List<Lump> {
   pieces.filter(seen => seen.piece.load.fat > 0).map(seen => {
     lump = Lump(seen.at, seen.piece.home, seen.piece.load)
-    tint = if seen.will_fit { rgb(1.12, 1.25, 1.45) } else { rgb(1.15, 0.45, 0.42) }
-    Lump { ..lump, tint }
+    tint = if seen.will_fit { rgb(1.12, 1.3, 1.75) } else { rgb(1.15, 0.45, 0.42) }
+    Lump { ..lump, tint: if seen.is_new { tint * 1.7 } else { tint } }
   })
 }
 

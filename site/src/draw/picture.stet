@@ -10,6 +10,7 @@ import ../sewer/sewer { Sewer }
 import ../sewer/street { Street }
 import ./earth
 import ./fat
+import ./figures
 import ./fixtures
 import ./flotsam
 import ./light
@@ -90,7 +91,9 @@ fn draw_frame(
     light.draw_lamps(edit pass, stage)
     fixtures.draw_underground(edit pass, stage)
     fixtures.draw_skip(edit pass, stage, sewer.sewage.muck.hauled)
+    figures.draw_people(edit pass, stage, sewer.manhole_level)
     draw_muck(edit pass, stage, layers, sewer, pieces)
+    figures.draw_duck(edit pass, stage, sewer.duck)
     pass.fill_with_alpha(
       :alpha,
       pixel => earth.cutaway(stage, map, layers.light, pixel.position_2d()),

@@ -39,16 +39,9 @@ pub fn survey(rings: [Ring]) -> g.Texture {
     rgba(max(tunnel, layout.chamber_clearance(at)), layout.drain_clearance(at), tunnel, 1)
   }))
 
-  g.create_texture_by_drawing(
-    columns,
-    rows,
-    transparent,
-    (edit pass) => pass.fill_with_alpha(
-      :replace,
-      pixel => clearances.items().get(pixel.row() * columns + pixel.column()) else transparent,
-    ),
-    sampler: g.Sampler { repeats: false, srgb: false, mipmaps: false },
-  )
+  map = g.create_writable_texture(columns, rows)
+  map.fill((column, row) => clearances.items().get(row * columns + column))
+  map
 }
 
 // Reads the map, which has solid ground beneath it.

@@ -12,7 +12,7 @@ import ./passage
 import ./sewage { Sewage }
 
 // `will_fit` says whether it's small enough for every gap between here and the outlet.
-pub type Chunk { pub readonly motion: Motion, pub readonly will_fit: Bool }
+pub type Chunk { pub readonly motion: Motion, pub readonly will_fit: Bool, age: F32 = 0 }
 
 // A chunk that has been counted as past the outlet, and is only there to be watched.
 pub type Runaway { pub readonly pieces: List<Piece>, offset: Vec2, velocity: Vec2 }
@@ -35,6 +35,7 @@ pub fn Chunks.step(edit self, edit sewage: Sewage, seconds: F32) {
       }
     }
 
+    @by_number[number].age += seconds
     edit motion = @by_number[number].motion
     motion.step(edit sewage.muck, sewage.water.flow, number, cells, seconds)
     if motion.idle_seconds > setting_seconds and sewage.muck.set_chunk(number) { continue }
@@ -70,18 +71,18 @@ pub fn Chunks.clog(self, edit openness: List<F32>, berg: Berg) {
 }
 
 // A piece of a chunk, and where it appears to be, which may be between two cells.
-pub data Sighting { piece: Piece, at: Vec2, will_fit: Bool }
+pub data Sighting { piece: Piece, at: Vec2, will_fit: Bool = true, is_new: Bool = false }
 
 pub fn Chunks.sightings(self, berg: Berg) -> List<Sighting> {
   var seen = berg.loose.map(piece => {
     chunk = @by_number.get(piece.chunk)
     at = middle_of(piece.cell) + (chunk?.motion.offset else Vec2.zero())
-    Sighting { piece, at, will_fit: chunk?.will_fit else true }
+    Sighting { piece, at, will_fit: chunk?.will_fit else true, is_new: (chunk?.age else 0) < 0.15 }
   })
 
   for runaway in @runaways {
     for piece in runaway.pieces {
-      seen.push(Sighting { piece, at: middle_of(piece.cell) + runaway.offset, will_fit: true })
+      seen.push(Sighting { piece, at: middle_of(piece.cell) + runaway.offset })
     }
   }
 

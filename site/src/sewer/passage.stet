@@ -3,7 +3,9 @@
 import ../rules/berg { Berg }
 import ../rules/grid { Direction, cell_count }
 import ../rules/ground { Plan, is_by_wall }
+import ./layout { drain_clearance, middle_of }
 
+const in_drain: F32 = 0.9
 const beside_brick: F32 = 0.99
 const beside_fat: F32 = 0.978
 const through_rag: F32 = 0.92
@@ -13,6 +15,7 @@ pub fn when_clean(plan: Plan) -> List<F32> {
   List.filled_by(cell_count, cell => match plan[cell] {
     :wall => F32(0)
     :tunnel if is_by_wall(plan, cell) => beside_brick
+    :waterway if drain_clearance(middle_of(cell)) > 0 => in_drain
     else => 1
   })
 }

@@ -5,6 +5,7 @@ import ../rules/grid { Cell }
 import ./chunks { Chunks }
 import ./day { Day }
 import ./dice { Dice }
+import ./duck { Duck }
 import ./gate { Gate }
 import ./grease
 import ./inflow
@@ -25,6 +26,7 @@ pub type Sewer {
   pub readonly street: Street,
   pub readonly sewage: Sewage,
   pub readonly chunks: Chunks = Chunks(),
+  pub readonly duck: Duck = Duck(),
   pub pick: Pick = Pick(),
   pub readonly jet: Jet = Jet(),
   pub spray_at: Vec2? = none,
@@ -66,7 +68,9 @@ pub fn Sewer.step(edit self) {
   day = @day()
   inflow.pour_in(edit @sewage, edit @dice, day, step_seconds)
   @work_tools()
-  @sewage.water.step(@openness(), step_seconds)
+  openness = @openness()
+  @sewage.water.step(openness, step_seconds)
+  @duck.step(@sewage.water.flow, openness, step_seconds)
   grease.step(edit @sewage, edit @dice, step_seconds)
   @chunks.step(edit @sewage, step_seconds)
   @sewage.drain()

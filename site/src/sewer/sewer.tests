@@ -89,3 +89,12 @@ test "left alone, the fatberg grows and the water climbs to the street" {
   run(edit sewer, 130)
   expect sewer.is_flooding() and sewer.sewage.muck.tally().stuck > at_first + 200
 }
+
+test "the duck sails through a clean sewer, and comes back at the inlet" {
+  var sewer = clean_sewer(:dripping_lane)
+  while sewer.duck.body.at.y < layout.river_level and sewer.seconds() < 45 { sewer.step() }
+  expect sewer.duck.body.at.y >= layout.river_level
+
+  run(edit sewer, 4)
+  expect sewer.duck.body.at.y < cistern.bottom + 1
+}

@@ -44,7 +44,7 @@ inline fn Drop.steer(edit self, velocity: Vec2, seconds: F32) {
 
 // Moves along one axis at a time, so that a drop can't slip between two cells that meet at a
 // corner.
-inline fn Drop.slide(edit self, shift: Vec2, openness: [F32]) {
+pub inline fn Drop.slide(edit self, shift: Vec2, openness: [F32]) {
   here = cell_under(@at)
   if openness[here] == 0 {
     @at = @at.mix(nearest_way_out(here, openness) else @at, 0.3)
