@@ -63,3 +63,31 @@ test "a press takes the tools back from the crew" {
   game.obey(:press(vec2(10, 10)))
   expect not game.report().has_crew and game.sewer.pick.marks.is_empty()
 }
+
+test "no place is too far out to point at, with either tool" (tool: Tool, x: i16, y: i16) {
+  set_time_limit(120s)
+  var game = Game(:dripping_lane, 1)
+  for order in [
+    Order.choose(tool),
+    :press(vec2(F32(x), F32(y)) / 100),
+    :point(vec2(F32(y), F32(x)) / 200),
+  ] {
+    game.obey(order)
+    for _ in 0..3 { game.step() }
+  }
+
+  expect game.sewer.sewage.water.drops.size == game.sewer.sewage.muck.afloat.size
+}
+
+test "through a shift, each drop has a load and stays out of the walls" {
+  var game = Game(:lard_street, 2)
+  game.obey(:call_crew)
+  for _ in 0..30 {
+    run(edit game, 1)
+    sewage = game.sewer.sewage
+    expect sewage.water.drops.size == sewage.muck.afloat.size
+    expect sewage.water.drops.all(
+      drop => sewage.muck.berg.plan[layout.cell_under(drop.at)] != :wall
+    )
+  }
+}

@@ -121,3 +121,65 @@ test "a chunk can set against a wall, but not in open water" {
   expect berg.set_chunk(chunk)
   expect berg.loose.is_empty() and berg.stuck[cell_at(4, 2)] == lump
 }
+
+// ## Against a slow model
+// The proofs don't say that separate chunks get separate numbers, or that muck which is stuck
+// between cuts always has a hold. These tests do.
+
+type Column = Int where 1 <= it <= 7
+type Row = Int where 1 <= it <= 5
+type Act = lay(Column, Row) | cut(Column, Row) | shove(Column, Row, Direction) | set(Column, Row)
+
+const cave = """
+  #########
+  #..o....#
+  #.ooooo.#
+  #.o~ooo.#
+  #.ooo.o.#
+  #.......#
+  #########
+  """
+
+// Adds neighbors to a group until there are no more.
+fn grown(take group: List<Int>, among: [Int]) -> List<Int> {
+  while among.first_where(cell => not group.has(cell) and group.any(other => touch(cell, other)))
+      is some(cell) {
+    group.push(cell)
+  }
+
+  group.sorted()
+}
+
+fn touch(a: Int, b: Int) -> Bool { (a % 128 - b % 128).abs() + (a / 128 - b / 128).abs() == 1 }
+
+fn perform(edit berg: Berg, act: Act) {
+  match act {
+    :lay(column, row) => _ = berg.stick(cell_at(column, row), lump)
+    :cut(column, row) => _ = berg.cut(cell_at(column, row), everything)
+    :shove(column, row, way) => _ = berg.move_chunk(chunk_near(berg, column, row), way)
+    :set(column, row) => _ = berg.set_chunk(chunk_near(berg, column, row))
+  }
+}
+
+fn chunk_near(berg: Berg, column: Int, row: Int) -> Int {
+  berg.loose.min_by(piece => (piece.cell - cell_at(column, row)).abs())?.chunk else -1
+}
+
+test "whatever is done, stuck muck has a hold and each chunk is in one piece" (
+  acts: [Act; 12],
+  starts_loose: Bool,
+) {
+  var berg = berg_of(cave)
+  if starts_loose { perform(edit berg, :cut(3, 1)) }
+  for act in acts {
+    perform(edit berg, act)
+    stuck = List.filled_by(cell_at(0, 7), cell => cell).filter(cell => berg.is_stuck(cell))
+    on_wall = stuck.filter(cell => cell % 128 is 1 | 7 or cell / 128 is 1 | 5)
+    expect grown(on_wall, stuck) == stuck
+
+    for piece in berg.loose {
+      cells = berg.loose.filter(other => other.chunk == piece.chunk).map(other => Int(other.cell))
+      expect grown([piece.cell], cells) == cells.sorted()
+    }
+  }
+}

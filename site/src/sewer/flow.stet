@@ -1,7 +1,7 @@
 // Keeps water from being squashed. The drops lend their velocities to a grid, the grid finds the
 // pressure that makes as much leave each cell as enters it, and the drops take the change back.
 // This is the FLIP method, from Zhu and Bridson's "Animating Sand as a Fluid".
-import shading { Vec2, mix, vec2 }
+import shading { Vec2, clamp, mix, vec2 }
 import ../rules/grid { Cell, cell_count, columns, rows }
 
 // In cells a second, each second.
@@ -13,6 +13,10 @@ pub const drops_per_cell: F32 = 3
 // Each step starts from the last one's pressures, so a few rounds are enough.
 const solver_rounds = 16
 const over_relaxation: F32 = 1.6
+
+// That's more than the deepest water needs. An overfull pocket that's sealed in fat would otherwise
+// gain pressure for ever, and explode when it was cut open.
+const most_pressure: F32 = 80
 
 // How quickly drops that are too crowded or too sparse are brought back to their usual spacing.
 const stiffness: F32 = 5
@@ -199,6 +203,6 @@ fn relax(edit pressure: List<F32>, equations: [Equation]) {
       + it.down * pressure[it.cell + columns]
 
     // Water can't pull, or it would hang from the roof.
-    pressure[it.cell] = max(mix(pressure[it.cell], wanted, over_relaxation), 0)
+    pressure[it.cell] = clamp(mix(pressure[it.cell], wanted, over_relaxation), 0, most_pressure)
   }
 }

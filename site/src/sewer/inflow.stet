@@ -4,7 +4,7 @@ import ../rules/load { Load }
 import ./day { Day }
 import ./dice { Dice }
 import ./flow { drops_per_cell }
-import ./layout { Building, cell_under }
+import ./layout { Building }
 import ./sewage { Sewage }
 import ./water { Drop }
 
@@ -36,7 +36,7 @@ pub fn pour_in(edit sewage: Sewage, edit dice: Dice, day: Day, seconds: F32) {
       luck: dice.roll(),
     }
 
-    admit(edit sewage, drop, Load { fat: dice.about(0.03), fiber: dice.about(0.002) })
+    sewage.admit(drop, Load { fat: dice.about(0.03), fiber: dice.about(0.002) })
   }
 
   for building in Building.all {
@@ -45,7 +45,7 @@ pub fn pour_in(edit sewage: Sewage, edit dice: Dice, day: Day, seconds: F32) {
     for _ in 0..dice.about(day.bustle(building) * drain_flow * drops_per_cell * seconds) {
       at = vec2(building.drain, 20) + dice.scatter(0.6)
       drop = Drop { at, velocity: vec2(0, 2), warmth: waste.warmth, luck: dice.roll() }
-      admit(edit sewage, drop, Load { fat: dice.about(waste.fat), fiber: dice.about(waste.fiber) })
+      sewage.admit(drop, Load { fat: dice.about(waste.fat), fiber: dice.about(waste.fiber) })
     }
   }
 }
@@ -57,9 +57,4 @@ fn warm_pipe(edit sewage: Sewage, building: Building, warmth: F32) {
     is_in_pipe = (drop.at.x - building.drain).abs() < 1 and layout.street_level < drop.at.y < 31
     if is_in_pipe { drop.warmth = max(drop.warmth, warmth) }
   }
-}
-
-// A pipe that's backed up can't force any more in.
-fn admit(edit sewage: Sewage, drop: Drop, load: Load) {
-  if sewage.water.flow.fullness(cell_under(drop.at)) < 1.5 { sewage.pour(drop, load) }
 }

@@ -78,7 +78,7 @@ pub fn Jet.step(self, edit sewage: Sewage, edit chunks: Chunks, edit dice: Dice,
   if not @is_spraying or not is_open(sewage.muck.berg, cell_under(@nozzle)) { return }
   if dice.chance(drops_sprayed * seconds) {
     velocity = @heading * speed + dice.scatter(3)
-    sewage.pour(Drop { at: @nozzle, velocity, foam: 1, luck: dice.roll() })
+    sewage.admit(Drop { at: @nozzle, velocity, foam: 1, luck: dice.roll() })
   }
 
   if not dice.chance(bites * seconds) { return }

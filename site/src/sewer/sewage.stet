@@ -19,6 +19,11 @@ pub fn Sewage.pour(edit self, drop: Drop, load: Load = Load {}) -> ignorable Siz
   @water.drops.size - 1
 }
 
+// Pours a drop unless its cell is too full, since a pipe that's backed up can't force any more in.
+pub fn Sewage.admit(edit self, drop: Drop, load: Load = Load {}) {
+  if @water.flow.fullness(layout.cell_under(drop.at)) < 1.5 { @pour(drop, load: load) }
+}
+
 // Removes the drops that have reached the river, or have run off along the street.
 pub fn Sewage.drain(edit self) {
   for index in reverse 0..@water.drops.size {
