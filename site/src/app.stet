@@ -46,7 +46,7 @@ task play {
     }
 
     // Steps are all the same length. A slow machine gets slow motion, and not ever longer frames.
-    unspent = min(unspent + elapsed, 2.25 * step_seconds)
+    unspent = min(unspent + elapsed, 3.25 * step_seconds)
     while unspent >= step_seconds {
       game.step()
       unspent -= step_seconds

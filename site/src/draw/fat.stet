@@ -54,7 +54,7 @@ pub fn stuck_lumps(berg: Berg) -> List<Lump> {
 pub fn loose_lumps(pieces: [Sighting]) -> List<Lump> {
   pieces.filter(seen => seen.piece.load.fat > 0).map(seen => {
     lump = Lump(seen.at, seen.piece.home, seen.piece.load)
-    tint = if seen.will_fit { rgb(1.12, 1.3, 1.75) } else { rgb(1.15, 0.45, 0.42) }
+    tint = if seen.will_fit { rgb(1.12, 1.3, 1.75) } else { rgb(1.05, 0.2, 0.26) }
     Lump { ..lump, tint: if seen.is_new { tint * 1.7 } else { tint } }
   })
 }

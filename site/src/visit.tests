@@ -1,0 +1,67 @@
+// Helps a test to play the page, and to look at its picture. Places are in cells.
+import test_tabs { BrowserTab, TestColor, css, open_blank_tab, wait }
+
+// The canvas is drawn only when a test looks, since a software GPU is slow.
+pub fn open_sewer() -> BrowserTab {
+  tab = open_blank_tab()
+  tab.add_gpu()
+  tab.resize(896, 640)
+  tab.set_frame_rate(30)
+  tab.visit("/")
+  tab.set_gpu_drawing(false)
+  wait(300ms)
+  tab
+}
+
+pub fn look(tab: BrowserTab) {
+  tab.set_gpu_drawing(true)
+  wait(67ms)
+  tab.set_gpu_drawing(false)
+}
+
+// The world is 128 cells by 72, and is centered on the canvas.
+pub fn pixel_of(tab: BrowserTab, x: F64, y: F64) -> (F64, F64) {
+  box = tab.bounding_box(css("canvas"))
+  scale = min(box.width / 128.0, box.height / 72.0)
+  (box.width / 2.0 + (x - 64.0) * scale, box.height / 2.0 + (y - 36.0) * scale)
+}
+
+pub fn point(tab: BrowserTab, x: F64, y: F64) {
+  (left, top) = pixel_of(tab, x, y)
+  tab.point_at(css("canvas"), left, top)
+}
+
+pub fn drag(tab: BrowserTab, path: [(F64, F64)]) {
+  point(tab, path[0].0, path[0].1)
+  tab.pointer_down()
+  for (x, y) in path { point(tab, x, y) }
+  tab.pointer_up()
+}
+
+pub type Hue = dark | white | red | orange | yellow | cream | teal | blue | other
+
+pub fn hue_at(tab: BrowserTab, x: F64, y: F64) -> Hue {
+  (left, top) = pixel_of(tab, x, y)
+  hue_of(tab.color_at(css("canvas"), left, top))
+}
+
+// Whether a hue is anywhere along a row, which is how a thing that moves is found.
+pub fn row_has(tab: BrowserTab, hue: Hue, from: Int, to: Int, y: F64) -> Bool {
+  any x in from..=to { hue_at(tab, F64(x), y) == hue }
+}
+
+fn hue_of(color: TestColor) -> Hue {
+  (r, g, b) = (Int(color.r), Int(color.g), Int(color.b))
+  if max(r, max(g, b)) < 105 and g < r + 25 { return :dark }
+  if min(r, min(g, b)) > 205 { return :white }
+  if r > 150 and g * 100 < r * 50 { return :red }
+  if r > 200 and g * 100 > r * 75 and b < 75 { return :yellow }
+  if r > 120 and g * 100 < r * 75 and b < g { return :orange }
+  if r > 140 and r > g and g > b + 12 { return :cream }
+  if g > r + 25 and (g - b).abs() < 25 { return :teal }
+  if b > r + 40 { :blue } else { :other }
+}
+
+pub fn number_in(tab: BrowserTab, selector: Str) -> Int {
+  tab.texts(css(selector))[0].replace(",", "").to_int() else panic("it isn't a number")
+}
