@@ -17,6 +17,7 @@ pub type Berg {
     takes_chunks(@plan, piece.cell) and @stuck[piece.cell].is_empty()
   }
   claim are_apart(@loose)
+  claim every method { @plan == old @plan }
   // Only a cut can take away stuck muck.
   claim every method except [cut, cut_stuck, release] {
     every cell in 0..cell_count {
@@ -66,9 +67,31 @@ pub fn Berg.load_at(self, cell: Cell) -> Load {
   @loose.first_where(piece => piece.cell == cell)?.load else @stuck[cell]
 }
 
+// Of the muck that a cut has `left`, all that a chain of muck joins to the wall stays as it is, and
+// none of the rest is stuck any more.
+spec fn is_what_holds(plan: Plan, left: [Load], stuck: [Load]) -> Bool {
+  every cell in 0..cell_count {
+    stuck[cell] == if is_joined(filled(left), by_wall(plan), cell) { left[cell] } else { Load {} }
+  }
+}
+
 // Takes a bite out of whatever is in a cell, and returns it.
 pub fn Berg.cut(edit self, cell: Cell, bite: Load) -> Load {
+  spec left = (old @stuck).with_item_at(cell, (old @stuck)[cell].without(bite))
+
   claim @fat() == old @fat() - result.fat
+  claim if (old self).is_stuck(cell) {
+    is_what_holds(@plan, left, @stuck)
+  } else {
+    @stuck == old @stuck
+  }
+
+  // Nothing falls off a wall that it's touching, unless it's cut itself.
+  claim every c in 0..cell_count {
+    if c != cell and is_by_wall(@plan, c) { @stuck[c] == (old @stuck)[c] }
+  } by {
+    chains.root_is_joined(filled(left), by_wall(@plan), c)
+  }
 
   if @is_stuck(cell) { @cut_stuck(cell, bite) } else { @cut_loose(cell, bite) }
 }
@@ -78,11 +101,7 @@ fn Berg.cut_stuck(edit self, cell: Cell, bite: Load) -> Load {
   spec left = (old @stuck).with_item_at(cell, (old @stuck)[cell].without(bite))
 
   claim @fat() == old @fat() - result.fat
-
-  // Muck stays where it is if a chain of muck still joins it to the wall. Otherwise it comes free.
-  claim every c in 0..cell_count {
-    @stuck[c] == if is_joined(filled(left), by_wall(@plan), c) { left[c] } else { Load {} }
-  }
+  claim is_what_holds(@plan, left, @stuck)
 
   removed = @stuck[cell].remove(bite)
   prove @stuck == left
@@ -91,11 +110,8 @@ fn Berg.cut_stuck(edit self, cell: Cell, bite: Load) -> Load {
 }
 
 fn Berg.release(edit self) {
-  claim @fat() == old @fat() and @plan == old @plan
-  claim every c in 0..cell_count {
-    @stuck[c]
-      == if is_joined(filled(old @stuck), by_wall(@plan), c) { (old @stuck)[c] } else { Load {} }
-  }
+  claim @fat() == old @fat()
+  claim is_what_holds(@plan, old @stuck, @stuck)
 
   held = chains.joined(filled(@stuck), by_wall(@plan))
   chunk = @next_chunk

@@ -7,7 +7,7 @@ spec fn has_roots(members: [Bool], roots: [Bool], reached: [Bool]) -> Bool {
   }
 }
 
-proof fn root_is_joined(members: [Bool], roots: [Bool], cell: Cell) {
+pub proof fn root_is_joined(members: [Bool], roots: [Bool], cell: Cell) {
   require members.size == cell_count and roots.size == cell_count
   require members[cell] and roots[cell]
   claim is_joined(members, roots, cell)
