@@ -80,7 +80,7 @@ pub fn plan(rings: [Ring]) -> Plan { List.filled_by(cell_count, cell => ground_a
 
 fn ground_at(rings: [Ring], cell: Cell) -> Ground {
   at = middle_of(cell)
-  is_on_rim = column_of(cell) is 0 | 127 or row_of(cell) is 0 | 71
+  is_on_rim = not (0 < column_of(cell) < columns - 1 and 0 < row_of(cell) < rows - 1)
   if is_on_rim { return :wall }
   if outfall.clearance(at) > 0 { return :outlet }
   if tunnel_clearance(rings, at) > 0 { return :tunnel }

@@ -37,13 +37,14 @@ pub type Sewer {
   steps: Int = 0,
   dice: Dice,
   clean_openness: List<F32>,
+  openness: List<F32>,
 }
 
 pub fn Sewer.new(street: Street, seed: Int) -> Sewer {
   var dice = Dice(seed)
   sewage = opening.fill(street, edit dice)
   clean_openness = passage.when_clean(sewage.muck.berg.plan)
-  Sewer { street, sewage, dice, clean_openness }
+  Sewer { street, sewage, dice, openness: clean_openness, clean_openness }
 }
 
 pub fn Sewer.seconds(self) -> F32 { F32(@steps) * step_seconds }
@@ -68,9 +69,9 @@ pub fn Sewer.step(edit self) {
   day = @day()
   inflow.pour_in(edit @sewage, edit @dice, day, step_seconds)
   @work_tools()
-  openness = @openness()
-  @sewage.water.step(openness, step_seconds)
-  @duck.step(@sewage.water.flow, openness, step_seconds)
+  @update_openness()
+  @sewage.water.step(@openness, step_seconds)
+  @duck.step(@sewage.water.flow, @openness, step_seconds)
   grease.step(edit @sewage, edit @dice, step_seconds)
   @chunks.step(edit @sewage, step_seconds)
   @sewage.drain()
@@ -84,12 +85,11 @@ fn Sewer.work_tools(edit self) {
   @jet.step(edit @sewage, edit @chunks, edit @dice, step_seconds)
 }
 
-fn Sewer.openness(self) -> List<F32> {
-  var openness = copy @clean_openness
-  passage.add_stuck_muck(edit openness, @sewage.muck.berg)
-  @chunks.clog(edit openness, @sewage.muck.berg)
-  @gate.block(edit openness)
-  openness
+fn Sewer.update_openness(edit self) {
+  @openness.copy_from(@clean_openness)
+  passage.add_stuck_muck(edit @openness, @sewage.muck.berg)
+  @chunks.clog(edit @openness, @sewage.muck.berg)
+  @gate.block(edit @openness)
 }
 
 fn Sewer.read_gauges(edit self) {
