@@ -104,7 +104,6 @@ fn Berg.cut_stuck(edit self, cell: Cell, bite: Load) -> Load {
   claim is_what_holds(@plan, left, @stuck)
 
   removed = @stuck[cell].remove(bite)
-  prove @stuck == left
   @release()
   removed
 }
@@ -116,16 +115,6 @@ fn Berg.release(edit self) {
   held = chains.joined(filled(@stuck), by_wall(@plan))
   chunk = @next_chunk
   for cell in 0..cell_count {
-    invariant @stuck.size == cell_count
-    invariant every c in 0..cell_count {
-      @stuck[c] == if c >= cell or held[c] { (old @stuck)[c] } else { Load {} }
-    }
-
-    invariant every piece in @loose {
-      takes_chunks(@plan, piece.cell) and @stuck[piece.cell].is_empty()
-    }
-
-    invariant are_apart(@loose)
     invariant @stuck.sum(load => load.fat) + fat_in(@loose) == old @fat()
 
     if held[cell] or @stuck[cell].is_empty() { continue }

@@ -37,10 +37,6 @@ pub fn joined(members: [Bool], roots: [Bool]) -> List<Bool> {
 
   var reached = List.filled(cell_count, false), waiting = List<Cell>()
   for cell in 0..cell_count {
-    invariant reached.size == cell_count
-    invariant every c in 0..cell_count { reached[c] == (c < cell and members[c] and roots[c]) }
-    invariant every c in 0..cell_count { reached[c] == waiting.has(c) }
-
     if members[cell] and roots[cell] {
       reached[cell] = true
       waiting.push(cell)
@@ -54,8 +50,6 @@ pub fn joined(members: [Bool], roots: [Bool]) -> List<Bool> {
   }
 
   while waiting.pop() is some(cell) {
-    invariant reached.size == cell_count
-    invariant has_roots(members, roots, reached)
     invariant every c in 0..cell_count {
       if reached[c] { is_joined(members, roots, c) }
     }

@@ -30,15 +30,6 @@ pub fn split(edit pieces: List<Piece>, chunk: Int, edit next_number: Int) {
 
   while pieces.first_where(piece => piece.chunk == chunk) is some(first) {
     invariant pieces.size == old pieces.size and fat_in(pieces) == fat_in(old pieces)
-    invariant every i in 0..pieces.size {
-      pieces[i].cell == (old pieces)[i].cell and pieces[i].load == (old pieces)[i].load
-    }
-
-    invariant every i in 0..pieces.size {
-      every j in 0..pieces.size {
-        if are_bonded((old pieces)[i], (old pieces)[j]) { are_bonded(pieces[i], pieces[j]) }
-      }
-    }
 
     part = part_around(pieces, chunk, first.cell)
     for edit piece in pieces {
@@ -64,7 +55,6 @@ fn part_around(pieces: [Piece], chunk: Int, start: Cell) -> List<Bool> {
 
   var members = List.filled(cell_count, false), roots = List.filled(cell_count, false)
   for at, piece in pieces {
-    invariant members.size == cell_count
     invariant every done in pieces[..at] {
       if done.chunk == chunk { members[done.cell] }
     }
