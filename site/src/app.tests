@@ -1,4 +1,4 @@
-import test_tabs { css, open_blank_tab, wait }
+import test_tabs { BrowserTab, css, open_blank_tab, wait }
 import ./visit { drag, hue_at, look, number_in, open_sewer, pixel_of, point, row_has }
 
 with test_tabs
@@ -45,17 +45,24 @@ test "the pick follows the chalk, and a slab that's too big comes free in red" {
   expect number_in(tab, ".hauled dd") > 50 and number_in(tab, ".floating dd") > 200
 }
 
+// The gate has yellow stripes along its bottom edge.
+fn has_stripes_above(tab: BrowserTab, bottom: F64) -> Bool {
+  any k in 1..7 { hue_at(tab, 23.0, bottom - F64(k) * 0.2) == :yellow }
+}
+
 test "the gate comes down, and the cistern fills behind it" {
   set_time_limit(10m)
   tab = open_sewer()
   look(tab)
   expect hue_at(tab, 23.0, 38.0) == :teal and not row_has(tab, :teal, 16, 19, 29.0)
+  expect has_stripes_above(tab, 35.0) and not has_stripes_above(tab, 42.0)
 
   tab.click("Shut the gate")
   wait(9s)
   expect tab.is_visible("The cistern is full. Flush!")
   look(tab)
   expect hue_at(tab, 23.0, 38.0) != :teal and row_has(tab, :teal, 16, 19, 29.0)
+  expect has_stripes_above(tab, 42.0) and not has_stripes_above(tab, 35.0)
   expect row_has(tab, :orange, 42, 44, 24.0)  // Hot grease is in the chip shop's drain.
 
   tab.press("g")
