@@ -9,7 +9,17 @@ import ./draw/picture { Painter }
 import ./game { Game }
 import ./notices { Notices }
 import ./panel { Panel }
+import ./rules/muck { Muck }
+import ./sewer/opening
+import ./sewer/pick { Pick }
+import ./sewer/sewage { Sewage }
 import ./sewer/sewer { step_seconds }
+
+// Nothing on the page has another way to put fat in the sewer, or to take it out.
+claim never uses Muck.lay except [opening.fill]
+claim never uses Muck.pour except [Sewage.pour]
+claim never uses Muck.drain except [Sewage.drain]
+claim never uses Muck.chip except [Pick.step]
 
 // The gauges are easier to read if they don't change on every frame.
 const report_milliseconds = 200.0

@@ -4,7 +4,7 @@ import ./berg { Berg }
 import ./grid { Cell, Direction }
 import ./ground { Plan }
 import ./load { Load }
-import ./pieces { Piece }
+import ./pieces { Piece, fat_in }
 
 // `afloat` has what each drop of water carries. The last three fields count units of fat.
 pub type Muck {
@@ -19,6 +19,10 @@ pub type Muck {
   claim every method except [pour, lay] { @poured == old @poured }
   // Fat that has left the sewer never comes back.
   claim every method { @hauled >= old @hauled and @past_outlet >= old @past_outlet }
+  // It's hauled out only as a chip or a spill, and passes the outlet only in a drop or a chunk.
+  claim every method except [chip, drain] { @hauled == old @hauled }
+  claim every method except [discharge, drain] { @past_outlet == old @past_outlet }
+  claim every method except [pour, drain, settle, scour] { @afloat == old @afloat }
 
 pub data Tally { floating: Int, stuck: Int, hauled: Int, past_outlet: Int }
 
@@ -30,6 +34,8 @@ pub fn Muck.new(plan: Plan) -> Muck { Muck { berg: Berg(plan) } }
 // A loose chunk counts as floating.
 pub fn Muck.tally(self) -> Tally {
   claim result.floating + result.stuck + result.hauled + result.past_outlet == @poured
+  claim result.stuck == @berg.stuck.sum(load => load.fat)
+  claim result.hauled == @hauled and result.past_outlet == @past_outlet
 
   Tally {
     floating: @afloat.sum(load => load.fat) + @berg.loose.sum(piece => piece.load.fat),
@@ -58,6 +64,15 @@ pub fn Muck.pour(edit self, load: Load) {
 
 // Removes a drop. The last one takes its place in `afloat`.
 pub fn Muck.drain(edit self, drop: Size, exit: Exit) {
+  spec fat = (old @afloat)[drop].fat
+
+  claim @hauled == old @hauled + (if exit == :street { fat } else { 0 })
+  claim @past_outlet == old @past_outlet + (if exit == :outlet { fat } else { 0 })
+  claim @afloat.size == old @afloat.size - 1
+  claim every i, load in @afloat {
+    load == (old @afloat)[if i == drop { Int(@afloat.size) } else { i }]
+  }
+
   load = @afloat.swap_remove(drop)
   match exit {
     :outlet => @past_outlet += load.fat
@@ -67,12 +82,16 @@ pub fn Muck.drain(edit self, drop: Size, exit: Exit) {
 
 // Has a drop leave some of its load in a cell, if it can stick there.
 pub fn Muck.settle(edit self, drop: Size, cell: Cell, wanted: Load) {
+  claim @afloat == (old @afloat).with_item_at(drop, @afloat[drop])
+
   load = @afloat[drop].remove(wanted)
   if not @berg.stick(cell, load) { @afloat[drop].add(load) }
 }
 
 // Has a drop take a bite out of a cell, and carry it off.
 pub fn Muck.scour(edit self, drop: Size, cell: Cell, bite: Load) {
+  claim @afloat == (old @afloat).with_item_at(drop, @afloat[drop])
+
   removed = @berg.cut(cell, bite)
   @afloat[drop].add(removed)
 }
@@ -94,6 +113,8 @@ pub fn Muck.set_chunk(edit self, chunk: Int) -> Bool { @berg.set_chunk(chunk) }
 
 // Lets a chunk go if all of it has reached the outlet, and returns its pieces.
 pub fn Muck.discharge(edit self, chunk: Int) -> List<Piece> {
+  claim @past_outlet == old @past_outlet + fat_in(result)
+
   gone = @berg.discharge(chunk)
   @past_outlet += gone.sum(piece => piece.load.fat)
   gone

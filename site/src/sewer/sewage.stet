@@ -26,11 +26,33 @@ pub fn Sewage.admit(edit self, drop: Drop, load: Load = Load {}) {
 
 // Removes the drops that have reached the river, or have run off along the street.
 pub fn Sewage.drain(edit self) {
+  require @water.drops.size == @muck.afloat.size
+  spec drops = old @water.drops
+  spec loads = old @muck.afloat
+
+  claim @muck.hauled == old @muck.hauled + fat_leaving(drops, loads, :street, 0)
+  claim @muck.past_outlet == old @muck.past_outlet + fat_leaving(drops, loads, :outlet, 0)
+  claim @water.drops.size == @muck.afloat.size
+
   for index in reverse 0..@water.drops.size {
+    invariant index <= @water.drops.size and @water.drops.size == @muck.afloat.size
+    invariant every i in 0..index {
+      identical(@water.drops[i], drops[i]) and @muck.afloat[i] == loads[i]
+    }
+
+    invariant @muck.hauled == old @muck.hauled + fat_leaving(drops, loads, :street, index)
+    invariant @muck.past_outlet == old @muck.past_outlet + fat_leaving(drops, loads, :outlet, index)
+
     exit = exit_of(@water.drops[index]) else continue
     _ = @water.drops.swap_remove(index)
     @muck.drain(index, exit)
   }
+}
+
+// The fat in the drops that have reached this exit, counting from the drop at `first`.
+spec fn fat_leaving(drops: [Drop], loads: [Load], exit: Exit, first: Int) -> Int {
+  range_list(first, min(drops.size, loads.size))
+    .sum(i => if exit_of(drops[i]) == exit { loads[i].fat } else { 0 })
 }
 
 // The water's surface above the upper gallery's floor, in the four columns from `left`. It's the
@@ -49,6 +71,10 @@ fn Sewage.is_pool(self, top_left: Vec2) -> Bool {
 }
 
 fn exit_of(drop: Drop) -> Exit? {
+  // Only what's in the river is past the outlet, and only what's on the street is shoveled up.
+  claim if result == :outlet { drop.at.y > river_level and drop.at.x < layout.outfall.right }
+  claim if result == :street { drop.at.y < street_level }
+
   if drop.at.y > river_level + 0.5 and drop.at.x < layout.outfall.right { return :outlet }
 
   // Each drop finds a gutter at its own distance from the manhole, so a flood thins out.
