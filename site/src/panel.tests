@@ -1,0 +1,57 @@
+import test_tabs { css, wait }
+import ./game { Game }
+import ./sewer/sewer { steps_per_second }
+import ./visit { open_sewer }
+
+with test_tabs
+
+// A test's tab draws the same random numbers on every run, and this is its first below 1000.
+const seed_in_tab = 721
+
+fn lines_for(tally: Tally) -> List<Text> {
+  [
+    "Floating {tally.floating.with_commas()}",
+    "Stuck {tally.stuck.with_commas()}",
+    "Hauled out {tally.hauled.with_commas()}",
+    "Past the outlet {tally.past_outlet.with_commas()}",
+  ]
+}
+
+test "the page's figures are the ledger's, as the same game played outside the page has them" {
+  set_time_limit(10m)
+  tab = open_sewer()
+  tab.type("Street", "Lard Street")
+  tab.click("Crew")
+  wait(22s)
+
+  // The page reports five times a second, so its figures may be a few steps old.
+  var twin = Game(:dripping_lane, seed_in_tab), recent = List<(Tally, Int)>()
+  twin.obey(:begin(:lard_street))
+  twin.obey(:call_crew)
+  for step in 1..=22 * steps_per_second {
+    twin.step()
+    if step >= 22 * steps_per_second - 15 {
+      recent.push((twin.sewer.sewage.muck.tally(), twin.report().fat_left))
+    }
+  }
+
+  shown = tab.texts(css(".ledger dl div"))
+  expect recent.map(((tally, _)) => lines_for(tally)).has(shown)
+  (tally, fat_left) =
+    recent.first_where(((tally, _)) => lines_for(tally) == shown) else panic("it's among them")
+  expect tab.texts(css(".fat-left")) == ["{fat_left}% goal 20%"]
+
+  shares = [
+    ("floating", tally.floating),
+    ("stuck", tally.stuck),
+    ("hauled", tally.hauled),
+    ("gone", tally.past_outlet),
+  ]
+
+  for (name, units) in shares {
+    expect tab.attribute(css(".shares .{name}"), "style") == "flex-grow: {units};"
+
+    // Otherwise a figure in the wrong place might not show.
+    expect units > 0 and shares.count(((_, other)) => other == units) == 1
+  }
+}
