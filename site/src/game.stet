@@ -56,12 +56,14 @@ pub type Game {
   hand: Vec2 = vec2(75, 37),
   is_pressed: Bool = false,
   crew: Crew? = none,
-  fat_at_first: Int,
+  fat_at_first: Size,
   outcome: Outcome? = none,
   seed: Int,
 }
 
 pub fn Game.new(street: Street, seed: Int) -> Game {
+  claim result.fat_at_first == result.sewer.sewage.muck.berg.fat() and result.outcome is none
+
   sewer = Sewer(street, seed)
   Game { fat_at_first: solid_fat(sewer), sewer, seed }
 }
@@ -73,6 +75,13 @@ fn solid_fat(sewer: Sewer) -> Int {
 }
 
 pub fn Game.obey(edit self, order: Order) {
+  // No order clears a street, or moves its goal.
+  claim if order is :begin(_) {
+    @outcome is none and @fat_at_first == @sewer.sewage.muck.berg.fat()
+  } else {
+    identical(@outcome, old @outcome) and @fat_at_first == old @fat_at_first
+  }
+
   match order {
     :choose(tool) => {
       @tool = tool
@@ -100,6 +109,12 @@ fn Game.move_hand(edit self, to: Vec2) {
 }
 
 pub fn Game.step(edit self) {
+  // A street becomes clear just when its solid fat, stuck or loose, is down to a fifth.
+  claim if (old @outcome) is none {
+    @fat_at_first == old @fat_at_first
+      and (@outcome is not none) == (@sewer.sewage.muck.berg.fat() * 5 <= @fat_at_first)
+  }
+
   @sewer.spray_at = if @is_pressed and @tool == :jet { @hand } else { none }
   if edit @crew is some(crew) { crew.work(edit @sewer) }
   @sewer.step()
@@ -118,9 +133,19 @@ pub fn Game.step(edit self) {
 // Where the tool is, whoever has it.
 pub fn Game.workplace(self) -> Vec2 { @crew?.spot else @hand }
 
-fn Game.fat_left(self) -> Int { (solid_fat(@sewer) * 100).ceil_div(@fat_at_first) }
+// It's rounded up, so the gauge never shows the goal before it's reached.
+fn Game.fat_left(self) -> Int {
+  spec left = @sewer.sewage.muck.berg.fat()
+
+  claim (result - 1) * @fat_at_first < left * 100 <= result * @fat_at_first
+
+  (solid_fat(@sewer) * 100).ceil_div(@fat_at_first)
+}
 
 pub fn Game.report(self) -> Report {
+  claim result.tally == @sewer.sewage.muck.tally()
+  claim result.fat_left == @fat_left() and identical(result.outcome, @outcome)
+
   Report {
     street: @sewer.street,
     tool: @tool,

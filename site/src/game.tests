@@ -39,6 +39,18 @@ test "a new street starts with all of its fatberg" {
   expect not report.is_gate_shut and report.outcome is none
 }
 
+test "a slab that has been cut free still counts as fatberg" {
+  var game = Game(:dripping_lane, 1)
+  at_first = game.report().tally.stuck
+  drag(edit game, vec2(62, 29.6), vec2(84, 30.5))
+  run(edit game, 6)
+
+  report = game.report()
+  in_slab = game.sewer.sewage.muck.berg.loose.sum(piece => piece.load.fat)
+  expect report.is_jammed and in_slab > at_first / 10
+  expect report.fat_left == ((report.tally.stuck + in_slab) * 100).ceil_div(at_first)
+}
+
 test "the crew can clear every street, and then moves on to the next" {
   set_time_limit(300s)
   var game = Game(:dripping_lane, 1)
