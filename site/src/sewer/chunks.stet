@@ -2,7 +2,7 @@
 // river.
 import shading { Vec2, vec2 }
 import ../rules/berg { Berg }
-import ../rules/grid { Cell }
+import ../rules/grid { Cell, columns }
 import ../rules/pieces { Piece }
 import ./drift { Motion, setting_seconds }
 import ./escape { can_escape }
@@ -74,19 +74,31 @@ pub fn Chunks.clog(self, edit openness: List<F32>, berg: Berg) {
 pub data Sighting { piece: Piece, at: Vec2, will_fit: Bool = true, is_new: Bool = false }
 
 pub fn Chunks.sightings(self, berg: Berg) -> List<Sighting> {
-  var seen = berg.loose.map(piece => {
-    chunk = @by_number.get(piece.chunk)
-    at = middle_of(piece.cell) + (chunk?.motion.offset else Vec2.zero())
-    Sighting { piece, at, will_fit: chunk?.will_fit else true, is_new: (chunk?.age else 0) < 0.15 }
-  })
-
-  for runaway in @runaways {
-    for piece in runaway.pieces {
-      seen.push(Sighting { piece, at: middle_of(piece.cell) + runaway.offset })
-    }
+  // Each loose piece is seen, and within half a cell of where the rules have it.
+  claim result.size >= berg.loose.size
+  claim every i, piece in berg.loose {
+    result[i].piece == piece and is_near(result[i].at, piece.cell)
   }
 
-  seen
+  berg.loose.map(piece => @sighting_of(piece)) + @runaways.flat_map(Runaway.sightings)
+}
+
+fn Chunks.sighting_of(self, piece: Piece) -> Sighting {
+  claim result.piece == piece and is_near(result.at, piece.cell)
+
+  chunk = @by_number.get(piece.chunk)
+  at = middle_of(piece.cell) + (chunk?.motion.offset else Vec2.zero())
+  Sighting { piece, at, will_fit: chunk?.will_fit else true, is_new: (chunk?.age else 0) < 0.15 }
+}
+
+fn Runaway.sightings(self) -> List<Sighting> {
+  @pieces.map(piece => Sighting { piece, at: middle_of(piece.cell) + @offset })
+}
+
+// Within half a cell of the cell's middle along each axis, give or take some rounding.
+spec fn is_near(at: Vec2, cell: Cell) -> Bool {
+  (at.x - F32(cell % columns) - 0.5).abs() <= 0.501
+    and (at.y - F32(cell / columns) - 0.5).abs() <= 0.501
 }
 
 fn Runaway.float(edit self, seconds: F32) {

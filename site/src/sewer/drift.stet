@@ -21,6 +21,7 @@ pub type Motion {
   progress: Vec2 = Vec2.zero(),
   pub readonly idle_seconds: F32 = 0,
 }
+  claim -0.5 <= @offset.x <= 0.5 and -0.5 <= @offset.y <= 0.5
 
 pub fn Motion.new() -> Motion { Motion {} }
 
@@ -66,20 +67,35 @@ fn Motion.feel_water(edit self, flow: Flow, cells: [Cell], is_grounded: Bool, se
 // Moves along one axis, which is (1, 0) or (0, 1).
 fn Motion.advance(edit self, edit muck: Muck, chunk: Int, axis: Vec2, seconds: F32) {
   speed = @velocity.dot(axis)
-  reached = @offset.dot(axis) + speed * seconds
+  lean = if axis.x == 0 { @offset.y } else { @offset.x }
+  reached = lean + stride(speed, seconds)
   heading = axis * sign(reached)
   if reached == 0 { return }
   if not muck.berg.fits(chunk, direction_of(heading).offset) {
-    @offset -= axis * (@offset.dot(axis) * 0.3)
+    @set_offset(axis, lean - lean * 0.3)
     if speed * reached > 0 { @glance_off(muck, chunk, heading) }
     return
   }
 
-  @offset += axis * (speed * seconds)
   if abs(reached) > 0.5 and muck.move_chunk(chunk, direction_of(heading)) {
-    @offset -= heading
+    @set_offset(axis, reached - sign(reached))
     @progress += heading
+  } else {
+    @set_offset(axis, reached)
   }
+}
+
+// A chunk moves a cell at a time, so however long a step is, it gets no further than that.
+fn stride(speed: F32, seconds: F32) -> F32 {
+  claim -1 <= result <= 1
+
+  (speed * seconds).max_ignoring_nan(-1).min_ignoring_nan(1)
+}
+
+fn Motion.set_offset(edit self, axis: Vec2, lean: F32) {
+  proved require -0.5 <= lean <= 0.5
+
+  if axis.x == 0 { @offset.y = lean } else { @offset.x = lean }
 }
 
 // A chunk that runs into a slope or a corner slides to one side, if there's a way past.
