@@ -3,7 +3,7 @@ import ./chains { is_joined }
 import ./grid { Cell, Direction, cell_count, columns }
 import ./ground { Ground, Plan, is_by_wall, takes_chunks }
 import ./load { Load }
-import ./pieces { Piece, are_apart, fat_in }
+import ./pieces { Piece, are_apart, fat_in, is_all_but, is_in }
 
 pub type Berg {
   pub readonly plan: Plan,
@@ -54,7 +54,15 @@ pub fn Berg.has_hold(self, cell: Cell) -> Bool {
 
 // Returns false if the cell has nothing to stick to, or a chunk is in it.
 pub fn Berg.stick(edit self, cell: Cell, load: Load) -> Bool {
+  spec before = (old @stuck)[cell]
+
   claim @fat() == old @fat() + (if result { load.fat } else { 0 })
+  claim result
+    == (@plan[cell] == :tunnel
+      and (old self).has_hold(cell)
+      and every piece in old @loose { piece.cell != cell })
+  claim @loose == old @loose and @stuck == (old @stuck).with_item_at(cell, @stuck[cell])
+  claim @stuck[cell].fiber == before.fiber + (if result { load.fiber } else { 0 })
 
   if @plan[cell] != :tunnel or not @has_hold(cell) { return false }
   if @loose.any(piece => piece.cell == cell) { return false }
@@ -172,8 +180,12 @@ pub fn Berg.move_chunk(edit self, chunk: Int, direction: Direction) -> Bool {
   // The chunk moves as one rigid thing, and nothing else moves.
   claim every i, before in old @loose {
     step = if result and before.chunk == chunk { direction.offset } else { 0 }
-    @loose[i].cell == before.cell + step and @loose[i].chunk == before.chunk
+    @loose[i].cell == before.cell + step
+      and @loose[i].chunk == before.chunk
+      and @loose[i].load == before.load
   }
+
+  claim @stuck == old @stuck
 
   if not @fits(chunk, direction.offset) { return false }
   for edit piece in @loose {
@@ -186,11 +198,31 @@ pub fn Berg.move_chunk(edit self, chunk: Int, direction: Direction) -> Bool {
 // Makes a chunk stick where it is, or returns false if it has nothing to stick to.
 pub fn Berg.set_chunk(edit self, chunk: Int) -> Bool {
   claim @fat() == old @fat()
+  claim result
+    == ((old self).lies_in(chunk, :tunnel)
+      and any piece in old @loose { piece.chunk == chunk and (old self).has_hold(piece.cell) })
+  claim if result { is_all_but(chunk, old @loose, @loose) } else { identical(self, old self) }
+
+  // Each piece sets in the cell where it was, and no other cell changes.
+  claim every piece in old @loose {
+    if result and piece.chunk == chunk { @stuck[piece.cell] == piece.load }
+  }
+
+  claim every cell in 0..cell_count {
+    @stuck[cell] == (old @stuck)[cell] or is_in(old @loose, chunk, cell)
+  }
 
   if not @loose.any(piece => piece.chunk == chunk and @has_hold(piece.cell)) { return false }
   if not @is_all_in(chunk, :tunnel) { return false }
-  while @loose.find_where(piece => piece.chunk == chunk) is some(at) {
-    piece = @loose.swap_remove(at)
+  setting = pieces.remove_chunk(edit @loose, chunk)
+  for at, piece in setting {
+    invariant every done in setting[..at] { @stuck[done.cell] == done.load }
+    invariant @stuck.sum(load => load.fat)
+      == (old @stuck).sum(load => load.fat) + fat_in(setting[..at])
+    invariant every cell in 0..cell_count {
+      @stuck[cell] == (old @stuck)[cell] or is_in(setting[..at], chunk, cell)
+    }
+
     @stuck[piece.cell] = piece.load
   }
 
@@ -201,15 +233,23 @@ pub fn Berg.set_chunk(edit self, chunk: Int) -> Bool {
 pub fn Berg.discharge(edit self, chunk: Int) -> List<Piece> {
   claim @fat() == old @fat() - fat_in(result)
   claim every piece in result { @plan[piece.cell] == :outlet }
-  claim result.is_empty() or every piece in @loose { piece.chunk != chunk }
+  claim @stuck == old @stuck
 
-  var gone = List<Piece>()
-  if not @is_all_in(chunk, :outlet) { return gone }
-  while @loose.find_where(piece => piece.chunk == chunk) is some(at) {
-    gone.push(@loose.swap_remove(at))
+  // What leaves is the whole of that chunk and nothing else, from the cells where it was.
+  claim if (old self).lies_in(chunk, :outlet) {
+    is_permutation(result, old @loose.filter(piece => piece.chunk == chunk))
+      and is_all_but(chunk, old @loose, @loose)
+  } else {
+    result.is_empty() and identical(self, old self)
   }
 
-  gone
+  if @is_all_in(chunk, :outlet) { pieces.remove_chunk(edit @loose, chunk) } else { [] }
+}
+
+spec fn Berg.lies_in(self, chunk: Int, ground: Ground) -> Bool {
+  every piece in @loose {
+    if piece.chunk == chunk { @plan[piece.cell] == ground }
+  }
 }
 
 fn Berg.is_all_in(self, chunk: Int, ground: Ground) -> Bool {

@@ -14,6 +14,40 @@ pub spec fn are_apart(pieces: [Piece]) -> Bool {
   }
 }
 
+// Whether a piece of this chunk is in the cell.
+pub spec fn is_in(pieces: [Piece], chunk: Int, cell: Int) -> Bool {
+  any piece in pieces { piece.chunk == chunk and piece.cell == cell }
+}
+
+// Whether this chunk has gone, and every other piece is just as it was.
+pub spec fn is_all_but(chunk: Int, before: [Piece], after: [Piece]) -> Bool {
+  (every piece in after { piece.chunk != chunk and before.has(piece) })
+    and every piece in before { piece.chunk == chunk or after.has(piece) }
+}
+
+// Takes a chunk's pieces out of the list, and returns them.
+pub fn remove_chunk(edit pieces: List<Piece>, chunk: Int) -> List<Piece> {
+  proved require are_apart(pieces)
+  claim is_permutation(result, old pieces.filter(piece => piece.chunk == chunk))
+  claim is_all_but(chunk, old pieces, pieces)
+  claim are_apart(pieces) and are_apart(result)
+  claim fat_in(pieces) + fat_in(result) == fat_in(old pieces)
+
+  var removed = List<Piece>()
+  while pieces.find_where(piece => piece.chunk == chunk) is some(at) {
+    invariant is_permutation(removed + pieces, old pieces)
+    invariant every piece in removed { piece.chunk == chunk }
+    invariant are_apart(pieces) and are_apart(removed)
+    invariant every a in removed {
+      every b in pieces { a.cell != b.cell }
+    }
+
+    removed.push(pieces.swap_remove(at))
+  }
+
+  removed
+}
+
 // Gives a new number to each part of a chunk that may have been cut apart.
 pub fn split(edit pieces: List<Piece>, chunk: Int, edit next_number: Int) {
   claim pieces.size == old pieces.size and fat_in(pieces) == fat_in(old pieces)
