@@ -3,7 +3,7 @@ import ./chains { is_joined }
 import ./grid { Cell, Direction, cell_count, columns }
 import ./ground { Ground, Plan, is_by_wall, takes_chunks }
 import ./load { Load }
-import ./pieces { Piece, are_apart, fat_in, is_all_but, is_in }
+import ./pieces { Piece, are_apart, fat_in, is_all_but, is_in, is_whole }
 
 pub type Berg {
   pub readonly plan: Plan,
@@ -17,9 +17,12 @@ pub type Berg {
     takes_chunks(@plan, piece.cell) and @stuck[piece.cell].is_empty()
   }
   claim are_apart(@loose)
+  // Each chunk is in one piece, and has a number of its own.
+  claim every chunk: Int { is_whole(@loose, chunk) }
+  claim every piece in @loose { piece.chunk < @next_chunk }
   claim every method { @plan == old @plan }
   // Only a cut can take away stuck muck.
-  claim every method except [cut, cut_stuck, release] {
+  claim every method except [cut, cut_stuck] {
     every cell in 0..cell_count {
       @stuck[cell].fat >= (old @stuck)[cell].fat and @stuck[cell].fiber >= (old @stuck)[cell].fiber
     }
@@ -112,26 +115,39 @@ fn Berg.cut_stuck(edit self, cell: Cell, bite: Load) -> Load {
   claim is_what_holds(@plan, left, @stuck)
 
   removed = @stuck[cell].remove(bite)
-  @release()
+  chunk = @next_chunk
+  var freed = release(@plan, edit @stuck, chunk)
+  @next_chunk += 1
+  pieces.split(edit freed, chunk, edit @next_chunk)
+  proof pieces.stay_whole_together(@loose, freed)
+  @loose.append(freed)
   removed
 }
 
-fn Berg.release(edit self) {
-  claim @fat() == old @fat()
-  claim is_what_holds(@plan, old @stuck, @stuck)
-
-  held = chains.joined(filled(@stuck), by_wall(@plan))
-  chunk = @next_chunk
-  for cell in 0..cell_count {
-    invariant @stuck.sum(load => load.fat) + fat_in(@loose) == old @fat()
-
-    if held[cell] or @stuck[cell].is_empty() { continue }
-    @loose.push(Piece { chunk, cell, home: cell, load: @stuck[cell] })
-    @stuck[cell] = Load {}
+// Takes away all the muck that has no hold, and returns it as pieces that have this number.
+fn release(plan: Plan, edit stuck: List<Load>, chunk: Int) -> List<Piece> {
+  require stuck.size == cell_count
+  claim stuck.size == cell_count and is_what_holds(plan, old stuck, stuck)
+  claim stuck.sum(load => load.fat) + fat_in(result) == (old stuck).sum(load => load.fat)
+  claim are_apart(result)
+  claim every piece in result {
+    piece.chunk == chunk
+      and piece.load == (old stuck)[piece.cell]
+      and not piece.load.is_empty()
+      and stuck[piece.cell].is_empty()
   }
 
-  @next_chunk += 1
-  pieces.split(edit @loose, chunk, edit @next_chunk)
+  held = chains.joined(filled(stuck), by_wall(plan))
+  var freed = List<Piece>()
+  for cell in 0..cell_count {
+    invariant stuck.sum(load => load.fat) + fat_in(freed) == (old stuck).sum(load => load.fat)
+
+    if held[cell] or stuck[cell].is_empty() { continue }
+    freed.push(Piece { chunk, cell, home: cell, load: stuck[cell] })
+    stuck[cell] = Load {}
+  }
+
+  freed
 }
 
 // After the bite, the chunk may fall apart.
@@ -142,7 +158,12 @@ fn Berg.cut_loose(edit self, cell: Cell, bite: Load) -> Load {
   removed = @loose[at].load.remove(bite)
   if @loose[at].load.is_empty() {
     gone = @loose.swap_remove(at)
+    proof pieces.others_stay_whole(old @loose, @loose, gone.chunk)
     pieces.split(edit @loose, gone.chunk, edit @next_chunk)
+  } else {
+    prove every chunk: Int { is_whole(@loose, chunk) } by {
+      pieces.stays_whole(old @loose, @loose, chunk, 0)
+    }
   }
 
   removed
@@ -191,6 +212,9 @@ pub fn Berg.move_chunk(edit self, chunk: Int, direction: Direction) -> Bool {
   for edit piece in @loose {
     if piece.chunk == chunk { piece.cell += direction.offset }
   }
+
+  proof pieces.stays_whole(old @loose, @loose, chunk, direction.offset)
+  proof pieces.others_stay_whole(old @loose, @loose, chunk)
 
   true
 }

@@ -123,8 +123,7 @@ test "a chunk can set against a wall, but not in open water" {
 }
 
 // ## Against a slow model
-// The proofs don't say that separate chunks get separate numbers, or that muck which is stuck
-// between cuts always has a hold. These tests do.
+// It has its own idea of what touches what, so it would notice a slip in the claims' one.
 
 type Column = Int where 1 <= it <= 7
 type Row = Int where 1 <= it <= 5

@@ -71,12 +71,7 @@ pub fn joined(members: [Bool], roots: [Bool]) -> List<Bool> {
     reach(members, edit reached, edit waiting, cell + columns)
   }
 
-  prove every chain: Chain {
-    if is_chain(members, roots, chain.cells) { reached[chain.cells[chain.cells.size - 1]] }
-  } by {
-    chain_is_reached(members, roots, reached, chain.cells, chain.cells.size - 1)
-  }
-
+  proof joined_is_reached(members, roots, reached)
   reached
 }
 

@@ -1,7 +1,7 @@
 // What the proof of `joined` needs.
 part of chains
 
-spec fn has_roots(members: [Bool], roots: [Bool], reached: [Bool]) -> Bool {
+pub spec fn has_roots(members: [Bool], roots: [Bool], reached: [Bool]) -> Bool {
   every cell in 0..cell_count {
     if members[cell] and roots[cell] { reached[cell] }
   }
@@ -28,6 +28,25 @@ proof fn neighbor_is_joined(members: [Bool], roots: [Bool], from: Cell, to: Cell
   } by {
     spec longer = Chain { cells: chain.cells + [to] }
     prove is_chain(members, roots, longer.cells)
+  }
+}
+
+// A set that has the roots, and has spread to all its neighbors, has all that's joined to them.
+pub proof fn joined_is_reached(members: [Bool], roots: [Bool], reached: [Bool]) {
+  require members.size == cell_count and roots.size == cell_count and reached.size == cell_count
+  require has_roots(members, roots, reached)
+  require every cell in 0..cell_count {
+    if reached[cell] { has_spread(members, reached, cell) }
+  }
+
+  claim every cell in 0..cell_count {
+    if is_joined(members, roots, cell) { reached[cell] }
+  }
+
+  prove every chain: Chain {
+    if is_chain(members, roots, chain.cells) { reached[chain.cells[chain.cells.size - 1]] }
+  } by {
+    chain_is_reached(members, roots, reached, chain.cells, chain.cells.size - 1)
   }
 }
 
