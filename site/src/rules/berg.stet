@@ -1,9 +1,11 @@
 // All the solid muck: what's stuck to the walls, and the chunks that have come free.
 import ./chains { is_joined }
-import ./grid { Cell, Direction, cell_count, columns }
+import ./grid { Cell, Direction, are_neighbors, cell_count, columns }
 import ./ground { Ground, Plan, is_by_wall, takes_chunks }
 import ./load { Load }
 import ./pieces { Piece, are_apart, fat_in, is_all_but, is_in, is_whole }
+
+part lemmas/berg
 
 pub type Berg {
   pub readonly plan: Plan,
@@ -12,11 +14,14 @@ pub type Berg {
   next_chunk: Int = 0,
 } where stuck.size == cell_count
   claim every cell in 0..cell_count { @stuck[cell].is_empty() or @plan[cell] == :tunnel }
+  // Stuck muck always has a hold.
+  claim is_all_held(@plan, @stuck)
   // No chunk ever overlaps a wall, stuck muck or another chunk.
   claim every piece in @loose {
     takes_chunks(@plan, piece.cell) and @stuck[piece.cell].is_empty()
   }
   claim are_apart(@loose)
+  claim every piece in @loose { piece.load != Load {} }
   // Each chunk is in one piece, and has a number of its own.
   claim every chunk: Int { is_whole(@loose, chunk) }
   claim every piece in @loose { piece.chunk < @next_chunk }
@@ -36,6 +41,25 @@ pub type Berg {
 
 pub spec fn Berg.fat(self) -> Int { @stuck.sum(load => load.fat) + fat_in(@loose) }
 
+// Whether a chain of fat or rag joins this cell to the wall.
+spec fn is_held(plan: Plan, stuck: [Load], cell: Int) -> Bool {
+  is_joined(cells_with_muck(stuck), cells_by_wall(plan), cell)
+}
+
+spec fn is_all_held(plan: Plan, stuck: [Load]) -> Bool {
+  every cell in 0..cell_count { stuck[cell] == Load {} or is_held(plan, stuck, cell) }
+}
+
+spec fn cells_with_muck(stuck: [Load]) -> [Bool] { stuck.map(load => load != Load {}) }
+
+spec fn cells_by_wall(plan: Plan) -> [Bool] {
+  List.filled_by(cell_count, cell => touches_wall(plan, cell))
+}
+
+spec fn touches_wall(plan: Plan, cell: Int) -> Bool {
+  any near in 0..cell_count { are_neighbors(cell, near) and plan[near] == :wall }
+}
+
 pub fn Berg.new(plan: Plan) -> Berg {
   claim result.fat() == 0
 
@@ -48,6 +72,10 @@ pub fn Berg.is_stuck(self, cell: Int) -> Bool {
 
 // Whether muck in this cell would touch the wall, or muck that's stuck.
 pub fn Berg.has_hold(self, cell: Cell) -> Bool {
+  claim result == any near in 0..cell_count {
+    are_neighbors(cell, near) and (@plan[near] == :wall or @stuck[near] != Load {})
+  }
+
   is_by_wall(@plan, cell)
     or @is_stuck(cell - 1)
     or @is_stuck(cell + 1)
@@ -70,6 +98,8 @@ pub fn Berg.stick(edit self, cell: Cell, load: Load) -> Bool {
   if @plan[cell] != :tunnel or not @has_hold(cell) { return false }
   if @loose.any(piece => piece.cell == cell) { return false }
   @stuck[cell].add(load)
+  proof holds_remain(@plan, old @stuck, @stuck)
+  proof hold_is_taken(@plan, old @stuck, @stuck, cell)
   true
 }
 
@@ -82,7 +112,7 @@ pub fn Berg.load_at(self, cell: Cell) -> Load {
 // none of the rest is stuck any more.
 spec fn is_what_holds(plan: Plan, left: [Load], stuck: [Load]) -> Bool {
   every cell in 0..cell_count {
-    stuck[cell] == if is_joined(filled(left), by_wall(plan), cell) { left[cell] } else { Load {} }
+    stuck[cell] == if is_held(plan, left, cell) { left[cell] } else { Load {} }
   }
 }
 
@@ -101,7 +131,7 @@ pub fn Berg.cut(edit self, cell: Cell, bite: Load) -> Load {
   claim every c in 0..cell_count {
     if c != cell and is_by_wall(@plan, c) { @stuck[c] == (old @stuck)[c] }
   } by {
-    chains.root_is_joined(filled(left), by_wall(@plan), c)
+    chains.root_is_joined(cells_with_muck(left), cells_by_wall(@plan), c)
   }
 
   if @is_stuck(cell) { @cut_stuck(cell, bite) } else { @cut_loose(cell, bite) }
@@ -129,6 +159,7 @@ fn release(plan: Plan, edit stuck: List<Load>, chunk: Int) -> List<Piece> {
   require stuck.size == cell_count
   claim stuck.size == cell_count and is_what_holds(plan, old stuck, stuck)
   claim stuck.sum(load => load.fat) + fat_in(result) == (old stuck).sum(load => load.fat)
+  claim is_all_held(plan, stuck) by { holds_remain(plan, old stuck, stuck) }
   claim are_apart(result)
   claim every piece in result {
     piece.chunk == chunk
@@ -250,6 +281,14 @@ pub fn Berg.set_chunk(edit self, chunk: Int) -> Bool {
     @stuck[piece.cell] = piece.load
   }
 
+  proof holds_remain(@plan, old @stuck, @stuck)
+  prove every piece in old @loose {
+    if piece.chunk == chunk and (old self).has_hold(piece.cell) { is_all_held(@plan, @stuck) }
+  } by {
+    hold_is_taken(@plan, old @stuck, @stuck, piece.cell)
+    chunk_is_held(@plan, @stuck, old @loose, chunk, piece.cell)
+  }
+
   true
 }
 
@@ -280,6 +319,14 @@ fn Berg.is_all_in(self, chunk: Int, ground: Ground) -> Bool {
   @loose.all(piece => piece.chunk != chunk or @plan[piece.cell] == ground)
 }
 
-fn filled(stuck: [Load]) -> List<Bool> { stuck.map(load => not load.is_empty()) }
+fn filled(stuck: [Load]) -> List<Bool> {
+  claim result == cells_with_muck(stuck)
 
-fn by_wall(plan: Plan) -> List<Bool> { List.filled_by(cell_count, cell => is_by_wall(plan, cell)) }
+  stuck.map(load => not load.is_empty())
+}
+
+fn by_wall(plan: Plan) -> List<Bool> {
+  claim result == cells_by_wall(plan)
+
+  List.filled_by(cell_count, cell => is_by_wall(plan, cell))
+}

@@ -8,8 +8,8 @@ pub spec data Chain { cells: List<Cell> }
 // A chain starts at a root, and goes from neighbor to neighbor without leaving the members.
 pub spec fn is_chain(members: [Bool], roots: [Bool], chain: [Cell]) -> Bool {
   chain.size > 0
-    and roots[chain[0]]
-    and (every i in 0..chain.size { members[chain[i]] })
+    and roots.get(chain[0]) == true
+    and (every i in 0..chain.size { members.get(chain[i]) == true })
     and (every i in 1..chain.size { are_neighbors(chain[i - 1], chain[i]) })
 }
 

@@ -16,7 +16,7 @@ pub proof fn root_is_joined(members: [Bool], roots: [Bool], cell: Cell) {
   prove is_chain(members, roots, chain.cells)
 }
 
-proof fn neighbor_is_joined(members: [Bool], roots: [Bool], from: Cell, to: Cell) {
+pub proof fn neighbor_is_joined(members: [Bool], roots: [Bool], from: Cell, to: Cell) {
   require members.size == cell_count and roots.size == cell_count
   require is_joined(members, roots, from) and are_neighbors(from, to) and members[to]
   claim is_joined(members, roots, to)
@@ -47,6 +47,27 @@ pub proof fn joined_is_reached(members: [Bool], roots: [Bool], reached: [Bool]) 
     if is_chain(members, roots, chain.cells) { reached[chain.cells[chain.cells.size - 1]] }
   } by {
     chain_is_reached(members, roots, reached, chain.cells, chain.cells.size - 1)
+  }
+}
+
+// What was joined still is, if all of it is among the new members.
+pub proof fn stays_joined(before: [Bool], after: [Bool], roots: [Bool]) {
+  require before.size == cell_count and after.size == cell_count and roots.size == cell_count
+  require every cell in 0..cell_count {
+    if is_joined(before, roots, cell) { after[cell] }
+  }
+
+  claim every cell in 0..cell_count {
+    if is_joined(before, roots, cell) { is_joined(after, roots, cell) }
+  }
+
+  prove every chain: Chain {
+    if is_chain(before, roots, chain.cells) { is_chain(after, roots, chain.cells) }
+  } by {
+    prove every i in 0..chain.cells.size { is_joined(before, roots, chain.cells[i]) } by {
+      spec shorter = Chain { cells: chain.cells[..i + 1] }
+      prove is_chain(before, roots, shorter.cells)
+    }
   }
 }
 
