@@ -3,7 +3,7 @@ import ./chains { is_joined }
 import ./grid { Cell, Direction, are_neighbors, cell_count, columns }
 import ./ground { Ground, Plan, is_by_wall, takes_chunks }
 import ./load { Load }
-import ./pieces { Piece, are_apart, fat_in, is_all_but, is_in, is_whole }
+import ./pieces { Piece, are_apart, fat_in, is_all_but, is_in, is_whole, keep_their_bonds }
 
 part lemmas/berg
 
@@ -32,6 +32,8 @@ pub type Berg {
       @stuck[cell].fat >= (old @stuck)[cell].fat and @stuck[cell].fiber >= (old @stuck)[cell].fiber
     }
   }
+  // A chunk never splits where it's still joined, and never merges with one that it touches.
+  claim every method except [move_chunk] { keep_their_bonds(old @loose, @loose) }
   // Only `move_chunk` takes loose muck to another cell.
   claim every method except [move_chunk] {
     every piece in @loose {
@@ -116,15 +118,35 @@ spec fn is_what_holds(plan: Plan, left: [Load], stuck: [Load]) -> Bool {
   }
 }
 
+// What's no longer stuck is loose where it was, in new chunks, and neighbors come away together.
+spec fn is_what_comes_free(left: [Load], stuck: [Load], before: [Piece], after: [Piece]) -> Bool {
+  before.is_prefix_of(after)
+    and (every cell in 0..cell_count {
+      stuck[cell] == left[cell] or any piece in after[before.size..] { piece.cell == cell }
+    })
+    and every piece in after[before.size..] {
+      piece.load == left[piece.cell]
+        and (every other in before { other.chunk != piece.chunk })
+        and every other in after[before.size..] {
+          if are_neighbors(piece.cell, other.cell) { other.chunk == piece.chunk }
+        }
+    }
+}
+
 // Takes a bite out of whatever is in a cell, and returns it.
 pub fn Berg.cut(edit self, cell: Cell, bite: Load) -> Load {
   spec left = (old @stuck).with_item_at(cell, (old @stuck)[cell].without(bite))
 
   claim @fat() == old @fat() - result.fat
   claim if (old self).is_stuck(cell) {
-    is_what_holds(@plan, left, @stuck)
+    is_what_holds(@plan, left, @stuck) and is_what_comes_free(left, @stuck, old @loose, @loose)
   } else {
-    @stuck == old @stuck
+    @stuck == old @stuck and is_bitten(old @loose, @loose, cell, bite)
+  }
+
+  // A cut that doesn't go right through frees nothing.
+  claim if left[cell] != Load {} { @stuck == left and @loose == old @loose } by {
+    holds_remain(@plan, old @stuck, left)
   }
 
   // Nothing falls off a wall that it's touching, unless it's cut itself.
@@ -142,7 +164,7 @@ fn Berg.cut_stuck(edit self, cell: Cell, bite: Load) -> Load {
   spec left = (old @stuck).with_item_at(cell, (old @stuck)[cell].without(bite))
 
   claim @fat() == old @fat() - result.fat
-  claim is_what_holds(@plan, left, @stuck)
+  claim is_what_holds(@plan, left, @stuck) and is_what_comes_free(left, @stuck, old @loose, @loose)
 
   removed = @stuck[cell].remove(bite)
   chunk = @next_chunk
@@ -161,6 +183,10 @@ fn release(plan: Plan, edit stuck: List<Load>, chunk: Int) -> List<Piece> {
   claim stuck.sum(load => load.fat) + fat_in(result) == (old stuck).sum(load => load.fat)
   claim is_all_held(plan, stuck) by { holds_remain(plan, old stuck, stuck) }
   claim are_apart(result)
+  claim every cell in 0..cell_count {
+    stuck[cell] == (old stuck)[cell] or is_in(result, chunk, cell)
+  }
+
   claim every piece in result {
     piece.chunk == chunk
       and piece.load == (old stuck)[piece.cell]
@@ -181,9 +207,18 @@ fn release(plan: Plan, edit stuck: List<Load>, chunk: Int) -> List<Piece> {
   freed
 }
 
+// Every piece is where it was, and only the one in this cell has lost anything.
+spec fn is_bitten(before: [Piece], after: [Piece], cell: Cell, bite: Load) -> Bool {
+  every piece in before {
+    load = if piece.cell == cell { piece.load.without(bite) } else { piece.load }
+    load == Load {} or any now in after { now.cell == piece.cell and now.load == load }
+  }
+}
+
 // After the bite, the chunk may fall apart.
 fn Berg.cut_loose(edit self, cell: Cell, bite: Load) -> Load {
   claim @fat() == old @fat() - result.fat
+  claim is_bitten(old @loose, @loose, cell, bite)
 
   at = @loose.find_where(piece => piece.cell == cell) else return Load {}
   removed = @loose[at].load.remove(bite)

@@ -22,6 +22,16 @@ pub fn row_of(cell: Cell) -> Int { cell / columns }
 
 // Cells that only meet at a corner aren't neighbors. By their numbers, the end of one row is next
 // to the start of another, but a tunnel always has a wall there.
-pub fn are_neighbors(a: Int, b: Int) -> Bool {
+pub spec fn are_neighbors(a: Int, b: Int) -> Bool {
   a == b - 1 or a == b + 1 or a == b - columns or a == b + columns
 }
+
+// Away from the grid's sides, neighbors are just the cells that share an edge.
+pub proof fn neighbors_share_an_edge(a: Cell, b: Cell) {
+  require 0 < column_of(a) < columns - 1
+  claim are_neighbors(a, b)
+    == ((column_of(a) - column_of(b)).abs() + (row_of(a) - row_of(b)).abs() == 1)
+}
+
+// A step never jumps over a cell, or cuts a corner.
+claim every direction: Direction { are_neighbors(0, direction.offset) }

@@ -103,10 +103,10 @@ pub fn split(edit pieces: List<Piece>, chunk: Int, edit next_number: Int) {
     pieces[i].cell == (old pieces)[i].cell and pieces[i].load == (old pieces)[i].load
   }
 
-  // Pieces that were side by side in one chunk are still in one chunk.
+  // Pieces that are side by side are in one chunk exactly if they were before.
   claim every i in 0..pieces.size {
     every j in 0..pieces.size {
-      if are_bonded((old pieces)[i], (old pieces)[j]) { are_bonded(pieces[i], pieces[j]) }
+      are_bonded(pieces[i], pieces[j]) == are_bonded((old pieces)[i], (old pieces)[j])
     }
   }
 
@@ -136,6 +136,21 @@ pub fn split(edit pieces: List<Piece>, chunk: Int, edit next_number: Int) {
 
 pub spec fn are_bonded(a: Piece, b: Piece) -> Bool {
   a.chunk == b.chunk and are_neighbors(a.cell, b.cell)
+}
+
+// Neighbors that are still in their cells are in one chunk exactly if they were before.
+pub spec fn keep_their_bonds(before: [Piece], after: [Piece]) -> Bool {
+  every a in before {
+    every b in before {
+      every a_now in after {
+        every b_now in after {
+          if a_now.cell == a.cell and b_now.cell == b.cell {
+            are_bonded(a_now, b_now) == are_bonded(a, b)
+          }
+        }
+      }
+    }
+  }
 }
 
 // The cells of a chunk that are joined to `start`.

@@ -29,7 +29,9 @@ test "a slanting line leaves no two marks that only meet at a corner" {
   var tank = tank_with_block(Load { fat: 4 }), pick = Pick()
   pick.chalk(tank.muck.berg, vec2(9.5, 10.5), vec2(5.5, 6.5))
   expect pick.marks.size == 9
-  for k in 1..9 { expect grid.are_neighbors(pick.marks[k - 1], pick.marks[k]) }
+  for k in 1..9 {
+    expect (middle_of(pick.marks[k]) - middle_of(pick.marks[k - 1])).length() == 1
+  }
 }
 
 test "a line in the brickwork marks the muck beside it" {
