@@ -4,7 +4,7 @@ A cutaway of a street and its sewer, drawn in the browser by WebGPU. Hot grease 
 
 Get the fatberg down to a fifth of its size, in each of three streets.
 
-- **The pick** (1) cuts along the line that you drag, and its chips are hauled out. Slice the fat small, cut it off the wall, and it rides away. A chunk turns red if it's too big for the way out. One that gets nowhere for 14 seconds sets again.
+- **The pick** (1) cuts along the line that you drag, and its chips are hauled out. Slice the fat small, cut it off the wall, and it rides away. A chunk turns red if it's too big for the way out. One that gets nowhere for 14 seconds sets again, as soon as it's touching a wall or stuck muck. So one that's adrift in open water stays loose, as does one that's partly in the outlet. Cutting a piece off a chunk starts its 14 seconds again.
 - **The jet** (2) washes fat back into the water and shoves chunks. It's quick on soft fat, and can't cut rag.
 - **The gate** (G) saves up a flush, which lifts stranded chunks and scours soft fat.
 - **The crew** (C) does the job with the same tools while you watch.

@@ -1,5 +1,6 @@
 import ../rules/grid { cell_at }
-import ../rules/sketch { everything, lump }
+import ../rules/load { Load }
+import ../rules/sketch { everything, lump, plan_of, sketch_of }
 import ./tank { empty_tank }
 
 const step_seconds: F32 = 1.0 / 60.0
@@ -27,4 +28,64 @@ test "however long a step is, a chunk moves by one cell at most" {
   chunks.step(edit tank, 1)
   expect tank.muck.berg.loose[0].cell == cell_at(5, 3)
   expect chunks.sightings(tank.muck.berg)[0].at == vec2(5.5, 3.5)
+}
+
+fn run(edit chunks: Chunks, edit tank: Sewage, seconds: F32) {
+  for _ in 0..(seconds * 60).round().to_int_clamped() { chunks.step(edit tank, step_seconds) }
+}
+
+// Two lumps side by side in the second row, which have just been cut off the roof.
+fn tank_with_slab(sketch: Str) -> Sewage {
+  var tank = Sewage(plan_of(sketch))
+  expect tank.muck.lay(cell_at(2, 1), Load { fiber: 1 })
+  expect tank.muck.lay(cell_at(2, 2), lump) and tank.muck.lay(cell_at(3, 2), lump)
+  _ = tank.muck.chip(cell_at(2, 1), everything)
+  expect tank.muck.berg.loose.size == 2
+  tank
+}
+
+const box = """
+  ######
+  #....#
+  #....#
+  #....#
+  ######
+  """
+
+test "a chunk that gets nowhere sets where it lies after 14 seconds, and no sooner" {
+  var tank = tank_with_slab(box), chunks = Chunks()
+  run(edit chunks, edit tank, 13.9)
+  expect sketch_of(tank.muck.berg, 6, 5) == "######\n#....#\n#....#\n#.aa.#\n######"
+
+  run(edit chunks, edit tank, 0.2)
+  expect sketch_of(tank.muck.berg, 6, 5) == "######\n#....#\n#....#\n#.oo.#\n######"
+  expect chunks.by_number.is_empty()
+}
+
+test "cutting a piece off a chunk starts its 14 seconds again" {
+  var tank = tank_with_slab(box), chunks = Chunks()
+  run(edit chunks, edit tank, 10)
+  _ = tank.muck.chip(cell_at(3, 3), everything)
+  run(edit chunks, edit tank, 13.9)
+  expect tank.muck.berg.loose.size == 1
+
+  run(edit chunks, edit tank, 0.2)
+  expect tank.muck.berg.is_stuck(cell_at(2, 3))
+}
+
+test "a chunk with nothing to stick to stays loose, and sets as soon as it has something" {
+  var tank = tank_with_slab("######\n#....#\n#....#\n#||||#\n######"), chunks = Chunks()
+  run(edit chunks, edit tank, 40)
+  expect tank.muck.berg.loose.size == 2
+
+  expect tank.muck.lay(cell_at(1, 2), lump)
+  chunks.step(edit tank, step_seconds)
+  expect sketch_of(tank.muck.berg, 6, 5) == "######\n#....#\n#ooo.#\n#||||#\n######"
+}
+
+test "a chunk that's partly in the outlet neither sets nor leaves" {
+  var tank = tank_with_slab("######\n#....#\n#....#\n#..>>#\n######"), chunks = Chunks()
+  run(edit chunks, edit tank, 40)
+  expect sketch_of(tank.muck.berg, 6, 5) == "######\n#....#\n#....#\n#.aa>#\n######"
+  expect tank.muck.tally().floating == 8 and chunks.escaped == 0
 }
