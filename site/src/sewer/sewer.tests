@@ -84,9 +84,10 @@ test "left alone, the fatberg grows and the water climbs to the street" {
   var sewer = Sewer(:dripping_lane, 1)
   at_first = sewer.sewage.muck.tally().stuck
   run(edit sewer, 30)
-  expect sewer.flooded_seconds == 0
+  expect sewer.flooded_seconds == 0 and sewer.sewage.muck.hauled == 0
 
   run(edit sewer, 130)
+  expect sewer.sewage.muck.hauled > 0  // No pick has been swung, so that's what ran off the street.
   expect sewer.is_flooding() and sewer.sewage.muck.tally().stuck > at_first + 200
 }
 

@@ -1,0 +1,87 @@
+// Plays each street with cuts, sprays and flushes that are drawn at random, and watches every
+// chunk.
+import shading { Vec2, vec2 }
+import ./game { Game }
+import ./rules/berg { Berg }
+import ./rules/grid { Cell, cell_count }
+import ./rules/pieces { Piece }
+import ./sewer/dice { Dice }
+import ./sewer/layout { middle_of }
+import ./sewer/street { Street }
+
+const setting_steps = 14 * 60
+
+// A chunk has got somewhere once it's more than two and a half cells from its `anchor`.
+data Watched { pieces: List<Piece>, anchor: Vec2, idle_steps: Int = 0, could_set: Bool = false }
+
+// `set` counts the chunks that set, and `adrift` the steps that any spent waiting for a hold.
+data Watch { chunks: Map<Int, Watched> = Map(), set: Int = 0, adrift: Int = 0 }
+
+fn travel(piece: Piece) -> Vec2 { middle_of(piece.cell) - middle_of(piece.home) }
+
+fn can_set(berg: Berg, pieces: [Piece]) -> Bool {
+  pieces.all(piece => berg.plan[piece.cell] == :tunnel) and any piece in pieces {
+    any way in [-1, 1, -128, 128] {
+      berg.plan[piece.cell + way] == :wall or berg.is_stuck(piece.cell + way)
+    }
+  }
+}
+
+fn Watch.look(edit self, berg: Berg) {
+  var now = Map<Int, Watched>()
+  for piece in berg.loose {
+    fresh = Watched { pieces: [], anchor: travel(piece) }
+    now.get_or_insert(piece.chunk, fresh).pieces.push(piece)
+  }
+
+  for number, before in @chunks {
+    if edit now.get(number) is some(chunk) {
+      if (chunk.anchor - before.anchor).length() > 2.5 { continue }
+      (chunk.anchor, chunk.idle_steps) = (before.anchor, before.idle_steps + 1)
+      if chunk.idle_steps <= setting_steps { continue }
+
+      // What it's touching may only just have set, so it has one more step.
+      chunk.could_set = can_set(berg, chunk.pieces)
+      expect not (before.could_set and chunk.could_set)
+      @adrift += 1
+    } else if before.pieces.size > 1 and before.pieces.all(piece => berg.is_stuck(piece.cell)) {
+      expect before.idle_steps >= setting_steps - 2
+      @set += 1
+    }
+  }
+
+  @chunks = now
+}
+
+// Drags a tool across some stuck muck, and keeps it pressed until the next stroke.
+fn stroke(edit game: Game, edit dice: Dice) {
+  berg = game.sewer.sewage.muck.berg
+  stuck = List.filled_by(cell_count, cell => Cell(cell)).filter(cell => berg.is_stuck(cell))
+  middle = middle_of(stuck[(dice.roll() * F32(stuck.size)).to_int_clamped(0, stuck.size - 1)])
+  reach = dice.scatter(10)
+  if dice.chance(0.15) { game.obey(:swing_gate) }
+  game.obey(:choose(if dice.chance(0.2) { :jet } else { :pick }))
+  game.obey(:press(middle - reach))
+  game.obey(:point(middle + reach))
+}
+
+test "in drawn play, a chunk sets after 14 idle seconds unless it has nothing to stick to" {
+  set_time_limit(10m)
+  var set = 0, adrift = 0
+  for seed in 0..6 {
+    var game = Game(Street.all[seed % 3], seed), dice = Dice(seed + 77), watch = Watch {}
+    for step in 0..80 * 60 {
+      if step % 240 == 0 and step < 60 * 60 { stroke(edit game, edit dice) }
+      game.step()
+      sewage = game.sewer.sewage
+      watch.look(sewage.muck.berg)
+      expect sewage.water.drops.size == sewage.muck.afloat.size
+    }
+
+    set += watch.set
+    adrift += watch.adrift
+  }
+
+  // Both cases came up.
+  expect set >= 10 and adrift >= 60
+}
