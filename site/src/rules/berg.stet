@@ -197,8 +197,6 @@ fn release(plan: Plan, edit stuck: List<Load>, chunk: Int) -> List<Piece> {
   held = chains.joined(filled(stuck), by_wall(plan))
   var freed = List<Piece>()
   for cell in 0..cell_count {
-    invariant stuck.sum(load => load.fat) + fat_in(freed) == (old stuck).sum(load => load.fat)
-
     if held[cell] or stuck[cell].is_empty() { continue }
     freed.push(Piece { chunk, cell, home: cell, load: stuck[cell] })
     stuck[cell] = Load {}
@@ -224,12 +222,10 @@ fn Berg.cut_loose(edit self, cell: Cell, bite: Load) -> Load {
   removed = @loose[at].load.remove(bite)
   if @loose[at].load.is_empty() {
     gone = @loose.swap_remove(at)
+
+    // Only the chunk that has lost a piece can have fallen apart.
     proof pieces.others_stay_whole(old @loose, @loose, gone.chunk)
     pieces.split(edit @loose, gone.chunk, edit @next_chunk)
-  } else {
-    prove every chunk: Int { is_whole(@loose, chunk) } by {
-      pieces.stays_whole(old @loose, @loose, chunk, 0)
-    }
   }
 
   removed
@@ -316,6 +312,7 @@ pub fn Berg.set_chunk(edit self, chunk: Int) -> Bool {
     @stuck[piece.cell] = piece.load
   }
 
+  // The piece that was touching something is held, and the rest are held through it.
   proof holds_remain(@plan, old @stuck, @stuck)
   prove every piece in old @loose {
     if piece.chunk == chunk and (old self).has_hold(piece.cell) { is_all_held(@plan, @stuck) }

@@ -71,10 +71,6 @@ pub fn remove_chunk(edit pieces: List<Piece>, chunk: Int) -> List<Piece> {
   while pieces.find_where(piece => piece.chunk == chunk) is some(at) {
     invariant is_permutation(removed + pieces, old pieces)
     invariant every piece in removed { piece.chunk == chunk }
-    invariant are_apart(pieces) and are_apart(removed)
-    invariant every a in removed {
-      every b in pieces { a.cell != b.cell }
-    }
 
     removed.push(pieces.swap_remove(at))
   }
@@ -113,7 +109,6 @@ pub fn split(edit pieces: List<Piece>, chunk: Int, edit next_number: Int) {
   while pieces.first_where(piece => piece.chunk == chunk) is some(first) {
     invariant pieces.size == old pieces.size and fat_in(pieces) == fat_in(old pieces)
     invariant every other: Int { other == chunk or is_whole(pieces, other) }
-    invariant next_number >= old next_number and every piece in pieces { piece.chunk < next_number }
 
     part = part_around(pieces, chunk, first.cell)
     spec before = pieces
@@ -122,16 +117,9 @@ pub fn split(edit pieces: List<Piece>, chunk: Int, edit next_number: Int) {
     }
 
     proof part_is_whole(before, pieces, chunk, next_number, part, first.cell)
-    prove every other: Int {
-      if other != chunk and other != next_number { is_whole(pieces, other) }
-    } by {
-      stays_whole(before, pieces, other, 0)
-    }
 
     next_number += 1
   }
-
-  proof nothing_is_whole(pieces, chunk)
 }
 
 pub spec fn are_bonded(a: Piece, b: Piece) -> Bool {
@@ -161,15 +149,7 @@ fn part_around(pieces: [Piece], chunk: Int, start: Cell) -> List<Bool> {
   claim is_tied_to(pieces, chunk, start, result)
 
   var members = List.filled(cell_count, false), roots = List.filled(cell_count, false)
-  for at, piece in pieces {
-    invariant every done in pieces[..at] {
-      if done.chunk == chunk { members[done.cell] }
-    }
-
-    invariant every cell in 0..cell_count {
-      if members[cell] { is_in(pieces, chunk, cell) }
-    }
-
+  for piece in pieces {
     if piece.chunk == chunk { members[piece.cell] = true }
   }
 

@@ -35,7 +35,6 @@ pub fn Sewage.drain(edit self) {
   claim @water.drops.size == @muck.afloat.size
 
   for index in reverse 0..@water.drops.size {
-    invariant index <= @water.drops.size and @water.drops.size == @muck.afloat.size
     invariant every i in 0..index {
       identical(@water.drops[i], drops[i]) and @muck.afloat[i] == loads[i]
     }

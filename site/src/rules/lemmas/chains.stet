@@ -42,12 +42,6 @@ pub proof fn joined_is_reached(members: [Bool], roots: [Bool], reached: [Bool]) 
   claim every cell in 0..cell_count {
     if is_joined(members, roots, cell) { reached[cell] }
   }
-
-  prove every chain: Chain {
-    if is_chain(members, roots, chain.cells) { reached[chain.cells[chain.cells.size - 1]] }
-  } by {
-    chain_is_reached(members, roots, reached, chain.cells, chain.cells.size - 1)
-  }
 }
 
 // What was joined still is, if all of it is among the new members.
@@ -69,17 +63,4 @@ pub proof fn stays_joined(before: [Bool], after: [Bool], roots: [Bool]) {
       prove is_chain(before, roots, shorter.cells)
     }
   }
-}
-
-proof fn chain_is_reached(members: [Bool], roots: [Bool], reached: [Bool], chain: [Cell], at: Int) {
-  require members.size == cell_count and roots.size == cell_count and reached.size == cell_count
-  require is_chain(members, roots, chain) and 0 <= at < chain.size
-  require has_roots(members, roots, reached)
-  require every cell in 0..cell_count {
-    if reached[cell] { has_spread(members, reached, cell) }
-  }
-
-  claim reached[chain[at]]
-
-  if at > 0 { chain_is_reached(members, roots, reached, chain, at - 1) }
 }

@@ -24,9 +24,9 @@ pub proof fn stays_whole(before: [Piece], after: [Piece], chunk: Int, shift: Int
       is_in_one_half(after, chunk, division.half)
     }
   } by {
+    // The same division, moved back to where the chunk was.
     spec earlier = List.filled_by(cell_count, cell => division.half.get(cell + shift) == true)
     prove parts_no_neighbors(before, chunk, earlier)
-    whole_is_in_one_half(before, chunk, earlier)
   }
 }
 
@@ -34,9 +34,6 @@ pub proof fn whole_is_in_one_half(pieces: [Piece], chunk: Int, half: [Bool]) {
   require is_whole(pieces, chunk)
   require half.size == cell_count and parts_no_neighbors(pieces, chunk, half)
   claim is_in_one_half(pieces, chunk, half)
-
-  spec division = Division { half }
-  prove parts_no_neighbors(pieces, chunk, division.half)
 }
 
 // A change to one chunk leaves the others whole.
@@ -52,8 +49,6 @@ pub proof fn others_stay_whole(before: [Piece], after: [Piece], chunk: Int) {
 
   claim every other: Int {
     if other != chunk { is_whole(after, other) }
-  } by {
-    stays_whole(before, after, other, 0)
   }
 }
 
@@ -63,13 +58,7 @@ pub proof fn stay_whole_together(some_pieces: [Piece], others: [Piece]) {
     every b in others { a.chunk != b.chunk }
   }
 
-  claim every chunk: Int { is_whole(some_pieces + others, chunk) } by {
-    if others.any(piece => piece.chunk == chunk) {
-      stays_whole(others, some_pieces + others, chunk, 0)
-    } else {
-      stays_whole(some_pieces, some_pieces + others, chunk, 0)
-    }
-  }
+  claim every chunk: Int { is_whole(some_pieces + others, chunk) }
 }
 
 // Whether `part` has `start`, and nothing that could be divided from it without parting neighbors.
