@@ -17,22 +17,27 @@ Scroll or pinch to zoom, and drag with two fingers or the right button to look a
 
 ## Its rules
 
-Fat is counted in whole units, on a grid of cells. The water, the tools and the crew can only change it through site/src/rules, where these are proved.
+Fat is counted in whole units, on a grid of cells. The water, the tools and the crew can only change it through site/src/rules. Each rule below is proved, as far as the line beneath it says.
 
-1. **Every unit of fat is floating, stuck, hauled out or past the outlet.** The four figures that are reported add up to all that was ever poured, and the last two never go down. A loose chunk counts as floating, and fat that floods onto the street counts as hauled out. That each unit is under the *right* heading is only tested.
-2. **A chunk comes free only when its last connection to the wall is cut.** Only a cut takes away stuck muck, whether it's by the pick, the jet, or water that melts or scours it. After a cut, what's left stays stuck exactly if a chain of fat or rag joins it to the wall. Cells that only meet at a corner aren't joined.
-3. **A chunk never passes a gap that it can't fit through.** It moves as one rigid shape, a cell at a time, and exactly when all of it has room. It never overlaps a wall, stuck muck or another chunk, and it leaves only when all of it is in the outlet. Chunks don't turn. How pieces are grouped into chunks is proved only in part: the step that regroups them never parts two that are side by side. That each chunk is in one piece is tested.
+1. **Every unit of fat is floating, stuck, hauled out or past the outlet.** The four figures that are reported add up to all that was ever poured, and the last two never go down. A loose chunk counts as floating. Fat is hauled out only if the pick chips it off or a flood leaves it on the street. It's past the outlet only if its drop is in the river, or all of its chunk is in the outlet.
+   - Only tested: that drops do leave once they get there, that each drop keeps its own load, and that the page shows each figure under its own heading. That there are as many loads as drops is checked at run time, on every step.
+2. **A chunk comes free only when its last connection to the wall is cut.** All stuck muck is always joined to the wall by a chain of fat or rag. Only a cut takes any away, whether it's by the pick, the jet, or water that melts or scours it. After a cut, what's left stays stuck exactly if such a chain still holds it, and the rest is loose in the cells where it was. So a cut that doesn't go right through frees nothing. Cells that only meet at a corner aren't joined.
+   - Only tested: where the tools and the water cut, and that each street has a wall down both sides of the grid. Without that, the end of one row would be joined to the start of the next.
+3. **A chunk never passes a gap that it can't fit through.** Each chunk is in one piece. What comes free side by side is one chunk, which never splits where it's still joined, and never merges with another while it's loose. It moves as one rigid shape, a cell at a time, and a move is allowed exactly when all of it has room. Chunks don't turn. One never overlaps a wall, stuck muck or another chunk. It sets whole, in the cells where it was, and it leaves whole, only when all of it is in the outlet. So that it moves smoothly, each loose piece is handed to the painter up to half a cell from its own cell, along each axis.
+   - Only tested: that the painter puts fat and rags where it's told to. Nothing limits where a chunk is drawn once it has left, and is floating off down the river.
+4. **A street becomes clear just when its solid fat is down to a fifth of what it had at first.** Loose chunks count until they've left. "Fatberg left" is that share, rounded up.
+   - Only tested: that the page shows that figure, and the news that the street is clear.
 
 The rest is only tested:
 
 - Fat and fiber settle where the flow is cool and slow, and fat settles best on rags.
-- Water finds its level and stays out of the walls, and each drop has a load in the ledger.
-- Stuck muck always has a hold between cuts, which is compared with a slow model.
+- Water finds its level and stays out of the walls.
 - A small chunk gets away, a long one jams and sets, and the red warning tells them apart.
+- A chunk sets after 14 seconds of getting nowhere, with the exceptions above. That's tried in small tanks, and on every chunk in six games of random cuts, sprays and flushes.
 - The first street floods if it's left alone, and the crew can clear all three. Each is tried with one seed.
 - The page shows the right words, and its picture has the street, the water, the fat, rags, chalk, a red chunk, the tools and the gate in the right places.
 
-Nothing is proved about the motion or the shaders, which have only been run on a software GPU. A chunk is drawn up to half a cell from where the rules have it, so that it moves smoothly.
+Nothing is proved about how the water moves, where it carries a chunk, or the shaders, which have only been run on a software GPU. The proofs don't rule out a panic or a step that never ends.
 
 ## The code
 
@@ -40,7 +45,7 @@ It's all in site/src. Start with game.stet, and then sewer/sewer.stet.
 
 | | |
 |-|-|
-| rules/ | The ledger of fat, the berg and its chunks |
+| rules/ | The ledger of fat, the berg and its chunks. Their longer proofs are in lemmas/ |
 | sewer/ | The water (a FLIP fluid, on the CPU), settling, drifting, the tools and the streets |
 | crew/ | The player that plays by itself |
 | draw/ | The shaders. There are no images, since every shape is a formula |
