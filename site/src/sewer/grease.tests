@@ -1,5 +1,5 @@
 import ../rules/grid { cell_at }
-import ./tank { add_block, add_drop, empty_tank }
+import ./tank { add_block, add_drop, empty_tank, flow_in }
 
 // Holds the drops where they are, at their speeds, for this many steps.
 fn hold(edit tank: Sewage, steps: Int, seed: Int = 1) {
@@ -63,4 +63,27 @@ test "hot water melts even hard fat" {
   add_drop(edit tank, cell_at(9, 9), Load {}, warmth: 1)
   hold(edit tank, 3000)
   expect tank.muck.afloat == [Load { fat: full_lump }]
+}
+
+// Lets the water run for this many steps, and returns the cells that lost any fat meanwhile.
+fn cells_worn(edit tank: Sewage, steps: Int) -> List<Int> {
+  var dice = Dice(1), worn = List<Int>()
+  for _ in 0..steps {
+    before = copy tank.muck.berg.stuck[..cell_at(0, 11)]
+    flow_in(edit tank)
+    step(edit tank, edit dice, 1.0 / 60.0)
+    for cell, load in before {
+      if tank.muck.berg.stuck[cell].fat < load.fat { worn.push(cell) }
+    }
+  }
+
+  worn
+}
+
+test "a cold drop that's buried in fat doesn't wear away the fat around it" {
+  var tank = empty_tank()
+  add_block(edit tank, 5, 9, 6, Load { fat: soft_lump })
+  expect tank.muck.lay(cell_at(7, 8), Load { fat: full_lump - soft_lump })
+  add_drop(edit tank, cell_at(7, 8), Load { fat: 1 })
+  expect cells_worn(edit tank, 300).is_empty()
 }

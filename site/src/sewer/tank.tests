@@ -4,6 +4,7 @@ import ../rules/grid { Cell, cell_at }
 import ../rules/load { Load }
 import ../rules/sketch { plan_of }
 import ./layout { middle_of }
+import ./passage
 import ./sewage { Sewage }
 import ./water { Drop }
 
@@ -19,4 +20,11 @@ pub fn add_block(edit tank: Sewage, left: Int, right: Int, top: Int, load: Load)
   for row in reverse top..11 {
     for column in left..=right { expect tank.muck.lay(cell_at(column, row), load) }
   }
+}
+
+// Moves the water on by a step.
+pub fn flow_in(edit tank: Sewage) {
+  var openness = passage.when_clean(tank.muck.berg.plan)
+  passage.add_stuck_muck(edit openness, tank.muck.berg)
+  tank.water.step(openness, 1.0 / 60.0)
 }
