@@ -87,3 +87,26 @@ test "a cold drop that's buried in fat doesn't wear away the fat around it" {
   add_drop(edit tank, cell_at(7, 8), Load { fat: 1 })
   expect cells_worn(edit tank, 300).is_empty()
 }
+
+// A drop somewhere inside a block of fat, whose cell may be soft, hard or hollow.
+type Inside = Int where 0 <= it <= 2
+type Lining = soft | hard | hollow
+data Captive { across: Inside, down: Inside, lining: Lining, fat: Inside, speed: i8 }
+
+test "cold water that's shut inside fat wears none of it away" (captives: [Captive; 3]) {
+  set_time_limit(120s)
+  var tank = empty_tank()
+  add_block(edit tank, 5, 11, 4, Load { fat: soft_lump })
+  for captive in captives {
+    cell = cell_at(7 + captive.across, 6 + captive.down)
+    match captive.lining {
+      :soft => {}
+      :hard => _ = tank.muck.lay(cell, Load { fat: full_lump })
+      :hollow => _ = tank.muck.chip(cell, Load { fat: 99 })
+    }
+
+    add_drop(edit tank, cell, Load { fat: captive.fat }, speed: F32(captive.speed) / 10)
+  }
+
+  expect cells_worn(edit tank, 150).is_empty()
+}
