@@ -80,13 +80,17 @@ test "a shut gate saves up water without flooding the street, and opening it sen
 }
 
 test "left alone, the fatberg grows and the water climbs to the street" {
-  set_time_limit(120s)
-  var sewer = Sewer(:dripping_lane, 1)
+  set_time_limit(240s)
+  var sewer = Sewer(:dripping_lane, each(1, 2, 3))
   at_first = sewer.sewage.muck.tally().stuck
   run(edit sewer, 30)
   expect sewer.flooded_seconds == 0 and sewer.sewage.muck.hauled == 0
 
-  run(edit sewer, 130)
+  // When the flood comes is down to chance. It's most often in the second minute.
+  while not (sewer.is_flooding() and sewer.sewage.muck.hauled > 0) and sewer.seconds() < 240 {
+    run(edit sewer, 1)
+  }
+
   expect sewer.sewage.muck.hauled > 0  // No pick has been swung, so that's what ran off the street.
   expect sewer.is_flooding() and sewer.sewage.muck.tally().stuck > at_first + 200
 }

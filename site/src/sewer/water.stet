@@ -47,7 +47,11 @@ inline fn Drop.steer(edit self, velocity: Vec2, seconds: F32) {
 pub inline fn Drop.slide(edit self, shift: Vec2, openness: [F32]) {
   here = cell_under(@at)
   if openness[here] == 0 {
-    @at = @at.mix(nearest_way_out(here, openness) else @at, 0.3)
+    match nearest_way_out(here, openness) {
+      some(way_out) => @at = @at.mix(way_out, 0.3)
+      none => @velocity = Vec2.zero()
+    }
+
     return
   }
 
@@ -57,7 +61,8 @@ pub inline fn Drop.slide(edit self, shift: Vec2, openness: [F32]) {
   if openness[cell_under(down)] > 0 { @at = down } else { @velocity.y = 0 }
 }
 
-// Fat can set around a drop, and the gate can shut on one. It's then squeezed out.
+// Fat can set around a drop, and the gate can shut on one. It's then squeezed out, or else lies
+// still.
 fn nearest_way_out(cell: Cell, openness: [F32]) -> Vec2? {
   for direction in Direction.all {
     next = Cell.of(cell + direction.offset) else continue
