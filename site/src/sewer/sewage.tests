@@ -1,5 +1,8 @@
 import ../rules/muck { Tally }
+import ../rules/sketch { plan_of }
+import ./dice { Dice }
 import ./street { Street }
+import ./tank { flow_in }
 
 fn drop_at(x: F32, y: F32, luck: F32 = 0) -> Drop {
   Drop { at: vec2(x, y), velocity: Vec2.zero(), luck }
@@ -28,4 +31,21 @@ test "a flood is hauled out, the river is past the outlet, and the other drops k
   for index, drop in sewage.water.drops {
     expect sewage.muck.afloat[index].fat == if drop.at.x == 50 { 20 } else { 50_000 }
   }
+}
+
+// Runs a tap into the top of a hollow that has no way out, and returns how many drops got in.
+fn drops_taken(sketch: Str, seconds: Int) -> Int {
+  var hollow = Sewage(plan_of(sketch)), dice = Dice(1)
+  for _ in 0..seconds * 60 {
+    hollow.admit(Drop { at: vec2(2, 2) + dice.scatter(0.6), velocity: vec2(0, 2) })
+    flow_in(edit hollow)
+  }
+
+  hollow.water.drops.size
+}
+
+test "a plugged drain stops taking water" {
+  set_time_limit(120s)
+  drain = "#\n" + "#..\n".repeat(12)
+  expect drops_taken(drain, 60) < drops_taken(drain, 30) + 20
 }
