@@ -49,3 +49,20 @@ test "a plugged drain stops taking water" {
   drain = "#\n" + "#..\n".repeat(12)
   expect drops_taken(drain, 60) < drops_taken(drain, 30) + 20
 }
+
+// A pipe of some length, which ends in a cave of some size.
+type Length = Int where 2 <= it <= 12
+type Side = Int where 1 <= it <= 5
+
+test "a sealed hollow fills up, and takes no more than six times its fill" (
+  pipe: Length,
+  width: Side,
+  height: Side,
+) {
+  set_time_limit(240s)
+  cells = pipe * 2 + width * height
+  sketch = "#\n" + "#..\n".repeat(pipe) + "#{".".repeat(width)}\n".repeat(height)
+
+  // The tap gives 60 drops a second, so it offers twenty times the fill.
+  expect cells * 2 <= drops_taken(sketch, cells) <= cells * 3 * 6
+}
