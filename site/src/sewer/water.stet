@@ -10,6 +10,9 @@ const top_speed: F32 = 55
 // Drops that are closer than this push each other apart.
 const spacing: F32 = 0.55
 
+// That's three times as many drops as fill a cell.
+const crammed = 9
+
 const cooling_seconds: F32 = 3
 
 // `warmth` and `foam` go from 0 to 1. `luck` is a random number that a drop keeps for life.
@@ -21,6 +24,7 @@ pub fn Water.new() -> Water { Water {} }
 
 // `openness` says how freely water passes through each cell, from 0 to 1.
 pub fn Water.step(edit self, openness: [F32], seconds: F32) {
+  @overflow(openness)
   @jostle(openness)
   @flow.clear()
   for edit drop in @drops {
@@ -70,6 +74,35 @@ fn nearest_way_out(cell: Cell, openness: [F32]) -> Vec2? {
   }
 
   none
+}
+
+// Pressure has a limit, so it can't keep the water in a sealed pocket from sinking into one cell.
+// A crammed cell passes its spare drops on, and so a blocked pipe backs up.
+fn Water.overflow(edit self, openness: [F32]) {
+  var counts = List.filled(cell_count, 0)
+  for drop in @drops { counts[cell_under(drop.at)] += 1 }
+  for edit drop in @drops {
+    here = cell_under(drop.at)
+    if counts[here] <= crammed { continue }
+    next = emptier_neighbor(here, counts, openness) else continue
+
+    // It lands clear of the cell's edges, so that rounding can't put it in a wall.
+    drop.at = middle_of(next) + (drop.at - middle_of(here)) * 0.9
+    counts[here] -= 1
+    counts[next] += 1
+  }
+}
+
+// The open neighbor with the fewest drops, if it has fewer than this cell. Up wins a tie, or a
+// spare drop would go from side to side for ever.
+fn emptier_neighbor(cell: Cell, counts: [Int], openness: [F32]) -> Cell? {
+  var emptiest = cell
+  for direction in [Direction.up, :left, :right, :down] {
+    next = Cell.of(cell + direction.offset) else continue
+    if openness[next] > 0 and counts[next] < counts[emptiest] { emptiest = next }
+  }
+
+  if emptiest == cell { none } else { emptiest }
 }
 
 // The grid can't tell where in a cell its drops are, so they'd bunch up. Each one here meets the
