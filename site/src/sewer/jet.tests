@@ -1,4 +1,5 @@
 import ../rules/grid { cell_at }
+import ../rules/sketch { everything }
 import ./tank { add_block, empty_tank }
 
 fn spray(edit tank: Sewage, target: Vec2, steps: Int) -> Jet {
@@ -29,4 +30,26 @@ test "the nozzle stands on whichever side is open" {
 test "the jet doesn't run when it's aimed deep in the earth" {
   var tank = empty_tank()
   expect not spray(edit tank, vec2(80, 50), 30).is_spraying and tank.water.drops.is_empty()
+}
+
+// How far half a second of spray moves a chunk along a dry floor, in cells.
+fn distance_shoved(fat: Size) -> F32 {
+  var tank = empty_tank(), jet = Jet(), chunks = Chunks(), dice = Dice(1)
+  add_block(edit tank, 10, 15, 7, Load { fat })
+  for column in 10..=15 { _ = tank.muck.chip(cell_at(column, 10), everything) }
+  for step in 0..60 {
+    if step >= 30 {
+      jet.aim(tank.muck.berg, vec2(12, 9.5))
+      jet.step(edit tank, edit chunks, edit dice, 1.0 / 60.0)
+    }
+
+    chunks.step(edit tank, 1.0 / 60.0)
+  }
+
+  front = chunks.sightings(tank.muck.berg).map(seen => seen.at.x).max() else panic("some is left")
+  front - 15.5
+}
+
+test "the jet shoves a chunk, whether it's hard or soft" {
+  expect distance_shoved(each(12, soft_lump)) > 1
 }
