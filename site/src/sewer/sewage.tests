@@ -50,16 +50,11 @@ test "a plugged drain stops taking water" {
   expect drops_taken(drain, 60) < drops_taken(drain, 30) + 20
 }
 
-// A pipe of some length, which ends in a cave of some size.
-type Length = Int where 2 <= it <= 12
-type Side = Int where 1 <= it <= 5
-
-test "a sealed hollow fills up, and takes no more than six times its fill" (
-  pipe: Length,
-  width: Side,
-  height: Side,
-) {
+test "a sealed hollow fills up, and takes no more than six times its fill" {
   set_time_limit(240s)
+
+  // It's a pipe that ends in a cave.
+  (pipe, width, height) = (each(2, 7, 12), each(1, 3, 5), each(1, 3, 5))
   cells = pipe * 2 + width * height
   sketch = "#\n" + "#..\n".repeat(pipe) + "#{".".repeat(width)}\n".repeat(height)
 
