@@ -89,3 +89,38 @@ test "a chunk that's partly in the outlet neither sets nor leaves" {
   expect sketch_of(tank.muck.berg, 6, 5) == "######\n#....#\n#....#\n#.aa>#\n######"
   expect tank.muck.tally().floating == 8 and chunks.escaped == 0
 }
+
+// A place in a block that's three cells wide and high.
+type Within = Int where 0 <= it <= 2
+
+test "the parts of a chunk that's cut in flight keep the place and the speed that they had" (
+  cuts: [(Within, Within); 3],
+  push: i8,
+  cut_at: Within,
+) {
+  var whole = empty_tank(), chunks = Chunks()
+  expect whole.muck.lay(cell_at(14, 1), lump)
+  for k in 0..9 { expect whole.muck.lay(cell_at(14 + k % 3, 2 + k / 3), lump) }
+  _ = whole.muck.chip(cell_at(14, 1), everything)
+  chunks.step(edit whole, step_seconds)
+  chunks.shove(whole.muck.berg.loose[0].chunk, vec2(F32(push) / 10, 0))
+  for _ in 0..cut_at * 5 { chunks.step(edit whole, step_seconds) }
+
+  var cut = copy whole, parts = copy chunks
+  for (across, down) in cuts {
+    home = cell_at(14 + across, 2 + down)
+    piece = cut.muck.berg.loose.first_where(piece => piece.home == home) else continue
+    _ = cut.muck.chip(piece.cell, everything)
+  }
+
+  // Parts that meet at a corner may hold each other up at the next cell, so no time passes here.
+  parts.step(edit cut, 0)
+  speed = chunks.by_number.values()[0].motion.velocity
+  expect parts.by_number.all((_, part) => part.motion.velocity == speed)
+
+  uncut = chunks.sightings(whole.muck.berg)
+  for seen in parts.sightings(cut.muck.berg) {
+    twin = uncut.first_where(other => other.piece.home == seen.piece.home) else panic("it has all")
+    expect seen.at == twin.at
+  }
+}
