@@ -17,11 +17,13 @@ pub type Chunk { pub readonly motion: Motion, pub readonly will_fit: Bool, age: 
 // A chunk that has been counted as past the outlet, and is only there to be watched.
 pub type Runaway { pub readonly pieces: List<Piece>, offset: Vec2, velocity: Vec2 }
 
-// `escaped` counts the chunks that have reached the river.
+// `escaped` counts the chunks that have reached the river. `last_seen` has the loose pieces as the
+// last step left them.
 pub type Chunks {
   pub readonly by_number: Map<Int, Chunk> = Map(),
   pub readonly runaways: List<Runaway> = [],
   pub readonly escaped: Int = 0,
+  last_seen: List<Piece> = [],
 }
 
 pub fn Chunks.new() -> Chunks { Chunks {} }
@@ -30,7 +32,7 @@ pub fn Chunks.step(edit self, edit sewage: Sewage, seconds: F32) {
   for number, cells in cells_by_chunk(sewage.muck.berg) {
     if not @by_number.has(number) {
       @by_number[number] = Chunk {
-        motion: Motion(),
+        motion: @first_motion(cells[0]),
         will_fit: can_escape(sewage.muck.berg.plan, cells),
       }
     }
@@ -48,8 +50,16 @@ pub fn Chunks.step(edit self, edit sewage: Sewage, seconds: F32) {
 
   loose = sewage.muck.berg.loose
   @by_number.retain((number, _) => loose.any(piece => piece.chunk == number))
+  @last_seen = loose
   for edit runaway in @runaways { runaway.float(seconds) }
   @runaways.retain(runaway => runaway.offset.x > -60)
+}
+
+// A chunk that has come off the wall starts at rest. One that's part of another goes on as that
+// did.
+fn Chunks.first_motion(self, cell: Cell) -> Motion {
+  piece = @last_seen.first_where(piece => piece.cell == cell) else return Motion()
+  @by_number[piece.chunk].motion.carried_on()
 }
 
 fn cells_by_chunk(berg: Berg) -> Map<Int, List<Cell>> {

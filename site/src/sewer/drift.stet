@@ -25,6 +25,9 @@ pub type Motion {
 
 pub fn Motion.new() -> Motion { Motion {} }
 
+// The motion of a part that's cut from this chunk. Its time to set starts again.
+pub fn Motion.carried_on(self) -> Motion { Motion { offset: @offset, velocity: @velocity } }
+
 // Water goes freely through a chunk that moves with it, but only seeps through one that has jammed.
 pub fn Motion.openness(self) -> F32 { mix(1, 0.6, saturate(@idle_seconds - 0.8)) }
 
