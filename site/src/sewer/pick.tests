@@ -1,4 +1,5 @@
 import shading { vec2 }
+import ../rules/sketch { berg_of }
 import ./sewage { Sewage }
 import ./tank { add_block, empty_tank }
 
@@ -38,6 +39,13 @@ test "a line in the brickwork marks the muck beside it" {
   var tank = tank_with_block(Load { fat: 4 }), pick = Pick()
   pick.chalk(tank.muck.berg, vec2(2.5, 12.5), vec2(12.5, 12.5))
   expect pick.marks == List.filled_by(5, k => cell_at(5 + k, 10))
+}
+
+test "a line in the roof marks the muck on both sides of a drain" {
+  berg = berg_of("####|####\n####|####\n####|####\n#ooo.ooo#\n#.......#")
+  var pick = Pick()
+  pick.chalk(berg, vec2(1.5, 1.5), vec2(7.5, 1.5))
+  expect pick.marks.map(column_of) == [1, 2, 3, 5, 6, 7]
 }
 
 test "hard fat and rags take longer to cut" {
