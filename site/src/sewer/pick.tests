@@ -1,6 +1,10 @@
 import shading { vec2 }
-import ../rules/sketch { berg_of }
+import ../rules/grid { cell_count }
+import ../rules/ground { is_by_wall }
+import ../rules/sketch { berg_of, lump }
+import ./layout
 import ./sewage { Sewage }
+import ./street { Street }
 import ./tank { add_block, empty_tank }
 
 fn work(edit pick: Pick, edit tank: Sewage, steps: Int) {
@@ -46,6 +50,38 @@ test "a line in the roof marks the muck on both sides of a drain" {
   var pick = Pick()
   pick.chalk(berg, vec2(1.5, 1.5), vec2(7.5, 1.5))
   expect pick.marks.map(column_of) == [1, 2, 3, 5, 6, 7]
+}
+
+// The bricks that touch any of these cells, and aren't among them.
+fn next_course(berg: Berg, cells: Set<Cell>) -> List<Cell> {
+  List.filled_by(cell_count, cell => Cell(cell)).filter(cell => {
+    berg.plan[cell] == :wall
+      and not cells.has(cell)
+      and Direction.all.any(way => Cell.of(cell + way.offset) is some(near) and cells.has(near))
+  })
+}
+
+test "following either course of bricks round a tunnel marks all that's stuck to it" {
+  var berg = Berg(layout.plan(each(Street.all).rings()))
+  tunnel = List.filled_by(cell_count, cell => Cell(cell)).filter(cell => berg.plan[cell] == :tunnel)
+  coat = tunnel.filter(cell => is_by_wall(berg.plan, cell))
+  for cell in coat { expect berg.stick(cell, lump) }
+
+  first = next_course(berg, Set.of(tunnel))
+  second = next_course(berg, Set.of(tunnel + first))
+  (depth, course) = each((1, first), (2, second))
+  var marked = Set<Cell>()
+  for brick in course {
+    var pick = Pick()
+    pick.mark(berg, brick)
+    for cell in pick.marks { marked.add(cell) }
+  }
+
+  // The tip of the bend is too thin to have a second course.
+  backed = coat.filter(cell => Direction.all.any(way => course.has(cell + way.offset * depth)))
+  expect backed.size >= coat.size - 3
+  missed = backed.filter(cell => not marked.has(cell))
+  expect missed.map(cell => (column_of(cell), row_of(cell))) == []
 }
 
 test "hard fat and rags take longer to cut" {
