@@ -44,21 +44,24 @@ fn stray(cell: Cell, from: Vec2, to: Vec2) -> F32 {
 }
 
 pub fn Pick.mark(edit self, berg: Berg, cell: Cell) {
-  target = if berg.plan[cell] == :wall { beside_wall(berg, cell) else return } else { cell }
-  if berg.load_at(target).is_empty() or @marks.has(target) or @marks.size == most_marks { return }
-  @marks.push(target)
+  targets: List<Cell> = if berg.plan[cell] == :wall { beside_wall(berg, cell) } else { [cell] }
+  for target in targets {
+    if berg.load_at(target).is_empty() or @marks.has(target) { continue }
+    if @marks.size < most_marks { @marks.push(target) }
+  }
 }
 
 // A line that strays onto the brickwork marks the muck next to it, so a wall is easy to follow.
-fn beside_wall(berg: Berg, cell: Cell) -> Cell? {
+// These are the nearest cells of the tunnel, of which a brick at a step has two.
+fn beside_wall(berg: Berg, cell: Cell) -> List<Cell> {
   for distance in 1..=2 {
-    for direction in [Direction.down, :up, :left, :right] {
-      near = Cell.of(cell + direction.offset * distance) else continue
-      if berg.plan[near] != :wall { return near }
-    }
+    near = Direction.all
+      .filter_map(way => Cell.of(cell + way.offset * distance))
+      .filter(other => berg.plan[other] == :tunnel)
+    if not near.is_empty() { return near }
   }
 
-  none
+  []
 }
 
 pub fn Pick.rub_out(edit self) { @marks.clear() }
