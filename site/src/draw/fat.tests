@@ -22,3 +22,14 @@ test "a chunk's fat and rags are drawn where they're seen, and not where they ca
   rags = flotsam.rags_in_chunks([seen])
   expect rags.size == 1 and (rags[0].root + rags[0].span / 2 - seen.at).length() < 0.001
 }
+
+// All that the painter is given for one piece of a chunk.
+fn drawing_of(load: Load, will_fit: Bool) -> (List<Lump>, List<flotsam.Rag>) {
+  piece = Piece { chunk: 0, cell: cell_at(40, 30), home: cell_at(9, 9), load }
+  seen = Sighting { piece, at: vec2(40.5, 30.5), will_fit }
+  (loose_lumps([seen]), flotsam.rags_in_chunks([seen]))
+}
+
+test "a rope of bare rag shows that it's too big to get away" {
+  expect drawing_of(Load { fiber: 1 }, false) != drawing_of(Load { fiber: 1 }, true)
+}
