@@ -33,3 +33,8 @@ fn drawing_of(load: Load, will_fit: Bool) -> (List<Lump>, List<flotsam.Rag>) {
 test "a rope of bare rag shows that it's too big to get away" {
   expect drawing_of(Load { fiber: 1 }, false) != drawing_of(Load { fiber: 1 }, true)
 }
+
+test "whatever a piece is made of, it shows if its chunk is too big" (fat: u8, fiber: u8) {
+  load = Load { fat: Size(fat), fiber: Size(fiber) }
+  expect load.is_empty() or drawing_of(load, false) != drawing_of(load, true)
+}
