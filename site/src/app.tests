@@ -125,6 +125,18 @@ test "the work goes on from where it was after the GPU is lost" {
   expect row_has(tab, :orange, 5, 9, 42.5)
 }
 
+test "the picture comes back after the GPU is lost and found while the tab is hidden" {
+  set_time_limit(10m)
+  tab = open_sewer()
+  tab.hide()
+  tab.lose_gpu(missing_for: 1s)
+  wait(5s)
+  tab.show()
+  wait(100ms)
+  look(tab)
+  expect row_has(tab, :orange, 5, 9, 42.5)
+}
+
 test "left alone, the street is flooded on a stormy night" {
   set_time_limit(20m)
   tab = open_sewer()
