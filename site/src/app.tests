@@ -137,6 +137,43 @@ test "the picture comes back after the GPU is lost and found while the tab is hi
   expect row_has(tab, :orange, 5, 9, 42.5)
 }
 
+// Each mishap takes long enough for the page to find the GPU again.
+type Mishap = hide | show | lose_gpu
+
+test "the work goes on, in whatever order the tab is hidden and the GPU is lost" {
+  set_time_limit(10m)
+  tab = open_sewer()
+  tab.click("Crew")
+  tab.set_frame_rate(2)
+
+  // Every pair of mishaps comes up in this, one straight after the other.
+  for mishap in [
+    Mishap.lose_gpu,
+    :lose_gpu,
+    :hide,
+    :hide,
+    :lose_gpu,
+    :show,
+    :show,
+    :hide,
+    :show,
+    :lose_gpu,
+  ] {
+    match mishap {
+      :hide => tab.hide()
+      :show => tab.show()
+      :lose_gpu => tab.lose_gpu(missing_for: 1s)
+    }
+
+    wait(3s)
+  }
+
+  tab.set_frame_rate(30)
+  wait(500ms)
+  look(tab)
+  expect row_has(tab, :orange, 5, 9, 42.5) and tab.attribute("Crew", "aria-pressed") == "true"
+}
+
 test "left alone, the street is flooded on a stormy night" {
   set_time_limit(20m)
   tab = open_sewer()
