@@ -26,6 +26,7 @@ const report_milliseconds = 200.0
 
 var screen: HTMLCanvasElement? = none
 var has_gpu: Bool? = none
+var painter = Painter()
 
 // A browser may take its GPU away, as after a long sleep, and then have none for a while.
 task find_gpu {
@@ -33,7 +34,7 @@ task find_gpu {
     @has_gpu = await gpu.start()
     if @has_gpu == true {
       await gpu.lost()
-      @has_gpu = none
+      (@has_gpu, @painter) = (none, Painter())
     }
 
     await sleep(2s)
@@ -42,7 +43,7 @@ task find_gpu {
 
 // The game waits while there's no GPU, and goes on from where it was when there is one again.
 task play {
-  var game = Game(:dripping_lane, Random.below(1000)), painter = Painter()
+  var game = Game(:dripping_lane, Random.below(1000))
   var last_frame = await Window.next_frame(), last_report = -report_milliseconds
   var unspent = step_seconds / 4
   loop {
@@ -50,10 +51,7 @@ task play {
     elapsed = F32(now - replace(edit last_frame, now)) / 1000
     orders = controls.take_orders()
     for order in orders { game.obey(order) }
-    canvas = (if @has_gpu == true { @screen } else { none }) else {
-      painter = Painter()
-      continue
-    }
+    canvas = (if @has_gpu == true { @screen } else { none }) else continue
 
     // Steps are all the same length. A slow machine gets slow motion, and not ever longer frames.
     unspent = min(unspent + elapsed, 3.25 * step_seconds)
@@ -68,7 +66,7 @@ task play {
     }
 
     graphics.resize_to_display(canvas, most_pixels: 2_600_000)
-    painter.draw(
+    @painter.draw(
       canvas,
       controls.viewport.camera(vec2(F32(canvas.width), F32(canvas.height))),
       game,
