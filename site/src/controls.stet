@@ -28,8 +28,10 @@ pub fn take_orders() -> List<Order> { @orders.take() }
 
 pub fn publish(latest: Report) { @report = latest }
 
+// The list of streets counts as a text field, but there's nothing to type on this page.
 pub fn press_key(event: KeyEvent) {
-  if @keys.press(event, commands) is some(order) { send(order) }
+  order = @keys.press(KeyEvent { ..event, in_text_field: false }, commands) else return
+  if not event.repeat { send(order) }
 }
 
 // One finger, or the main button, uses the tool. Two fingers, or another button, move the view.
