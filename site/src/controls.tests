@@ -1,5 +1,5 @@
-import test_tabs { BrowserTab, wait }
-import ./visit { open_sewer }
+import test_tabs { BrowserTab, css, wait }
+import ./visit { number_in, open_sewer, pixel_of }
 
 with test_tabs
 
@@ -47,4 +47,15 @@ test "each shortcut acts once for each press, whichever control has the focus" {
     lean_on(tab, "c")
     expect not is_pressed(tab, "Crew")
   }
+}
+
+test "a pinch that starts on the fatberg doesn't cut it" {
+  set_time_limit(10m)
+  tab = open_sewer()
+  (x, y) = pixel_of(tab, 72.0, 33.0)
+  tab.finger_down(css("canvas"), x, y)
+  tab.finger_down(css("canvas"), x + 20.0, y, finger: 2)
+  tab.finger_move(css("canvas"), x + 200.0, y, finger: 2)
+  wait(800ms)
+  expect number_in(tab, ".hauled dd") == 0
 }
