@@ -59,3 +59,56 @@ test "a pinch that starts on the fatberg doesn't cut it" {
   wait(800ms)
   expect number_in(tab, ".hauled dd") == 0
 }
+
+// Two fingers come down on the fatberg one after the other, wobble, and lift.
+fn touch_with_two(tab: BrowserTab, gap: Duration, first_up: Int) {
+  (x, y) = pixel_of(tab, 72.0, 33.0)
+  tab.finger_down(css("canvas"), x, y)
+  tab.finger_move(css("canvas"), x - 15.0, y)
+  wait(gap)
+  tab.finger_down(css("canvas"), x + 20.0, y, finger: 2)
+  wait(200ms)
+  tab.finger_up(finger: first_up)
+  tab.finger_move(css("canvas"), x, y + 10.0, finger: 3 - first_up)
+  wait(200ms)
+  tab.finger_up(finger: 3 - first_up)
+}
+
+test "two fingers use no tool and leave the crew at work, however they land and lift" {
+  set_time_limit(10m)
+  tab = open_sewer()
+  for button in ["Pick", "Jet", "Crew"] {
+    tab.click(button)
+    stuck = number_in(tab, ".stuck dd")
+    for gap in [0ms, 60ms, 120ms] {
+      for first_up in [1, 2] { touch_with_two(tab, gap, first_up) }
+    }
+
+    expect is_pressed(tab, button)
+    expect button == "Crew" or number_in(tab, ".stuck dd") >= stuck
+    expect button == "Crew" or number_in(tab, ".hauled dd") == 0
+  }
+}
+
+test "one finger cuts with a tap or a quick stroke, and sprays while it's held" {
+  set_time_limit(10m)
+  tab = open_sewer()
+  (x, y) = pixel_of(tab, 72.0, 33.0)
+  tab.finger_down(css("canvas"), x, y)
+  tab.finger_up()
+  wait(800ms)
+  one_cell = number_in(tab, ".hauled dd")
+  expect 0 < one_cell <= 12
+
+  tab.finger_down(css("canvas"), x + 21.0, y - 35.0)
+  tab.finger_move(css("canvas"), x + 21.0, y + 35.0)
+  tab.finger_up()
+  wait(1500ms)
+  expect number_in(tab, ".hauled dd") > one_cell + 12
+
+  tab.click("Jet")
+  stuck = number_in(tab, ".stuck dd")
+  tab.finger_down(css("canvas"), x + 56.0, y)
+  wait(2s)
+  expect number_in(tab, ".stuck dd") < stuck - 15
+}
