@@ -12,6 +12,9 @@ pub const commands: List<Command<Order>> = [
   Command { id: :call_crew, label: "Call or dismiss the crew", keys: "c" },
 ]
 
+// The two fingers of a pinch land within this long of each other.
+const pinch_gap = 150ms
+
 pub var report: Report? = none
 pub var viewport = Viewport()
 
@@ -21,6 +24,9 @@ var pointers = gestures.Pointers.new()
 
 // Whether the pointer that's down is using a tool, and not moving the view.
 var is_working = false
+
+// A lone finger's orders, while it may yet turn out to be half of a pinch.
+var held_back: List<Order>? = none
 
 pub fn send(order: Order) { @orders.push(order) }
 
@@ -38,13 +44,35 @@ pub fn press_key(event: KeyEvent) {
 pub fn press(event: PointerEvent) {
   @pointers.press(event)
   @is_working = event.button == 0 and @pointers.count() == 1
-  send(if @is_working { :press(place_of(event)) } else { :release })
+  if not @is_working {
+    @held_back = none
+    return send(:release)
+  }
+
+  if event.touch { wait_for_second_finger() }
+  send_or_hold_back(:press(place_of(event)))
+}
+
+action wait_for_second_finger() {
+  restart if running
+
+  @held_back = List<Order>()
+  await sleep(pinch_gap)
+  stop_holding_back()
+}
+
+fn send_or_hold_back(order: Order) {
+  if edit @held_back is some(waiting) { waiting.push(order) } else { send(order) }
+}
+
+fn stop_holding_back() {
+  if @held_back.take() is some(waiting) { @orders.append(waiting) }
 }
 
 pub fn move(event: PointerEvent) {
   motion = @pointers.move(event)
   if @is_working or @pointers.count() == 0 {
-    send(:point(place_of(event)))
+    send_or_hold_back(:point(place_of(event)))
   } else if motion is some(gesture) {
     follow(event, gesture)
   }
@@ -53,6 +81,7 @@ pub fn move(event: PointerEvent) {
 pub fn lift(event: PointerEvent) {
   @pointers.lift(event)
   @is_working = false
+  stop_holding_back()
   send(:release)
 }
 
