@@ -201,6 +201,26 @@ test "the crew clears the street, and the player is offered the next" {
   expect tab.count(css(".cleared")) == 0 and number_in(tab, ".gone dd") == 0
 }
 
+// How many cells of fat show in a row of the river, beyond the left of the grid.
+fn fat_downriver(tab: BrowserTab) -> Int {
+  List.filled_by(28, k => F64(k - 30)).count(x => hue_at(tab, x, 67.0) == :cream)
+}
+
+test "in a wide window, a chunk keeps its size as it floats off down the river" {
+  set_time_limit(20m)
+  tab = open_sewer()
+  tab.resize(1100, 480)
+  tab.click("Crew")
+  wait(24s)
+  for _ in 0..30 {
+    look(tab)
+    if fat_downriver(tab) > 0 { break }
+    wait(400ms)
+  }
+
+  expect 0 < fat_downriver(tab) < 10
+}
+
 test "a browser with no GPU is told so" {
   tab = open_blank_tab()
   tab.visit("/")
