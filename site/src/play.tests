@@ -50,6 +50,17 @@ fn Watch.look(edit self, berg: Berg) {
     }
   }
 
+  // A part that's cut from a moving chunk may have moved on before it's first seen.
+  earlier = @chunks.values().flat_map(chunk => chunk.pieces)
+  for number in now.keys() {
+    if @chunks.has(number) { continue }
+    piece = now[number].pieces[0]
+    was = earlier.first_where(
+      other => other.home == piece.home and (travel(other) - travel(piece)).length() < 2
+    )
+    if was is some(before) { now[number].anchor = travel(before) }
+  }
+
   @chunks = now
 }
 
