@@ -6,7 +6,7 @@ import ./rules/berg { Berg }
 import ./rules/grid { Cell, cell_count }
 import ./rules/pieces { Piece }
 import ./sewer/dice { Dice }
-import ./sewer/layout { middle_of }
+import ./sewer/layout { middle_of, outfall }
 import ./sewer/street { Street }
 
 const setting_steps = 14 * 60
@@ -87,6 +87,10 @@ test "in drawn play, a chunk sets after 14 idle seconds unless it has nothing to
       sewage = game.sewer.sewage
       watch.look(sewage.muck.berg)
       expect sewage.water.drops.size == sewage.muck.afloat.size
+
+      // A chunk that has left stays in the outfall or on the river, give or take its bobbing.
+      gone = game.sewer.chunks.sightings(sewage.muck.berg)[sewage.muck.berg.loose.size..]
+      expect gone.all(seen => outfall.clearance(seen.at) > -2)
     }
 
     set += watch.set

@@ -12,7 +12,7 @@ import ../sewer/chunks { Sighting }
 import ../sewer/grease { full_lump }
 import ../sewer/layout { middle_of }
 import ./paint { mottle }
-import ./stage { Stage, read }
+import ./stage { Field, Stage }
 
 // With these two, cells that are side by side merge, and a cut that's one cell wide stays open.
 const lump_radius: F32 = 1.4
@@ -70,9 +70,9 @@ pub fn draw_field(edit pass: g.RenderPass, lumps: [Lump]) {
 }
 
 // The fat at a place, or else the shadow that it casts there. `spread` widens it, to meet a wall.
-pub fn shade(stage: Stage, fat: g.Texture, at: Vec2, light: Rgb, spread: F32 = 1) -> Rgba {
-  field = read(fat, at)
-  shadow = saturate(read(fat, at - vec2(0.25, 0.45)).a) * 0.45
+pub fn shade(stage: Stage, fat: Field, at: Vec2, light: Rgb, spread: F32 = 1) -> Rgba {
+  field = fat.at(at)
+  shadow = saturate(fat.at(at - vec2(0.25, 0.45)).a) * 0.45
   density = field.a * spread
   coverage = stage.cover((surface_density - density) * 0.6)
   if coverage == 0 { return transparent.mix(rgb(0, 0, 0).opaque(), shadow) }
@@ -85,7 +85,7 @@ pub fn shade(stage: Stage, fat: g.Texture, at: Vec2, light: Rgb, spread: F32 = 1
   gloss = saturate(normal.dot(vec3(-0.2, -0.42, 0.885))).powi(70) * 0.4
 
   // Light soaks into wax, so its shadows are amber and not gray. An underside gets less of it.
-  underside = saturate(1.7 - read(fat, at + vec2(0.3, 1.3)).a)
+  underside = saturate(1.7 - fat.at(at + vec2(0.3, 1.3)).a)
   tone = rgb(0.42, 0.2, 0.06).mix(rgb(1.15, 1.1, 1), facing * (1 - underside * 0.35))
   outline = 0.4 + 0.6 * smoothstep(surface_density, surface_density + 0.3, density)
   color = (field.rgb() / field.a * tone * outline + gloss) * (light * 0.55 + 0.42)
@@ -93,7 +93,7 @@ pub fn shade(stage: Stage, fat: g.Texture, at: Vec2, light: Rgb, spread: F32 = 1
 }
 
 // Fat is rounded off at its edge, and bulges where it's pale.
-fn height(fat: g.Texture, at: Vec2) -> F32 {
-  field = read(fat, at)
+fn height(fat: Field, at: Vec2) -> F32 {
+  field = fat.at(at)
   smoothstep(0.2, 2, field.a) * (0.1 + field.r / max(field.a, 0.01) * 1.3)
 }

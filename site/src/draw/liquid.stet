@@ -5,7 +5,7 @@ import graphics as g
 import shading { Quad, Rgb, Rgba, Vec2, abs, noise, rgb, rgba, saturate, sin, smoothstep, vec2 }
 import ../sewer/layout { outfall, river_level }
 import ../sewer/water { Drop }
-import ./stage { Stage, read }
+import ./stage { Field, Stage }
 
 const blob_radius: F32 = 1.25
 const surface_density: F32 = 0.5
@@ -37,7 +37,7 @@ fn blob(drop: Drop) -> Quad {
 // `coverage` is how much of a pixel is water. `bend` is how far the water shifts what's behind it.
 pub data Sample { coverage: F32, bend: Vec2, field: Rgba }
 
-pub fn sample(stage: Stage, water: g.Texture, at: Vec2) -> Sample {
+pub fn sample(stage: Stage, water: Field, at: Vec2) -> Sample {
   field = field_at(stage, water, at)
   slope = vec2(
     field_at(stage, water, at + vec2(0.4, 0)).r,
@@ -48,17 +48,17 @@ pub fn sample(stage: Stage, water: g.Texture, at: Vec2) -> Sample {
 }
 
 // The river has no drops, so it's added here.
-fn field_at(stage: Stage, water: g.Texture, at: Vec2) -> Rgba {
+fn field_at(stage: Stage, water: Field, at: Vec2) -> Rgba {
   swell = sin(at.x * 0.6 + stage.time * 2) * 0.16 + sin(at.x * 1.3 - stage.time * 1.3) * 0.08
   river = saturate((at.y - river_level + 0.8 + swell) / 2) * smoothstep(1, 0, at.x - outfall.right)
   churn = smoothstep(9, 0, (at - vec2(outfall.right - 5, river_level)).length() * 1.5)
-  read(water, at) + rgba(1, 0, churn * 0.7, 0) * (river * 3)
+  water.at(at) + rgba(1, 0, churn * 0.7, 0) * (river * 3)
 }
 
 // The color of the water, with `behind` showing through it.
 pub fn shade(
   stage: Stage,
-  water: g.Texture,
+  water: Field,
   here: Sample,
   at: Vec2,
   behind: Rgb,
@@ -76,7 +76,7 @@ pub fn shade(
 }
 
 // From 0 at the surface to 1 far beneath it.
-fn depth_at(stage: Stage, water: g.Texture, at: Vec2) -> F32 {
+fn depth_at(stage: Stage, water: Field, at: Vec2) -> F32 {
   var wet: F32 = 0
   for k in 1..7 {
     wet += saturate(field_at(stage, water, at - vec2(0, F32(k) * 0.8)).r * 0.6)

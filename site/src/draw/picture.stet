@@ -3,7 +3,6 @@ import browser
 import graphics as g
 import shading { Camera2d, Rgb, Vec2, black, rgb, smoothstep, transparent, vec2 }
 import ../game { Game }
-import ../rules/grid { columns, rows }
 import ../sewer/chunks { Sighting }
 import ../sewer/layout { river_level, street_level }
 import ../sewer/sewer { Sewer }
@@ -18,17 +17,17 @@ import ./liquid
 import ./paint { over }
 import ./signs
 import ./sky
-import ./stage { Stage, hollows_at, read, survey, whole_world }
+import ./stage { Field, Stage, hollows_at, read, survey, whole_world, world_and_river }
 import ./tools
 import ./town
 
-// The textures that the last pass reads. Each covers the grid.
+// The textures that the last pass reads.
 data Layers {
   map: g.Texture,
   light: g.Texture,
-  water: g.Texture,
-  stuck: g.Texture,
-  loose: g.Texture,
+  water: Field,
+  stuck: Field,
+  loose: Field,
 }
 
 // Keeps the map of a street from frame to frame. It's no use once the GPU has been lost.
@@ -70,18 +69,10 @@ fn draw_frame(
   pieces = sewer.chunks.sightings(berg)
   layers = Layers {
     map,
-    light: layer(
-      edit frame,
-      2,
-      (edit pass) => pass.fill(pixel => light.light_at(stage, pixel.position_2d())),
-    ),
-    water: layer(
-      edit frame,
-      6,
-      (edit pass) => liquid.draw_field(edit pass, sewer.sewage.water.drops),
-    ),
-    stuck: layer(edit frame, 12, (edit pass) => fat.draw_field(edit pass, fat.stuck_lumps(berg))),
-    loose: layer(edit frame, 12, (edit pass) => fat.draw_field(edit pass, fat.loose_lumps(pieces))),
+    light: layer(edit frame, whole_world, 2, (edit pass) => pass.fill(pixel => light.light_at(stage, pixel.position_2d()))),
+    water: field(edit frame, whole_world, 6, (edit pass) => liquid.draw_field(edit pass, sewer.sewage.water.drops)),
+    stuck: field(edit frame, whole_world, 12, (edit pass) => fat.draw_field(edit pass, fat.stuck_lumps(berg))),
+    loose: field(edit frame, world_and_river, 12, (edit pass) => fat.draw_field(edit pass, fat.loose_lumps(pieces))),
   }
 
   frame.render_to_screen(black, (edit pass) => {
@@ -107,16 +98,21 @@ fn draw_frame(
   })
 }
 
-fn layer(edit frame: g.Frame, pixels_per_cell: Int, paint: fn(edit g.RenderPass)) -> g.Texture {
+fn layer(edit frame: g.Frame, area: Camera2d, pixels_per_cell: F32, paint: fn(edit g.RenderPass)) -> g.Texture {
+  pixels = area.size * pixels_per_cell
   frame.render_to_texture(
-    columns * pixels_per_cell,
-    rows * pixels_per_cell,
+    pixels.x.to_int_clamped(),
+    pixels.y.to_int_clamped(),
     transparent,
     (edit pass) => {
-      pass.camera = whole_world
+      pass.camera = area
       paint(edit pass)
     },
   )
+}
+
+fn field(edit frame: g.Frame, area: Camera2d, pixels_per_cell: F32, paint: fn(edit g.RenderPass)) -> Field {
+  Field(layer(edit frame, area, pixels_per_cell, paint), area)
 }
 
 // The far wall, and the water in front of it.

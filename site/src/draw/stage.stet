@@ -3,13 +3,19 @@ import gpu
 import graphics as g
 import shading { Camera2d, Rgb, Rgba, Vec2, rgb, rgba, transparent, vec2 }
 import ../rules/grid { cell_count, columns, rows }
-import ../sewer/layout { Ring, middle_of }
+import ../sewer/layout { Ring, middle_of, river_end }
 import ./paint
 
 pub const world_size = vec2(F32(columns), F32(rows))
 
 // A camera for the textures that cover just the grid.
 pub const whole_world = Camera2d { top_left: vec2(0, 0), size: world_size }
+
+// The same, with as much of the river as a chunk floats down.
+pub const world_and_river = Camera2d {
+  top_left: vec2(river_end, 0),
+  size: vec2(F32(columns) - river_end, F32(rows)),
+}
 
 // `pixel_size` is in cells. `daylight` and `rain` go from 0 to 1. `headlamp` is where the player
 // is working.
@@ -27,8 +33,18 @@ pub fn Stage.skylight(self) -> Rgb {
 // The same, with what the lamps and the shop windows add after dark.
 pub fn Stage.streetlight(self) -> Rgb { @skylight() + rgb(0.3, 0.2, 0.08) * (1 - @daylight) }
 
-// Reads a texture that covers the grid.
+// Reads a texture that covers the grid. Its edges go on for ever.
 pub fn read(texture: g.Texture, at: Vec2) -> Rgba { texture.sample(at / world_size) }
+
+// A picture of the things that are in an area, which has nothing outside it.
+pub type Field { texture: g.Texture, area: Camera2d }
+
+pub fn Field.new(texture: g.Texture, area: Camera2d) -> Field { Field { texture, area } }
+
+pub fn Field.at(self, place: Vec2) -> Rgba {
+  uv = (place - @area.top_left) / @area.size
+  if 0 <= uv.x <= 1 and 0 <= uv.y <= 1 { @texture.sample(uv) } else { transparent }
+}
 
 // A map of the hollows. Red is how far a place is inside the masonry, green is the same for the
 // drains, and blue is for the tunnel alone.

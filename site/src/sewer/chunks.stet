@@ -7,7 +7,7 @@ import ../rules/pieces { Piece }
 import ./drift { Motion, setting_seconds }
 import ./escape { can_escape }
 import ./flow { gravity }
-import ./layout { middle_of, river_level }
+import ./layout { middle_of, river_end, river_level }
 import ./passage
 import ./sewage { Sewage }
 
@@ -52,7 +52,7 @@ pub fn Chunks.step(edit self, edit sewage: Sewage, seconds: F32) {
   @by_number.retain((number, _) => loose.any(piece => piece.chunk == number))
   @last_seen = loose
   for edit runaway in @runaways { runaway.float(seconds) }
-  @runaways.retain(runaway => runaway.offset.x > -60)
+  @runaways.retain(runaway => runaway.sightings().any(seen => seen.at.x > river_end))
 }
 
 // A chunk that has come off the wall starts at rest. One that's part of another goes on as that

@@ -9,6 +9,9 @@ import ../rules/ground { Ground, Plan }
 pub const street_level: F32 = 18
 pub const river_level: F32 = 67.5
 
+// The river runs on to the left of the grid, and a chunk is followed down it as far as this.
+pub const river_end: F32 = -44
+
 pub data Room { left: F32, top: F32, right: F32, bottom: F32 }
 
 pub const cistern = Room { left: 3, top: 21, right: 21, bottom: 42 }
