@@ -112,3 +112,20 @@ test "one finger cuts with a tap or a quick stroke, and sprays while it's held" 
   wait(2s)
   expect number_in(tab, ".stuck dd") < stuck - 15
 }
+
+// The tool starts in the channel, in the middle of the fatberg.
+test "the keyboard cuts a line while Space is held, and not otherwise" {
+  set_time_limit(10m)
+  tab = open_sewer()
+  tab.focus(css("canvas"))
+  for _ in 0..6 { tab.press("up") }
+  wait(600ms)
+  expect number_in(tab, ".hauled dd") == 0
+
+  tab.key_down("space")
+  for _ in 0..4 { tab.press("left") }
+  tab.key_up("space")
+  for _ in 0..12 { tab.press("left") }
+  wait(2s)
+  expect 12 < number_in(tab, ".hauled dd") <= 5 * 12
+}
