@@ -1,5 +1,5 @@
 import test_tabs { BrowserTab, css, wait }
-import ./visit { number_in, open_sewer, pixel_of }
+import ./visit { look, number_in, open_sewer, pixel_of, row_has }
 
 with test_tabs
 
@@ -128,4 +128,36 @@ test "the keyboard cuts a line while Space is held, and not otherwise" {
   for _ in 0..12 { tab.press("left") }
   wait(2s)
   expect 12 < number_in(tab, ".hauled dd") <= 5 * 12
+}
+
+test "the keyboard can also take over from the crew, spray, zoom and look around" {
+  set_time_limit(10m)
+  tab = open_sewer()
+  tab.focus(css("canvas"))
+  for key in ["c", "2", "space"] { tab.press(key) }
+  wait(100ms)
+  expect not is_pressed(tab, "Crew")
+
+  for _ in 0..4 { tab.press("up") }
+  stuck = number_in(tab, ".stuck dd")
+  tab.key_down("space")
+  wait(1500ms)
+  expect number_in(tab, ".stuck dd") < stuck - 15
+
+  // The jet stops if the focus leaves while Space is down.
+  tab.focus("Jet")
+  wait(400ms)
+  sprayed = number_in(tab, ".stuck dd")
+  wait(1s)
+  expect number_in(tab, ".stuck dd") >= sprayed - 2
+  tab.key_up("space")
+
+  // The sky goes out of sight, and comes back as the tool goes up to it.
+  tab.focus(css("canvas"))
+  for _ in 0..5 { tab.press("+") }
+  look(tab)
+  expect not row_has(tab, :blue, 12, 30, 2.0)
+  for _ in 0..30 { tab.press("up") }
+  look(tab)
+  expect row_has(tab, :blue, 12, 120, 2.0)
 }
