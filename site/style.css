@@ -15,6 +15,7 @@ main { display: grid; grid-template: minmax(0, 1fr) auto / minmax(0, 1fr); heigh
 
 .scene { position: relative; }
 canvas { position: absolute; inset: 0; width: 100%; height: 100%; touch-action: none; cursor: crosshair; }
+canvas:focus-visible { outline: 2px solid var(--primary); outline-offset: -2px; }
 .no-gpu { position: absolute; inset: 40% 0 auto; text-align: center; }
 
 .panel {

@@ -2,7 +2,7 @@
 import browser
 import gpu
 import graphics
-import shading { vec2 }
+import shading { Vec2, vec2 }
 import widgets/tooltips
 import ./controls
 import ./draw/picture { Painter }
@@ -66,21 +66,23 @@ task play {
     }
 
     graphics.resize_to_display(canvas, most_pixels: 2_600_000)
-    @painter.draw(
-      canvas,
-      controls.viewport.camera(vec2(F32(canvas.width), F32(canvas.height))),
-      game,
-    )
+    @painter.draw(canvas, controls.viewport.camera(size_of(canvas)), game)
   }
 }
+
+fn size_of(canvas: HTMLCanvasElement) -> Vec2 { vec2(F32(canvas.width), F32(canvas.height)) }
 
 view Page() {
   <main class="dark" on.keydown={controls.press_key(event)}>
     <div class="scene">
       <canvas
-        role="img"
-        aria-label="A cutaway of a street and its sewer, which a fatberg is blocking."
+        role="application"
+        tabindex="0"
+        aria-label="A cutaway of a street and its sewer, which a fatberg is blocking. The arrow keys move the tool, and Space uses it."
         on.mount={@screen = element}
+        on.keydown={if @screen is some(canvas) { controls.steer(event, size_of(canvas)) }}
+        on.keyup={if event.key == " " { controls.send(:release) }}
+        on.blur={controls.send(:release)}
         on.pointerdown={controls.press(event)}
         on.pointermove={controls.move(event)}
         on.pointerup={controls.lift(event)}

@@ -2,7 +2,8 @@
 import shading { Vec2, vec2 }
 import extra/gestures
 import widgets/shortcuts { Command }
-import ./game { Order, Report }
+import ./game { Order, Report, first_hand }
+import ./sewer/layout { cell_under, middle_of }
 import ./viewport { Viewport }
 
 pub const commands: List<Command<Order>> = [
@@ -15,12 +16,17 @@ pub const commands: List<Command<Order>> = [
 // The two fingers of a pinch land within this long of each other.
 const pinch_gap = 150ms
 
+const zoom_step: F32 = 1.25
+
 pub var report: Report? = none
 pub var viewport = Viewport()
 
 var orders: List<Order> = []
 var keys = shortcuts.Listener()
 var pointers = gestures.Pointers.new()
+
+// Where the tool was last sent, by the pointer or the keys.
+var hand = first_hand
 
 // Whether the pointer that's down is using a tool, and not moving the view.
 var is_working = false
@@ -38,6 +44,29 @@ pub fn publish(latest: Report) { @report = latest }
 pub fn press_key(event: KeyEvent) {
   order = @keys.press(KeyEvent { ..event, in_text_field: false }, commands) else return
   if not event.repeat { send(order) }
+}
+
+// While the scene has the focus, the arrows move the tool and Space uses it. The view follows it.
+pub fn steer(event: KeyEvent, canvas: Vec2) {
+  if event.ctrl or event.meta or event.alt { return }
+  match event.key {
+    " " => if not event.repeat { send(:press(@hand)) }
+    "ArrowLeft" => nudge(canvas, vec2(-1, 0))
+    "ArrowRight" => nudge(canvas, vec2(1, 0))
+    "ArrowUp" => nudge(canvas, vec2(0, -1))
+    "ArrowDown" => nudge(canvas, vec2(0, 1))
+    "+" | "=" => @viewport.center_on(canvas, @hand, zoom_step)
+    "-" => @viewport.center_on(canvas, @hand, 1 / zoom_step)
+    else => return
+  }
+
+  event.prevent_default()
+}
+
+fn nudge(canvas: Vec2, step: Vec2) {
+  @hand = middle_of(cell_under(@hand + step))
+  @viewport.center_on(canvas, @hand, 1)
+  send(:point(@hand))
 }
 
 // One finger, or the main button, uses the tool. Two fingers, or another button, move the view.
@@ -62,6 +91,7 @@ action wait_for_second_finger() {
 }
 
 fn send_or_hold_back(order: Order) {
+  if order is :press(at) | :point(at) { @hand = at }
   if edit @held_back is some(waiting) { waiting.push(order) } else { send(order) }
 }
 

@@ -28,6 +28,8 @@ pub const clear_percent = 20
 // How long the crew stays in a street that it has cleared.
 const rest_seconds: F32 = 12
 
+pub const first_hand = vec2(75, 37)
+
 const meters_per_cell: F32 = 0.2
 
 // `fat_left` is a percentage of the fatberg that was there at first. `headroom` is how far the
@@ -53,7 +55,7 @@ pub data Outcome { seconds: F32, flooded_seconds: F32, chunks: Int }
 pub type Game {
   pub readonly sewer: Sewer,
   pub readonly tool: Tool = :pick,
-  hand: Vec2 = vec2(75, 37),
+  hand: Vec2 = first_hand,
   is_pressed: Bool = false,
   crew: Crew? = none,
   fat_at_first: Size,
@@ -99,7 +101,7 @@ pub fn Game.obey(edit self, order: Order) {
     }
     :point(at) => @move_hand(at)
     :release => @is_pressed = false
-    :begin(street) => self = Game { ..Game(street, @seed + 1), crew: @crew }
+    :begin(street) => self = Game { ..Game(street, @seed + 1), hand: @hand, crew: @crew }
   }
 }
 

@@ -79,6 +79,9 @@ view Help(on.close) {
         </li>
       </ul>
       <p>"Scroll or pinch to zoom. Drag with two fingers, or the right button, to look around."</p>
+      <p>
+        "With a keyboard, Tab to the sewer. The arrows move the tool, holding Space uses it, and + and − zoom."
+      </p>
       <shortcuts.Sheet commands={controls.commands}/>
       <button class="primary" on.click={on.close()}>"Back to work"</button>
     </div>

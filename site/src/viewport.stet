@@ -38,3 +38,9 @@ pub fn Viewport.follow(edit self, canvas: Vec2, from: Vec2, to: Vec2, scale: F32
   size = @camera(canvas).size
   @center = held - to / canvas * size + size / 2
 }
+
+// Zooms, and brings a place as near to the middle as it can come.
+pub fn Viewport.center_on(edit self, canvas: Vec2, place: Vec2, scale: F32) {
+  @zoom = clamp(@zoom_on(canvas) * scale, 1, most_zoom)
+  @center = place
+}
