@@ -56,14 +56,7 @@ fn field_at(stage: Stage, water: Field, at: Vec2) -> Rgba {
 }
 
 // The color of the water, with `behind` showing through it.
-pub fn shade(
-  stage: Stage,
-  water: Field,
-  here: Sample,
-  at: Vec2,
-  behind: Rgb,
-  light: Rgb,
-) -> Rgb {
+pub fn shade(stage: Stage, water: Field, here: Sample, at: Vec2, behind: Rgb, light: Rgb) -> Rgb {
   mean = here.field / max(here.field.r, 0.01)
   depth = depth_at(stage, water, at)
   tint = cold.mix(warm, smoothstep(0.03, 0.7, mean.g)) * (1.55 - depth * 1.15 + mean.a * 0.7)

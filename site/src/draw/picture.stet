@@ -22,13 +22,7 @@ import ./tools
 import ./town
 
 // The textures that the last pass reads.
-data Layers {
-  map: g.Texture,
-  light: g.Texture,
-  water: Field,
-  stuck: Field,
-  loose: Field,
-}
+data Layers { map: g.Texture, light: g.Texture, water: Field, stuck: Field, loose: Field }
 
 // Keeps the map of a street from frame to frame. It's no use once the GPU has been lost.
 pub type Painter { surveyed: (Street, g.Texture)? = none }
@@ -69,10 +63,30 @@ fn draw_frame(
   pieces = sewer.chunks.sightings(berg)
   layers = Layers {
     map,
-    light: layer(edit frame, whole_world, 2, (edit pass) => pass.fill(pixel => light.light_at(stage, pixel.position_2d()))),
-    water: field(edit frame, whole_world, 6, (edit pass) => liquid.draw_field(edit pass, sewer.sewage.water.drops)),
-    stuck: field(edit frame, whole_world, 12, (edit pass) => fat.draw_field(edit pass, fat.stuck_lumps(berg))),
-    loose: field(edit frame, world_and_river, 12, (edit pass) => fat.draw_field(edit pass, fat.loose_lumps(pieces))),
+    light: layer(
+      edit frame,
+      whole_world,
+      2,
+      (edit pass) => pass.fill(pixel => light.light_at(stage, pixel.position_2d())),
+    ),
+    water: field(
+      edit frame,
+      whole_world,
+      6,
+      (edit pass) => liquid.draw_field(edit pass, sewer.sewage.water.drops),
+    ),
+    stuck: field(
+      edit frame,
+      whole_world,
+      12,
+      (edit pass) => fat.draw_field(edit pass, fat.stuck_lumps(berg)),
+    ),
+    loose: field(
+      edit frame,
+      world_and_river,
+      12,
+      (edit pass) => fat.draw_field(edit pass, fat.loose_lumps(pieces)),
+    ),
   }
 
   frame.render_to_screen(black, (edit pass) => {
@@ -98,7 +112,12 @@ fn draw_frame(
   })
 }
 
-fn layer(edit frame: g.Frame, area: Camera2d, pixels_per_cell: F32, paint: fn(edit g.RenderPass)) -> g.Texture {
+fn layer(
+  edit frame: g.Frame,
+  area: Camera2d,
+  pixels_per_cell: F32,
+  paint: fn(edit g.RenderPass),
+) -> g.Texture {
   pixels = area.size * pixels_per_cell
   frame.render_to_texture(
     pixels.x.to_int_clamped(),
@@ -111,7 +130,12 @@ fn layer(edit frame: g.Frame, area: Camera2d, pixels_per_cell: F32, paint: fn(ed
   )
 }
 
-fn field(edit frame: g.Frame, area: Camera2d, pixels_per_cell: F32, paint: fn(edit g.RenderPass)) -> Field {
+fn field(
+  edit frame: g.Frame,
+  area: Camera2d,
+  pixels_per_cell: F32,
+  paint: fn(edit g.RenderPass),
+) -> Field {
   Field(layer(edit frame, area, pixels_per_cell, paint), area)
 }
 
