@@ -10,6 +10,8 @@ import ./game { Game }
 import ./notices { Notices }
 import ./panel { Panel }
 import ./rules/muck { Muck }
+import ./sewer/grease
+import ./sewer/jet { Jet }
 import ./sewer/opening
 import ./sewer/pick { Pick }
 import ./sewer/sewage { Sewage }
@@ -20,6 +22,9 @@ claim never uses Muck.lay except [opening.fill]
 claim never uses Muck.pour except [Sewage.pour]
 claim never uses Muck.drain except [Sewage.drain]
 claim never uses Muck.chip except [Pick.step]
+
+// Apart from the pick, only the jet and the water's wear can cut.
+claim never uses Muck.scour except [Jet.step, grease.step]
 
 // The gauges are easier to read if they don't change on every frame.
 const report_milliseconds = 200.0

@@ -27,19 +27,23 @@ pub type Berg {
   claim every piece in @loose { piece.chunk < @next_chunk }
   claim every method { @plan == old @plan }
   // Only a cut can take away stuck muck.
-  claim every method except [cut, cut_stuck] {
-    every cell in 0..cell_count {
-      @stuck[cell].fat >= (old @stuck)[cell].fat and @stuck[cell].fiber >= (old @stuck)[cell].fiber
-    }
-  }
+  claim every method except [cut, cut_stuck] { keeps_stuck_muck(old @stuck, @stuck) }
   // A chunk never splits where it's still joined, and never merges with one that it touches.
   claim every method except [move_chunk] { keep_their_bonds(old @loose, @loose) }
   // Only `move_chunk` takes loose muck to another cell.
-  claim every method except [move_chunk] {
-    every piece in @loose {
-      (old self).is_stuck(piece.cell) or any before in old @loose { before.cell == piece.cell }
-    }
+  claim every method except [move_chunk] { moves_nothing(old self, self) }
+
+pub spec fn keeps_stuck_muck(before: [Load], after: [Load]) -> Bool {
+  every cell in 0..cell_count {
+    after[cell].fat >= before[cell].fat and after[cell].fiber >= before[cell].fiber
   }
+}
+
+pub spec fn moves_nothing(before: Berg, after: Berg) -> Bool {
+  every piece in after.loose {
+    before.stuck[piece.cell] != Load {} or any was in before.loose { was.cell == piece.cell }
+  }
+}
 
 pub spec fn Berg.fat(self) -> Int { @stuck.sum(load => load.fat) + fat_in(@loose) }
 
@@ -133,16 +137,23 @@ spec fn is_what_comes_free(left: [Load], stuck: [Load], before: [Piece], after: 
     }
 }
 
+// Whether this is what becomes of a berg when a bite is taken out of one cell.
+pub spec fn is_cut(before: Berg, after: Berg, cell: Cell, bite: Load) -> Bool {
+  left = before.stuck.with_item_at(cell, before.stuck[cell].without(bite))
+  if before.stuck[cell] != Load {} {
+    is_what_holds(before.plan, left, after.stuck)
+      and is_what_comes_free(left, after.stuck, before.loose, after.loose)
+  } else {
+    after.stuck == before.stuck and is_bitten(before.loose, after.loose, cell, bite)
+  }
+}
+
 // Takes a bite out of whatever is in a cell, and returns it.
 pub fn Berg.cut(edit self, cell: Cell, bite: Load) -> Load {
   spec left = (old @stuck).with_item_at(cell, (old @stuck)[cell].without(bite))
 
   claim @fat() == old @fat() - result.fat
-  claim if (old self).is_stuck(cell) {
-    is_what_holds(@plan, left, @stuck) and is_what_comes_free(left, @stuck, old @loose, @loose)
-  } else {
-    @stuck == old @stuck and is_bitten(old @loose, @loose, cell, bite)
-  }
+  claim is_cut(old self, self, cell, bite)
 
   // A cut that doesn't go right through frees nothing.
   claim if left[cell] != Load {} { @stuck == left and @loose == old @loose } by {

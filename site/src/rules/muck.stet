@@ -1,10 +1,10 @@
 // Accounts for every unit of fat. Other modules can only change a Muck through these methods, so
 // its rules hold whatever the water, the tools and the player do.
-import ./berg { Berg }
-import ./grid { Cell, Direction }
+import ./berg { Berg, is_cut, keeps_stuck_muck, moves_nothing }
+import ./grid { Cell, Direction, cell_count }
 import ./ground { Plan }
 import ./load { Load }
-import ./pieces { Piece, fat_in }
+import ./pieces { Piece, fat_in, is_in, keep_their_bonds }
 
 // `afloat` has what each drop of water carries. The last three fields count units of fat.
 pub type Muck {
@@ -23,6 +23,11 @@ pub type Muck {
   claim every method except [chip, drain] { @hauled == old @hauled }
   claim every method except [discharge, drain] { @past_outlet == old @past_outlet }
   claim every method except [pour, drain, settle, scour] { @afloat == old @afloat }
+  // Only a chip or a scour cuts, and nothing that's loose moves, splits or merges on the side.
+  claim every method except [chip, scour] { keeps_stuck_muck(old @berg.stuck, @berg.stuck) }
+  claim every method except [move_chunk] {
+    moves_nothing(old @berg, @berg) and keep_their_bonds(old @berg.loose, @berg.loose)
+  }
 
 pub data Tally { floating: Int, stuck: Int, hauled: Int, past_outlet: Int }
 
@@ -83,6 +88,8 @@ pub fn Muck.drain(edit self, drop: Size, exit: Exit) {
 // Has a drop leave some of its load in a cell, if it can stick there.
 pub fn Muck.settle(edit self, drop: Size, cell: Cell, wanted: Load) {
   claim @afloat == (old @afloat).with_item_at(drop, @afloat[drop])
+  claim @berg.stuck == (old @berg.stuck).with_item_at(cell, @berg.stuck[cell])
+  claim @berg.loose == old @berg.loose
 
   load = @afloat[drop].remove(wanted)
   if not @berg.stick(cell, load) { @afloat[drop].add(load) }
@@ -91,6 +98,7 @@ pub fn Muck.settle(edit self, drop: Size, cell: Cell, wanted: Load) {
 // Has a drop take a bite out of a cell, and carry it off.
 pub fn Muck.scour(edit self, drop: Size, cell: Cell, bite: Load) {
   claim @afloat == (old @afloat).with_item_at(drop, @afloat[drop])
+  claim is_cut(old @berg, @berg, cell, bite)
 
   removed = @berg.cut(cell, bite)
   @afloat[drop].add(removed)
@@ -99,6 +107,7 @@ pub fn Muck.scour(edit self, drop: Size, cell: Cell, bite: Load) {
 // Takes a bite out of a cell and hauls it out. Returns what there was.
 pub fn Muck.chip(edit self, cell: Cell, bite: Load) -> Load {
   claim @hauled == old @hauled + result.fat
+  claim is_cut(old @berg, @berg, cell, bite)
 
   removed = @berg.cut(cell, bite)
   @hauled += removed.fat
@@ -106,14 +115,30 @@ pub fn Muck.chip(edit self, cell: Cell, bite: Load) -> Load {
 }
 
 pub fn Muck.move_chunk(edit self, chunk: Int, direction: Direction) -> Bool {
+  claim result == (old @berg).fits(chunk, direction.offset)
+  claim @berg.loose.size == old @berg.loose.size
+  claim every i, before in old @berg.loose {
+    @berg.loose[i].cell
+      == before.cell + (if result and before.chunk == chunk { direction.offset } else { 0 })
+  }
+
   @berg.move_chunk(chunk, direction)
 }
 
-pub fn Muck.set_chunk(edit self, chunk: Int) -> Bool { @berg.set_chunk(chunk) }
+pub fn Muck.set_chunk(edit self, chunk: Int) -> Bool {
+  claim every cell in 0..cell_count {
+    @berg.stuck[cell] == (old @berg.stuck)[cell] or is_in(old @berg.loose, chunk, cell)
+  }
+
+  @berg.set_chunk(chunk)
+}
 
 // Lets a chunk go if all of it has reached the outlet, and returns its pieces.
 pub fn Muck.discharge(edit self, chunk: Int) -> List<Piece> {
   claim @past_outlet == old @past_outlet + fat_in(result)
+  claim every piece in result {
+    (old @berg.loose).has(piece) and @berg.plan[piece.cell] == :outlet
+  }
 
   gone = @berg.discharge(chunk)
   @past_outlet += gone.sum(piece => piece.load.fat)
