@@ -79,7 +79,14 @@ pub fn drain_clearance(at: Vec2) -> F32 {
   most
 }
 
-pub fn plan(rings: [Ring]) -> Plan { List.filled_by(cell_count, cell => ground_at(rings, cell)) }
+pub fn plan(rings: [Ring]) -> Plan {
+  // There's a wall down both sides, so the end of one row is never joined to the start of the next.
+  claim every cell in 0..cell_count {
+    if cell % columns == 0 or cell % columns == columns - 1 { result[cell] == :wall }
+  }
+
+  List.filled_by(cell_count, cell => ground_at(rings, cell))
+}
 
 fn ground_at(rings: [Ring], cell: Cell) -> Ground {
   at = middle_of(cell)
