@@ -18,7 +18,7 @@ pub type Muck {
   claim @poured == @afloat.sum(load => load.fat) + @berg.fat() + @hauled + @past_outlet
   claim every method except [pour, lay] { @poured == old @poured }
   // Fat that has left the sewer never comes back.
-  claim every method { @hauled >= old @hauled and @past_outlet >= old @past_outlet }
+  claim every method { goes_on_from(old self, self) }
   // It's hauled out only as a chip or a spill, and passes the outlet only in a drop or a chunk.
   claim every method except [chip, drain] { @hauled == old @hauled }
   claim every method except [discharge, drain] { @past_outlet == old @past_outlet }
@@ -28,6 +28,15 @@ pub type Muck {
   claim every method except [move_chunk] {
     moves_nothing(old @berg, @berg) and keep_their_bonds(old @berg.loose, @berg.loose)
   }
+
+// The walls are the same, and nothing that was poured, hauled out or past the outlet is forgotten.
+// Code that swapped a Muck for another could break this without calling any of its methods.
+pub spec fn goes_on_from(before: Muck, after: Muck) -> Bool {
+  after.berg.plan == before.berg.plan
+    and after.poured >= before.poured
+    and after.hauled >= before.hauled
+    and after.past_outlet >= before.past_outlet
+}
 
 pub data Tally { floating: Int, stuck: Int, hauled: Int, past_outlet: Int }
 

@@ -3,6 +3,7 @@
 import shading { Vec2, vec2 }
 import ../rules/berg { Berg }
 import ../rules/grid { Cell, columns }
+import ../rules/muck { goes_on_from }
 import ../rules/pieces { Piece }
 import ./drift { Motion, setting_seconds }
 import ./escape { can_escape }
@@ -29,6 +30,8 @@ pub type Chunks {
 pub fn Chunks.new() -> Chunks { Chunks {} }
 
 pub fn Chunks.step(edit self, edit sewage: Sewage, seconds: F32) {
+  claim goes_on_from(old sewage.muck, sewage.muck)
+
   for number, cells in cells_by_chunk(sewage.muck.berg) {
     if not @by_number.has(number) {
       @by_number[number] = Chunk {

@@ -3,6 +3,7 @@ import shading { smoothstep }
 import ../rules/berg { Berg }
 import ../rules/grid { Cell, Direction }
 import ../rules/load { Load }
+import ../rules/muck { goes_on_from }
 import ./dice { Dice }
 import ./layout { cell_under }
 import ./sewage { Sewage }
@@ -28,6 +29,8 @@ const fiber_on_brick: F32 = 0.25
 const buoyancy: F32 = 12
 
 pub fn step(edit sewage: Sewage, edit dice: Dice, seconds: F32) {
+  claim goes_on_from(old sewage.muck, sewage.muck)
+
   for index in 0..sewage.water.drops.size {
     (drop, load) = (sewage.water.drops[index], sewage.muck.afloat[index])
     if load.fat > 0 { sewage.water.drops[index].velocity.y -= buoyancy * seconds }

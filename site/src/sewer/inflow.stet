@@ -1,6 +1,7 @@
 // What comes into the sewer: cold water from upstream, and whatever the buildings pour away.
 import shading { Vec2, vec2 }
 import ../rules/load { Load }
+import ../rules/muck { goes_on_from }
 import ./day { Day }
 import ./dice { Dice }
 import ./flow { drops_per_cell }
@@ -27,6 +28,8 @@ table waste_from(building: Building) -> Waste {
 }
 
 pub fn pour_in(edit sewage: Sewage, edit dice: Dice, day: Day, seconds: F32) {
+  claim goes_on_from(old sewage.muck, sewage.muck)
+
   main_flow = dry_weather_flow + storm_flow * day.rain()
   for _ in 0..dice.about(main_flow * drops_per_cell * seconds) {
     drop = Drop {

@@ -4,7 +4,7 @@ import shading { Vec2, vec2 }
 import ../rules/grid { columns }
 import ../rules/ground { Plan }
 import ../rules/load { Load }
-import ../rules/muck { Exit, Muck }
+import ../rules/muck { Exit, Muck, goes_on_from }
 import ./layout { river_level, street_level }
 import ./water { Drop, Water }
 
@@ -32,7 +32,7 @@ pub fn Sewage.drain(edit self) {
 
   claim @muck.hauled == old @muck.hauled + fat_leaving(drops, loads, :street, 0)
   claim @muck.past_outlet == old @muck.past_outlet + fat_leaving(drops, loads, :outlet, 0)
-  claim @water.drops.size == @muck.afloat.size
+  claim @water.drops.size == @muck.afloat.size and goes_on_from(old @muck, @muck)
 
   for index in reverse 0..@water.drops.size {
     invariant every i in 0..index {

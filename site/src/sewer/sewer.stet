@@ -1,7 +1,7 @@
 // One street's sewer, and everything that happens in it.
 import shading { Vec2, mix, saturate }
-import ../rules/grid { cell_at }
 import ../rules/grid { Cell }
+import ../rules/muck { goes_on_from }
 import ./chunks { Chunks }
 import ./day { Day }
 import ./dice { Dice }
@@ -39,6 +39,7 @@ pub type Sewer {
   clean_openness: List<F32>,
   openness: List<F32>,
 }
+  claim every method { goes_on_from(old @sewage.muck, @sewage.muck) }
 
 pub fn Sewer.new(street: Street, seed: Int) -> Sewer {
   var dice = Dice(seed)
