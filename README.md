@@ -1,40 +1,52 @@
 # Clearing the Fatberg
 
-A cutaway of a street and its sewer, drawn in the browser by WebGPU. Hot grease comes down from the chip shop, and wipes from the flats. Where the water is cool and slow, rags snag and the fat sets on them. The water behind the fatberg climbs the manhole, and on a stormy night it reaches the street.
+A cutaway of a street and its sewer, drawn in the browser by WebGPU. Hot grease comes down from the chip shop, and wipes from the flats. Where the water is cool and slow, rags snag and the fat sets on them. The water behind the fatberg climbs the manhole, and within a few minutes it reaches the street.
 
 Get the fatberg down to a fifth of its size, in each of three streets.
 
-- **The pick** (1) cuts along the line that you drag, and its chips are hauled out. Slice the fat small, cut it off the wall, and it rides away. A chunk turns red if it's too big for the way out. One that gets nowhere for 14 seconds sets again, as soon as it's touching a wall or stuck muck. So one that's adrift in open water stays loose, as does one that's partly in the outlet. Cutting a piece off a chunk starts its 14 seconds again.
+- **The pick** (1) cuts along the line that you drag, up to 80 cells ahead, and its chips are hauled out. Slice the fat small, cut it off the wall, and it rides away. A chunk turns red if it's too big for the way out. One that gets nowhere for 14 seconds sets again, as soon as it's touching a wall or stuck muck. So one that's adrift in open water stays loose, as does one that's partly in the outlet. Cutting a piece off a chunk starts its 14 seconds again, but doesn't slow it down.
 - **The jet** (2) washes fat back into the water and shoves chunks. It's quick on soft fat, and can't cut rag.
-- **The gate** (G) saves up a flush, which lifts stranded chunks and scours soft fat.
+- **The gate** (G) saves up a flush, which lifts stranded chunks and scours soft fat. If it's left shut in a storm, Tallow Row can flood.
 - **The crew** (C) does the job with the same tools while you watch.
 
-Scroll or pinch to zoom, and drag with two fingers or the right button to look around.
+Scroll or pinch to zoom, and drag with two fingers or the right button to look around. A touch counts as half of a pinch if the other finger lands within 150 ms. With a keyboard, Tab to the sewer: the arrows move the tool, holding Space uses it, and + and − zoom.
 
     stet run     # serves it at http://127.0.0.1:8080
     stet test    # the page's tests use a software GPU, and take a few minutes
     stet prove
 
+## Questions for the owner
+
+The spec doesn't settle these.
+
+- **Should the crew be able to rescue a street that's already blocked?** It works from the downstream end, so with no water coming through, its chunks set again. Called after two minutes, it didn't clear Tallow Row in eight more, in any of three tries, nor Lard Street in one of three. It could cut a channel for the water first.
+- **Should a jammed chunk always set in the end?** One that's adrift, partly in the outlet or being whittled stays loose, and counts as fatberg until it leaves. Setting in open water would break rule 2, so the other way is to have it break up.
+- **Should a long drag be cut in full?** Chalk stops appearing once 80 cells are waiting, and nothing says why.
+- **Should a game be kept?** A reload, "Start again" or choosing a street ends it without asking, and it goes on while the help is open.
+- **Should water in a sealed pocket keep its volume?** It can be squeezed to several times its density, and the churning that follows is what lets a hot drain melt its plug. With true volume the drains stay plugged, the fatberg stops growing, and the streets would need tuning again.
+
 ## Its rules
 
 Fat is counted in whole units, on a grid of cells. The water, the tools and the crew can only change it through site/src/rules. Each rule below is proved, as far as the line beneath it says.
 
-1. **Every unit of fat is floating, stuck, hauled out or past the outlet.** The four figures that are reported add up to all that was ever poured, and the last two never go down. A loose chunk counts as floating. Fat is hauled out only if the pick chips it off or a flood leaves it on the street. It's past the outlet only if its drop is in the river, or all of its chunk is in the outlet.
+1. **Every unit of fat is floating, stuck, hauled out or past the outlet.** The four figures that are reported add up to all that was ever poured, and the last two never go down while a street is being played. A loose chunk counts as floating. Fat is hauled out only if the pick chips it off or a flood leaves it on the street. It's past the outlet only if its drop is in the river, or all of its chunk is in the outlet.
    - Only tested: that drops do leave once they get there, that each drop keeps its own load, and that the page shows each figure under its own heading. That there are as many loads as drops is checked at run time, on every step.
-2. **A chunk comes free only when its last connection to the wall is cut.** All stuck muck is always joined to the wall by a chain of fat or rag. Only a cut takes any away, whether it's by the pick, the jet, or water that melts or scours it. After a cut, what's left stays stuck exactly if such a chain still holds it, and the rest is loose in the cells where it was. So a cut that doesn't go right through frees nothing. Cells that only meet at a corner aren't joined.
-   - Only tested: where the tools and the water cut, and that each street has a wall down both sides of the grid. Without that, the end of one row would be joined to the start of the next.
+2. **A chunk comes free only when its last connection to the wall is cut.** All stuck muck is always joined to the wall by a chain of fat or rag. Only a cut takes any away, whether it's by the pick, the jet, or water that melts or scours it. After a cut, what's left stays stuck exactly if such a chain still holds it, and the rest is loose in the cells where it was. So a cut that doesn't go right through frees nothing. Cells that only meet at a corner aren't joined, and each street's plan has a wall down both sides, so the end of one row isn't joined to the start of the next.
+   - Only tested: where the tools and the water cut, and that cold water that's shut inside fat cuts nothing.
 3. **A chunk never passes a gap that it can't fit through.** Each chunk is in one piece. What comes free side by side is one chunk, which never splits where it's still joined, and never merges with another while it's loose. It moves as one rigid shape, a cell at a time, and a move is allowed exactly when all of it has room. Chunks don't turn. One never overlaps a wall, stuck muck or another chunk. It sets whole, in the cells where it was, and it leaves whole, only when all of it is in the outlet. So that it moves smoothly, each loose piece is handed to the painter up to half a cell from its own cell, along each axis.
-   - Only tested: that the painter puts fat and rags where it's told to. Nothing limits where a chunk is drawn once it has left, and is floating off down the river.
+   - Only tested: that the painter puts fat and rags where it's told to, and that a chunk that has left is drawn in the outfall or on the river. Out there, chunks may overlap.
 4. **A street becomes clear just when its solid fat is down to a fifth of what it had at first.** Loose chunks count until they've left. "Fatberg left" is that share, rounded up.
    - Only tested: that the page shows that figure, and the news that the street is clear.
 
 The rest is only tested:
 
 - Fat and fiber settle where the flow is cool and slow, and fat settles best on rags.
-- Water finds its level and stays out of the walls.
+- Water finds its level and stays out of the walls, and a plugged drain backs up.
+- The jet shoves chunks, and a line along the brickwork marks the muck beside it.
 - A small chunk gets away, a long one jams and sets, and the red warning tells them apart.
 - A chunk sets after 14 seconds of getting nowhere, with the exceptions above. That's tried in small tanks, and on every chunk in six games of random cuts, sprays and flushes.
-- The first street floods if it's left alone, and the crew can clear all three. Each is tried with one seed.
+- The first street floods within four minutes if it's left alone, which is tried with three seeds. The crew can clear all three if it's called at the start, which is tried with one.
+- The mouse, fingers and the keyboard all work the tools, and the game outlasts a lost GPU.
 - The page shows the right words, and its picture has the street, the water, the fat, rags, chalk, a red chunk, the tools and the gate in the right places.
 
 Nothing is proved about how the water moves, where it carries a chunk, or the shaders, which have only been run on a software GPU. The proofs don't rule out a panic or a step that never ends.
