@@ -23,7 +23,7 @@ The spec doesn't settle these.
 - **Should a jammed chunk always set in the end?** One that's adrift, partly in the outlet or being whittled stays loose, and counts as fatberg until it leaves. Setting in open water would break rule 2, so the other way is to have it break up.
 - **Should a long drag be cut in full?** Chalk stops appearing once 80 cells are waiting, and nothing says why.
 - **Should a game be kept?** A reload, "Start again" or choosing a street ends it without asking, and it goes on while the help is open.
-- **Should water in a sealed pocket keep its volume?** It can be squeezed to several times its density, and the churning that follows is what lets a hot drain melt its plug. With true volume the drains stay plugged, the fatberg stops growing, and the streets would need tuning again.
+- **Should water in a sealed pocket keep its volume?** It can be squeezed to several times its density, and fat may then set around it. In a trial without that squeezing, the fatberg stopped growing after two minutes and Dripping Lane stayed dry for over five, so the streets would need tuning again.
 
 ## Its rules
 
