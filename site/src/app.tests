@@ -45,6 +45,19 @@ test "the pick follows the chalk, and a slab that's too big comes free in red" {
   expect number_in(tab, ".hauled dd") > 50 and number_in(tab, ".floating dd") > 200
 }
 
+test "chalk shows at the end of a long drag as at its start, until 1 rubs it out" {
+  set_time_limit(10m)
+  tab = open_sewer()
+  tab.type("Street", "Lard Street")
+  drag(tab, [(40.0, 29.5), (70.0, 28.5), (112.0, 31.5), (112.0, 44.8), (70.0, 43.8), (40.0, 42.5)])
+  look(tab)
+  expect hue_at(tab, 58.5, 29.5) == :red and hue_at(tab, 58.5, 42.5) == :red
+
+  tab.press("1")
+  look(tab)
+  expect hue_at(tab, 58.5, 29.5) != :red and hue_at(tab, 58.5, 42.5) != :red
+}
+
 // The gate has yellow stripes along its bottom edge.
 fn has_stripes_above(tab: BrowserTab, bottom: F64) -> Bool {
   any k in 1..7 { hue_at(tab, 23.0, bottom - F64(k) * 0.2) == :yellow }

@@ -1,9 +1,22 @@
+import ./rules/grid { Cell, Direction, cell_at, cell_count, columns, rows }
+import ./sewer/layout { middle_of }
+
 fn run(edit game: Game, seconds: Int) {
   for _ in 0..seconds * sewer.steps_per_second { game.step() }
 }
 
-fn drag(edit game: Game, from: Vec2, to: Vec2) {
-  for order in [Order.press(from), :point(to), :release] { game.obey(order) }
+fn drag(edit game: Game, from: Vec2, to: Vec2) { drag_along(edit game, [from, to]) }
+
+fn drag_along(edit game: Game, path: [Vec2]) {
+  game.obey(:press(path[0]))
+  for at in path[1..] { game.obey(:point(at)) }
+  game.obey(:release)
+}
+
+fn stuck_cells(game: Game) -> List<Cell> {
+  List
+    .filled_by(cell_count, cell => Cell(cell))
+    .filter(cell => game.sewer.sewage.muck.berg.is_stuck(cell))
 }
 
 test "a drag with the pick is cut, and pointing alone does nothing" {
@@ -28,6 +41,40 @@ test "changing tools rubs out the chalk, and the jet runs only while it's held" 
   game.obey(:release)
   game.step()
   expect not game.sewer.jet.is_spraying
+}
+
+// The first brick above or below the middle of the upper gallery, in each column but the drains'.
+fn gallery_bricks(game: Game, way: Direction) -> List<Cell> {
+  plan = game.sewer.sewage.muck.berg.plan
+  List.filled_by(78, k => cell_at(36 + k, 37)).filter_map(middle => {
+    var cell = middle
+    while plan[cell] == :tunnel { cell += way.offset }
+    if plan[cell] == :wall { cell } else { none }
+  })
+}
+
+test "one drag along the roof and back along the floor chalks all that touches those bricks" {
+  var game = Game(:lard_street, 1)
+  bricks = gallery_bricks(game, :up) + gallery_bricks(game, :down).reversed()
+  drag_along(edit game, bricks.map(middle_of))
+
+  touching =
+    stuck_cells(game).filter(cell => Direction.all.any(way => bricks.has(cell + way.offset)))
+  expect touching.size > 100 and game.sewer.pick.marks.sorted() == touching
+}
+
+test "a drag across every row chalks all the muck, and choosing the pick again rubs it out" {
+  var game = Game(:tallow_row, 1)
+  for row in 0..rows {
+    drag(edit game, middle_of(cell_at(0, row)), middle_of(cell_at(columns - 1, row)))
+  }
+
+  expect stuck_cells(game).size > 450 and game.sewer.pick.marks.sorted() == stuck_cells(game)
+
+  game.obey(:choose(:pick))
+  expect game.sewer.pick.marks.is_empty()
+  run(edit game, 1)
+  expect game.report().tally.hauled == 0
 }
 
 test "a new street starts with all of its fatberg" {
