@@ -4,6 +4,7 @@ import ./crew/crew { Crew }
 import ./rules/muck { Tally }
 import ./sewer/day { Day }
 import ./sewer/layout { street_level }
+import ./sewer/pick { has_chalked, line }
 import ./sewer/sewer { Sewer }
 import ./sewer/street { Street }
 
@@ -82,6 +83,15 @@ pub fn Game.obey(edit self, order: Order) {
     @outcome is none and @fat_at_first == @sewer.sewage.muck.berg.fat()
   } else {
     identical(@outcome, old @outcome) and @fat_at_first == old @fat_at_first
+  }
+
+  // All the muck that the pick is dragged over is chalked, however much is already waiting.
+  claim if order is :point(to) and old @is_pressed and old @tool == :pick {
+    has_chalked(@sewer.pick.marks, @sewer.sewage.muck.berg, line(old @hand, to))
+  }
+
+  claim if order is :press(at) and old @tool == :pick {
+    has_chalked(@sewer.pick.marks, @sewer.sewage.muck.berg, line(at, at))
   }
 
   match order {

@@ -1,7 +1,7 @@
 // The pick. The player chalks a line, and the pick works along it a cell at a time. What it chips
 // off is hauled out.
 import shading { Vec2 }
-import ../rules/berg { Berg }
+import ../rules/berg { Berg, is_cut }
 import ../rules/grid { Cell, Direction, cell_at, column_of, row_of }
 import ../rules/load { Load }
 import ../rules/muck { Muck }
@@ -20,16 +20,33 @@ pub type Pick {
   pub readonly swing: F32 = 0,
   pub readonly chips: List<Chip> = [],
 }
+  // No cell is marked twice, and new marks wait behind the old ones.
+  claim every later in 0..@marks.size {
+    every earlier in 0..later { @marks[earlier] != @marks[later] }
+  }
+  claim every method except [rub_out, step] { (old @marks).is_prefix_of(@marks) }
 
 pub fn Pick.new() -> Pick { Pick {} }
 
-// The line takes no diagonal steps, so that it leaves a gap that can be seen.
 pub fn Pick.chalk(edit self, berg: Berg, from: Vec2, to: Vec2) {
-  var here = cell_under(from)
+  claim has_chalked(@marks, berg, line(from, to))
+
+  for cell in line(from, to) { @mark(berg, cell) }
+}
+
+// Whether all the muck in these cells is marked, whether it's stuck or loose.
+pub spec fn has_chalked(marks: [Cell], berg: Berg, cells: [Cell]) -> Bool {
+  every cell in cells { berg.load_at(cell).is_empty() or marks.has(cell) }
+}
+
+// The cells that a drag passes over. It takes no diagonal steps, so that it leaves a gap that can
+// be seen.
+pub fn line(from: Vec2, to: Vec2) -> List<Cell> {
+  var here = cell_under(from), cells = List<Cell>()
   goal = cell_under(to)
   loop {
-    @mark(berg, here)
-    if here == goal { return }
+    cells.push(here)
+    if here == goal { return cells }
     across =
       cell_at(column_of(here) + (column_of(goal) - column_of(here)).clamp(-1, 1), row_of(here))
     down = cell_at(column_of(here), row_of(here) + (row_of(goal) - row_of(here)).clamp(-1, 1))
@@ -44,8 +61,12 @@ fn stray(cell: Cell, from: Vec2, to: Vec2) -> F32 {
 }
 
 pub fn Pick.mark(edit self, berg: Berg, cell: Cell) {
+  claim berg.load_at(cell).is_empty() or @marks.has(cell)
+
   targets: List<Cell> = if berg.plan[cell] == :wall { beside_wall(berg, cell) } else { [cell] }
-  for target in targets {
+  for at, target in targets {
+    invariant has_chalked(@marks, berg, targets[..at])
+
     if berg.load_at(target).is_empty() or @marks.has(target) { continue }
     if @marks.size < most_marks { @marks.push(target) }
   }
@@ -67,6 +88,13 @@ fn beside_wall(berg: Berg, cell: Cell) -> List<Cell> {
 pub fn Pick.rub_out(edit self) { @marks.clear() }
 
 pub fn Pick.step(edit self, edit muck: Muck, seconds: F32) {
+  spec before = (old muck).berg
+
+  // A mark goes only once its muck has, and the pick only cuts at the oldest.
+  claim @marks == (old @marks).filter(cell => not before.load_at(cell).is_empty())
+  claim identical(muck, old muck)
+    or (@marks.size > 0 and is_cut(before, muck.berg, @marks[0], before.load_at(@marks[0])))
+
   for edit chip in @chips { chip.age += seconds }
   @chips.retain(chip => chip.age < flight_seconds)
   @marks.retain(cell => not muck.berg.load_at(cell).is_empty())

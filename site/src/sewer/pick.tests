@@ -2,6 +2,7 @@ import shading { vec2 }
 import ../rules/grid { cell_count }
 import ../rules/ground { is_by_wall }
 import ../rules/sketch { berg_of, lump }
+import ./dice { Dice }
 import ./layout
 import ./sewage { Sewage }
 import ./street { Street }
@@ -93,4 +94,26 @@ test "a line can start and end anywhere" (ends: [F32; 4]) {
   var tank = tank_with_block(Load { fat: 4 }), pick = Pick()
   pick.chalk(tank.muck.berg, vec2(ends[0], ends[1]), vec2(ends[2], ends[3]))
   expect pick.marks.all(cell => tank.muck.berg.is_stuck(cell))
+}
+
+test "every place under a scribble is chalked, and cut in the order of chalking" (seed: u8) {
+  var tank = empty_tank(), pick = Pick(), dice = Dice(seed), from = vec2(16, 6)
+  add_block(edit tank, 1, 30, 1, Load { fat: 1 })
+  for _ in 0..10 {
+    to = vec2(16, 6) + dice.scatter(1) * vec2(20, 8)
+    pick.chalk(tank.muck.berg, from, to)
+    for k in 0..=100 {
+      under = cell_under(from.mix(to, F32(k) / 100))
+      expect pick.marks.has(under) or not tank.muck.berg.is_stuck(under)
+    }
+
+    from = to
+  }
+
+  // A step of a second is a whole blow.
+  for cell in copy pick.marks {
+    expect not tank.muck.berg.load_at(cell).is_empty()
+    pick.step(edit tank.muck, 1)
+    expect tank.muck.berg.load_at(cell).is_empty()
+  }
 }
