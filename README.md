@@ -4,7 +4,7 @@ A cutaway of a street and its sewer, drawn in the browser by WebGPU. Hot grease 
 
 Get the fatberg down to a fifth of its size, in each of three streets.
 
-- **The pick** (1) cuts along the line that you drag, up to 80 cells ahead, and its chips are hauled out. Slice the fat small, cut it off the wall, and it rides away. A chunk turns red if it's too big for the way out. One that gets nowhere for 14 seconds sets again, as soon as it's touching a wall or stuck muck. So one that's adrift in open water stays loose, as does one that's partly in the outlet. Cutting a piece off a chunk starts its 14 seconds again, but doesn't slow it down.
+- **The pick** (1) chalks all the muck that you drag it over, and cuts it in that order. Its chips are hauled out. Choosing a tool, even the one in hand, rubs out the chalk. Slice the fat small, cut it off the wall, and it rides away. A chunk turns red if it's too big for the way out. One that gets nowhere for 14 seconds sets again, as soon as it's touching a wall or stuck muck. So one that's adrift in open water stays loose, as does one that's partly in the outlet. Cutting a piece off a chunk starts its 14 seconds again, but doesn't slow it down.
 - **The jet** (2) washes fat back into the water and shoves chunks. It's quick on soft fat, and can't cut rag.
 - **The gate** (G) saves up a flush, which lifts stranded chunks and scours soft fat. If it's left shut in a storm, Tallow Row can flood.
 - **The crew** (C) does the job with the same tools while you watch.
@@ -21,7 +21,6 @@ The spec doesn't settle these.
 
 - **Should the crew be able to rescue a street that's already blocked?** It works from the downstream end, so with no water coming through, its chunks set again. Called after two minutes, it didn't clear Tallow Row in eight more, in any of three tries, nor Lard Street in one of three. It could cut a channel for the water first.
 - **Should a jammed chunk always set in the end?** One that's adrift, partly in the outlet or being whittled stays loose, and counts as fatberg until it leaves. Setting in open water would break rule 2, so the other way is to have it break up.
-- **Should a long drag be cut in full?** Chalk stops appearing once 80 cells are waiting, and nothing says why.
 - **Should a game be kept?** A reload, "Start again" or choosing a street ends it without asking, and it goes on while the help is open.
 - **Should water in a sealed pocket keep its volume?** It can be squeezed to several times its density, and fat may then set around it. In a trial without that squeezing, the fatberg stopped growing after two minutes and Dripping Lane stayed dry for over five, so the streets would need tuning again.
 
@@ -37,12 +36,14 @@ Fat is counted in whole units, on a grid of cells. The water, the tools and the 
    - Only tested: that the painter puts fat and rags where it's told to, and that a chunk that has left is drawn in the outfall or on the river. Out there, chunks may overlap.
 4. **A street becomes clear just when its solid fat is down to a fifth of what it had at first.** Loose chunks count until they've left. "Fatberg left" is that share, rounded up.
    - Only tested: that the page shows that figure, and the news that the street is clear.
+5. **All muck that the pick is dragged over is chalked,** however much is already waiting. No cell is marked twice, new marks wait behind old ones, and the pick only cuts at the oldest. As it works, it drops a mark only when that cell is empty.
+   - Only tested: which cells lie along a drag, that a line along the brickwork marks the muck beside it, that the pick gets through its marks, and that they're drawn.
 
 The rest is only tested:
 
 - Fat and fiber settle where the flow is cool and slow, and fat settles best on rags.
 - Water finds its level and stays out of the walls, and a plugged drain backs up.
-- The jet shoves chunks, and a line along the brickwork marks the muck beside it.
+- The jet shoves chunks.
 - A small chunk gets away, a long one jams and sets, and the red warning tells them apart.
 - A chunk sets after 14 seconds of getting nowhere, with the exceptions above. That's tried in small tanks, and on every chunk in six games of random cuts, sprays and flushes.
 - The first street floods within four minutes if it's left alone, which is tried with three seeds. The crew can clear all three if it's called at the start, which is tried with one.

@@ -122,6 +122,7 @@ test "another street has its own tunnel, and the help opens and closes" {
 
   tab.click("How to play")
   expect tab.has_text(css("dialog"), "Get the fatberg down to 20% of its size.")
+  expect tab.has_text(css("dialog"), "Choosing a tool, even the one in hand, rubs out the chalk.")
   tab.click("Back to work")
   expect tab.count(css("dialog")) == 0
 }

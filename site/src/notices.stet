@@ -68,6 +68,7 @@ view Help(on.close) {
           <b>"The pick"</b>
           " follows the line that you drag. A chunk comes free when its last link to the wall is cut, and floating it out is far quicker than chipping it all."
         </li>
+        <li><b>"Choosing a tool"</b>", even the one in hand, rubs out the chalk."</li>
         <li><b>"A red chunk"</b>" is too big for the way out. It will jam, and then set again."</li>
         <li>
           <b>"The jet"</b>

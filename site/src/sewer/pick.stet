@@ -7,8 +7,6 @@ import ../rules/load { Load }
 import ../rules/muck { Muck }
 import ./layout { cell_under, middle_of }
 
-const most_marks = 80
-
 // How long a chip takes to be thrown up to the street.
 pub const flight_seconds: F32 = 1.1
 
@@ -64,11 +62,8 @@ pub fn Pick.mark(edit self, berg: Berg, cell: Cell) {
   claim berg.load_at(cell).is_empty() or @marks.has(cell)
 
   targets: List<Cell> = if berg.plan[cell] == :wall { beside_wall(berg, cell) } else { [cell] }
-  for at, target in targets {
-    invariant has_chalked(@marks, berg, targets[..at])
-
-    if berg.load_at(target).is_empty() or @marks.has(target) { continue }
-    if @marks.size < most_marks { @marks.push(target) }
+  for target in targets {
+    if not berg.load_at(target).is_empty() { @marks.push_unique(target) }
   }
 }
 
