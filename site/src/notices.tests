@@ -1,0 +1,46 @@
+import test_tabs { BrowserTab, css, wait }
+import ./visit { drag, number_in, open_sewer }
+
+with test_tabs
+
+// The clock, both gauges and the four figures of fat.
+fn figures(tab: BrowserTab) -> List<Text> { tab.texts(css(".clock, .gauges dd, .ledger dd")) }
+
+fn read_help(tab: BrowserTab, time: Duration) {
+  tab.click("How to play")
+  at_first = figures(tab)
+  wait(time)
+  expect at_first.size == 7 and figures(tab) == at_first
+}
+
+test "the clock, the gate and the pick wait for the help, and go on from where they were" {
+  set_time_limit(10m)
+  tab = open_sewer()
+  tab.type("Street", "Lard Street")
+  drag(tab, [(50.0, 31.5), (66.0, 31.5)])
+  tab.click("Shut the gate")
+  wait(500ms)
+  read_help(tab, 75s)
+  expect tab.texts(css(".clock")) == ["Day 1, 10:00"]
+  hauled = number_in(tab, ".hauled dd")
+
+  // The pick gets through some 40 units in a second, and the line has over 100.
+  tab.click("Back to work")
+  wait(1s)
+  expect tab.texts(css(".clock")) == ["Day 1, 10:10"] and tab.is_visible("Flush!")
+  expect 15 < number_in(tab, ".hauled dd") - hauled < 60
+}
+
+test "the crew waits for the help, and carries on after Escape" {
+  set_time_limit(10m)
+  tab = open_sewer()
+  tab.click("Crew")
+  wait(1s)
+  read_help(tab, 30s)
+  hauled = number_in(tab, ".hauled dd")
+
+  tab.press("escape")
+  wait(2s)
+  expect tab.count(css("dialog")) == 0 and tab.attribute("Crew", "aria-pressed") == "true"
+  expect 0 < number_in(tab, ".hauled dd") - hauled < 110
+}
