@@ -22,6 +22,8 @@ pub type Order =
   | point(Vec2)
   | release
   | begin(Street)
+  | pause
+  | resume
 
 // A street is clear once no more than this much of its fatberg is left.
 pub const clear_percent = 20
@@ -56,6 +58,7 @@ pub data Outcome { seconds: F32, flooded_seconds: F32, chunks: Int }
 pub type Game {
   pub readonly sewer: Sewer,
   pub readonly tool: Tool = :pick,
+  pub readonly is_paused: Bool = false,
   hand: Vec2 = first_hand,
   is_pressed: Bool = false,
   crew: Crew? = none,
@@ -63,6 +66,12 @@ pub type Game {
   outcome: Outcome? = none,
   seed: Int,
 }
+  // Nothing in the sewer changes while the game is paused, and the crew waits too.
+  claim every pub method {
+    if old @is_paused {
+      identical(@sewer, old @sewer) and identical(@crew, old @crew)
+    }
+  }
 
 pub fn Game.new(street: Street, seed: Int) -> Game {
   claim result.fat_at_first == result.sewer.sewage.muck.berg.fat() and result.outcome is none
@@ -78,6 +87,8 @@ fn solid_fat(sewer: Sewer) -> Int {
 }
 
 pub fn Game.obey(edit self, order: Order) {
+  claim @is_paused == (order is :pause or (old @is_paused and order is not :resume))
+
   // No order clears a street, or moves its goal.
   claim if order is :begin(_) {
     @outcome is none and @fat_at_first == @sewer.sewage.muck.berg.fat()
@@ -112,6 +123,8 @@ pub fn Game.obey(edit self, order: Order) {
     :point(at) => @move_hand(at)
     :release => @is_pressed = false
     :begin(street) => self = Game { ..Game(street, @seed + 1), hand: @hand, crew: @crew }
+    :pause => @is_paused = true
+    :resume => @is_paused = false
   }
 }
 
@@ -121,6 +134,8 @@ fn Game.move_hand(edit self, to: Vec2) {
 }
 
 pub fn Game.step(edit self) {
+  claim @is_paused == old @is_paused
+
   // A street becomes clear just when its solid fat, stuck or loose, is down to a fifth.
   claim if (old @outcome) is none {
     @fat_at_first == old @fat_at_first

@@ -123,6 +123,33 @@ test "a press takes the tools back from the crew" {
   expect not game.report().has_crew and game.sewer.pick.marks.is_empty()
 }
 
+test "a game that was paused goes on just as one that wasn't" (meanwhile: List<Order>) {
+  set_time_limit(120s)
+  var game = Game(:dripping_lane, 1)
+  for order in [Order.swing_gate, :call_crew] { game.obey(order) }
+  for _ in 0..3 { game.step() }
+  var twin = copy game
+
+  game.obey(:pause)
+  for order in meanwhile.filter(order => order is not :resume) {
+    game.obey(order)
+    game.step()
+  }
+
+  game.obey(:resume)
+  game.step()
+  twin.step()
+  expect game == twin
+}
+
+test "a jet that's let go during a pause is off afterward" {
+  var game = Game(:dripping_lane, 1)
+  for order in [Order.choose(:jet), :press(vec2(92, 34)), :pause] { game.obey(order) }
+  for order in [Order.release, :resume] { game.obey(order) }
+  game.step()
+  expect not game.sewer.jet.is_spraying
+}
+
 test "no place is too far out to point at, with either tool" (tool: Tool, x: i16, y: i16) {
   set_time_limit(120s)
   var game = Game(:dripping_lane, 1)

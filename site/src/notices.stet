@@ -10,6 +10,11 @@ import ./sewer/street { Street }
 pub view Notices(report: Report) {
   var is_helping = false
 
+  fn show_help(is_open: Bool) {
+    @is_helping = is_open
+    controls.send(if is_open { :pause } else { :resume })
+  }
+
   <header class="street-sign">
     <select aria-label="Street" value={report.street} on.change={controls.send(:begin(value))}>
       for street in Street.all { <option value={street.name}>{street.title}</option> }
@@ -27,7 +32,7 @@ pub view Notices(report: Report) {
       class="icon ghost"
       aria-label="How to play"
       data-tip="How to play"
-      on.click={@is_helping = true}
+      on.click={show_help(true)}
     >
       <Icon name={icons.info}/>
     </button>
@@ -39,7 +44,7 @@ pub view Notices(report: Report) {
       {advice(report)}
     </p>
   }
-  if @is_helping { <Help on.close={@is_helping = false}/> }
+  if @is_helping { <Help on.close={show_help(false)}/> }
 }
 
 // The sewer goes on running behind this, for anyone who'd like to stay and watch.

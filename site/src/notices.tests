@@ -44,3 +44,26 @@ test "the crew waits for the help, and carries on after Escape" {
   expect tab.count(css("dialog")) == 0 and tab.attribute("Crew", "aria-pressed") == "true"
   expect 0 < number_in(tab, ".hauled dd") - hauled < 110
 }
+
+type Exit = button | escape | click_outside
+
+test "however the help is closed the game goes on, and no key has worked behind it" {
+  set_time_limit(10m)
+  tab = open_sewer()
+  for exit in Exit.all {
+    tab.click("Start again")
+    wait(100ms)
+    read_help(tab, 1s)
+    for key in ["2", "g", "c"] { tab.press(key) }
+    wait(1s)
+    match exit {
+      :button => tab.click("Back to work")
+      :escape => tab.press("escape")
+      :click_outside => drag(tab, [(2.0, 33.0)])
+    }
+
+    wait(1300ms)
+    expect tab.count(css("dialog")) == 0 and tab.texts(css(".clock")) == ["Day 1, 10:10"]
+    expect tab.texts(css("[aria-pressed=true]")) == ["Pick"] and tab.is_visible("Shut the gate")
+  }
+}
