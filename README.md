@@ -11,6 +11,8 @@ Get the fatberg down to a fifth of its size, in each of three streets.
 
 Scroll or pinch to zoom, and drag with two fingers or the right button to look around. A touch counts as half of a pinch if the other finger lands within 150 ms. With a keyboard, Tab to the sewer: the arrows move the tool, holding Space uses it, and + and − zoom.
 
+The game waits while "How to play" is open, and then goes on from where it was. That time doesn't count toward "It took", or as flooding.
+
     stet run     # serves it at http://127.0.0.1:8080
     stet test    # the page's tests use a software GPU, and take a few minutes
     stet prove
@@ -21,7 +23,7 @@ The spec doesn't settle these.
 
 - **Should the crew be able to rescue a street that's already blocked?** It works from the downstream end, so with no water coming through, its chunks set again. Called after two minutes, it didn't clear Tallow Row in eight more, in any of three tries, nor Lard Street in one of three. It could cut a channel for the water first.
 - **Should a jammed chunk always set in the end?** One that's adrift, partly in the outlet or being whittled stays loose, and counts as fatberg until it leaves. Setting in open water would break rule 2, so the other way is to have it break up.
-- **Should a game be kept?** A reload, "Start again" or choosing a street ends it without asking, and it goes on while the help is open.
+- **Should a game be kept?** A reload, "Start again" or choosing a street ends it without asking.
 - **Should water in a sealed pocket keep its volume?** It can be squeezed to several times its density, and fat may then set around it. In a trial without that squeezing, the fatberg stopped growing after two minutes and Dripping Lane stayed dry for over five, so the streets would need tuning again.
 
 ## Its rules
@@ -38,6 +40,8 @@ Fat is counted in whole units, on a grid of cells. The water, the tools and the 
    - Only tested: that the page shows that figure, and the news that the street is clear.
 5. **All muck that the pick is dragged over is chalked,** however much is already waiting. No cell is marked twice, new marks wait behind old ones, and the pick only cuts at the oldest. As it works, it drops a mark only when that cell is empty.
    - Only tested: which cells lie along a drag, that a line along the brickwork marks the muck beside it, that the pick gets through its marks, and that they're drawn.
+6. **Nothing in the sewer changes while the game is paused,** whatever orders come, and the crew waits too. The clock and the time spent flooded are part of the sewer.
+   - Only tested: that opening the help pauses the game, that each way of closing it ends the pause, and that the game doesn't then catch up.
 
 The rest is only tested:
 

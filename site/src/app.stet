@@ -65,7 +65,9 @@ task play {
       unspent -= step_seconds
     }
 
-    if now - last_report >= report_milliseconds or orders.any(order => order is not :point(_)) {
+    // Behind the help, the figures stay just as they were when it opened.
+    is_due = now - last_report >= report_milliseconds or orders.any(order => order is not :point(_))
+    if is_due and not game.is_paused {
       controls.publish(game.report())
       last_report = now
     }

@@ -86,25 +86,29 @@ fn solid_fat(sewer: Sewer) -> Int {
   berg.stuck.sum(load => load.fat) + berg.loose.sum(piece => piece.load.fat)
 }
 
+// While the game is paused, it only hears that a tool is let go or that the pause is over.
 pub fn Game.obey(edit self, order: Order) {
+  spec is_playing = not old @is_paused
+
   claim @is_paused == (order is :pause or (old @is_paused and order is not :resume))
 
   // No order clears a street, or moves its goal.
-  claim if order is :begin(_) {
+  claim if is_playing and order is :begin(_) {
     @outcome is none and @fat_at_first == @sewer.sewage.muck.berg.fat()
   } else {
     identical(@outcome, old @outcome) and @fat_at_first == old @fat_at_first
   }
 
   // All the muck that the pick is dragged over is chalked, however much is already waiting.
-  claim if order is :point(to) and old @is_pressed and old @tool == :pick {
+  claim if is_playing and order is :point(to) and old @is_pressed and old @tool == :pick {
     has_chalked(@sewer.pick.marks, @sewer.sewage.muck.berg, line(old @hand, to))
   }
 
-  claim if order is :press(at) and old @tool == :pick {
+  claim if is_playing and order is :press(at) and old @tool == :pick {
     has_chalked(@sewer.pick.marks, @sewer.sewage.muck.berg, line(at, at))
   }
 
+  if @is_paused and order is not :release | :resume { return }
   match order {
     :choose(tool) => {
       @tool = tool
@@ -134,14 +138,15 @@ fn Game.move_hand(edit self, to: Vec2) {
 }
 
 pub fn Game.step(edit self) {
-  claim @is_paused == old @is_paused
+  claim if old @is_paused { identical(self, old self) } else { not @is_paused }
 
   // A street becomes clear just when its solid fat, stuck or loose, is down to a fifth.
-  claim if (old @outcome) is none {
+  claim if not old @is_paused and (old @outcome) is none {
     @fat_at_first == old @fat_at_first
       and (@outcome is not none) == (@sewer.sewage.muck.berg.fat() * 5 <= @fat_at_first)
   }
 
+  if @is_paused { return }
   @sewer.spray_at = if @is_pressed and @tool == :jet { @hand } else { none }
   if edit @crew is some(crew) { crew.work(edit @sewer) }
   @sewer.step()

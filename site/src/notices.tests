@@ -59,7 +59,11 @@ test "however the help is closed the game goes on, and no key has worked behind 
     match exit {
       :button => tab.click("Back to work")
       :escape => tab.press("escape")
-      :click_outside => drag(tab, [(2.0, 33.0)])
+      :click_outside => {
+        tab.point_at(css("dialog"), -20.0, 100.0)
+        tab.pointer_down()
+        tab.pointer_up()
+      }
     }
 
     wait(1300ms)
