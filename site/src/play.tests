@@ -1,6 +1,7 @@
 // Plays each street with cuts, sprays and flushes that are drawn at random, and watches every
 // chunk.
 import shading { Vec2, vec2 }
+import ./crew/crew { is_rescued }
 import ./game { Game }
 import ./rules/berg { Berg }
 import ./rules/grid { Cell, cell_count }
@@ -99,4 +100,17 @@ test "in drawn play, a chunk sets after 14 idle seconds unless it has nothing to
 
   // Both cases came up.
   expect set >= 10 and adrift >= 60
+}
+
+test "the crew rescues any street from whatever two minutes of drawn play have left" {
+  set_time_limit(20m)
+  street = each(Street.all)
+  var game = Game(street, Int(street) + 4), dice = Dice(Int(street) + 88)
+  for step in 0..120 * 60 {
+    if step % (20 * 60) == 0 { stroke(edit game, edit dice) }
+    game.step()
+  }
+
+  game.obey(:release)
+  expect is_rescued(game)
 }
