@@ -7,7 +7,7 @@ Get the fatberg down to a fifth of its size, in each of three streets.
 - **The pick** (1) chalks all the muck that you drag it over, and cuts it in that order. Its chips are hauled out. Choosing a tool, even the one in hand, rubs out the chalk. Slice the fat small, cut it off the wall, and it rides away. A chunk turns red if it's too big for the way out. One that gets nowhere for 14 seconds sets again, as soon as it's touching a wall or stuck muck. So one that's adrift in open water stays loose, as does one that's partly in the outlet. Cutting a piece off a chunk starts its 14 seconds again, but doesn't slow it down.
 - **The jet** (2) washes fat back into the water and shoves chunks. It's quick on soft fat, and can't cut rag.
 - **The gate** (G) saves up a flush, which lifts stranded chunks and scours soft fat. If it's left shut in a storm, Tallow Row can flood.
-- **The crew** (C) does the job with the same tools while you watch.
+- **The crew** (C) does the job with the same tools, at the same speed, while you watch. It can take over a street that's already blocked.
 
 Scroll or pinch to zoom, and drag with two fingers or the right button to look around. A touch counts as half of a pinch if the other finger lands within 150 ms. With a keyboard, Tab to the sewer: the arrows move the tool, holding Space uses it, and + and − zoom.
 
@@ -16,12 +16,12 @@ The game waits while "How to play" is open, and then goes on from where it was. 
     stet run     # serves it at http://127.0.0.1:8080
     stet test    # the page's tests use a software GPU, and take a few minutes
     stet prove
+    stet test --optimized slow/rescue.tests   # after changing the crew or the sewer
 
 ## Questions for the owner
 
 The spec doesn't settle these.
 
-- **Should the crew be able to rescue a street that's already blocked?** It works from the downstream end, so with no water coming through, its chunks set again. Called after two minutes, it didn't clear Tallow Row in eight more, in any of three tries, nor Lard Street in one of three. It could cut a channel for the water first.
 - **Should a jammed chunk always set in the end?** One that's adrift, partly in the outlet or being whittled stays loose, and counts as fatberg until it leaves. Setting in open water would break rule 2, so the other way is to have it break up.
 - **Should a game be kept?** A reload, "Start again" or choosing a street ends it without asking.
 - **Should water in a sealed pocket keep its volume?** It can be squeezed to several times its density, and fat may then set around it. In a trial without that squeezing, the fatberg stopped growing after two minutes and Dripping Lane stayed dry for over five, so the streets would need tuning again.
@@ -50,11 +50,24 @@ The rest is only tested:
 - The jet shoves chunks.
 - A small chunk gets away, a long one jams and sets, and the red warning tells them apart.
 - A chunk sets after 14 seconds of getting nowhere, with the exceptions above. That's tried in small tanks, and on every chunk in six games of random cuts, sprays and flushes.
-- The first street floods within four minutes if it's left alone, which is tried with three seeds. The crew can clear all three if it's called at the start, which is tried with one.
+- The first street floods within four minutes if it's left alone, which is tried with three seeds.
+- The crew clears all three streets if it's called at the start, which is tried with one seed. Called after two minutes, it clears them within five more. The gate tries that in seven games, and slow/rescue.tests in thirty.
 - The mouse, fingers and the keyboard all work the tools, and the game outlasts a lost GPU.
 - The page shows the right words, and its picture has the street, the water, the fat, rags, chalk, a red chunk, the tools and the gate in the right places.
 
 Nothing is proved about how the water moves, where it carries a chunk, or the shaders, which have only been run on a software GPU. The proofs don't rule out a panic or a step that never ends.
+
+## How long the crew takes
+
+These are seconds from the call until the street is clear, as the median and the longest. Every game was cleared within five minutes.
+
+| | Called at the start (seeds 1 to 20) | Called after two minutes alone (seeds 1 to 40) |
+|-|-|-|
+| Dripping Lane | 43, 50 | 75, 111 |
+| Lard Street | 58, 110 | 145, 188 |
+| Tallow Row | 103, 128 | 166, 218 |
+
+At least 11 chunks floated out in each game.
 
 ## The code
 

@@ -9,6 +9,10 @@ import ./cuts
 const pause_seconds: F32 = 0.3
 const spray_seconds: F32 = 1.5
 
+// A stranded chunk with fewer cells than this is left to float off or to set. A blocked street
+// sheds such crumbs all the time, and the fat would grow faster than they could be cut up.
+const crumb_cells = 8
+
 // A flush would flood the street if the water were any higher than this.
 const safe_level = street_level + 15
 
@@ -50,7 +54,8 @@ fn jammed_chunk(sewer: Sewer) -> List<Cell>? {
     if chunk.motion.idle_seconds < (if chunk.will_fit { F32(5) } else { 1 }) { continue }
     cells =
       sewer.sewage.muck.berg.loose.filter(piece => piece.chunk == number).map(piece => piece.cell)
-    if not cells.is_empty() { return cells }
+    is_crumb = chunk.will_fit and cells.size < crumb_cells
+    if not cells.is_empty() and not is_crumb { return cells }
   }
 
   none
