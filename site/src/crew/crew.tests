@@ -28,3 +28,20 @@ test "the crew rescues Lard Street after two minutes" {
   set_time_limit(10m)
   expect is_rescued(left_alone(:lard_street, 2, 120))
 }
+
+test "what has left a flooded street stays counted while the crew clears it" {
+  set_time_limit(10m)
+  var game = left_alone(:tallow_row, 1, 160)
+  expect game.sewer.flooded_seconds > 60
+  game.obey(:call_crew)
+  var before = game.report()
+  expect before.tally.hauled > 0 and before.tally.past_outlet > 0
+  while before.outcome is none {
+    game.step()
+    now = game.report()
+    expect now.tally.hauled >= before.tally.hauled
+    expect now.tally.past_outlet >= before.tally.past_outlet
+    expect game.sewer.seconds() < 160 + 300
+    before = now
+  }
+}
