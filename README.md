@@ -30,8 +30,8 @@ The spec doesn't settle these.
 
 Fat is counted in whole units, on a grid of cells. The water, the tools and the crew can only change it through site/src/rules. Each rule below is proved, as far as the line beneath it says.
 
-1. **Every unit of fat is floating, stuck, hauled out or past the outlet.** The four figures that are reported add up to all that was ever poured, and the last two never go down while a street is being played. A loose chunk counts as floating. Fat is hauled out only if the pick chips it off or a flood leaves it on the street. It's past the outlet only if its drop is in the river, or all of its chunk is in the outlet.
-   - Only tested: that drops do leave once they get there, that each drop keeps its own load, and that the page shows each figure under its own heading. That there are as many loads as drops is checked at run time, on every step.
+1. **Every unit of fat is floating, stuck, hauled out or past the outlet.** The four figures that are reported add up to all that was ever poured, and the last two never go down until a street begins, whoever holds the tools. A street begins only when the player asks for one, or the crew moves on from one that's clear. The crew never changes the water or the fat except by setting the tools going. A loose chunk counts as floating. Fat is hauled out only if the pick chips it off or a flood leaves it on the street. It's past the outlet only if its drop is in the river, or all of its chunk is in the outlet.
+   - Only tested: that drops do leave once they get there, that each drop keeps its own load, that the page keeps to one game and passes it the right orders, and that it shows each figure under its own heading. That there are as many loads as drops is checked at run time, on every step.
 2. **A chunk comes free only when its last connection to the wall is cut.** All stuck muck is always joined to the wall by a chain of fat or rag. Only a cut takes any away, whether it's by the pick, the jet, or water that melts or scours it. After a cut, what's left stays stuck exactly if such a chain still holds it, and the rest is loose in the cells where it was. So a cut that doesn't go right through frees nothing. Cells that only meet at a corner aren't joined, and each street's plan has a wall down both sides, so the end of one row isn't joined to the start of the next.
    - Only tested: where the tools and the water cut, and that cold water that's shut inside fat cuts nothing.
 3. **A chunk never passes a gap that it can't fit through.** Each chunk is in one piece. What comes free side by side is one chunk, which never splits where it's still joined, and never merges with another while it's loose. It moves as one rigid shape, a cell at a time, and a move is allowed exactly when all of it has room. Chunks don't turn. One never overlaps a wall, stuck muck or another chunk. It sets whole, in the cells where it was, and it leaves whole, only when all of it is in the outlet. So that it moves smoothly, each loose piece is handed to the painter up to half a cell from its own cell, along each axis.

@@ -1,7 +1,7 @@
 // The job of clearing a street: it takes the player's orders, and reports how the work is going.
 import shading { Vec2, vec2 }
 import ./crew/crew { Crew }
-import ./rules/muck { Tally }
+import ./rules/muck { Tally, goes_on_from }
 import ./sewer/day { Day }
 import ./sewer/layout { street_level }
 import ./sewer/pick { has_chalked, line }
@@ -72,6 +72,16 @@ pub type Game {
       identical(@sewer, old @sewer) and identical(@crew, old @crew)
     }
   }
+  // Only beginning a street starts the ledger afresh. `obey` and `step` say when they may.
+  claim every method except [obey, step] { keeps_ledger(old self, self) }
+
+spec fn keeps_ledger(before: Game, after: Game) -> Bool {
+  goes_on_from(before.sewer.sewage.muck, after.sewer.sewage.muck)
+}
+
+spec fn Game.has_just_begun(self, street: Street) -> Bool {
+  @sewer.street == street and @sewer.seconds() == 0 and @outcome is none
+}
 
 pub fn Game.new(street: Street, seed: Int) -> Game {
   claim result.fat_at_first == result.sewer.sewage.muck.berg.fat() and result.outcome is none
@@ -91,6 +101,13 @@ pub fn Game.obey(edit self, order: Order) {
   spec is_playing = not old @is_paused
 
   claim @is_paused == (order is :pause or (old @is_paused and order is not :resume))
+
+  // Only an order to begin a street can start the ledger afresh.
+  claim if is_playing and order is :begin(street) {
+    @has_just_begun(street)
+  } else {
+    keeps_ledger(old self, self)
+  }
 
   // No order clears a street, or moves its goal.
   claim if is_playing and order is :begin(_) {
@@ -139,6 +156,12 @@ fn Game.move_hand(edit self, to: Vec2) {
 
 pub fn Game.step(edit self) {
   claim if old @is_paused { identical(self, old self) } else { not @is_paused }
+
+  // A step begins a street only when the crew moves on from one that was already clear.
+  claim keeps_ledger(old self, self)
+    or (old @outcome is not none
+      and old @crew is not none
+      and @has_just_begun(old @sewer.street.next()))
 
   // A street becomes clear just when its solid fat, stuck or loose, is down to a fifth.
   claim if not old @is_paused and (old @outcome) is none {

@@ -23,6 +23,9 @@ pub type Crew { pub readonly spot: Vec2, is_spraying: Bool = false, busy_seconds
 pub fn Crew.new(spot: Vec2) -> Crew { Crew { spot } }
 
 pub fn Crew.work(edit self, edit sewer: Sewer) {
+  // It only sets the tools going. They do their work in the sewer's step, as they do for a player.
+  claim identical(sewer.sewage, old sewer.sewage) and identical(sewer.chunks, old sewer.chunks)
+
   tend_gate(edit sewer)
   if sewer.pick.marks.first() is some(cell) {
     @spot = middle_of(cell)
