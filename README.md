@@ -4,27 +4,21 @@ A cutaway of a street and its sewer, drawn in the browser by WebGPU. Hot grease 
 
 Get the fatberg down to a fifth of its size, in each of three streets.
 
-- **The pick** (1) chalks all the muck that you drag it over, and cuts it in that order. Its chips are hauled out. Choosing a tool, even the one in hand, rubs out the chalk. Slice the fat small, cut it off the wall, and it rides away. A chunk turns red if it's too big for the way out. One that gets nowhere for 14 seconds sets again, as soon as it's touching a wall or stuck muck. So one that's adrift in open water stays loose, as does one that's partly in the outlet. Cutting a piece off a chunk starts its 14 seconds again, but doesn't slow it down.
+- **The pick** (1) chalks all the muck that you drag it over, and cuts it in that order. Its chips are hauled out. Choosing a tool, even the one in hand, rubs out the chalk. Slice the fat small, cut it off the wall, and it rides away. A chunk turns red if it's too big for the way out. One that gets nowhere for 14 seconds sets again, as soon as it's touching a wall or stuck muck. So one that's adrift in open water stays loose, as does one that's partly in the outlet. So does one that's being whittled, since cutting a piece off a chunk starts its 14 seconds again, though it doesn't slow it down.
 - **The jet** (2) washes fat back into the water and shoves chunks. It's quick on soft fat, and can't cut rag.
 - **The gate** (G) saves up a flush, which lifts stranded chunks and scours soft fat. If it's left shut in a storm, Tallow Row can flood.
 - **The crew** (C) does the job with the same tools, at the same speed, while you watch. It can take over a street that's already blocked.
 
 Scroll or pinch to zoom, and drag with two fingers or the right button to look around. A touch counts as half of a pinch if the other finger lands within 150 ms. With a keyboard, Tab to the sewer: the arrows move the tool, holding Space uses it, and + and − zoom.
 
-The game waits while "How to play" is open, and then goes on from where it was. That time doesn't count toward "It took", or as flooding.
+The game waits while "How to play" is open, and then goes on from where it was. That time doesn't count toward "It took", or as flooding. A reload, "Start again" or choosing a street ends the game without asking.
+
+Water that's sealed in a pocket can be squeezed to several times its density, and fat may then set around it.
 
     stet run     # serves it at http://127.0.0.1:8080
     stet test    # the page's tests use a software GPU, and take a few minutes
     stet prove
     stet test --optimized slow/rescue.tests   # after changing the crew or the sewer
-
-## Questions for the owner
-
-The spec doesn't settle these.
-
-- **Should a jammed chunk always set in the end?** One that's adrift, partly in the outlet or being whittled stays loose, and counts as fatberg until it leaves. Setting in open water would break rule 2, so the other way is to have it break up.
-- **Should a game be kept?** A reload, "Start again" or choosing a street ends it without asking.
-- **Should water in a sealed pocket keep its volume?** It can be squeezed to several times its density, and fat may then set around it. In a trial without that squeezing, the fatberg stopped growing after two minutes and Dripping Lane stayed dry for over five, so the streets would need tuning again.
 
 ## Its rules
 
