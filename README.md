@@ -18,7 +18,7 @@ Water that's sealed in a pocket can be squeezed to several times its density, an
     stet run     # serves it at http://127.0.0.1:8080
     stet test    # the page's tests use a software GPU, and take a few minutes
     stet prove
-    stet test --optimized slow/rescue.tests   # after changing the crew or the sewer
+    stet build slow/rescue.stet && tmp/rescue   # after changing the crew or the sewer
 
 ## Its rules
 
@@ -45,7 +45,7 @@ The rest is only tested:
 - A small chunk gets away, a long one jams and sets, and the red warning tells them apart.
 - A chunk sets after 14 seconds of getting nowhere, with the exceptions above. That's tried in small tanks, and on every chunk in six games of random cuts, sprays and flushes.
 - The first street floods within four minutes if it's left alone, which is tried with three seeds.
-- The crew clears all three streets if it's called at the start, which is tried with one seed. Called after two minutes, it clears them within five more. The gate tries that in seven games, and slow/rescue.tests in thirty.
+- The crew clears all three streets if it's called at the start, which is tried with one seed. Called after two minutes, it clears them within five more. The gate tries that in seven games, and slow/rescue.stet in thirty.
 - The mouse, fingers and the keyboard all work the tools, and the game outlasts a lost GPU.
 - The page shows the right words, and its picture has the street, the water, the fat, rags, chalk, a red chunk, the tools and the gate in the right places.
 

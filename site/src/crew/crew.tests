@@ -2,7 +2,7 @@ import ../game { Game }
 import ../sewer/sewer { steps_per_second }
 import ../sewer/street { Street }
 
-pub fn left_alone(street: Street, seed: Int, seconds: Int) -> Game {
+fn left_alone(street: Street, seed: Int, seconds: Int) -> Game {
   var game = Game(street, seed)
   for _ in 0..seconds * steps_per_second { game.step() }
   game
