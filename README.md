@@ -4,14 +4,30 @@ A cutaway of a street and its sewer, drawn in the browser by WebGPU. Hot grease 
 
 Get the fatberg down to a fifth of its size, in each of three streets.
 
-- **The pick** (1) chalks all the muck that you drag it over, and cuts it in that order. Its chips are hauled out. Choosing a tool, even the one in hand, rubs out the chalk. Slice the fat small, cut it off the wall, and it rides away. A chunk turns red if it's too big for the way out. One that gets nowhere for 14 seconds sets again, as soon as it's touching a wall or stuck muck. So one that's adrift in open water stays loose, as does one that's partly in the outlet. So does one that's being whittled, since cutting a piece off a chunk starts its 14 seconds again, though it doesn't slow it down.
+- **The pick** (1) chalks all the muck that you drag it over, and cuts it in that order. Its chips are hauled out. Choosing a tool, even the one in hand, rubs out the chalk. Slice the fat small, cut it off the wall, and it rides away. A chunk that gets nowhere for 14 seconds sets again, as soon as it's touching a wall or stuck muck. So one that's adrift in open water stays loose, as does one that's partly in the outlet. So does one that's being whittled, since cutting a piece off a chunk starts its 14 seconds again, though it doesn't slow it down.
 - **The jet** (2) washes fat back into the water and shoves chunks. It's quick on soft fat, and can't cut rag.
 - **The gate** (G) saves up a flush, which lifts stranded chunks and scours soft fat. If it's left shut in a storm, Tallow Row can flood.
 - **The crew** (C) does the job with the same tools, at the same speed, while you watch. It can take over a street that's already blocked.
+- **Plan** (P) stops the game, and starts it again from where it was. Meanwhile you can look around, chalk, undo and rub out, but not use the jet, the gate or the crew. Starting to plan puts the pick in your hand and keeps your chalk. If the crew is at work, it leaves, and its chalk goes. Reading the help doesn't end planning, and beginning a street does.
+- **Undo** (Z) rubs out what's left of your latest stroke that still has marks, whether or not you're planning. A stroke runs from press to release, and a mark belongs to the first stroke that made it. Undo never puts fat back, or touches the crew's chalk.
+
+A mark stays on its own bit of muck as the chunk moves, splits or sets, and keeps its turn. It goes when that muck goes.
+
+**The forecast** shows, whenever chalk is waiting, each chunk that would be loose once all of it was cut, in the cells where it is now. That includes what's loose already, chalked or not. A line of text counts them, and says what "Fatberg left" would be without the chips and the chunks that can get away. There are three kinds, and a chunk that's really loose is one of the same three, judged by the muck that's stuck now.
+
+| | Means | In the forecast, inside a dashed edge | Really loose |
+|-|-|-|-|
+| Can get away | It could slide to the outlet, without turning, past the walls and the stuck muck | A tick | Pale and plain |
+| Blocked | The walls would let it out, but the stuck muck wouldn't | A bar | Violet, with bars |
+| Too big | The walls alone would stop it | A cross | Red, with crosses |
+
+The kinds ignore other loose chunks and the water. So a chunk that can get away may still be stranded, or be held up by another.
+
+While you plan, each blocked or too big chunk also has a solid outline where it would jam. That's the furthest place that it could reach past the walls and the muck that would still be stuck, measured along the tunnel's middle line.
 
 Scroll or pinch to zoom, and drag with two fingers or the right button to look around. A touch counts as half of a pinch if the other finger lands within 150 ms. With a keyboard, Tab to the sewer: the arrows move the tool, holding Space uses it, and + and − zoom.
 
-The game waits while "How to play" is open, and then goes on from where it was. That time doesn't count toward "It took", or as flooding. A reload, "Start again" or choosing a street ends the game without asking.
+The game waits while "How to play" is open, and then goes on from where it was. Neither that time nor planning counts toward "It took", or as flooding. A reload, "Start again" or choosing a street ends the game without asking.
 
 Water that's sealed in a pocket can be squeezed to several times its density, and fat may then set around it.
 
