@@ -118,26 +118,26 @@ pub fn Game.obey(edit self, order: Order) {
 
   // All the muck that the pick is dragged over is chalked, however much is already waiting.
   claim if is_playing and order is :point(to) and old @is_pressed and old @tool == :pick {
-    has_chalked(@sewer.pick.marks, @sewer.sewage.muck.berg, line(old @hand, to))
+    has_chalked(@sewer.sewage.muck, line(old @hand, to))
   }
 
   claim if is_playing and order is :press(at) and old @tool == :pick {
-    has_chalked(@sewer.pick.marks, @sewer.sewage.muck.berg, line(at, at))
+    has_chalked(@sewer.sewage.muck, line(at, at))
   }
 
   if @is_paused and order is not :release | :resume { return }
   match order {
     :choose(tool) => {
       @tool = tool
-      @sewer.pick.rub_out()
+      @sewer.rub_out()
     }
     :swing_gate => @sewer.gate.is_shut = not @sewer.gate.is_shut
     :call_crew => {
       @crew = if @crew is none { Crew(@hand) } else { none }
-      @sewer.pick.rub_out()
+      @sewer.rub_out()
     }
     :press(at) => {
-      if @crew.take() is not none { @sewer.pick.rub_out() }
+      if @crew.take() is not none { @sewer.rub_out() }
       (@hand, @is_pressed) = (at, true)
       @move_hand(at)
     }
@@ -150,7 +150,7 @@ pub fn Game.obey(edit self, order: Order) {
 }
 
 fn Game.move_hand(edit self, to: Vec2) {
-  if @is_pressed and @tool == :pick { @sewer.chalk(@hand, to) }
+  if @is_pressed and @tool == :pick { @sewer.chalk(line(@hand, to)) }
   @hand = to
 }
 

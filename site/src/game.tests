@@ -27,7 +27,7 @@ test "a drag with the pick is cut, and pointing alone does nothing" {
 
   drag(edit game, vec2(72, 28), vec2(72, 46))
   run(edit game, 3)
-  expect game.report().tally.hauled > 30 and game.sewer.pick.marks.is_empty()
+  expect game.report().tally.hauled > 30 and game.sewer.chalked().is_empty()
 }
 
 test "changing tools rubs out the chalk, and the jet runs only while it's held" {
@@ -60,7 +60,7 @@ test "one drag along the roof and back along the floor chalks all that touches t
 
   touching =
     stuck_cells(game).filter(cell => Direction.all.any(way => bricks.has(cell + way.offset)))
-  expect touching.size > 100 and game.sewer.pick.marks.sorted() == touching
+  expect touching.size > 100 and game.sewer.chalked().sorted() == touching
 }
 
 test "a drag across every row chalks all the muck, and choosing the pick again rubs it out" {
@@ -69,10 +69,10 @@ test "a drag across every row chalks all the muck, and choosing the pick again r
     drag(edit game, middle_of(cell_at(0, row)), middle_of(cell_at(columns - 1, row)))
   }
 
-  expect stuck_cells(game).size > 450 and game.sewer.pick.marks.sorted() == stuck_cells(game)
+  expect stuck_cells(game).size > 450 and game.sewer.chalked().sorted() == stuck_cells(game)
 
   game.obey(:choose(:pick))
-  expect game.sewer.pick.marks.is_empty()
+  expect game.sewer.chalked().is_empty()
   run(edit game, 1)
   expect game.report().tally.hauled == 0
 }
@@ -117,10 +117,10 @@ test "a press takes the tools back from the crew" {
   var game = Game(:dripping_lane, 1)
   game.obey(:call_crew)
   game.step()
-  expect game.report().has_crew and not game.sewer.pick.marks.is_empty()
+  expect game.report().has_crew and not game.sewer.chalked().is_empty()
 
   game.obey(:press(vec2(10, 10)))
-  expect not game.report().has_crew and game.sewer.pick.marks.is_empty()
+  expect not game.report().has_crew and game.sewer.chalked().is_empty()
 }
 
 test "a game that was paused goes on just as one that wasn't" (meanwhile: List<Order>) {

@@ -1,6 +1,7 @@
 // A crew that does the work while the player watches. It has the player's tools and nothing more.
 import shading { Vec2, direction }
 import ../rules/grid { Cell }
+import ../rules/muck { is_only_chalked }
 import ../sewer/grease { soft_lump }
 import ../sewer/layout { middle_of, street_level }
 import ../sewer/sewer { Sewer, step_seconds }
@@ -24,11 +25,13 @@ pub fn Crew.new(spot: Vec2) -> Crew { Crew { spot } }
 
 pub fn Crew.work(edit self, edit sewer: Sewer) {
   // It only sets the tools going. They do their work in the sewer's step, as they do for a player.
-  claim identical(sewer.sewage, old sewer.sewage) and identical(sewer.chunks, old sewer.chunks)
+  claim is_only_chalked(old sewer.sewage.muck, sewer.sewage.muck)
+  claim identical(sewer.sewage.water, old sewer.sewage.water)
+  claim identical(sewer.chunks, old sewer.chunks)
 
   tend_gate(edit sewer)
-  if sewer.pick.marks.first() is some(cell) {
-    @spot = middle_of(cell)
+  if sewer.sewage.muck.marks.first() is some(mark) {
+    @spot = middle_of(mark.cell)
   } else {
     @busy_seconds -= step_seconds
   }
@@ -39,7 +42,7 @@ pub fn Crew.work(edit self, edit sewer: Sewer) {
 
 fn Crew.find_work(edit self, edit sewer: Sewer) {
   (@is_spraying, @busy_seconds) = (false, pause_seconds)
-  if jammed_chunk(sewer) is some(cells) { return sewer.chalk_cells(cuts.halving(cells)) }
+  if jammed_chunk(sewer) is some(cells) { return sewer.chalk(cuts.halving(cells)) }
 
   berg = sewer.sewage.muck.berg
   slab = cuts.best_slab(berg) else return
@@ -48,15 +51,14 @@ fn Crew.find_work(edit self, edit sewer: Sewer) {
   if is_soft and slab.edge.first() is some(cell) and middle_of(cell) != @spot {
     (@spot, @is_spraying, @busy_seconds) = (middle_of(cell), true, spray_seconds)
   } else {
-    sewer.chalk_cells(slab.edge)
+    sewer.chalk(slab.edge)
   }
 }
 
 fn jammed_chunk(sewer: Sewer) -> List<Cell>? {
   for number, chunk in sewer.chunks.by_number {
     if chunk.motion.idle_seconds < (if chunk.will_fit { F32(5) } else { 1 }) { continue }
-    cells =
-      sewer.sewage.muck.berg.loose.filter(piece => piece.chunk == number).map(piece => piece.cell)
+    cells = sewer.sewage.muck.berg.cells_of(number)
     is_crumb = chunk.will_fit and cells.size < crumb_cells
     if not cells.is_empty() and not is_crumb { return cells }
   }

@@ -4,8 +4,8 @@ import graphics as g
 import math { pi }
 import shading { Quad, Rgba, Vec2, abs, direction, noise, rgb, sin, smoothstep, transparent, vec2 }
 import ../game { Game }
-import ../sewer/layout { middle_of, street_level }
-import ../sewer/pick { Chip, Pick, flight_seconds }
+import ../sewer/layout { street_level }
+import ../sewer/pick { Chip, flight_seconds }
 import ./fixtures { skip_at }
 import ./paint { box, disc, draw_one, layer, stroke }
 import ./stage { Stage }
@@ -18,12 +18,13 @@ const chalk = rgb(0.9, 0.02, 0.12)
 
 pub fn draw(edit pass: g.RenderPass, stage: Stage, game: Game) {
   (pick, jet) = (game.sewer.pick, game.sewer.jet)
-  draw_marks(edit pass, stage, pick)
+  marks = game.sewer.chunks.places_of(game.sewer.sewage.muck.berg, game.sewer.chalked())
+  draw_marks(edit pass, stage, marks)
   draw_chips(edit pass, stage, pick.chips)
   if jet.is_spraying {
     draw_jet(edit pass, stage, jet.nozzle, jet.heading, jet.reach)
-  } else if pick.marks.first() is some(cell) {
-    draw_pick(edit pass, stage, middle_of(cell), pick.swing)
+  } else if marks.first() is some(oldest) {
+    draw_pick(edit pass, stage, oldest, pick.swing)
   } else if game.tool == :pick {
     draw_pick(edit pass, stage, game.workplace(), 0)
   } else {
@@ -31,9 +32,9 @@ pub fn draw(edit pass: g.RenderPass, stage: Stage, game: Game) {
   }
 }
 
-fn draw_marks(edit pass: g.RenderPass, stage: Stage, pick: Pick) {
+fn draw_marks(edit pass: g.RenderPass, stage: Stage, marks: [Vec2]) {
   pass.draw_quads(
-    gpu.Buffer.of(pick.marks.map(middle_of)),
+    gpu.Buffer.of(marks),
     :alpha,
     middle => Quad.square(middle, 0.5),
     (pixel, middle) => chalk.with_alpha(stage.cover(disc(pixel.position_2d(), middle, 0.3))),

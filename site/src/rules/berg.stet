@@ -109,8 +109,20 @@ pub fn Berg.stick(edit self, cell: Cell, load: Load) -> Bool {
   true
 }
 
+pub spec fn Berg.has_muck(self, cell: Cell) -> Bool {
+  @stuck[cell] != Load {} or any piece in @loose { piece.cell == cell }
+}
+
+pub fn Berg.cells_of(self, chunk: Int) -> List<Cell> {
+  claim every cell: Cell { result.has(cell) == is_in(@loose, chunk, cell) }
+
+  @loose.filter(piece => piece.chunk == chunk).map(piece => piece.cell)
+}
+
 // What's in a cell, whether it's stuck or loose.
 pub fn Berg.load_at(self, cell: Cell) -> Load {
+  claim result.is_empty() == not @has_muck(cell)
+
   @loose.first_where(piece => piece.cell == cell)?.load else @stuck[cell]
 }
 

@@ -1,15 +1,18 @@
 // Accounts for every unit of fat. Other modules can only change a Muck through these methods, so
 // its rules hold whatever the water, the tools and the player do.
 import ./berg { Berg, is_cut, keeps_stuck_muck, moves_nothing }
+import ./chalk { Mark, are_distinct, has_mark }
 import ./grid { Cell, Direction, cell_count }
 import ./ground { Plan }
 import ./load { Load }
 import ./pieces { Piece, fat_in, is_in, keep_their_bonds }
 
-// `afloat` has what each drop of water carries. The last three fields count units of fat.
+// `afloat` has what each drop of water carries. `marks` has the chalk, in the order that it's to be
+// cut. The last three fields count units of fat.
 pub type Muck {
   pub readonly berg: Berg,
   pub readonly afloat: List<Load> = [],
+  pub readonly marks: List<Mark> = [],
   pub readonly poured: Int = 0,
   pub readonly hauled: Int = 0,
   pub readonly past_outlet: Int = 0,
@@ -27,6 +30,13 @@ pub type Muck {
   claim every method except [chip, scour] { keeps_stuck_muck(old @berg.stuck, @berg.stuck) }
   claim every method except [move_chunk] {
     moves_nothing(old @berg, @berg) and keep_their_bonds(old @berg.loose, @berg.loose)
+  }
+  // Each mark is on muck, and no muck is marked twice.
+  claim every mark in @marks { @berg.has_muck(mark.cell) }
+  claim are_distinct(@marks)
+  // Each of these says what it does to the chalk.
+  claim every method except [mark, rub_out, scour, chip, move_chunk, discharge] {
+    @marks == old @marks
   }
 
 // The walls are the same, and nothing that was poured, hauled out or past the outlet is forgotten.
@@ -108,8 +118,9 @@ pub fn Muck.settle(edit self, drop: Size, cell: Cell, wanted: Load) {
 pub fn Muck.scour(edit self, drop: Size, cell: Cell, bite: Load) {
   claim @afloat == (old @afloat).with_item_at(drop, @afloat[drop])
   claim is_cut(old @berg, @berg, cell, bite)
+  claim @marks == marks_left(old @marks, @berg, cell)
 
-  removed = @berg.cut(cell, bite)
+  removed = cut(edit @berg, edit @marks, cell, bite)
   @afloat[drop].add(removed)
 }
 
@@ -117,10 +128,23 @@ pub fn Muck.scour(edit self, drop: Size, cell: Cell, bite: Load) {
 pub fn Muck.chip(edit self, cell: Cell, bite: Load) -> Load {
   claim @hauled == old @hauled + result.fat
   claim is_cut(old @berg, @berg, cell, bite)
+  claim @marks == marks_left(old @marks, @berg, cell)
 
-  removed = @berg.cut(cell, bite)
+  removed = cut(edit @berg, edit @marks, cell, bite)
   @hauled += removed.fat
   removed
+}
+
+// A mark goes at once with the last of its muck, before any other can take that cell.
+fn cut(edit berg: Berg, edit marks: List<Mark>, cell: Cell, bite: Load) -> Load {
+  removed = berg.cut(cell, bite)
+  if berg.load_at(cell).is_empty() { marks.retain(mark => mark.cell != cell) }
+  removed
+}
+
+// The marks that outlast a cut in this cell.
+pub spec fn marks_left(marks: [Mark], after: Berg, cell: Cell) -> [Mark] {
+  if after.has_muck(cell) { marks } else { marks.filter(mark => mark.cell != cell) }
 }
 
 pub fn Muck.move_chunk(edit self, chunk: Int, direction: Direction) -> Bool {
@@ -131,7 +155,20 @@ pub fn Muck.move_chunk(edit self, chunk: Int, direction: Direction) -> Bool {
       == before.cell + (if result and before.chunk == chunk { direction.offset } else { 0 })
   }
 
-  @berg.move_chunk(chunk, direction)
+  // The marks on the chunk go with it and keep their turns, and the others stay where they are.
+  claim @marks.size == old @marks.size
+  claim every i, before in old @marks {
+    step = if result and is_in(old @berg.loose, chunk, before.cell) { direction.offset } else { 0 }
+    @marks[i].cell == before.cell + step
+  }
+
+  cells = @berg.cells_of(chunk)
+  if not @berg.move_chunk(chunk, direction) { return false }
+  for edit mark in @marks {
+    if cells.has(mark.cell) { mark.cell += direction.offset }
+  }
+
+  true
 }
 
 pub fn Muck.set_chunk(edit self, chunk: Int) -> Bool {
@@ -149,7 +186,37 @@ pub fn Muck.discharge(edit self, chunk: Int) -> List<Piece> {
     (old @berg.loose).has(piece) and @berg.plan[piece.cell] == :outlet
   }
 
+  claim @marks == (old @marks).filter(mark => not result.any(piece => piece.cell == mark.cell))
+
   gone = @berg.discharge(chunk)
+  @marks.retain(mark => not gone.any(piece => piece.cell == mark.cell))
   @past_outlet += gone.sum(piece => piece.load.fat)
   gone
+}
+
+// Chalks the muck in a cell, unless there's none or it's already marked. A new mark waits behind
+// the old ones.
+pub fn Muck.mark(edit self, mark: Mark) {
+  spec is_new = (old @berg).has_muck(mark.cell) and not has_mark(old @marks, mark.cell)
+
+  claim is_only_chalked(old self, self)
+  claim @marks == if is_new { old @marks + [mark] } else { old @marks }
+
+  if @berg.load_at(mark.cell).is_empty() or @marks.any(other => other.cell == mark.cell) { return }
+  @marks.push(mark)
+}
+
+pub fn Muck.rub_out(edit self) {
+  claim is_only_chalked(old self, self) and @marks.is_empty()
+
+  @marks.clear()
+}
+
+// Whether nothing has changed but the chalk.
+pub spec fn is_only_chalked(before: Muck, after: Muck) -> Bool {
+  identical(after.berg, before.berg)
+    and after.afloat == before.afloat
+    and after.poured == before.poured
+    and after.hauled == before.hauled
+    and after.past_outlet == before.past_outlet
 }

@@ -6,6 +6,7 @@ import ./berg { Berg }
 import ./grid { Cell, cell_at, cell_count }
 import ./ground { Ground, Plan }
 import ./load { Load }
+import ./muck { Muck }
 
 pub const lump = Load { fat: 4 }
 pub const everything = Load { fat: 99, fiber: 99 }
@@ -26,8 +27,10 @@ pub fn plan_of(sketch: Str) -> Plan {
   plan
 }
 
-pub fn berg_of(sketch: Str) -> Berg {
-  var berg = Berg(plan_of(sketch)), waiting = List<(Cell, Load)>()
+pub fn berg_of(sketch: Str) -> Berg { muck_of(sketch).berg }
+
+pub fn muck_of(sketch: Str) -> Muck {
+  var muck = Muck(plan_of(sketch)), waiting = List<(Cell, Load)>()
   for row, line in sketch.lines() {
     for column, mark in line.bytes {
       if mark == 'o' { waiting.push((cell_at(column, row), lump)) }
@@ -37,12 +40,14 @@ pub fn berg_of(sketch: Str) -> Berg {
 
   // Muck only sticks to what's already there, so it's built outward from the walls.
   for _ in 0..waiting.size {
-    waiting = waiting.filter(((cell, load)) => not berg.stick(cell, load))
+    waiting = waiting.filter(((cell, load)) => not muck.lay(cell, load))
   }
 
   expect waiting.is_empty()
-  berg
+  muck
 }
+
+pub fn chalked(muck: Muck) -> List<Cell> { muck.marks.map(mark => mark.cell) }
 
 // The chunks are lettered in the order that a reader comes to them.
 pub fn sketch_of(berg: Berg, width: Int, height: Int) -> Text {

@@ -83,6 +83,12 @@ pub fn Chunks.clog(self, edit openness: List<F32>, berg: Berg) {
   }
 }
 
+// Where the muck in each of these cells appears to be, so that what's drawn on a chunk keeps up.
+pub fn Chunks.places_of(self, berg: Berg, cells: [Cell]) -> List<Vec2> {
+  seen = Map.of(berg.loose, piece => (piece.cell, @sighting_of(piece).at))
+  cells.map(cell => seen.get(cell) else middle_of(cell))
+}
+
 // A piece of a chunk, and where it appears to be, which may be between two cells.
 pub data Sighting { piece: Piece, at: Vec2, will_fit: Bool = true, is_new: Bool = false }
 

@@ -124,3 +124,13 @@ test "the parts of a chunk that's cut in flight keep the place and the speed tha
     expect seen.at == twin.at
   }
 }
+
+test "what's drawn on a falling chunk keeps up with it, and what's on the wall stays put" {
+  var tank = tank_with_chunk(), chunks = Chunks()
+  expect tank.muck.lay(cell_at(1, 1), lump)
+  run(edit chunks, edit tank, 0.1)
+  seen = chunks.sightings(tank.muck.berg)[0]
+  expect seen.at != middle_of(seen.piece.cell)
+  expect chunks.places_of(tank.muck.berg, [cell_at(1, 1), seen.piece.cell])
+    == [vec2(1.5, 1.5), seen.at]
+}

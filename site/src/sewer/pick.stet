@@ -2,9 +2,10 @@
 // off is hauled out.
 import shading { Vec2 }
 import ../rules/berg { Berg, is_cut }
+import ../rules/chalk { Mark, has_mark }
 import ../rules/grid { Cell, Direction, cell_at, column_of, row_of }
 import ../rules/load { Load }
-import ../rules/muck { Muck }
+import ../rules/muck { Muck, is_only_chalked, marks_left }
 import ./layout { cell_under, middle_of }
 
 // How long a chip takes to be thrown up to the street.
@@ -12,29 +13,29 @@ pub const flight_seconds: F32 = 1.1
 
 pub data Chip { from: Vec2, age: F32 = 0 }
 
-// `marks` are the cells that are still to be cut, in order. `swing` goes from 0 to 1 during a blow.
-pub type Pick {
-  pub readonly marks: List<Cell> = [],
-  pub readonly swing: F32 = 0,
-  pub readonly chips: List<Chip> = [],
-}
-  // No cell is marked twice, and new marks wait behind the old ones.
-  claim every later in 0..@marks.size {
-    every earlier in 0..later { @marks[earlier] != @marks[later] }
-  }
-  claim every method except [rub_out, step] { (old @marks).is_prefix_of(@marks) }
+// `swing` goes from 0 to 1 during a blow.
+pub type Pick { pub readonly swing: F32 = 0, pub readonly chips: List<Chip> = [] }
 
 pub fn Pick.new() -> Pick { Pick {} }
 
-pub fn Pick.chalk(edit self, berg: Berg, from: Vec2, to: Vec2) {
-  claim has_chalked(@marks, berg, line(from, to))
+pub fn chalk(edit muck: Muck, cells: [Cell]) {
+  claim has_chalked(muck, cells)
+  claim is_only_chalked(old muck, muck) and (old muck.marks).is_prefix_of(muck.marks)
 
-  for cell in line(from, to) { @mark(berg, cell) }
+  for cell in cells {
+    targets: List<Cell> = if muck.berg.plan[cell] == :wall {
+      beside_wall(muck.berg, cell)
+    } else {
+      [cell]
+    }
+
+    for target in targets { muck.mark(Mark { cell: target }) }
+  }
 }
 
 // Whether all the muck in these cells is marked, whether it's stuck or loose.
-pub spec fn has_chalked(marks: [Cell], berg: Berg, cells: [Cell]) -> Bool {
-  every cell in cells { berg.load_at(cell).is_empty() or marks.has(cell) }
+pub spec fn has_chalked(muck: Muck, cells: [Cell]) -> Bool {
+  every cell in cells { not muck.berg.has_muck(cell) or has_mark(muck.marks, cell) }
 }
 
 // The cells that a drag passes over. It takes no diagonal steps, so that it leaves a gap that can
@@ -58,15 +59,6 @@ fn stray(cell: Cell, from: Vec2, to: Vec2) -> F32 {
   (middle_of(cell) - from).cross(to - from).abs()
 }
 
-pub fn Pick.mark(edit self, berg: Berg, cell: Cell) {
-  claim berg.load_at(cell).is_empty() or @marks.has(cell)
-
-  targets: List<Cell> = if berg.plan[cell] == :wall { beside_wall(berg, cell) } else { [cell] }
-  for target in targets {
-    if not berg.load_at(target).is_empty() { @marks.push_unique(target) }
-  }
-}
-
 // A line that strays onto the brickwork marks the muck next to it, so a wall is easy to follow.
 // These are the nearest cells of the tunnel, of which a brick at a step has two.
 fn beside_wall(berg: Berg, cell: Cell) -> List<Cell> {
@@ -80,21 +72,19 @@ fn beside_wall(berg: Berg, cell: Cell) -> List<Cell> {
   []
 }
 
-pub fn Pick.rub_out(edit self) { @marks.clear() }
-
 pub fn Pick.step(edit self, edit muck: Muck, seconds: F32) {
   spec before = (old muck).berg
 
-  // A mark goes only once its muck has, and the pick only cuts at the oldest.
-  claim @marks == (old @marks).filter(cell => not before.load_at(cell).is_empty())
+  // The pick only cuts at the oldest mark, which goes only once its muck has.
   claim identical(muck, old muck)
-    or (@marks.size > 0 and is_cut(before, muck.berg, @marks[0], before.load_at(@marks[0])))
+    or ((old muck).marks.first() is some(oldest)
+      and is_cut(before, muck.berg, oldest.cell, before.load_at(oldest.cell))
+      and muck.marks == marks_left((old muck).marks, muck.berg, oldest.cell))
 
   for edit chip in @chips { chip.age += seconds }
   @chips.retain(chip => chip.age < flight_seconds)
-  @marks.retain(cell => not muck.berg.load_at(cell).is_empty())
 
-  cell = @marks.first() else {
+  cell = muck.marks.first()?.cell else {
     @swing = 0
     return
   }

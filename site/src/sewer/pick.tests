@@ -1,7 +1,7 @@
 import shading { vec2 }
 import ../rules/grid { cell_count }
 import ../rules/ground { is_by_wall }
-import ../rules/sketch { berg_of, lump }
+import ../rules/sketch { chalked, lump, muck_of }
 import ./dice { Dice }
 import ./layout
 import ./sewage { Sewage }
@@ -20,8 +20,8 @@ fn tank_with_block(load: Load) -> Sewage {
 
 test "a chalked line is cut in order, and frees what's above it only at the last blow" {
   var tank = tank_with_block(Load { fat: 4 }), pick = Pick()
-  pick.chalk(tank.muck.berg, vec2(2.5, 9.5), vec2(12.5, 9.5))
-  expect pick.marks == List.filled_by(5, k => cell_at(5 + k, 9))
+  chalk(edit tank.muck, line(vec2(2.5, 9.5), vec2(12.5, 9.5)))
+  expect chalked(tank.muck) == List.filled_by(5, k => cell_at(5 + k, 9))
 
   while tank.muck.hauled < 20 {
     expect tank.muck.berg.loose.is_empty()
@@ -32,25 +32,24 @@ test "a chalked line is cut in order, and frees what's above it only at the last
 }
 
 test "a slanting line leaves no two marks that only meet at a corner" {
-  var tank = tank_with_block(Load { fat: 4 }), pick = Pick()
-  pick.chalk(tank.muck.berg, vec2(9.5, 10.5), vec2(5.5, 6.5))
-  expect pick.marks.size == 9
+  var tank = tank_with_block(Load { fat: 4 })
+  chalk(edit tank.muck, line(vec2(9.5, 10.5), vec2(5.5, 6.5)))
+  expect chalked(tank.muck).size == 9
   for k in 1..9 {
-    expect (middle_of(pick.marks[k]) - middle_of(pick.marks[k - 1])).length() == 1
+    expect (middle_of(chalked(tank.muck)[k]) - middle_of(chalked(tank.muck)[k - 1])).length() == 1
   }
 }
 
 test "a line in the brickwork marks the muck beside it" {
-  var tank = tank_with_block(Load { fat: 4 }), pick = Pick()
-  pick.chalk(tank.muck.berg, vec2(2.5, 12.5), vec2(12.5, 12.5))
-  expect pick.marks == List.filled_by(5, k => cell_at(5 + k, 10))
+  var tank = tank_with_block(Load { fat: 4 })
+  chalk(edit tank.muck, line(vec2(2.5, 12.5), vec2(12.5, 12.5)))
+  expect chalked(tank.muck) == List.filled_by(5, k => cell_at(5 + k, 10))
 }
 
 test "a line in the roof marks the muck on both sides of a drain" {
-  berg = berg_of("####|####\n####|####\n####|####\n#ooo.ooo#\n#.......#")
-  var pick = Pick()
-  pick.chalk(berg, vec2(1.5, 1.5), vec2(7.5, 1.5))
-  expect pick.marks.map(column_of) == [1, 2, 3, 5, 6, 7]
+  var muck = muck_of("####|####\n####|####\n####|####\n#ooo.ooo#\n#.......#")
+  chalk(edit muck, line(vec2(1.5, 1.5), vec2(7.5, 1.5)))
+  expect chalked(muck).map(column_of) == [1, 2, 3, 5, 6, 7]
 }
 
 // The bricks that touch any of these cells, and aren't among them.
@@ -63,20 +62,17 @@ fn next_course(berg: Berg, cells: Set<Cell>) -> List<Cell> {
 }
 
 test "following either course of bricks round a tunnel marks all that's stuck to it" {
-  var berg = Berg(layout.plan(each(Street.all).rings()))
+  var muck = Muck(layout.plan(each(Street.all).rings()))
+  berg = copy muck.berg
   tunnel = List.filled_by(cell_count, cell => Cell(cell)).filter(cell => berg.plan[cell] == :tunnel)
   coat = tunnel.filter(cell => is_by_wall(berg.plan, cell))
-  for cell in coat { expect berg.stick(cell, lump) }
+  for cell in coat { expect muck.lay(cell, lump) }
 
   first = next_course(berg, Set.of(tunnel))
   second = next_course(berg, Set.of(tunnel + first))
   (depth, course) = each((1, first), (2, second))
-  var marked = Set<Cell>()
-  for brick in course {
-    var pick = Pick()
-    pick.mark(berg, brick)
-    for cell in pick.marks { marked.add(cell) }
-  }
+  chalk(edit muck, course)
+  marked = chalked(muck)
 
   // The tip of the bend is too thin to have a second course.
   backed = coat.filter(cell => Direction.all.any(way => course.has(cell + way.offset * depth)))
@@ -91,9 +87,9 @@ test "hard fat and rags take longer to cut" {
 }
 
 test "a line can start and end anywhere" (ends: [F32; 4]) {
-  var tank = tank_with_block(Load { fat: 4 }), pick = Pick()
-  pick.chalk(tank.muck.berg, vec2(ends[0], ends[1]), vec2(ends[2], ends[3]))
-  expect pick.marks.all(cell => tank.muck.berg.is_stuck(cell))
+  var tank = tank_with_block(Load { fat: 4 })
+  chalk(edit tank.muck, line(vec2(ends[0], ends[1]), vec2(ends[2], ends[3])))
+  expect chalked(tank.muck).all(cell => tank.muck.berg.is_stuck(cell))
 }
 
 test "every place under a scribble is chalked, and cut in the order of chalking" (seed: u8) {
@@ -101,17 +97,17 @@ test "every place under a scribble is chalked, and cut in the order of chalking"
   add_block(edit tank, 1, 30, 1, Load { fat: 1 })
   for _ in 0..10 {
     to = vec2(16, 6) + dice.scatter(1) * vec2(20, 8)
-    pick.chalk(tank.muck.berg, from, to)
+    chalk(edit tank.muck, line(from, to))
     for k in 0..=100 {
       under = cell_under(from.mix(to, F32(k) / 100))
-      expect pick.marks.has(under) or not tank.muck.berg.is_stuck(under)
+      expect chalked(tank.muck).has(under) or not tank.muck.berg.is_stuck(under)
     }
 
     from = to
   }
 
   // A step of a second is a whole blow.
-  for cell in copy pick.marks {
+  for cell in chalked(tank.muck) {
     expect not tank.muck.berg.load_at(cell).is_empty()
     pick.step(edit tank.muck, 1)
     expect tank.muck.berg.load_at(cell).is_empty()

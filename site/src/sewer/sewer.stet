@@ -27,7 +27,7 @@ pub type Sewer {
   pub readonly sewage: Sewage,
   pub readonly chunks: Chunks = Chunks(),
   pub readonly duck: Duck = Duck(),
-  pub pick: Pick = Pick(),
+  pub readonly pick: Pick = Pick(),
   pub readonly jet: Jet = Jet(),
   pub spray_at: Vec2? = none,
   pub gate: Gate = Gate(),
@@ -59,11 +59,12 @@ pub fn Sewer.flush_saved(self) -> F32 {
   saturate((cistern.bottom - @cistern_level) / (cistern.bottom - layout.weir.bottom))
 }
 
-pub fn Sewer.chalk(edit self, from: Vec2, to: Vec2) { @pick.chalk(@sewage.muck.berg, from, to) }
+// The cells that are still to be cut, in order.
+pub fn Sewer.chalked(self) -> List<Cell> { @sewage.muck.marks.map(mark => mark.cell) }
 
-pub fn Sewer.chalk_cells(edit self, cells: [Cell]) {
-  for cell in cells { @pick.mark(@sewage.muck.berg, cell) }
-}
+pub fn Sewer.chalk(edit self, cells: [Cell]) { pick.chalk(edit @sewage.muck, cells) }
+
+pub fn Sewer.rub_out(edit self) { @sewage.muck.rub_out() }
 
 pub fn Sewer.step(edit self) {
   @steps += 1
