@@ -1,5 +1,5 @@
 // Cuts that are laid out at the start of Dripping Lane, and what comes of them.
-import ./game { Game }
+import ./game { Game, Order }
 import ./rules/grid { Cell, cell_at }
 import ./sewer/layout { middle_of }
 import ./sewer/sewer { steps_per_second }
@@ -47,4 +47,51 @@ test "a lump that's cut off the wall first falls with its slice chalked on it, a
   berg = game.sewer.sewage.muck.berg
   expect game.sewer.chunks.by_number.keys().map(chunk => berg.cells_of(chunk).size).sorted()
     == [15, 23]
+}
+
+test "undo rubs out a stroke at a time, and a mark belongs to the first stroke that made it" {
+  var game = Game(:dripping_lane, 1)
+  chalk(edit game, [:a, :b, :c])
+  expect game.sewer.chalked().size == 15
+  game.obey(:undo)
+  expect game.sewer.chalked().size == 11 and game.sewer.chalked().has(cell_at(89, 31))
+  for left in [10, 0, 0] {
+    game.obey(:undo)
+    expect game.sewer.chalked().size == left and game.report().can_undo == (left > 0)
+  }
+}
+
+test "undo passes over strokes that have no marks, and takes all of one that has turned a corner" {
+  var game = Game(:dripping_lane, 1)
+  chalk(edit game, [:d])
+  game.obey(:press(middle_of(Stroke.a.from)))
+  for cell in [Stroke.c.from, Stroke.c.to] { game.obey(:point(middle_of(cell))) }
+  game.obey(:release)
+  chalk(edit game, [:c])
+  drag(edit game, cell_at(60, 57), cell_at(70, 57))
+  game.obey(:undo)
+  expect game.sewer.chalked() == List.filled_by(10, k => cell_at(52 + k, 30))
+}
+
+test "undo stops a cut that has begun, and puts no fat back" {
+  var game = Game(:dripping_lane, 1)
+  chalk(edit game, [:a])
+  run(edit game, 1)
+  tally = game.report().tally
+  expect tally.hauled > 0 and not game.sewer.chalked().is_empty()
+  game.obey(:undo)
+  expect game.sewer.chalked().is_empty() and game.report().tally == tally
+}
+
+test "undo leaves the crew's chalk, even when a stroke went on after the crew was called" {
+  var game = Game(:dripping_lane, 1)
+  for order in [Order.press(middle_of(Stroke.d.from)), :call_crew] { game.obey(order) }
+  game.step()
+  crews = game.sewer.chalked()
+  game.obey(:point(middle_of(Stroke.d.to)))
+  expect crews.size > 0 and game.sewer.chalked().size == crews.size + 10
+  for _ in 0..2 {
+    game.obey(:undo)
+    expect game.sewer.chalked() == crews
+  }
 }

@@ -1,7 +1,8 @@
 // The job of clearing a street: it takes the player's orders, and reports how the work is going.
 import shading { Vec2, vec2 }
 import ./crew/crew { Crew }
-import ./rules/muck { Tally, goes_on_from }
+import ./rules/chalk { Maker }
+import ./rules/muck { Tally, goes_on_from, is_only_chalked }
 import ./sewer/day { Day }
 import ./sewer/layout { street_level }
 import ./sewer/pick { has_chalked, line }
@@ -21,6 +22,7 @@ pub type Order =
   | press(Vec2)
   | point(Vec2)
   | release
+  | undo
   | begin(Street)
   | pause
   | resume
@@ -49,18 +51,21 @@ pub data Report {
   flush_saved: F32,
   is_jammed: Bool,
   has_crew: Bool,
+  can_undo: Bool,
   outcome: Outcome?,
 }
 
 pub data Outcome { seconds: F32, flooded_seconds: F32, chunks: Int }
 
 // `hand` is where the player is pointing. Pressing there takes the tools back from the crew.
+// `strokes` counts the presses, and so is the number of the stroke that's being made.
 pub type Game {
   pub readonly sewer: Sewer,
   pub readonly tool: Tool = :pick,
   pub readonly is_paused: Bool = false,
   hand: Vec2 = first_hand,
   is_pressed: Bool = false,
+  strokes: Int = 0,
   crew: Crew? = none,
   fat_at_first: Size,
   outcome: Outcome? = none,
@@ -125,6 +130,15 @@ pub fn Game.obey(edit self, order: Order) {
     has_chalked(@sewer.sewage.muck, line(at, at))
   }
 
+  // Undo rubs out what's left of the player's latest stroke. It never puts fat back, or touches the
+  // crew's chalk.
+  claim if is_playing and order is :undo {
+    before = old @sewer.sewage.muck
+    latest = before.marks.last_where(mark => mark.maker != :crew)?.maker
+    is_only_chalked(before, @sewer.sewage.muck)
+      and @sewer.sewage.muck.marks == before.marks.filter(mark => mark.maker != latest)
+  }
+
   if @is_paused and order is not :release | :resume { return }
   match order {
     :choose(tool) => {
@@ -139,10 +153,12 @@ pub fn Game.obey(edit self, order: Order) {
     :press(at) => {
       if @crew.take() is not none { @sewer.rub_out() }
       (@hand, @is_pressed) = (at, true)
+      @strokes += 1
       @move_hand(at)
     }
     :point(at) => @move_hand(at)
     :release => @is_pressed = false
+    :undo => if @latest_stroke() is some(stroke) { @sewer.rub_out_by(stroke) }
     :begin(street) => self = Game { ..Game(street, @seed + 1), hand: @hand, crew: @crew }
     :pause => @is_paused = true
     :resume => @is_paused = false
@@ -150,8 +166,13 @@ pub fn Game.obey(edit self, order: Order) {
 }
 
 fn Game.move_hand(edit self, to: Vec2) {
-  if @is_pressed and @tool == :pick { @sewer.chalk(line(@hand, to)) }
+  if @is_pressed and @tool == :pick { @sewer.chalk(line(@hand, to), :stroke(@strokes)) }
   @hand = to
+}
+
+// Marks keep their order, so the latest stroke that has any left made the last of the player's.
+fn Game.latest_stroke(self) -> Maker? {
+  @sewer.sewage.muck.marks.last_where(mark => mark.maker != :crew)?.maker
 }
 
 pub fn Game.step(edit self) {
@@ -213,6 +234,7 @@ pub fn Game.report(self) -> Report {
     flush_saved: @sewer.flush_saved(),
     is_jammed: @sewer.chunks.by_number.any((_, chunk) => not chunk.will_fit),
     has_crew: @crew is not none,
+    can_undo: @latest_stroke() is not none,
     outcome: @outcome,
   }
 }

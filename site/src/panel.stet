@@ -4,6 +4,8 @@ import ./controls
 import ./game { Report, Tool, clear_percent }
 import ./rules/muck { Tally }
 
+// A button that can't be used is only `aria-disabled`, so that it doesn't lose the keyboard's
+// focus.
 pub view Panel(report: Report) {
   <footer class="panel">
     <div class="tools">
@@ -29,6 +31,15 @@ pub view Panel(report: Report) {
       >
         <Icon name={icons.hard_hat}/>
         "Crew"
+      </button>
+      <button
+        aria-disabled={not report.can_undo}
+        data-tip="Rub out what's left of your last stroke of chalk."
+        data-tip-keys="Z"
+        on.click={controls.send(:undo)}
+      >
+        <Icon name={icons.undo_2}/>
+        "Undo"
       </button>
     </div>
     <Gauges report={report}/>

@@ -42,7 +42,7 @@ pub fn Crew.work(edit self, edit sewer: Sewer) {
 
 fn Crew.find_work(edit self, edit sewer: Sewer) {
   (@is_spraying, @busy_seconds) = (false, pause_seconds)
-  if jammed_chunk(sewer) is some(cells) { return sewer.chalk(cuts.halving(cells)) }
+  if jammed_chunk(sewer) is some(cells) { return sewer.chalk(cuts.halving(cells), :crew) }
 
   berg = sewer.sewage.muck.berg
   slab = cuts.best_slab(berg) else return
@@ -51,7 +51,7 @@ fn Crew.find_work(edit self, edit sewer: Sewer) {
   if is_soft and slab.edge.first() is some(cell) and middle_of(cell) != @spot {
     (@spot, @is_spraying, @busy_seconds) = (middle_of(cell), true, spray_seconds)
   } else {
-    sewer.chalk(slab.edge)
+    sewer.chalk(slab.edge, :crew)
   }
 }
 

@@ -11,7 +11,7 @@ fn plank_and_lump() -> Muck {
 }
 
 fn mark_all(edit muck: Muck, cells: [Cell]) {
-  for cell in cells { muck.mark(Mark { cell }) }
+  for cell in cells { muck.mark(Mark { cell, maker: :crew }) }
 }
 
 fn push(edit muck: Muck, cell: Cell, ways: [Direction]) -> ignorable Int {

@@ -1,7 +1,7 @@
 // Accounts for every unit of fat. Other modules can only change a Muck through these methods, so
 // its rules hold whatever the water, the tools and the player do.
 import ./berg { Berg, is_cut, keeps_stuck_muck, moves_nothing }
-import ./chalk { Mark, are_distinct, has_mark }
+import ./chalk { Maker, Mark, are_distinct, has_mark }
 import ./grid { Cell, Direction, cell_count }
 import ./ground { Plan }
 import ./load { Load }
@@ -35,7 +35,7 @@ pub type Muck {
   claim every mark in @marks { @berg.has_muck(mark.cell) }
   claim are_distinct(@marks)
   // Each of these says what it does to the chalk.
-  claim every method except [mark, rub_out, scour, chip, move_chunk, discharge] {
+  claim every method except [mark, rub_out, rub_out_by, scour, chip, move_chunk, discharge] {
     @marks == old @marks
   }
 
@@ -159,7 +159,7 @@ pub fn Muck.move_chunk(edit self, chunk: Int, direction: Direction) -> Bool {
   claim @marks.size == old @marks.size
   claim every i, before in old @marks {
     step = if result and is_in(old @berg.loose, chunk, before.cell) { direction.offset } else { 0 }
-    @marks[i].cell == before.cell + step
+    @marks[i].cell == before.cell + step and @marks[i].maker == before.maker
   }
 
   cells = @berg.cells_of(chunk)
@@ -210,6 +210,13 @@ pub fn Muck.rub_out(edit self) {
   claim is_only_chalked(old self, self) and @marks.is_empty()
 
   @marks.clear()
+}
+
+pub fn Muck.rub_out_by(edit self, maker: Maker) {
+  claim is_only_chalked(old self, self)
+  claim @marks == (old @marks).filter(mark => mark.maker != maker)
+
+  @marks.retain(mark => mark.maker != maker)
 }
 
 // Whether nothing has changed but the chalk.

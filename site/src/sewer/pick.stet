@@ -2,7 +2,7 @@
 // off is hauled out.
 import shading { Vec2 }
 import ../rules/berg { Berg, is_cut }
-import ../rules/chalk { Mark, has_mark }
+import ../rules/chalk { Maker, Mark, has_mark }
 import ../rules/grid { Cell, Direction, cell_at, column_of, row_of }
 import ../rules/load { Load }
 import ../rules/muck { Muck, is_only_chalked, marks_left }
@@ -18,9 +18,10 @@ pub type Pick { pub readonly swing: F32 = 0, pub readonly chips: List<Chip> = []
 
 pub fn Pick.new() -> Pick { Pick {} }
 
-pub fn chalk(edit muck: Muck, cells: [Cell]) {
+pub fn chalk(edit muck: Muck, cells: [Cell], maker: Maker) {
   claim has_chalked(muck, cells)
   claim is_only_chalked(old muck, muck) and (old muck.marks).is_prefix_of(muck.marks)
+  claim every mark in muck.marks[(old muck.marks).size..] { mark.maker == maker }
 
   for cell in cells {
     targets: List<Cell> = if muck.berg.plan[cell] == :wall {
@@ -29,7 +30,7 @@ pub fn chalk(edit muck: Muck, cells: [Cell]) {
       [cell]
     }
 
-    for target in targets { muck.mark(Mark { cell: target }) }
+    for target in targets { muck.mark(Mark { cell: target, maker }) }
   }
 }
 

@@ -20,7 +20,7 @@ fn tank_with_block(load: Load) -> Sewage {
 
 test "a chalked line is cut in order, and frees what's above it only at the last blow" {
   var tank = tank_with_block(Load { fat: 4 }), pick = Pick()
-  chalk(edit tank.muck, line(vec2(2.5, 9.5), vec2(12.5, 9.5)))
+  chalk(edit tank.muck, line(vec2(2.5, 9.5), vec2(12.5, 9.5)), :crew)
   expect chalked(tank.muck) == List.filled_by(5, k => cell_at(5 + k, 9))
 
   while tank.muck.hauled < 20 {
@@ -33,7 +33,7 @@ test "a chalked line is cut in order, and frees what's above it only at the last
 
 test "a slanting line leaves no two marks that only meet at a corner" {
   var tank = tank_with_block(Load { fat: 4 })
-  chalk(edit tank.muck, line(vec2(9.5, 10.5), vec2(5.5, 6.5)))
+  chalk(edit tank.muck, line(vec2(9.5, 10.5), vec2(5.5, 6.5)), :crew)
   expect chalked(tank.muck).size == 9
   for k in 1..9 {
     expect (middle_of(chalked(tank.muck)[k]) - middle_of(chalked(tank.muck)[k - 1])).length() == 1
@@ -42,13 +42,13 @@ test "a slanting line leaves no two marks that only meet at a corner" {
 
 test "a line in the brickwork marks the muck beside it" {
   var tank = tank_with_block(Load { fat: 4 })
-  chalk(edit tank.muck, line(vec2(2.5, 12.5), vec2(12.5, 12.5)))
+  chalk(edit tank.muck, line(vec2(2.5, 12.5), vec2(12.5, 12.5)), :crew)
   expect chalked(tank.muck) == List.filled_by(5, k => cell_at(5 + k, 10))
 }
 
 test "a line in the roof marks the muck on both sides of a drain" {
   var muck = muck_of("####|####\n####|####\n####|####\n#ooo.ooo#\n#.......#")
-  chalk(edit muck, line(vec2(1.5, 1.5), vec2(7.5, 1.5)))
+  chalk(edit muck, line(vec2(1.5, 1.5), vec2(7.5, 1.5)), :crew)
   expect chalked(muck).map(column_of) == [1, 2, 3, 5, 6, 7]
 }
 
@@ -71,7 +71,7 @@ test "following either course of bricks round a tunnel marks all that's stuck to
   first = next_course(berg, Set.of(tunnel))
   second = next_course(berg, Set.of(tunnel + first))
   (depth, course) = each((1, first), (2, second))
-  chalk(edit muck, course)
+  chalk(edit muck, course, :crew)
   marked = chalked(muck)
 
   // The tip of the bend is too thin to have a second course.
@@ -88,7 +88,7 @@ test "hard fat and rags take longer to cut" {
 
 test "a line can start and end anywhere" (ends: [F32; 4]) {
   var tank = tank_with_block(Load { fat: 4 })
-  chalk(edit tank.muck, line(vec2(ends[0], ends[1]), vec2(ends[2], ends[3])))
+  chalk(edit tank.muck, line(vec2(ends[0], ends[1]), vec2(ends[2], ends[3])), :crew)
   expect chalked(tank.muck).all(cell => tank.muck.berg.is_stuck(cell))
 }
 
@@ -97,7 +97,7 @@ test "every place under a scribble is chalked, and cut in the order of chalking"
   add_block(edit tank, 1, 30, 1, Load { fat: 1 })
   for _ in 0..10 {
     to = vec2(16, 6) + dice.scatter(1) * vec2(20, 8)
-    chalk(edit tank.muck, line(from, to))
+    chalk(edit tank.muck, line(from, to), :crew)
     for k in 0..=100 {
       under = cell_under(from.mix(to, F32(k) / 100))
       expect chalked(tank.muck).has(under) or not tank.muck.berg.is_stuck(under)

@@ -1,5 +1,6 @@
 // One street's sewer, and everything that happens in it.
 import shading { Vec2, mix, saturate }
+import ../rules/chalk { Maker }
 import ../rules/grid { Cell }
 import ../rules/muck { goes_on_from }
 import ./chunks { Chunks }
@@ -62,9 +63,13 @@ pub fn Sewer.flush_saved(self) -> F32 {
 // The cells that are still to be cut, in order.
 pub fn Sewer.chalked(self) -> List<Cell> { @sewage.muck.marks.map(mark => mark.cell) }
 
-pub fn Sewer.chalk(edit self, cells: [Cell]) { pick.chalk(edit @sewage.muck, cells) }
+pub fn Sewer.chalk(edit self, cells: [Cell], maker: Maker) {
+  pick.chalk(edit @sewage.muck, cells, maker)
+}
 
 pub fn Sewer.rub_out(edit self) { @sewage.muck.rub_out() }
+
+pub fn Sewer.rub_out_by(edit self, maker: Maker) { @sewage.muck.rub_out_by(maker) }
 
 pub fn Sewer.step(edit self) {
   @steps += 1
