@@ -58,17 +58,32 @@ canvas:focus-visible { outline: 2px solid var(--primary); outline-offset: -2px; 
 .hauled { --tone: var(--hauled); }
 .gone { --tone: var(--gone); }
 
-.street-sign, .advice, .cleared {
-  position: absolute;
+.street-sign, .plan, .advice, .cleared {
   border-radius: 0.6rem;
   background: rgb(20 15 14 / 85%);
 }
 
-.street-sign { top: 0.6rem; left: 0.6rem; display: flex; align-items: center; gap: 0.25rem; padding: 0.2rem; }
+.overhead {
+  position: absolute;
+  inset: 0.6rem 0.6rem auto;
+  display: flex;
+  flex-wrap: wrap;
+  align-items: start;
+  justify-content: space-between;
+  gap: 0.3rem;
+  pointer-events: none;
+}
+
+.plan:has(p) { padding: 0.3rem 0.7rem; }
+.plan p { margin: 0; font-size: 0.9rem; line-height: 1.3; }
+.waiting { color: var(--primary-text); font-weight: 650; }
+.planning::after { content: ""; position: absolute; inset: 0; border: 4px dashed var(--primary); pointer-events: none; }
+
+.street-sign { pointer-events: auto; display: flex; align-items: center; gap: 0.25rem; padding: 0.2rem; }
 .street-sign select { width: auto; border-color: transparent; background-color: transparent; font: 700 1rem var(--font-heading); }
 .clock { min-width: 5.5rem; color: var(--muted-foreground); font-size: 0.85rem; font-variant-numeric: tabular-nums; }
 
-.advice, .cleared { inset: auto 0 0.75rem; width: fit-content; max-width: calc(100% - 3.5rem); margin: 0 auto; }
+.advice, .cleared { position: absolute; inset: auto 0 0.75rem; width: fit-content; max-width: calc(100% - 3.5rem); margin: 0 auto; }
 .advice { padding: 0.4rem 0.9rem; text-align: center; pointer-events: none; }
 .urgent { background: rgb(150 24 18 / 92%); }
 

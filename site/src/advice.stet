@@ -14,6 +14,10 @@ pub fn advice(report: Report) -> Str {
     return "That red chunk is too big to get away. Cut it up before it sets."
   }
 
+  if report.is_planning {
+    return "Chalk your cuts, and press Plan again to start work."
+  }
+
   if report.is_gate_shut and report.flush_saved > 0.95 { return "The cistern is full. Flush!" }
   if report.day.rain() > 0 { return "Storm water is pouring in." }
   if report.day.hours_to_storm() < forecast_hours { return "A storm is coming. Make room for it." }

@@ -21,3 +21,9 @@ test "the most urgent advice comes first" {
   expect advice(Report { ..calm, is_jammed: true }).starts_with("That red chunk")
   expect advice(Report { ..calm, is_jammed: true, is_flooding: true }).starts_with("The street is")
 }
+
+test "planning hides no news of a flood, and asks for no flush" {
+  planning = Report { ..Game(:dripping_lane, 1).report(), is_planning: true }
+  expect advice(Report { ..planning, is_gate_shut: true, flush_saved: 1 }).starts_with("Chalk your")
+  expect advice(Report { ..planning, is_flooding: true }).starts_with("The street is flooding")
+}

@@ -81,7 +81,7 @@ fn size_of(canvas: HTMLCanvasElement) -> Vec2 { vec2(F32(canvas.width), F32(canv
 
 view Page() {
   <main class="dark" on.keydown={controls.press_key(event)}>
-    <div class="scene">
+    <div class="scene" class.planning={controls.report?.is_planning == true}>
       <canvas
         role="application"
         tabindex="0"

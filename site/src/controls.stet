@@ -11,6 +11,7 @@ pub const commands: List<Command<Order>> = [
   Command { id: :choose(:jet), label: "Take the jet", keys: "2" },
   Command { id: :swing_gate, label: "Shut or open the gate", keys: "g" },
   Command { id: :call_crew, label: "Call or dismiss the crew", keys: "c" },
+  Command { id: :plan, label: "Plan, or start work", keys: "p" },
   Command { id: :undo, label: "Undo a stroke of chalk", keys: "z" },
 ]
 

@@ -36,7 +36,9 @@ fn is_pressed(tab: BrowserTab, button: Str) -> Bool {
 test "each shortcut acts once for each press, whichever control has the focus" {
   set_time_limit(10m)
   tab = open_sewer()
-  for control in ["Pick", "Jet", "Crew", "Shut the gate", "Start again", "How to play", "Street"] {
+  for control in [
+    "Pick", "Jet", "Crew", "Shut the gate", "Plan", "Undo", "Start again", "How to play", "Street",
+  ] {
     tab.focus(control)
     for key in ["2", "g"] { lean_on(tab, key) }
     expect is_pressed(tab, "Jet") and tab.is_visible("Flush!")
@@ -46,6 +48,11 @@ test "each shortcut acts once for each press, whichever control has the focus" {
 
     lean_on(tab, "c")
     expect not is_pressed(tab, "Crew")
+
+    for is_planning in [true, false] {
+      lean_on(tab, "p")
+      expect is_pressed(tab, "Plan") == is_planning
+    }
   }
 }
 

@@ -22,6 +22,13 @@ fn chalk(edit game: Game, strokes: [Stroke]) {
   for stroke in strokes { drag(edit game, stroke.from, stroke.to) }
 }
 
+fn planned(strokes: [Stroke]) -> Game {
+  var game = Game(:dripping_lane, 1)
+  game.obey(:plan)
+  chalk(edit game, strokes)
+  game
+}
+
 fn run(edit game: Game, seconds: Int) {
   for _ in 0..seconds * steps_per_second { game.step() }
 }
@@ -33,8 +40,8 @@ fn riders(game: Game) -> List<Cell> {
 }
 
 test "a lump that's cut off the wall first falls with its slice chalked on it, and is sliced" {
-  var game = Game(:dripping_lane, 1)
-  chalk(edit game, [:a, :b, :c])
+  var game = planned([:a, :b, :c])
+  game.obey(:plan)
   while game.sewer.chalked().size > 4 { game.step() }
   slice = List.filled_by(4, k => cell_at(89, 32 + k))
   expect game.sewer.sewage.muck.berg.loose.size == 42 and riders(game) == slice
@@ -50,8 +57,7 @@ test "a lump that's cut off the wall first falls with its slice chalked on it, a
 }
 
 test "undo rubs out a stroke at a time, and a mark belongs to the first stroke that made it" {
-  var game = Game(:dripping_lane, 1)
-  chalk(edit game, [:a, :b, :c])
+  var game = planned([:a, :b, :c])
   expect game.sewer.chalked().size == 15
   game.obey(:undo)
   expect game.sewer.chalked().size == 11 and game.sewer.chalked().has(cell_at(89, 31))
@@ -94,4 +100,21 @@ test "undo leaves the crew's chalk, even when a stroke went on after the crew wa
     game.obey(:undo)
     expect game.sewer.chalked() == crews
   }
+}
+
+test "while I plan, time, the jet, the gate, the crew and the help change nothing" {
+  var game = planned([:a])
+  before = copy game
+  run(edit game, 75)
+  for order in [Order.choose(:jet), :swing_gate, :call_crew, :pause, :plan, :resume] {
+    game.obey(order)
+    game.step()
+  }
+
+  expect game == before and game.is_planning and game.sewer.chalked().size == 10
+
+  game.obey(:plan)
+  run(edit game, 1)
+  expect (game.report().day.hours * 60 - (10 * 60 + 10)).abs() < 0.1
+  expect game.report().tally.hauled > 0 and not game.sewer.chalked().has(Stroke.a.from)
 }

@@ -6,7 +6,7 @@ import ./rules/muck { Tally, goes_on_from, is_only_chalked }
 import ./sewer/day { Day }
 import ./sewer/layout { street_level }
 import ./sewer/pick { has_chalked, line }
-import ./sewer/sewer { Sewer }
+import ./sewer/sewer { Sewer, differs_only_in_chalk }
 import ./sewer/street { Street }
 
 pub table Tool | label: Str | hint: Str {
@@ -23,6 +23,7 @@ pub type Order =
   | point(Vec2)
   | release
   | undo
+  | plan
   | begin(Street)
   | pause
   | resume
@@ -52,6 +53,7 @@ pub data Report {
   is_jammed: Bool,
   has_crew: Bool,
   can_undo: Bool,
+  is_planning: Bool,
   outcome: Outcome?,
 }
 
@@ -63,6 +65,7 @@ pub type Game {
   pub readonly sewer: Sewer,
   pub readonly tool: Tool = :pick,
   pub readonly is_paused: Bool = false,
+  pub readonly is_planning: Bool = false,
   hand: Vec2 = first_hand,
   is_pressed: Bool = false,
   strokes: Int = 0,
@@ -76,6 +79,12 @@ pub type Game {
     if old @is_paused {
       identical(@sewer, old @sewer) and identical(@crew, old @crew)
     }
+  }
+  // A player who's planning has the pick and no crew, and nothing in the sewer changes but the
+  // chalk. `obey` says so too, of every order but the one to begin a street.
+  claim if @is_planning { @tool == :pick and @crew is none }
+  claim every method except [obey] {
+    if old @is_planning { @is_planning and differs_only_in_chalk(old @sewer, @sewer) }
   }
   // Only beginning a street starts the ledger afresh. `obey` and `step` say when they may.
   claim every method except [obey, step] { keeps_ledger(old self, self) }
@@ -139,7 +148,24 @@ pub fn Game.obey(edit self, order: Order) {
       and @sewer.sewage.muck.marks == before.marks.filter(mark => mark.maker != latest)
   }
 
+  // Planning starts and ends only when it's asked to, or ends when a street begins.
+  claim @is_planning == match order {
+    :plan if is_playing => not old @is_planning
+    :begin(_) if is_playing => false
+    else => old @is_planning
+  }
+
+  claim if (old @is_planning or @is_planning) and order is not :begin(_) {
+    differs_only_in_chalk(old @sewer, @sewer)
+  }
+
+  // Starting to plan keeps the player's chalk, and not the crew's.
+  claim if @is_planning and not old @is_planning {
+    @sewer.sewage.muck.marks == (old @sewer.sewage.muck.marks).filter(mark => mark.maker != :crew)
+  }
+
   if @is_paused and order is not :release | :resume { return }
+  if @is_planning and order is :choose(:jet) | :swing_gate | :call_crew { return }
   match order {
     :choose(tool) => {
       @tool = tool
@@ -159,6 +185,11 @@ pub fn Game.obey(edit self, order: Order) {
     :point(at) => @move_hand(at)
     :release => @is_pressed = false
     :undo => if @latest_stroke() is some(stroke) { @sewer.rub_out_by(stroke) }
+    :plan if @is_planning => @is_planning = false
+    :plan => {
+      @sewer.rub_out_by(:crew)
+      (@tool, @crew, @is_planning) = (:pick, none, true)
+    }
     :begin(street) => self = Game { ..Game(street, @seed + 1), hand: @hand, crew: @crew }
     :pause => @is_paused = true
     :resume => @is_paused = false
@@ -176,7 +207,9 @@ fn Game.latest_stroke(self) -> Maker? {
 }
 
 pub fn Game.step(edit self) {
-  claim if old @is_paused { identical(self, old self) } else { not @is_paused }
+  spec is_waiting = old @is_paused or old @is_planning
+
+  claim if is_waiting { identical(self, old self) } else { not @is_paused and not @is_planning }
 
   // A step begins a street only when the crew moves on from one that was already clear.
   claim keeps_ledger(old self, self)
@@ -185,12 +218,12 @@ pub fn Game.step(edit self) {
       and @has_just_begun(old @sewer.street.next()))
 
   // A street becomes clear just when its solid fat, stuck or loose, is down to a fifth.
-  claim if not old @is_paused and (old @outcome) is none {
+  claim if not is_waiting and (old @outcome) is none {
     @fat_at_first == old @fat_at_first
       and (@outcome is not none) == (@sewer.sewage.muck.berg.fat() * 5 <= @fat_at_first)
   }
 
-  if @is_paused { return }
+  if @is_paused or @is_planning { return }
   @sewer.spray_at = if @is_pressed and @tool == :jet { @hand } else { none }
   if edit @crew is some(crew) { crew.work(edit @sewer) }
   @sewer.step()
@@ -235,6 +268,7 @@ pub fn Game.report(self) -> Report {
     is_jammed: @sewer.chunks.by_number.any((_, chunk) => not chunk.will_fit),
     has_crew: @crew is not none,
     can_undo: @latest_stroke() is not none,
+    is_planning: @is_planning,
     outcome: @outcome,
   }
 }

@@ -177,3 +177,49 @@ test "through a shift, each drop has a load and stays out of the walls" {
     )
   }
 }
+
+test "a game in which a plan was made and rubbed out goes on just as one in which none was" (
+  meanwhile: List<Order>,
+) {
+  set_time_limit(120s)
+  var game = Game(:dripping_lane, 1)
+  game.obey(:swing_gate)
+  for _ in 0..3 { game.step() }
+  var twin = copy game
+
+  game.obey(:plan)
+  drag(edit game, vec2(72, 28), vec2(72, 46))
+  for order in meanwhile.filter(order => order is not :plan | :begin(_)) {
+    game.obey(order)
+    game.step()
+  }
+
+  for order in [Order.resume, :choose(:pick), :plan] { game.obey(order) }
+  game.step()
+  twin.step()
+  expect game.sewer == twin.sewer
+}
+
+test "starting to plan sends the crew away with its chalk, and a new street ends planning" {
+  var game = Game(:lard_street, 1)
+  for order in [Order.choose(:jet), :call_crew] { game.obey(order) }
+  while game.sewer.chalked().is_empty() { game.step() }
+  crews = game.sewer.chalked()
+  game.obey(:undo)
+  expect game.sewer.chalked() == crews and not game.report().can_undo
+
+  game.obey(:plan)
+  expect not game.report().has_crew and game.sewer.chalked().is_empty() and game.tool == :pick
+
+  game.obey(:begin(:tallow_row))
+  game.step()
+  expect not game.is_planning and game.sewer.seconds() > 0
+}
+
+test "starting to plan keeps my chalk" {
+  var game = Game(:dripping_lane, 1)
+  drag(edit game, vec2(72, 28), vec2(72, 46))
+  mine = game.sewer.chalked()
+  game.obey(:plan)
+  expect mine.size > 0 and game.sewer.chalked() == mine
+}

@@ -15,28 +15,33 @@ pub view Notices(report: Report) {
     controls.send(if is_open { :pause } else { :resume })
   }
 
-  <header class="street-sign">
-    <select aria-label="Street" value={report.street} on.change={controls.send(:begin(value))}>
-      for street in Street.all { <option value={street.name}>{street.title}</option> }
-    </select>
-    <span class="clock">{clock(report.day)}</span>
-    <button
-      class="icon ghost"
-      aria-label="Start again"
-      data-tip="Start again"
-      on.click={controls.send(:begin(report.street))}
-    >
-      <Icon name={icons.rotate_ccw}/>
-    </button>
-    <button
-      class="icon ghost"
-      aria-label="How to play"
-      data-tip="How to play"
-      on.click={show_help(true)}
-    >
-      <Icon name={icons.info}/>
-    </button>
-  </header>
+  <div class="overhead">
+    <header class="street-sign">
+      <select aria-label="Street" value={report.street} on.change={controls.send(:begin(value))}>
+        for street in Street.all { <option value={street.name}>{street.title}</option> }
+      </select>
+      <span class="clock">{clock(report.day)}</span>
+      <button
+        class="icon ghost"
+        aria-label="Start again"
+        data-tip="Start again"
+        on.click={controls.send(:begin(report.street))}
+      >
+        <Icon name={icons.rotate_ccw}/>
+      </button>
+      <button
+        class="icon ghost"
+        aria-label="How to play"
+        data-tip="How to play"
+        on.click={show_help(true)}
+      >
+        <Icon name={icons.info}/>
+      </button>
+    </header>
+    <div class="plan" role="status">
+      if report.is_planning { <p class="waiting">"Planning. The sewer is waiting."</p> }
+    </div>
+  </div>
   if report.outcome is some(outcome) {
     <Cleared street={report.street} outcome={outcome}/>
   } else {

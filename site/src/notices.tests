@@ -71,3 +71,28 @@ test "however the help is closed the game goes on, and no key has worked behind 
     expect tab.texts(css("[aria-pressed=true]")) == ["Pick"] and tab.is_visible("Shut the gate")
   }
 }
+
+test "a plan waits through keys and the help, and then the game goes on without catching up" {
+  set_time_limit(10m)
+  tab = open_sewer()
+  tab.click("Start again")
+  tab.press("p")
+  drag(tab, [(84.5, 31.5), (93.5, 31.5)])
+  wait(100ms)
+  at_first = figures(tab)
+  tab.set_frame_rate(2)
+  wait(75s)
+  tab.set_frame_rate(30)
+  for key in ["2", "g", "c"] { tab.press(key) }
+  read_help(tab, 1s)
+  tab.click("Back to work")
+  wait(1s)
+  expect tab.is_visible("Planning. The sewer is waiting.") and figures(tab) == at_first
+  expect tab.texts(css("[aria-pressed=true]")) == ["Pick", "Plan"]
+  expect tab.texts(css("[aria-disabled=true]")) == ["Jet", "Shut the gate", "Crew"]
+
+  tab.press("p")
+  wait(1300ms)
+  expect tab.texts(css(".clock")) == ["Day 1, 10:10"] and 15 < number_in(tab, ".hauled dd") < 70
+  expect tab.count(css(".waiting")) == 0
+}

@@ -13,6 +13,7 @@ pub view Panel(report: Report) {
         for tool in Tool.all {
           <button
             aria-pressed={report.tool == tool}
+            aria-disabled={report.is_planning and tool != :pick}
             data-tip={tool.hint}
             data-tip-keys="{Int(tool) + 1}"
             on.click={controls.send(:choose(tool))}
@@ -25,12 +26,22 @@ pub view Panel(report: Report) {
       <GateButton report={report}/>
       <button
         aria-pressed={report.has_crew}
+        aria-disabled={report.is_planning}
         data-tip="Have the crew take over, and watch how it's done."
         data-tip-keys="C"
         on.click={controls.send(:call_crew)}
       >
         <Icon name={icons.hard_hat}/>
         "Crew"
+      </button>
+      <button
+        aria-pressed={report.is_planning}
+        data-tip="Stop the game while you chalk. Press it again to start work."
+        data-tip-keys="P"
+        on.click={controls.send(:plan)}
+      >
+        <Icon name={if report.is_planning { icons.play } else { icons.pause }}/>
+        "Plan"
       </button>
       <button
         aria-disabled={not report.can_undo}
@@ -53,6 +64,7 @@ view GateButton(report: Report) {
 
   <button
     class="gate"
+    aria-disabled={report.is_planning}
     style.background-size="{saved}% 100%"
     data-tip="Shut the gate to save up water, and open it to flush chunks along."
     data-tip-keys="G"

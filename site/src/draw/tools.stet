@@ -21,7 +21,10 @@ pub fn draw(edit pass: g.RenderPass, stage: Stage, game: Game) {
   marks = game.sewer.chunks.places_of(game.sewer.sewage.muck.berg, game.sewer.chalked())
   draw_marks(edit pass, stage, marks)
   draw_chips(edit pass, stage, pick.chips)
-  if jet.is_spraying {
+  if game.is_planning {
+    // Neither tool is at work, and someone at the keyboard has to see where they're chalking.
+    draw_pick(edit pass, stage, game.workplace(), 0)
+  } else if jet.is_spraying {
     draw_jet(edit pass, stage, jet.nozzle, jet.heading, jet.reach)
   } else if marks.first() is some(oldest) {
     draw_pick(edit pass, stage, oldest, pick.swing)

@@ -2,7 +2,7 @@
 import shading { Vec2, mix, saturate }
 import ../rules/chalk { Maker }
 import ../rules/grid { Cell }
-import ../rules/muck { goes_on_from }
+import ../rules/muck { goes_on_from, is_only_chalked }
 import ./chunks { Chunks }
 import ./day { Day }
 import ./dice { Dice }
@@ -41,6 +41,13 @@ pub type Sewer {
   openness: List<F32>,
 }
   claim every method { goes_on_from(old @sewage.muck, @sewage.muck) }
+
+pub spec fn differs_only_in_chalk(before: Sewer, after: Sewer) -> Bool {
+  is_only_chalked(before.sewage.muck, after.sewage.muck) and identical(after, Sewer {
+    ..before,
+    sewage: Sewage { ..before.sewage, muck: after.sewage.muck },
+  })
+}
 
 pub fn Sewer.new(street: Street, seed: Int) -> Sewer {
   var dice = Dice(seed)
