@@ -14,6 +14,10 @@ pub fn advice(report: Report) -> Str {
     return "That red chunk is too big to get away. Cut it up before it sets."
   }
 
+  if report.is_blocked {
+    return "That barred chunk is blocked by stuck fat. Clear its way before it sets."
+  }
+
   if report.is_planning {
     return "Chalk your cuts, and press Plan again to start work."
   }

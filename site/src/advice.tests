@@ -18,6 +18,8 @@ test "the most urgent advice comes first" {
   expect advice(Report { ..calm, day: Day { hours: 23 } }).starts_with("A storm is coming")
   expect advice(Report { ..calm, day: Day { hours: 28 } }).starts_with("Storm water")
   expect advice(Report { ..calm, is_gate_shut: true, flush_saved: 1 }).ends_with("Flush!")
+  expect advice(Report { ..calm, is_blocked: true }).contains("Clear its way")
+  expect advice(Report { ..calm, is_blocked: true, is_flooding: true }).starts_with("The street is")
   expect advice(Report { ..calm, is_jammed: true }).starts_with("That red chunk")
   expect advice(Report { ..calm, is_jammed: true, is_flooding: true }).starts_with("The street is")
 }

@@ -1,6 +1,8 @@
 // Cuts that are laid out at the start of Dripping Lane, and what comes of them.
+import ./advice { advice }
 import ./game { Game, Order }
 import ./rules/grid { Cell, cell_at }
+import ./sewer/escape { Prospect }
 import ./sewer/layout { middle_of }
 import ./sewer/sewer { steps_per_second }
 
@@ -20,6 +22,17 @@ fn drag(edit game: Game, from: Cell, to: Cell) {
 
 fn chalk(edit game: Game, strokes: [Stroke]) {
   for stroke in strokes { drag(edit game, stroke.from, stroke.to) }
+}
+
+// Opens a way for the chunk that D cuts off.
+fn clear_the_channel(edit game: Game) {
+  for row in 39..=41 { drag(edit game, cell_at(50, row), cell_at(95, row)) }
+}
+
+// The kinds that the painter is given.
+fn loose_kinds(game: Game) -> List<Prospect> {
+  seen = game.sewer.chunks.sightings(game.sewer.sewage.muck.berg)
+  Prospect.all.filter(kind => seen.any(piece => piece.prospect == kind))
 }
 
 fn planned(strokes: [Stroke]) -> Game {
@@ -117,4 +130,19 @@ test "while I plan, time, the jet, the gate, the crew and the help change nothin
   run(edit game, 1)
   expect (game.report().day.hours * 60 - (10 * 60 + 10)).abs() < 0.1
   expect game.report().tally.hauled > 0 and not game.sewer.chalked().has(Stroke.a.from)
+}
+
+test "a chunk that's walled in is blocked until its way is cleared" {
+  var game = planned([:d])
+  game.obey(:plan)
+  run(edit game, 3)
+  expect loose_kinds(game) == [:blocked] and advice(game.report()).contains("Clear its way")
+
+  before = copy game
+  game.obey(:undo)
+  expect game == before
+
+  clear_the_channel(edit game)
+  while loose_kinds(game) == [:blocked] { game.step() }
+  expect loose_kinds(game) == [:gets_away] and not game.report().is_blocked
 }

@@ -3,6 +3,7 @@ import shading { Vec2, vec2 }
 import ./crew/crew { Crew }
 import ./rules/chalk { Maker }
 import ./rules/muck { Tally, goes_on_from, is_only_chalked }
+import ./sewer/chunks { prospects }
 import ./sewer/day { Day }
 import ./sewer/layout { street_level }
 import ./sewer/pick { has_chalked, line }
@@ -39,7 +40,8 @@ pub const first_hand = vec2(75, 37)
 const meters_per_cell: F32 = 0.2
 
 // `fat_left` is a percentage of the fatberg that was there at first. `headroom` is how far the
-// water is below the street, in meters.
+// water is below the street, in meters. It `is_jammed` if a loose chunk is too big, and
+// `is_blocked` if one is blocked.
 pub data Report {
   street: Street,
   tool: Tool,
@@ -51,6 +53,7 @@ pub data Report {
   is_gate_shut: Bool,
   flush_saved: F32,
   is_jammed: Bool,
+  is_blocked: Bool,
   has_crew: Bool,
   can_undo: Bool,
   is_planning: Bool,
@@ -255,6 +258,7 @@ pub fn Game.report(self) -> Report {
   claim result.tally == @sewer.sewage.muck.tally()
   claim result.fat_left == @fat_left() and identical(result.outcome, @outcome)
 
+  loose = prospects(@sewer.sewage.muck.berg).values()
   Report {
     street: @sewer.street,
     tool: @tool,
@@ -265,7 +269,8 @@ pub fn Game.report(self) -> Report {
     is_flooding: @sewer.is_flooding(),
     is_gate_shut: @sewer.gate.is_shut,
     flush_saved: @sewer.flush_saved(),
-    is_jammed: @sewer.chunks.by_number.any((_, chunk) => not chunk.will_fit),
+    is_jammed: loose.has(:too_big),
+    is_blocked: loose.has(:blocked),
     has_crew: @crew is not none,
     can_undo: @latest_stroke() is not none,
     is_planning: @is_planning,

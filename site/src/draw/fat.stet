@@ -9,6 +9,7 @@ import ../rules/berg { Berg }
 import ../rules/grid { Cell }
 import ../rules/load { Load }
 import ../sewer/chunks { Sighting }
+import ../sewer/escape { Prospect }
 import ../sewer/grease { full_lump }
 import ../sewer/layout { middle_of }
 import ./paint { mottle }
@@ -49,12 +50,18 @@ pub fn stuck_lumps(berg: Berg) -> List<Lump> {
   lumps
 }
 
-// A loose chunk is whiter than stuck fat, or red if it's too big to get away. It flashes as it
-// comes free.
+table tint_for(prospect: Prospect) -> Rgb {
+  :gets_away => rgb(1.12, 1.3, 1.75)
+  :blocked   => rgb(0.8, 0.5, 2.6)
+  :too_big   => rgb(1.05, 0.2, 0.26)
+}
+
+// A loose chunk is whiter than stuck fat, or violet if it's blocked, or red if it's too big. It
+// flashes as it comes free.
 pub fn loose_lumps(pieces: [Sighting]) -> List<Lump> {
   pieces.filter(seen => seen.piece.load.fat > 0).map(seen => {
     lump = Lump(seen.at, seen.piece.home, seen.piece.load)
-    tint = if seen.will_fit { rgb(1.12, 1.3, 1.75) } else { rgb(1.05, 0.2, 0.26) }
+    tint = tint_for(seen.prospect)
     Lump { ..lump, tint: if seen.is_new { tint * 1.7 } else { tint } }
   })
 }

@@ -24,17 +24,17 @@ test "a chunk's fat and rags are drawn where they're seen, and not where they ca
 }
 
 // All that the painter is given for one piece of a chunk.
-fn drawing_of(load: Load, will_fit: Bool) -> (List<Lump>, List<flotsam.Rag>) {
+fn drawing_of(load: Load, prospect: Prospect) -> (List<Lump>, List<flotsam.Rag>) {
   piece = Piece { chunk: 0, cell: cell_at(40, 30), home: cell_at(9, 9), load }
-  seen = Sighting { piece, at: vec2(40.5, 30.5), will_fit }
+  seen = Sighting { piece, at: vec2(40.5, 30.5), prospect }
   (loose_lumps([seen]), flotsam.rags_in_chunks([seen]))
 }
 
 test "a rope of bare rag shows that it's too big to get away" {
-  expect drawing_of(Load { fiber: 1 }, false) != drawing_of(Load { fiber: 1 }, true)
+  expect drawing_of(Load { fiber: 1 }, :too_big) != drawing_of(Load { fiber: 1 }, :gets_away)
 }
 
 test "whatever a piece is made of, it shows if its chunk is too big" (fat: u8, fiber: u8) {
   load = Load { fat: Size(fat), fiber: Size(fiber) }
-  expect load.is_empty() or drawing_of(load, false) != drawing_of(load, true)
+  expect load.is_empty() or drawing_of(load, :too_big) != drawing_of(load, :gets_away)
 }

@@ -48,9 +48,10 @@ fn buried_rag(at: Vec2, home: Cell) -> Rag {
 }
 
 pub fn rags_in_chunks(pieces: [Sighting]) -> List<Rag> {
-  pieces
-    .filter(seen => seen.piece.load.fiber > 0)
-    .map(seen => Rag { ..buried_rag(seen.at, seen.piece.home), is_too_big: not seen.will_fit })
+  pieces.filter(seen => seen.piece.load.fiber > 0).map(seen => Rag {
+    ..buried_rag(seen.at, seen.piece.home),
+    is_too_big: seen.prospect == :too_big,
+  })
 }
 
 // The rags that are adrift or stuck. One that has snagged streams in the current, or hangs if

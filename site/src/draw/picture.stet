@@ -15,6 +15,7 @@ import ./flotsam
 import ./light
 import ./liquid
 import ./paint { over }
+import ./prospects
 import ./signs
 import ./sky
 import ./stage { Field, Stage, hollows_at, read, survey, whole_world, world_and_river }
@@ -177,4 +178,5 @@ fn draw_muck(
 
   rags = flotsam.rags_in(sewer.sewage) + flotsam.rags_in_chunks(pieces)
   flotsam.draw_rags(edit pass, stage, layers.light, rags)
+  prospects.draw_loose(edit pass, stage, pieces)
 }

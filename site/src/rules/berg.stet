@@ -56,7 +56,7 @@ spec fn is_all_held(plan: Plan, stuck: [Load]) -> Bool {
   every cell in 0..cell_count { stuck[cell] == Load {} or is_held(plan, stuck, cell) }
 }
 
-spec fn cells_with_muck(stuck: [Load]) -> [Bool] { stuck.map(load => load != Load {}) }
+pub spec fn cells_with_muck(stuck: [Load]) -> [Bool] { stuck.map(load => load != Load {}) }
 
 spec fn cells_by_wall(plan: Plan) -> [Bool] {
   List.filled_by(cell_count, cell => touches_wall(plan, cell))
@@ -374,7 +374,7 @@ fn Berg.is_all_in(self, chunk: Int, ground: Ground) -> Bool {
   @loose.all(piece => piece.chunk != chunk or @plan[piece.cell] == ground)
 }
 
-fn filled(stuck: [Load]) -> List<Bool> {
+pub fn filled(stuck: [Load]) -> List<Bool> {
   claim result == cells_with_muck(stuck)
 
   stuck.map(load => not load.is_empty())

@@ -1,12 +1,12 @@
 // Follows each loose chunk, from when it comes free until it sets again or floats off down the
 // river.
 import shading { Vec2, vec2 }
-import ../rules/berg { Berg }
+import ../rules/berg { Berg, filled }
 import ../rules/grid { Cell, columns }
 import ../rules/muck { goes_on_from }
 import ../rules/pieces { Piece }
 import ./drift { Motion, setting_seconds }
-import ./escape { can_escape }
+import ./escape { Prospect, clears_the_walls, prospect_of }
 import ./flow { gravity }
 import ./layout { middle_of, river_end, river_level }
 import ./passage
@@ -36,7 +36,7 @@ pub fn Chunks.step(edit self, edit sewage: Sewage, seconds: F32) {
     if not @by_number.has(number) {
       @by_number[number] = Chunk {
         motion: @first_motion(cells[0]),
-        will_fit: can_escape(sewage.muck.berg.plan, cells),
+        will_fit: clears_the_walls(sewage.muck.berg.plan, cells),
       }
     }
 
@@ -71,6 +71,18 @@ fn cells_by_chunk(berg: Berg) -> Map<Int, List<Cell>> {
   cells
 }
 
+// How each loose chunk stands, going by the muck that's stuck now.
+pub fn prospects(berg: Berg) -> Map<Int, Prospect> {
+  stuck = filled(berg.stuck)
+  var by_number = Map<Int, Prospect>()
+  for piece in berg.loose {
+    if by_number.has(piece.chunk) { continue }
+    by_number[piece.chunk] = prospect_of(berg.plan, stuck, berg.cells_of(piece.chunk))
+  }
+
+  by_number
+}
+
 pub fn Chunks.shove(edit self, number: Int, impulse: Vec2) {
   if edit @by_number.get(number) is some(chunk) { chunk.motion.velocity += impulse }
 }
@@ -85,12 +97,12 @@ pub fn Chunks.clog(self, edit openness: List<F32>, berg: Berg) {
 
 // Where the muck in each of these cells appears to be, so that what's drawn on a chunk keeps up.
 pub fn Chunks.places_of(self, berg: Berg, cells: [Cell]) -> List<Vec2> {
-  seen = Map.of(berg.loose, piece => (piece.cell, @sighting_of(piece).at))
+  seen = Map.of(berg.loose, piece => (piece.cell, @place_of(piece)))
   cells.map(cell => seen.get(cell) else middle_of(cell))
 }
 
 // A piece of a chunk, and where it appears to be, which may be between two cells.
-pub data Sighting { piece: Piece, at: Vec2, will_fit: Bool = true, is_new: Bool = false }
+pub data Sighting { piece: Piece, at: Vec2, prospect: Prospect = :gets_away, is_new: Bool = false }
 
 pub fn Chunks.sightings(self, berg: Berg) -> List<Sighting> {
   // Each loose piece is seen, and within half a cell of where the rules have it.
@@ -99,15 +111,21 @@ pub fn Chunks.sightings(self, berg: Berg) -> List<Sighting> {
     result[i].piece == piece and is_near(result[i].at, piece.cell)
   }
 
-  berg.loose.map(piece => @sighting_of(piece)) + @runaways.flat_map(Runaway.sightings)
+  by_number = prospects(berg)
+  loose = berg.loose.map(piece => Sighting {
+    piece,
+    at: @place_of(piece),
+    prospect: by_number[piece.chunk],
+    is_new: (@by_number.get(piece.chunk)?.age else 0) < 0.15,
+  })
+
+  loose + @runaways.flat_map(Runaway.sightings)
 }
 
-fn Chunks.sighting_of(self, piece: Piece) -> Sighting {
-  claim result.piece == piece and is_near(result.at, piece.cell)
+fn Chunks.place_of(self, piece: Piece) -> Vec2 {
+  claim is_near(result, piece.cell)
 
-  chunk = @by_number.get(piece.chunk)
-  at = middle_of(piece.cell) + (chunk?.motion.offset else Vec2.zero())
-  Sighting { piece, at, will_fit: chunk?.will_fit else true, is_new: (chunk?.age else 0) < 0.15 }
+  middle_of(piece.cell) + (@by_number.get(piece.chunk)?.motion.offset else Vec2.zero())
 }
 
 fn Runaway.sightings(self) -> List<Sighting> {
