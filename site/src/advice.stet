@@ -1,6 +1,7 @@
 // The words that tell the player how things stand.
-import ./game { Outcome, Report }
+import ./game { Outcome, Outlook, Report }
 import ./sewer/day { Day }
+import ./sewer/escape { Prospect }
 
 const forecast_hours: F32 = 4
 
@@ -30,6 +31,12 @@ pub fn advice(report: Report) -> Str {
   } else {
     report.tool.hint
   }
+}
+
+pub fn forecast_text(outlook: Outlook) -> Text {
+  counts = Prospect.all.map(kind => "{outlook.chunks.count(chunk => chunk == kind)} {kind.label}")
+  freed = if outlook.chunks.is_empty() { "nothing would come free" } else { counts.join(", ") }
+  "Once cut: {freed}. {outlook.fat_left}% would be left."
 }
 
 pub fn clock(day: Day) -> Text {

@@ -29,3 +29,11 @@ test "planning hides no news of a flood, and asks for no flush" {
   expect advice(Report { ..planning, is_gate_shut: true, flush_saved: 1 }).starts_with("Chalk your")
   expect advice(Report { ..planning, is_flooding: true }).starts_with("The street is flooding")
 }
+
+test "the forecast counts each kind of chunk, or says that there would be none" {
+  expect forecast_text(Outlook { chunks: [], fat_left: 97 })
+    == "Once cut: nothing would come free. 97% would be left."
+  chunks: List<Prospect> = [:too_big, :gets_away, :too_big]
+  expect forecast_text(Outlook { chunks, fat_left: 81 })
+    == "Once cut: 1 can get away, 0 blocked, 2 too big. 81% would be left."
+}

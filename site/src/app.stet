@@ -65,8 +65,10 @@ task play {
       unspent -= step_seconds
     }
 
-    // Behind the help, the figures stay just as they were when it opened.
-    is_due = now - last_report >= report_milliseconds or orders.any(order => order is not :point(_))
+    // A plan's forecast keeps up with the hand. Behind the help, the figures stay just as they were
+    // when it opened.
+    is_due = now - last_report >= report_milliseconds
+      or orders.any(order => game.is_planning or order is not :point(_))
     if is_due and not game.is_paused {
       controls.publish(game.report())
       last_report = now

@@ -35,6 +35,16 @@ fn loose_kinds(game: Game) -> List<Prospect> {
   Prospect.all.filter(kind => seen.any(piece => piece.prospect == kind))
 }
 
+// The number of marks, the size and kind of each chunk in the forecast, and what would be left.
+fn plan_of(game: Game) -> (Int, List<(Int, Prospect)>, Int?) {
+  chunks = game.sewer.forecast()?.chunks else []
+  (
+    game.sewer.chalked().size,
+    chunks.map(chunk => (Int(chunk.cells.size), chunk.prospect)),
+    game.report().outlook?.fat_left,
+  )
+}
+
 fn planned(strokes: [Stroke]) -> Game {
   var game = Game(:dripping_lane, 1)
   game.obey(:plan)
@@ -74,9 +84,11 @@ test "undo rubs out a stroke at a time, and a mark belongs to the first stroke t
   expect game.sewer.chalked().size == 15
   game.obey(:undo)
   expect game.sewer.chalked().size == 11 and game.sewer.chalked().has(cell_at(89, 31))
+  expect plan_of(game) == (11, [(42, :too_big)], 96)
   for left in [10, 0, 0] {
     game.obey(:undo)
     expect game.sewer.chalked().size == left and game.report().can_undo == (left > 0)
+    expect (game.report().outlook is none) == (left == 0)
   }
 }
 
@@ -145,4 +157,24 @@ test "a chunk that's walled in is blocked until its way is cleared" {
   clear_the_channel(edit game)
   while loose_kinds(game) == [:blocked] { game.step() }
   expect loose_kinds(game) == [:gets_away] and not game.report().is_blocked
+}
+
+test "the forecast follows each stroke, while the gauge stays as it was" {
+  var game = planned([:a])
+  expect plan_of(game) == (10, [], 97)
+  chalk(edit game, [:b])
+  expect plan_of(game) == (11, [(42, :too_big)], 96)
+  chalk(edit game, [:c])
+  expect plan_of(game) == (15, [(23, :gets_away), (15, :gets_away)], 81)
+  expect game.report().fat_left == 100 and game.report().tally.hauled == 0
+}
+
+test "a chunk that would be blocked can get away once its way is chalked too" {
+  var game = planned([:d])
+  expect plan_of(game) == (10, [(22, :blocked)], 97)
+  walled_in = game.sewer.forecast()?.chunks[0].cells
+
+  clear_the_channel(edit game)
+  expect plan_of(game) == (54, [(22, :gets_away)], 74)
+  expect game.sewer.forecast()?.chunks[0].cells == walled_in
 }

@@ -5,6 +5,7 @@ import ./rules/chalk { Maker }
 import ./rules/muck { Tally, goes_on_from, is_only_chalked }
 import ./sewer/chunks { prospects }
 import ./sewer/day { Day }
+import ./sewer/escape { Prospect }
 import ./sewer/layout { street_level }
 import ./sewer/pick { has_chalked, line }
 import ./sewer/sewer { Sewer, differs_only_in_chalk }
@@ -57,8 +58,12 @@ pub data Report {
   has_crew: Bool,
   can_undo: Bool,
   is_planning: Bool,
+  outlook: Outlook?,
   outcome: Outcome?,
 }
+
+// The forecast in figures: the kind of each chunk, and what `fat_left` would be.
+pub data Outlook { chunks: List<Prospect>, fat_left: Int }
 
 pub data Outcome { seconds: F32, flooded_seconds: F32, chunks: Int }
 
@@ -254,6 +259,14 @@ fn Game.fat_left(self) -> Int {
   (solid_fat(@sewer) * 100).ceil_div(@fat_at_first)
 }
 
+fn Game.outlook(self) -> Outlook? {
+  forecast = try @sewer.forecast()
+  Outlook {
+    chunks: forecast.chunks.map(chunk => chunk.prospect),
+    fat_left: (forecast.fat_left(@sewer.sewage.muck) * 100).ceil_div(@fat_at_first),
+  }
+}
+
 pub fn Game.report(self) -> Report {
   claim result.tally == @sewer.sewage.muck.tally()
   claim result.fat_left == @fat_left() and identical(result.outcome, @outcome)
@@ -274,6 +287,7 @@ pub fn Game.report(self) -> Report {
     has_crew: @crew is not none,
     can_undo: @latest_stroke() is not none,
     is_planning: @is_planning,
+    outlook: @outlook(),
     outcome: @outcome,
   }
 }

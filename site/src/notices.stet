@@ -2,7 +2,7 @@
 import icons { Icon }
 import widgets/dialog
 import widgets/shortcuts
-import ./advice { advice, clock, summary }
+import ./advice { advice, clock, forecast_text, summary }
 import ./controls
 import ./game { Outcome, Report, clear_percent }
 import ./sewer/street { Street }
@@ -38,8 +38,10 @@ pub view Notices(report: Report) {
         <Icon name={icons.info}/>
       </button>
     </header>
-    <div class="plan" role="status">
+    // While the pick works, the forecast changes too often to be read aloud.
+    <div class="plan" aria-live={if report.is_planning { "polite" } else { "off" }}>
       if report.is_planning { <p class="waiting">"Planning. The sewer is waiting."</p> }
+      if report.outlook is some(outlook) { <p class="forecast">{forecast_text(outlook)}</p> }
     </div>
   </div>
   if report.outcome is some(outcome) {

@@ -58,7 +58,7 @@ spec fn is_all_held(plan: Plan, stuck: [Load]) -> Bool {
 
 pub spec fn cells_with_muck(stuck: [Load]) -> [Bool] { stuck.map(load => load != Load {}) }
 
-spec fn cells_by_wall(plan: Plan) -> [Bool] {
+pub spec fn cells_by_wall(plan: Plan) -> [Bool] {
   List.filled_by(cell_count, cell => touches_wall(plan, cell))
 }
 
@@ -380,7 +380,7 @@ pub fn filled(stuck: [Load]) -> List<Bool> {
   stuck.map(load => not load.is_empty())
 }
 
-fn by_wall(plan: Plan) -> List<Bool> {
+pub fn by_wall(plan: Plan) -> List<Bool> {
   claim result == cells_by_wall(plan)
 
   List.filled_by(cell_count, cell => is_by_wall(plan, cell))

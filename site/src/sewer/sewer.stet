@@ -7,6 +7,7 @@ import ./chunks { Chunks }
 import ./day { Day }
 import ./dice { Dice }
 import ./duck { Duck }
+import ./forecast { Forecast }
 import ./gate { Gate }
 import ./grease
 import ./inflow
@@ -69,6 +70,11 @@ pub fn Sewer.flush_saved(self) -> F32 {
 
 // The cells that are still to be cut, in order.
 pub fn Sewer.chalked(self) -> List<Cell> { @sewage.muck.marks.map(mark => mark.cell) }
+
+// There's a forecast whenever chalk is waiting. It's never kept, so it can't be out of date.
+pub fn Sewer.forecast(self) -> Forecast? {
+  if @sewage.muck.marks.is_empty() { none } else { Forecast(@sewage.muck) }
+}
 
 pub fn Sewer.chalk(edit self, cells: [Cell], maker: Maker) {
   pick.chalk(edit @sewage.muck, cells, maker)
