@@ -1,5 +1,5 @@
 import test_tabs { BrowserTab, css, open_blank_tab, wait }
-import ./visit { drag, hue_at, look, number_in, open_sewer, pixel_of, point, row_has }
+import ./visit { drag, hue_at, is_near, look, number_in, open_sewer, pixel_of, point, row_has }
 
 with test_tabs
 
@@ -56,6 +56,38 @@ test "chalk shows at the end of a long drag as at its start, until 1 rubs it out
   tab.press("1")
   look(tab)
   expect hue_at(tab, 58.5, 29.5) != :red and hue_at(tab, 58.5, 42.5) != :red
+}
+
+test "a plan shows each chunk, and where one would jam, as the line is drawn" {
+  set_time_limit(10m)
+  tab = open_sewer()
+  tab.press("p")
+  drag(tab, [(50.0, 29.0), (62.0, 29.5)])
+  wait(34ms)
+  expect tab.has_text(css(".forecast"), "0 can get away, 1 blocked, 0 too big.")
+
+  // This stroke isn't over yet.
+  point(tab, 58.5, 29.0)
+  tab.pointer_down()
+  wait(34ms)
+  point(tab, 58.5, 36.5)
+  wait(34ms)
+  expect tab.has_text(css(".forecast"), "1 can get away, 1 blocked, 0 too big.")
+  tab.pointer_up()
+  point(tab, 120.0, 66.0)
+  look(tab)
+  expect is_near(tab, :green, 56.5, 32.5) and is_near(tab, :blue, 60.5, 33.5)  // The badges.
+  expect is_near(tab, :white, 55.0, 32.0)                                      // A dashed edge.
+  expect is_near(tab, :blue, 63.5, 38.0)                                       // The outline.
+
+  // The forecast stays while the pick works, but not its outline.
+  tab.press("p")
+  look(tab)
+  expect is_near(tab, :green, 56.5, 32.5) and not is_near(tab, :blue, 63.5, 38.0)
+
+  tab.press("z")
+  wait(5s)
+  expect tab.count(css(".forecast")) == 0 and tab.has_text(css(".advice"), "Clear its way")
 }
 
 // The gate has yellow stripes along its bottom edge.

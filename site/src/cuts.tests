@@ -1,7 +1,7 @@
 // Cuts that are laid out at the start of Dripping Lane, and what comes of them.
 import ./advice { advice }
 import ./game { Game, Order }
-import ./rules/grid { Cell, cell_at }
+import ./rules/grid { Cell, cell_at, column_of, row_of }
 import ./sewer/escape { Prospect }
 import ./sewer/layout { middle_of }
 import ./sewer/sewer { steps_per_second }
@@ -43,6 +43,11 @@ fn plan_of(game: Game) -> (Int, List<(Int, Prospect)>, Int?) {
     chunks.map(chunk => (Int(chunk.cells.size), chunk.prospect)),
     game.report().outlook?.fat_left,
   )
+}
+
+// The cells of each outline.
+fn jams_in(game: Game) -> List<List<Cell>> {
+  game.sewer.jams(game.sewer.forecast() else panic("chalk is waiting")).map(jam => jam.cells)
 }
 
 fn planned(strokes: [Stroke]) -> Game {
@@ -164,15 +169,19 @@ test "the forecast follows each stroke, while the gauge stays as it was" {
   expect plan_of(game) == (10, [], 97)
   chalk(edit game, [:b])
   expect plan_of(game) == (11, [(42, :too_big)], 96)
+  expect jams_in(game) is [jam] and jam.size == 42
+  expect jams_in(game)[0].all(cell => column_of(cell) > 106 and 36 < row_of(cell) < 52)
   chalk(edit game, [:c])
   expect plan_of(game) == (15, [(23, :gets_away), (15, :gets_away)], 81)
+  expect jams_in(game).is_empty()
   expect game.report().fat_left == 100 and game.report().tally.hauled == 0
 }
 
 test "a chunk that would be blocked can get away once its way is chalked too" {
   var game = planned([:d])
   expect plan_of(game) == (10, [(22, :blocked)], 97)
-  walled_in = game.sewer.forecast()?.chunks[0].cells
+  walled_in = game.sewer.forecast()?.chunks[0].cells else panic("chalk is waiting")
+  expect jams_in(game) is [jam] and 0 <= column_of(jam[0]) - column_of(walled_in[0]) <= 8
 
   clear_the_channel(edit game)
   expect plan_of(game) == (54, [(22, :gets_away)], 74)

@@ -38,11 +38,16 @@ pub fn drag(tab: BrowserTab, path: [(F64, F64)]) {
   tab.pointer_up()
 }
 
-pub type Hue = dark | white | red | orange | yellow | cream | teal | blue | other
+pub type Hue = dark | white | red | orange | yellow | cream | green | teal | blue | other
 
 pub fn hue_at(tab: BrowserTab, x: F64, y: F64) -> Hue {
   (left, top) = pixel_of(tab, x, y)
   hue_of(tab.color_at(css("canvas"), left, top))
+}
+
+// Whether a hue is anywhere within a cell of a place, which is how a thin line is found.
+pub fn is_near(tab: BrowserTab, hue: Hue, x: F64, y: F64) -> Bool {
+  any k in 0..49 { hue_at(tab, x + F64(k % 7 - 3) / 3.0, y + F64(k / 7 - 3) / 3.0) == hue }
 }
 
 // Whether a hue is anywhere along a row, which is how a thing that moves is found.
@@ -59,6 +64,7 @@ fn hue_of(color: TestColor) -> Hue {
   if r > 120 and g * 100 < r * 75 and b < g { return :orange }
   if r > 140 and r > g and g > b + 12 { return :cream }
   if g > r + 25 and (g - b).abs() < 25 { return :teal }
+  if g > max(r, b) + 40 { return :green }
   if b > r + 40 { :blue } else { :other }
 }
 

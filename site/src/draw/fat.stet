@@ -52,7 +52,7 @@ pub fn stuck_lumps(berg: Berg) -> List<Lump> {
 
 table tint_for(prospect: Prospect) -> Rgb {
   :gets_away => rgb(1.12, 1.3, 1.75)
-  :blocked   => rgb(0.8, 0.5, 2.6)
+  :blocked   => rgb(0.55, 0.5, 3.2)
   :too_big   => rgb(1.05, 0.2, 0.26)
 }
 

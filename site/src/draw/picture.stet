@@ -109,6 +109,7 @@ fn draw_frame(
       pass.fill_with_alpha(:alpha, pixel => sky.rain_at(stage, pixel.position_2d()))
     }
 
+    prospects.draw_forecast(edit pass, stage, game)
     tools.draw(edit pass, stage, game)
   })
 }

@@ -62,6 +62,15 @@ pub fn clears_the_walls(plan: Plan, cells: [Cell]) -> Bool {
   confines(plan, nothing_stuck, cells) is none
 }
 
+// The cells that a chunk would jam in, or none if it has a way out. Of the places that it could
+// reach, that's the furthest along the tunnel, by the sum of its cells' `distances`.
+pub fn jam_of(plan: Plan, stuck: [Bool], cells: [Cell], distances: [Int]) -> List<Cell>? {
+  places = try confines(plan, stuck, cells)
+  furthest = places.max_by(place => cells.sum(cell => distances[cell + place - cells[0]]))
+    else panic("a chunk has room where it is")
+  cells.map(cell => Cell(cell + furthest - cells[0]))
+}
+
 // Every place that a chunk could reach, or none if it has a way out.
 fn confines(plan: Plan, stuck: [Bool], cells: [Cell]) -> List<Cell>? {
   require stuck.size == cell_count and cells.size > 0

@@ -1,5 +1,6 @@
-import ../rules/grid { cell_at }
+import ../rules/grid { cell_at, column_of, row_of }
 import ../rules/sketch { plan_of }
+import ./street { Street }
 
 const bend = """
   #######
@@ -35,4 +36,15 @@ test "a way out may go back upstream, but never between two corners" {
   cup = [cell_at(2, 1), cell_at(3, 2), cell_at(3, 1)]
   expect prospect_of(plan, stuck_in(cup), crumb) == :gets_away
   expect prospect_of(plan, stuck_in(cup + [cell_at(2, 3)]), crumb) == :blocked
+}
+
+test "a chunk jams as far along as it can get, even where the tunnel has doubled back" {
+  plan = layout.plan(Street.lard_street.rings())
+  distances = layout.distances_along(Street.lard_street.rings(), plan)
+  pillar = List.filled_by(9, k => cell_at(40, 31 + k))
+  pinch = jam_of(plan, nothing_stuck, pillar, distances) else panic("it's too tall")
+  expect pinch.all(cell => 62 < column_of(cell) < 72 and row_of(cell) > 50)
+
+  dam = stuck_in(List.filled_by(20, k => cell_at(80, 27 + k)))
+  expect jam_of(plan, dam, pillar, distances)?.map(column_of) == List.filled(9, 79)
 }

@@ -4,7 +4,7 @@
 // The tunnel then doubles back beneath itself, and ends at the river.
 import shading { Vec2, mix, saturate, vec2 }
 import ../rules/grid { Cell, cell_at, cell_count, column_of, columns, row_of, rows }
-import ../rules/ground { Ground, Plan }
+import ../rules/ground { Ground, Plan, takes_chunks }
 
 pub const street_level: F32 = 18
 pub const river_level: F32 = 67.5
@@ -61,6 +61,31 @@ pub fn tunnel_clearance(rings: [Ring], at: Vec2) -> F32 {
   }
 
   most
+}
+
+// How far along the tunnel each cell is, by the nearest point on its middle line, in hundredths of
+// a cell. It's 0 where no chunk can go.
+pub fn distances_along(rings: [Ring], plan: Plan) -> List<Int> {
+  List.filled_by(cell_count, cell => {
+    if not takes_chunks(plan, cell) { return 0 }
+    (distance_along(rings, middle_of(cell)) * 100).to_int_clamped()
+  })
+}
+
+fn distance_along(rings: [Ring], at: Vec2) -> F32 {
+  var passed: F32 = 0, nearest: F32 = 999, distance: F32 = 0
+  for k in 1..rings.size {
+    (from, to) = (vec2(rings[k - 1].x, rings[k - 1].y), vec2(rings[k].x, rings[k].y))
+    along = saturate((at - from).dot(to - from) / (to - from).length_squared())
+    away = (at - from.mix(to, along)).length()
+    if away < nearest {
+      (nearest, distance) = (away, passed + (to - from).length() * along)
+    }
+
+    passed += (to - from).length()
+  }
+
+  distance
 }
 
 pub fn chamber_clearance(at: Vec2) -> F32 {

@@ -7,7 +7,8 @@ import ./chunks { Chunks }
 import ./day { Day }
 import ./dice { Dice }
 import ./duck { Duck }
-import ./forecast { Forecast }
+import ./escape { jam_of }
+import ./forecast { Forecast, Foreseen }
 import ./gate { Gate }
 import ./grease
 import ./inflow
@@ -40,6 +41,7 @@ pub type Sewer {
   dice: Dice,
   clean_openness: List<F32>,
   openness: List<F32>,
+  distances: List<Int>,
 }
   claim every method { goes_on_from(old @sewage.muck, @sewage.muck) }
 
@@ -54,7 +56,8 @@ pub fn Sewer.new(street: Street, seed: Int) -> Sewer {
   var dice = Dice(seed)
   sewage = opening.fill(street, edit dice)
   clean_openness = passage.when_clean(sewage.muck.berg.plan)
-  Sewer { street, sewage, dice, openness: clean_openness, clean_openness }
+  distances = layout.distances_along(street.rings(), sewage.muck.berg.plan)
+  Sewer { street, sewage, dice, openness: clean_openness, clean_openness, distances }
 }
 
 pub fn Sewer.seconds(self) -> F32 { F32(@steps) * step_seconds }
@@ -74,6 +77,14 @@ pub fn Sewer.chalked(self) -> List<Cell> { @sewage.muck.marks.map(mark => mark.c
 // There's a forecast whenever chalk is waiting. It's never kept, so it can't be out of date.
 pub fn Sewer.forecast(self) -> Forecast? {
   if @sewage.muck.marks.is_empty() { none } else { Forecast(@sewage.muck) }
+}
+
+// Where each chunk of a forecast would jam, if it's blocked or too big.
+pub fn Sewer.jams(self, forecast: Forecast) -> List<Foreseen> {
+  forecast.chunks.filter(chunk => chunk.prospect != :gets_away).map(chunk => {
+    cells = jam_of(@sewage.muck.berg.plan, forecast.stuck, chunk.cells, @distances)
+    Foreseen { ..chunk, cells: cells else panic("it has no way out") }
+  })
 }
 
 pub fn Sewer.chalk(edit self, cells: [Cell], maker: Maker) {
