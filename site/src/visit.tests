@@ -47,7 +47,9 @@ pub fn hue_at(tab: BrowserTab, x: F64, y: F64) -> Hue {
 
 // Whether a hue is anywhere within a cell of a place, which is how a thin line is found.
 pub fn is_near(tab: BrowserTab, hue: Hue, x: F64, y: F64) -> Bool {
-  any k in 0..49 { hue_at(tab, x + F64(k % 7 - 3) / 3.0, y + F64(k / 7 - 3) / 3.0) == hue }
+  any k in 0..49 {
+    hue_at(tab, x + F64(k % 7 - 3) / 3.0, y + F64(k / 7 - 3) / 3.0) == hue
+  }
 }
 
 // Whether a hue is anywhere along a row, which is how a thing that moves is found.

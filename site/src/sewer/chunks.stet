@@ -6,7 +6,7 @@ import ../rules/grid { Cell, columns }
 import ../rules/muck { goes_on_from }
 import ../rules/pieces { Piece }
 import ./drift { Motion, setting_seconds }
-import ./escape { Prospect, clears_the_walls, prospect_of }
+import ./escape { Prospect, Scout, clears_the_walls }
 import ./flow { gravity }
 import ./layout { middle_of, river_end, river_level }
 import ./passage
@@ -73,11 +73,10 @@ fn cells_by_chunk(berg: Berg) -> Map<Int, List<Cell>> {
 
 // How each loose chunk stands, going by the muck that's stuck now.
 pub fn prospects(berg: Berg) -> Map<Int, Prospect> {
-  stuck = filled(berg.stuck)
-  var by_number = Map<Int, Prospect>()
+  var scout = Scout(berg.plan, filled(berg.stuck)), by_number = Map<Int, Prospect>()
   for piece in berg.loose {
     if by_number.has(piece.chunk) { continue }
-    by_number[piece.chunk] = prospect_of(berg.plan, stuck, berg.cells_of(piece.chunk))
+    by_number[piece.chunk] = scout.judge(berg.cells_of(piece.chunk))
   }
 
   by_number

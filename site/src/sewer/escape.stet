@@ -1,12 +1,12 @@
 // Whether a chunk can get away, so that the player can be warned if it can't. This ignores other
 // loose chunks, and the water.
 //
-// `stuck` says of each cell whether stuck muck is in it. A place that a chunk could be in is known
-// by the cell that its first piece would be in.
+// `stuck` says of each cell whether stuck muck is in it. A chunk's `shape` has the offset of each
+// of its cells from the first, and its `place` is the cell that the first is in.
 import ../rules/chains { is_joined }
 import ../rules/grid { Cell, cell_count, columns }
 import ../rules/ground { Plan, takes_chunks }
-import ./layout { downstream, middle_of }
+import ./layout { outfall }
 
 pub table Prospect | label: Str {
   gets_away        | "can get away"
@@ -16,82 +16,105 @@ pub table Prospect | label: Str {
 
 const nothing_stuck = List.filled(cell_count, false)
 
-// Whether the walls and the stuck muck leave room for all of the chunk in this place.
-pub spec fn has_room(plan: Plan, stuck: [Bool], cells: [Cell], place: Int) -> Bool {
-  every cell in cells {
-    moved = cell + place - cells[0]
-    0 <= moved < cell_count and plan[moved] is :tunnel | :outlet and not stuck[moved]
+// From this cell on, the water runs to the left.
+const lower_gallery = outfall.top.to_int_clamped() * columns
+
+// Whether the walls and the stuck muck leave room for all of a chunk in this place.
+spec fn has_room(plan: Plan, stuck: [Bool], shape: [Int], place: Int) -> Bool {
+  every offset in shape {
+    cell = place + offset
+    0 <= cell < cell_count and plan[cell] is :tunnel | :outlet and not stuck[cell]
   }
 }
 
-spec fn places_with_room(plan: Plan, stuck: [Bool], cells: [Cell]) -> [Bool] {
-  List.filled_by(cell_count, place => has_room(plan, stuck, cells, place))
+spec fn places_with_room(plan: Plan, stuck: [Bool], shape: [Int]) -> [Bool] {
+  List.filled_by(cell_count, place => has_room(plan, stuck, shape, place))
 }
 
-spec fn only(start: Cell) -> [Bool] { List.filled_by(cell_count, place => place == start) }
-
-// Whether the chunk could slide to this place a cell at a time, without turning.
-pub spec fn can_reach(plan: Plan, stuck: [Bool], cells: [Cell], place: Int) -> Bool {
-  is_joined(places_with_room(plan, stuck, cells), only(cells[0]), place)
+spec fn places_in_outlet(plan: Plan, shape: [Int]) -> [Bool] {
+  List.filled_by(cell_count, place => every offset in shape { plan.get(place + offset) == :outlet })
 }
 
-spec fn is_out(plan: Plan, cells: [Cell], place: Int) -> Bool {
-  every cell in cells { plan.get(cell + place - cells[0]) == :outlet }
+// Whether a chunk could slide from this place until all of it is in the outlet, a cell at a time
+// and without turning.
+pub spec fn has_way_out(plan: Plan, stuck: [Bool], shape: [Int], place: Cell) -> Bool {
+  is_joined(places_with_room(plan, stuck, shape), places_in_outlet(plan, shape), place)
 }
 
-pub spec fn has_way_out(plan: Plan, stuck: [Bool], cells: [Cell]) -> Bool {
-  any place in 0..cell_count {
-    can_reach(plan, stuck, cells, place) and is_out(plan, cells, place)
+pub spec fn prospect_at(plan: Plan, stuck: [Bool], shape: [Int], place: Cell) -> Prospect {
+  if has_way_out(plan, stuck, shape, place) { return :gets_away }
+  if has_way_out(plan, nothing_stuck, shape, place) { :blocked } else { :too_big }
+}
+
+pub fn shape_of(cells: [Cell]) -> List<Int> {
+  claim result.size == cells.size and every i, cell in cells { result[i] == cell - cells[0] }
+
+  cells.map(cell => cell - cells[0])
+}
+
+// Every place that a chunk with no way out could reach.
+pub data DeadEnd { shape: List<Int>, places: List<Cell>, prospect: Prospect }
+
+// The cells that the chunk would jam in. That's at its furthest place along the tunnel, going by
+// the sum of its cells' `distances`.
+pub fn DeadEnd.jam(self, distances: [Int]) -> List<Cell> {
+  furthest = @places.max_by(place => @shape.sum(offset => distances[place + offset]))
+    else panic("a chunk has room where it is")
+  @shape.map(offset => Cell(furthest + offset))
+}
+
+// Judges chunks, while the stuck muck stays as it is. It takes a long search to find that there's
+// no way out, and fine chalk can leave hundreds of crumbs of one shape, so it remembers those.
+pub type Scout {
+  pub readonly plan: Plan,
+  pub readonly stuck: List<Bool>,
+  pub readonly dead_ends: List<DeadEnd> = [],
+} where stuck.size == cell_count
+  claim every end in @dead_ends {
+    every place in end.places { end.prospect == prospect_at(@plan, @stuck, end.shape, place) }
   }
-}
+  claim every method { @plan == old @plan and @stuck == old @stuck }
 
-pub fn prospect_of(plan: Plan, stuck: [Bool], cells: [Cell]) -> Prospect {
-  require stuck.size == cell_count and cells.size > 0
-  claim (result == :gets_away) == has_way_out(plan, stuck, cells)
-  claim (result == :too_big) == not has_way_out(plan, nothing_stuck, cells)
+pub fn Scout.new(plan: Plan, take stuck: List<Bool>) -> Scout { Scout { plan, stuck } }
 
-  if confines(plan, stuck, cells) is none { return :gets_away }
-  if clears_the_walls(plan, cells) { :blocked } else { :too_big }
+pub fn Scout.judge(edit self, cells: [Cell]) -> Prospect {
+  require cells.size > 0
+  claim result == prospect_at(@plan, @stuck, shape_of(cells), cells[0])
+
+  (shape, start) = (shape_of(cells), cells[0])
+  for end in @dead_ends {
+    if end.shape == shape and end.places.has(start) { return end.prospect }
+  }
+
+  places = confines(@plan, @stuck, shape, start) else return :gets_away
+  prospect: Prospect = if clears_the_walls(@plan, cells) { :blocked } else { :too_big }
+  @dead_ends.push(DeadEnd { shape, places, prospect })
+  prospect
 }
 
 // Whether a chunk in these cells could reach the outlet, if there were no other muck in its way.
 pub fn clears_the_walls(plan: Plan, cells: [Cell]) -> Bool {
   require cells.size > 0
-  claim result == has_way_out(plan, nothing_stuck, cells)
+  claim result == has_way_out(plan, nothing_stuck, shape_of(cells), cells[0])
 
-  confines(plan, nothing_stuck, cells) is none
-}
-
-// The cells that a chunk would jam in, or none if it has a way out. Of the places that it could
-// reach, that's the furthest along the tunnel, by the sum of its cells' `distances`.
-pub fn jam_of(plan: Plan, stuck: [Bool], cells: [Cell], distances: [Int]) -> List<Cell>? {
-  places = try confines(plan, stuck, cells)
-  furthest = places.max_by(place => cells.sum(cell => distances[cell + place - cells[0]]))
-    else panic("a chunk has room where it is")
-  cells.map(cell => Cell(cell + furthest - cells[0]))
+  confines(plan, nothing_stuck, shape_of(cells), cells[0]) is none
 }
 
 // Every place that a chunk could reach, or none if it has a way out.
-fn confines(plan: Plan, stuck: [Bool], cells: [Cell]) -> List<Cell>? {
-  require stuck.size == cell_count and cells.size > 0
-  claim (result is none) == has_way_out(plan, stuck, cells)
-  claim if result is some(places) {
-    every place: Cell { places.has(place) == can_reach(plan, stuck, cells, place) }
-  }
+fn confines(plan: Plan, stuck: [Bool], shape: [Int], start: Cell) -> List<Cell>? {
+  require stuck.size == cell_count
+  claim (result is none) == has_way_out(plan, stuck, shape, start)
 
-  var is_tried = List.filled(cell_count, false), waiting = List<Cell>(), places = List<Cell>()
-  try_later(edit is_tried, edit waiting, cells[0])
+  // The page is JavaScript, where a list of bytes is far quicker to make than one of Bools.
+  var is_tried = List.filled(cell_count, u8(0)), waiting = List<Cell>(), places = List<Cell>()
+  try_later(edit is_tried, edit waiting, start)
   while waiting.pop() is some(place) {
-    shift = place - cells[0]
-    if not cells.all(cell => takes_chunks(plan, cell + shift) and not stuck[cell + shift]) {
-      continue
-    }
-
-    if cells.all(cell => plan[cell + shift] == :outlet) { return none }
+    if not fits(plan, stuck, shape, place) { continue }
+    if is_in_outlet(plan, shape, place) { return none }
     places.push(place)
 
     // The last of these is tried first. Going with the stream soon finds a way, if there is one.
-    ahead = if downstream(middle_of(place)).x > 0 { 1 } else { -1 }
+    ahead = if place < lower_gallery { 1 } else { -1 }
     try_later(edit is_tried, edit waiting, place - ahead)
     try_later(edit is_tried, edit waiting, place - columns)
     try_later(edit is_tried, edit waiting, place + columns)
@@ -101,9 +124,25 @@ fn confines(plan: Plan, stuck: [Bool], cells: [Cell]) -> List<Cell>? {
   places
 }
 
-fn try_later(edit is_tried: List<Bool>, edit waiting: List<Cell>, place: Int) {
-  if 0 <= place < cell_count and not is_tried[place] {
-    is_tried[place] = true
+fn fits(plan: Plan, stuck: [Bool], shape: [Int], place: Cell) -> Bool {
+  for offset in shape {
+    if not takes_chunks(plan, place + offset) or stuck[place + offset] { return false }
+  }
+
+  true
+}
+
+fn is_in_outlet(plan: Plan, shape: [Int], place: Cell) -> Bool {
+  for offset in shape {
+    if plan[place + offset] != :outlet { return false }
+  }
+
+  true
+}
+
+fn try_later(edit is_tried: List<u8>, edit waiting: List<Cell>, place: Int) {
+  if 0 <= place < cell_count and is_tried[place] == 0 {
+    is_tried[place] = 1
     waiting.push(place)
   }
 }

@@ -21,6 +21,17 @@ test "a chunk escapes only if it fits round the bend" {
 
 fn stuck_in(cells: [Cell]) -> List<Bool> { List.filled_by(cell_count, cell => cells.has(cell)) }
 
+fn prospect_of(plan: Plan, stuck: List<Bool>, cells: [Cell]) -> Prospect {
+  var scout = Scout(plan, stuck)
+  scout.judge(cells)
+}
+
+fn jam_of(plan: Plan, stuck: List<Bool>, cells: [Cell], distances: [Int]) -> List<Cell>? {
+  var scout = Scout(plan, stuck)
+  _ = scout.judge(cells)
+  scout.dead_ends.first()?.jam(distances)
+}
+
 test "stuck muck blocks a chunk that it leaves no room for, and the walls come first" {
   square = [cell_at(1, 1), cell_at(2, 1), cell_at(1, 2), cell_at(2, 2)]
   plank = [cell_at(1, 1), cell_at(2, 1), cell_at(3, 1)]
@@ -47,4 +58,13 @@ test "a chunk jams as far along as it can get, even where the tunnel has doubled
 
   dam = stuck_in(List.filled_by(20, k => cell_at(80, 27 + k)))
   expect jam_of(plan, dam, pillar, distances)?.map(column_of) == List.filled(9, 79)
+}
+
+test "chunks share a search only if they have one shape, and are behind the same muck" {
+  var scout = Scout(plan_of(bend), stuck_in([cell_at(3, 1), cell_at(3, 2)]))
+  crumbs: List<List<Cell>> = [[cell_at(1, 1)], [cell_at(2, 2)], [cell_at(4, 1)]]
+  var kinds = List<Prospect>()
+  for crumb in crumbs { kinds.push(scout.judge(crumb)) }
+  expect kinds == [:blocked, :blocked, :gets_away] and scout.dead_ends.size == 1
+  expect scout.judge([cell_at(1, 1), cell_at(2, 1)]) == :blocked and scout.dead_ends.size == 2
 }

@@ -7,7 +7,6 @@ import ./chunks { Chunks }
 import ./day { Day }
 import ./dice { Dice }
 import ./duck { Duck }
-import ./escape { jam_of }
 import ./forecast { Forecast, Foreseen }
 import ./gate { Gate }
 import ./grease
@@ -79,12 +78,9 @@ pub fn Sewer.forecast(self) -> Forecast? {
   if @sewage.muck.marks.is_empty() { none } else { Forecast(@sewage.muck) }
 }
 
-// Where each chunk of a forecast would jam, if it's blocked or too big.
+// Where a forecast's blocked and too big chunks would jam.
 pub fn Sewer.jams(self, forecast: Forecast) -> List<Foreseen> {
-  forecast.chunks.filter(chunk => chunk.prospect != :gets_away).map(chunk => {
-    cells = jam_of(@sewage.muck.berg.plan, forecast.stuck, chunk.cells, @distances)
-    Foreseen { ..chunk, cells: cells else panic("it has no way out") }
-  })
+  forecast.dead_ends.map(end => Foreseen { cells: end.jam(@distances), prospect: end.prospect })
 }
 
 pub fn Sewer.chalk(edit self, cells: [Cell], maker: Maker) {
