@@ -79,7 +79,7 @@ canvas:focus-visible { outline: 2px solid var(--primary); outline-offset: -2px; 
 .waiting { color: var(--primary-text); font-weight: 650; }
 .planning::after { content: ""; position: absolute; inset: 0; border: 4px dashed var(--primary); pointer-events: none; }
 
-.street-sign { pointer-events: auto; display: flex; align-items: center; gap: 0.25rem; padding: 0.2rem; }
+.street-sign { display: flex; align-items: center; gap: 0.25rem; min-width: 0; padding: 0.2rem; pointer-events: auto; }
 .street-sign select { width: auto; border-color: transparent; background-color: transparent; font: 700 1rem var(--font-heading); }
 .clock { min-width: 5.5rem; color: var(--muted-foreground); font-size: 0.85rem; font-variant-numeric: tabular-nums; }
 
@@ -92,10 +92,14 @@ canvas:focus-visible { outline: 2px solid var(--primary); outline-offset: -2px; 
 .cleared p { margin: 0; }
 
 .help ul { display: grid; gap: 0.5rem; margin: 0; }
+.help h1 { outline: none; }
 .help b { color: var(--primary-text); }
 
+/* Each icon goes above its word, so that all six buttons fit in one row. */
 @media (max-width: 480px) {
-  .tools { flex: 1 1 100%; flex-wrap: nowrap; }
-  .tools button { padding-inline: 0.55rem; }
-  .gate { flex: 1; min-width: 0; }
+  .panel { padding-inline: 0.6rem; }
+  .tools { flex: 1 1 100%; flex-wrap: nowrap; gap: 0.25rem; min-width: 0; }
+  .tools button { flex-direction: column; gap: 0; min-width: 2.75rem; padding: 0.2rem 0.3rem; font-size: 0.8rem; }
+  .tools .gate { flex: 1; line-height: 1; white-space: normal; }
+  .advice { max-width: calc(100% - 1.2rem); }
 }

@@ -70,7 +70,8 @@ view Cleared(street: Street, outcome: Outcome) {
 view Help(on.close) {
   <dialog.Dialog aria-label="How to play" on.close={on.close()}>
     <div class="stack help">
-      <h1>"Clearing the Fatberg"</h1>
+      // With the focus here, and not on the button at its foot, a short window shows its top.
+      <h1 tabindex="-1" autofocus>"Clearing the Fatberg"</h1>
       <p>
         "Warm grease from the shops cools onto snagged rags, and the water backs up toward the street. "
         "Get the fatberg down to {clear_percent}% of its size."
@@ -80,8 +81,19 @@ view Help(on.close) {
           <b>"The pick"</b>
           " follows the line that you drag. A chunk comes free when its last link to the wall is cut, and floating it out is far quicker than chipping it all."
         </li>
-        <li><b>"Choosing a tool"</b>", even the one in hand, rubs out the chalk."</li>
-        <li><b>"A red chunk"</b>" is too big for the way out. It will jam, and then set again."</li>
+        <li>
+          <b>"Undo"</b>
+          " rubs out your last stroke. Choosing a tool, even the one in hand, rubs out the chalk."
+        </li>
+        <li><b>"Plan"</b>" stops the game while you chalk. Press it again to start work."</li>
+        <li>
+          <b>"The forecast"</b>
+          " puts a dashed edge round each chunk that your chalk would free. A tick means that it can get away, a bar that stuck fat would block it, and a cross that it's too big. While you plan, an outline shows where it would jam."
+        </li>
+        <li>
+          <b>"A loose chunk"</b>
+          " keeps its chalk. It's violet with bars if it's blocked, and red with crosses if it's too big. Clear its way or cut it up, or it will set again."
+        </li>
         <li>
           <b>"The jet"</b>
           " makes short work of soft yellow fat, and shoves chunks along. It can't cut rag, and what it washes off may settle again."
