@@ -16,3 +16,16 @@ pub spec fn are_distinct(marks: [Mark]) -> Bool {
     every earlier in 0..later { marks[earlier].cell != marks[later].cell }
   }
 }
+
+// Moves the marks that are in these cells.
+pub fn carry(edit marks: List<Mark>, cells: [Cell], offset: Int) {
+  claim marks.size == old marks.size
+  claim every i, before in old marks {
+    step = if any cell in cells { cell == before.cell } { offset } else { 0 }
+    marks[i].cell == before.cell + step and marks[i].maker == before.maker
+  }
+
+  for edit mark in marks {
+    if cells.has(mark.cell) { mark.cell += offset }
+  }
+}

@@ -164,10 +164,7 @@ pub fn Muck.move_chunk(edit self, chunk: Int, direction: Direction) -> Bool {
 
   cells = @berg.cells_of(chunk)
   if not @berg.move_chunk(chunk, direction) { return false }
-  for edit mark in @marks {
-    if cells.has(mark.cell) { mark.cell += direction.offset }
-  }
-
+  chalk.carry(edit @marks, cells, direction.offset)
   true
 }
 

@@ -1,12 +1,12 @@
 // Follows each loose chunk, from when it comes free until it sets again or floats off down the
 // river.
 import shading { Vec2, vec2 }
-import ../rules/berg { Berg, filled }
+import ../rules/berg { Berg, cells_with_muck, filled }
 import ../rules/grid { Cell, columns }
 import ../rules/muck { goes_on_from }
 import ../rules/pieces { Piece }
 import ./drift { Motion, setting_seconds }
-import ./escape { Prospect, Scout, clears_the_walls }
+import ./escape { Prospect, Scout, clears_the_walls, prospect_at, shape_of }
 import ./flow { gravity }
 import ./layout { middle_of, river_end, river_level }
 import ./passage
@@ -71,10 +71,21 @@ fn cells_by_chunk(berg: Berg) -> Map<Int, List<Cell>> {
   cells
 }
 
-// How each loose chunk stands, going by the muck that's stuck now.
+// How a loose chunk stands, going by the muck that's stuck now.
+pub spec fn prospect_now(berg: Berg, number: Int) -> Prospect? {
+  cells = berg.cells_of(number)
+  prospect_at(berg.plan, cells_with_muck(berg.stuck), shape_of(cells), try cells.first())
+}
+
 pub fn prospects(berg: Berg) -> Map<Int, Prospect> {
+  claim every piece in berg.loose { result.has(piece.chunk) }
+  claim every number, prospect in result { prospect == prospect_now(berg, number) }
+
   var scout = Scout(berg.plan, filled(berg.stuck)), by_number = Map<Int, Prospect>()
   for piece in berg.loose {
+    invariant scout.plan == berg.plan and scout.stuck == cells_with_muck(berg.stuck)
+    invariant every number, prospect in by_number { prospect == prospect_now(berg, number) }
+
     if by_number.has(piece.chunk) { continue }
     by_number[piece.chunk] = scout.judge(berg.cells_of(piece.chunk))
   }
@@ -109,6 +120,8 @@ pub fn Chunks.sightings(self, berg: Berg) -> List<Sighting> {
   claim every i, piece in berg.loose {
     result[i].piece == piece and is_near(result[i].at, piece.cell)
   }
+
+  claim every i, piece in berg.loose { result[i].prospect == prospect_now(berg, piece.chunk) }
 
   by_number = prospects(berg)
   loose = berg.loose.map(piece => Sighting {

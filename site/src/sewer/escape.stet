@@ -4,9 +4,11 @@
 // `stuck` says of each cell whether stuck muck is in it. A chunk's `shape` has the offset of each
 // of its cells from the first, and its `place` is the cell that the first is in.
 import ../rules/chains { is_joined }
-import ../rules/grid { Cell, cell_count, columns }
+import ../rules/grid { Cell, are_neighbors, cell_count, columns }
 import ../rules/ground { Plan, takes_chunks }
 import ./layout { outfall }
+
+part lemmas/escape
 
 pub table Prospect | label: Str {
   gets_away        | "can get away"
@@ -23,7 +25,7 @@ const lower_gallery = outfall.top.to_int_clamped() * columns
 spec fn has_room(plan: Plan, stuck: [Bool], shape: [Int], place: Int) -> Bool {
   every offset in shape {
     cell = place + offset
-    0 <= cell < cell_count and plan[cell] is :tunnel | :outlet and not stuck[cell]
+    0 <= cell < cell_count and plan[cell] is :tunnel | :outlet and stuck.get(cell) == false
   }
 }
 
@@ -39,6 +41,13 @@ spec fn places_in_outlet(plan: Plan, shape: [Int]) -> [Bool] {
 // and without turning.
 pub spec fn has_way_out(plan: Plan, stuck: [Bool], shape: [Int], place: Cell) -> Bool {
   is_joined(places_with_room(plan, stuck, shape), places_in_outlet(plan, shape), place)
+}
+
+spec fn only(start: Cell) -> [Bool] { List.filled_by(cell_count, place => place == start) }
+
+// Whether it could slide from one place to another.
+spec fn can_reach(plan: Plan, stuck: [Bool], shape: [Int], start: Cell, place: Cell) -> Bool {
+  is_joined(places_with_room(plan, stuck, shape), only(start), place)
 }
 
 pub spec fn prospect_at(plan: Plan, stuck: [Bool], shape: [Int], place: Cell) -> Prospect {
@@ -88,6 +97,8 @@ pub fn Scout.judge(edit self, cells: [Cell]) -> Prospect {
 
   places = confines(@plan, @stuck, shape, start) else return :gets_away
   prospect: Prospect = if clears_the_walls(@plan, cells) { :blocked } else { :too_big }
+  proof way_is_shared(@plan, @stuck, @stuck, shape, start)
+  proof way_is_shared(@plan, @stuck, nothing_stuck, shape, start)
   @dead_ends.push(DeadEnd { shape, places, prospect })
   prospect
 }
@@ -104,14 +115,49 @@ pub fn clears_the_walls(plan: Plan, cells: [Cell]) -> Bool {
 fn confines(plan: Plan, stuck: [Bool], shape: [Int], start: Cell) -> List<Cell>? {
   require stuck.size == cell_count
   claim (result is none) == has_way_out(plan, stuck, shape, start)
+  claim if result is some(places) {
+    every place in 0..cell_count {
+      places.has(place) == can_reach(plan, stuck, shape, start, place)
+    }
+  }
+
+  spec roomy = places_with_room(plan, stuck, shape)
+  spec outs = places_in_outlet(plan, shape)
+  prove if roomy[start] { is_joined(roomy, only(start), start) } by {
+    chains.root_is_joined(roomy, only(start), start)
+  }
 
   // The page is JavaScript, where a list of bytes is far quicker to make than one of Bools.
   var is_tried = List.filled(cell_count, u8(0)), waiting = List<Cell>(), places = List<Cell>()
   try_later(edit is_tried, edit waiting, start)
   while waiting.pop() is some(place) {
+    invariant is_tried.size == cell_count and is_tried[start] != 0
+    invariant every c in waiting { is_tried[c] != 0 }
+    invariant every c in 0..cell_count {
+      if is_tried[c] != 0 and roomy[c] {
+        is_joined(roomy, only(start), c) and (waiting.has(c) or places.has(c))
+      }
+    }
+
+    invariant every c in places {
+      is_tried[c] != 0 and roomy[c] and not outs[c] and every next in 0..cell_count {
+        if are_neighbors(c, next) { is_tried[next] != 0 }
+      }
+    }
+
     if not fits(plan, stuck, shape, place) { continue }
-    if is_in_outlet(plan, shape, place) { return none }
+    if is_in_outlet(plan, shape, place) {
+      proof chains.root_is_joined(roomy, outs, place)
+      proof way_is_shared(plan, stuck, stuck, shape, start)
+      return none
+    }
+
     places.push(place)
+    prove every next in 0..cell_count {
+      if are_neighbors(place, next) and roomy[next] { is_joined(roomy, only(start), next) }
+    } by {
+      chains.neighbor_is_joined(roomy, only(start), place, next)
+    }
 
     // The last of these is tried first. Going with the stream soon finds a way, if there is one.
     ahead = if place < lower_gallery { 1 } else { -1 }
@@ -121,10 +167,13 @@ fn confines(plan: Plan, stuck: [Bool], shape: [Int], start: Cell) -> List<Cell>?
     try_later(edit is_tried, edit waiting, place + ahead)
   }
 
+  proof search_is_over(roomy, outs, start, places)
   places
 }
 
 fn fits(plan: Plan, stuck: [Bool], shape: [Int], place: Cell) -> Bool {
+  claim result == has_room(plan, stuck, shape, place)
+
   for offset in shape {
     if not takes_chunks(plan, place + offset) or stuck[place + offset] { return false }
   }

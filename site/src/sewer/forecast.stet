@@ -1,8 +1,8 @@
 // What would come free once all the chalk was cut, and whether it could get away.
-import ../rules/aftermath { aftermath_of }
-import ../rules/grid { Cell }
+import ../rules/aftermath { aftermath_of, are_separate, will_be_chunk, will_be_loose, will_hold }
+import ../rules/grid { Cell, cell_count }
 import ../rules/muck { Muck }
-import ./escape { DeadEnd, Prospect, Scout }
+import ./escape { DeadEnd, Prospect, Scout, prospect_at, shape_of }
 
 // A chunk that would be loose, in the cells where its muck is now.
 pub data Foreseen { cells: List<Cell>, prospect: Prospect }
@@ -16,6 +16,24 @@ pub type Forecast {
 }
 
 pub fn Forecast.new(muck: Muck) -> Forecast {
+  // It has just the chunks that will be loose, and each of them once.
+  claim every chunk in result.chunks { will_be_chunk(muck, chunk.cells) }
+  claim every cell in 0..cell_count {
+    if will_be_loose(muck, cell) {
+      any chunk in result.chunks { chunk.cells.has(cell) }
+    }
+  }
+
+  claim are_separate(result.chunks.map(chunk => chunk.cells))
+
+  // Each is judged by the muck that will still be stuck.
+  claim result.stuck.size == cell_count
+  claim every cell in 0..cell_count { result.stuck[cell] == will_hold(muck, cell) }
+  claim every chunk in result.chunks {
+    chunk.prospect
+      == prospect_at(muck.berg.plan, result.stuck, shape_of(chunk.cells), chunk.cells[0])
+  }
+
   after = aftermath_of(muck)
   var scout = Scout(muck.berg.plan, after.stuck), chunks = List<Foreseen>()
   for cells in after.chunks {

@@ -64,3 +64,41 @@ pub proof fn stays_joined(before: [Bool], after: [Bool], roots: [Bool]) {
     }
   }
 }
+
+// Of the cells that are joined to `start`, either all or none are joined to some other roots, by
+// way of a wider set of members.
+pub proof fn joined_are_alike(
+  members: [Bool],
+  starts: [Bool],
+  wider: [Bool],
+  roots: [Bool],
+  start: Cell,
+) {
+  require members.size == cell_count and starts.size == cell_count
+  require wider.size == cell_count and roots.size == cell_count
+  require every cell in 0..cell_count {
+    starts[cell] == (cell == start) and (wider[cell] or not members[cell])
+  }
+
+  claim every cell in 0..cell_count {
+    if is_joined(members, starts, cell) {
+      is_joined(wider, roots, cell) == is_joined(wider, roots, start)
+    }
+  }
+
+  spec alike = List.filled_by(
+    cell_count,
+    cell => members[cell] and is_joined(wider, roots, cell) == is_joined(wider, roots, start),
+  )
+  prove every a in 0..cell_count {
+    every b in 0..cell_count {
+      if are_neighbors(a, b) and wider[b] and is_joined(wider, roots, a) {
+        is_joined(wider, roots, b)
+      }
+    }
+  } by {
+    neighbor_is_joined(wider, roots, a, b)
+  }
+
+  joined_is_reached(members, starts, alike)
+}
