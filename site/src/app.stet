@@ -26,6 +26,10 @@ claim never uses Muck.chip except [Pick.step]
 // Apart from the pick, only the jet and the water's wear can cut.
 claim never uses Muck.scour except [Jet.step, grease.step]
 
+// Chalk that's still on its muck goes only at the player's order.
+claim never uses Muck.rub_out except [Game.obey]
+claim never uses Muck.rub_out_by except [Game.obey]
+
 // The gauges are easier to read if they don't change on every frame.
 const report_milliseconds = 200.0
 

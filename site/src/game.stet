@@ -172,6 +172,16 @@ pub fn Game.obey(edit self, order: Order) {
     @sewer.sewage.muck.marks == (old @sewer.sewage.muck.marks).filter(mark => mark.maker != :crew)
   }
 
+  // A press begins a stroke. Chalking only adds marks, behind the old ones and as part of that
+  // stroke.
+  claim @strokes == old @strokes + (if is_playing and order is :press(_) { 1 } else { 0 })
+    or order is :begin(_)
+  claim if order is :point(_) or (order is :press(_) and (old @crew) is none) {
+    (before, after) = (old @sewer.sewage.muck.marks, @sewer.sewage.muck.marks)
+    before.is_prefix_of(after)
+      and every mark in after[before.size..] { mark.maker == :stroke(@strokes) }
+  }
+
   if @is_paused and order is not :release | :resume { return }
   if @is_planning and order is :choose(:jet) | :swing_gate | :call_crew { return }
   match order {
@@ -260,6 +270,8 @@ fn Game.fat_left(self) -> Int {
 }
 
 fn Game.outlook(self) -> Outlook? {
+  claim (result is none) == @sewer.sewage.muck.marks.is_empty()
+
   forecast = try @sewer.forecast()
   Outlook {
     chunks: forecast.chunks.map(chunk => chunk.prospect),

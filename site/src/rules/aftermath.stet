@@ -2,13 +2,15 @@
 //
 // This is worked out on every frame. Cutting a copy of the berg would search the whole grid once
 // for each mark and each chunk, so it has its own way, which takes no longer for more chalk.
-import ./berg { by_wall, cells_by_wall, filled }
+import ./berg { Berg, by_wall, cells_by_wall, cells_with_muck, filled, is_cut, moves_nothing }
 import ./chains { is_joined }
 import ./chalk { has_mark }
 import ./grid { Cell, are_neighbors, cell_count, columns }
 import ./load { Load }
-import ./muck { Muck }
-import ./pieces { is_in }
+import ./muck { Muck, has_drifted, marks_left }
+import ./pieces { is_in, keep_their_bonds }
+
+part lemmas/aftermath
 
 // `stuck` says of each cell whether it would still have stuck muck, and `chunks` has the cells of
 // each chunk that would be loose.
@@ -34,16 +36,18 @@ pub spec fn will_be_loose(muck: Muck, cell: Cell) -> Bool {
   muck.berg.has_muck(cell) and not has_mark(muck.marks, cell) and not will_hold(muck, cell)
 }
 
-// Whether the muck in two cells will be loose and still joined. It's joined now if it's side by
-// side, and either both are stuck or both are in one chunk.
+// Whether the muck in two cells is all stuck, or all in one chunk.
+spec fn are_one_body(berg: Berg, a: Cell, b: Cell) -> Bool {
+  (berg.stuck[a] != Load {} and berg.stuck[b] != Load {})
+    or any piece in berg.loose { piece.cell == a and is_in(berg.loose, piece.chunk, b) }
+}
+
+// Whether the muck in two cells will be loose, and still joined.
 pub spec fn will_be_bonded(muck: Muck, a: Cell, b: Cell) -> Bool {
   are_neighbors(a, b)
     and will_be_loose(muck, a)
     and will_be_loose(muck, b)
-    and ((muck.berg.stuck[a] != Load {} and muck.berg.stuck[b] != Load {})
-      or any piece in muck.berg.loose {
-        piece.cell == a and is_in(muck.berg.loose, piece.chunk, b)
-      })
+    and are_one_body(muck.berg, a, b)
 }
 
 // Whether these cells are a chunk that will be loose: they're in one piece, and have all that's

@@ -147,20 +147,25 @@ pub spec fn marks_left(marks: [Mark], after: Berg, cell: Cell) -> [Mark] {
   if after.has_muck(cell) { marks } else { marks.filter(mark => mark.cell != cell) }
 }
 
+// Whether a chunk has moved by this many cells with its marks, which keep their turns, and every
+// other piece and mark is where it was.
+pub spec fn has_drifted(before: Muck, after: Muck, chunk: Int, offset: Int) -> Bool {
+  after.berg.loose.size == before.berg.loose.size
+    and after.marks.size == before.marks.size
+    and (every i, piece in before.berg.loose {
+      after.berg.loose[i].cell == piece.cell + (if piece.chunk == chunk { offset } else { 0 })
+        and after.berg.loose[i].chunk == piece.chunk
+    })
+    and every i, mark in before.marks {
+      step = if is_in(before.berg.loose, chunk, mark.cell) { offset } else { 0 }
+      after.marks[i].cell == mark.cell + step and after.marks[i].maker == mark.maker
+    }
+}
+
 pub fn Muck.move_chunk(edit self, chunk: Int, direction: Direction) -> Bool {
   claim result == (old @berg).fits(chunk, direction.offset)
-  claim @berg.loose.size == old @berg.loose.size
-  claim every i, before in old @berg.loose {
-    @berg.loose[i].cell
-      == before.cell + (if result and before.chunk == chunk { direction.offset } else { 0 })
-  }
-
-  // The marks on the chunk go with it and keep their turns, and the others stay where they are.
-  claim @marks.size == old @marks.size
-  claim every i, before in old @marks {
-    step = if result and is_in(old @berg.loose, chunk, before.cell) { direction.offset } else { 0 }
-    @marks[i].cell == before.cell + step and @marks[i].maker == before.maker
-  }
+  claim has_drifted(old self, self, chunk, if result { direction.offset } else { 0 })
+  claim @berg.stuck == old @berg.stuck
 
   cells = @berg.cells_of(chunk)
   if not @berg.move_chunk(chunk, direction) { return false }

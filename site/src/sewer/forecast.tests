@@ -65,12 +65,11 @@ fn homes_of(berg: Berg, groups: [List<Cell>]) -> List<List<Cell>> {
   groups.map(cells => cells.map(cell => home_of(berg, cell)).sorted()).sorted()
 }
 
-// Slides the whole shape about, until it's in the outlet or has been everywhere that it can.
-fn slides_out(plan: Plan, is_in_the_way: fn(Cell) -> Bool, cells: List<Cell>) -> Bool {
+// Slides the whole shape about, and returns its cells in each place that it gets to.
+fn slide(plan: Plan, is_in_the_way: fn(Cell) -> Bool, cells: List<Cell>) -> List<List<Cell>> {
   var shapes: List<List<Cell>> = [cells], done = 0
   while done < shapes.size {
     shape = copy shapes[done]
-    if shape.all(cell => plan[cell] == :outlet) { return true }
     for way in Direction.all {
       moved = shape.map(cell => Cell(cell + way.offset))
       if moved.all(cell => plan[cell] != :wall and not is_in_the_way(cell)) {
@@ -81,8 +80,15 @@ fn slides_out(plan: Plan, is_in_the_way: fn(Cell) -> Bool, cells: List<Cell>) ->
     done += 1
   }
 
-  false
+  shapes
 }
+
+fn gets_out(plan: Plan, shapes: [List<Cell>]) -> Bool {
+  shapes.any(shape => shape.all(cell => plan[cell] == :outlet))
+}
+
+// In the cave, a cell counts as further along the later it comes in reading order.
+const distances = List.filled_by(cell_count, cell => cell)
 
 test "finishing the chalk leaves just what was forecast, however the chunks drift meanwhile" {
   set_time_limit(5m)
@@ -104,19 +110,23 @@ test "finishing the chalk leaves just what was forecast, however the chunks drif
     expect homes_of(berg, loose) == homes_of(before.berg, forecast.chunks.map(chunk => chunk.cells))
     expect forecast.stuck == List.filled_by(cell_count, cell => berg.is_stuck(cell))
 
-    var fat_left = muck.tally().stuck
+    var fat_left = muck.tally().stuck, jams = List<List<Cell>>()
     for chunk in forecast.chunks {
-      gets_away = slides_out(berg.plan, cell => berg.is_stuck(cell), chunk.cells)
+      reached = slide(berg.plan, cell => berg.is_stuck(cell), chunk.cells)
+      gets_away = gets_out(berg.plan, reached)
       expect (chunk.prospect == :gets_away) == gets_away
-      expect (chunk.prospect == :too_big) == not slides_out(berg.plan, _ => false, chunk.cells)
+      expect (chunk.prospect == :too_big)
+        == not gets_out(berg.plan, slide(berg.plan, _ => false, chunk.cells))
       if not gets_away {
         fat_left += chunk.cells.sum(cell => before.berg.load_at(cell).fat)
       }
 
+      if not gets_away and reached.max() is some(furthest) { jams.push_unique(furthest) }
       kinds.push(chunk.prospect)
     }
 
     expect forecast.fat_left(before) == fat_left
+    expect forecast.dead_ends.map(end => end.jam(distances)) == jams
   }
 
   // Every kind came up.

@@ -1,6 +1,7 @@
 // The pick. The player chalks a line, and the pick works along it a cell at a time. What it chips
 // off is hauled out.
 import shading { Vec2 }
+import ../rules/aftermath { ends_the_same }
 import ../rules/berg { Berg, is_cut }
 import ../rules/chalk { Maker, Mark, has_mark }
 import ../rules/grid { Cell, Direction, cell_at, column_of, row_of }
@@ -82,6 +83,9 @@ pub fn Pick.step(edit self, edit muck: Muck, seconds: F32) {
       and is_cut(before, muck.berg, oldest.cell, before.load_at(oldest.cell))
       and muck.marks == marks_left((old muck).marks, muck.berg, oldest.cell))
 
+  // So it never changes the forecast.
+  claim identical(muck, old muck) or ends_the_same(old muck, muck)
+
   for edit chip in @chips { chip.age += seconds }
   @chips.retain(chip => chip.age < flight_seconds)
 
@@ -94,6 +98,7 @@ pub fn Pick.step(edit self, edit muck: Muck, seconds: F32) {
   @swing += seconds / seconds_to_cut(load)
   if @swing < 1 { return }
   _ = muck.chip(cell, load)
+  proof aftermath.a_blow_changes_no_end(old muck, muck, cell, load)
   @chips.push(Chip { from: middle_of(cell) })
   @swing = 0
 }
