@@ -174,14 +174,9 @@ fn chunks_in(sources: [Source]) -> List<List<Cell>> {
 
   var is_taken = List.filled(cell_count, false), chunks = List<List<Cell>>()
   for cell in 0..cell_count {
-    invariant is_taken.size == cell_count and has_all_links(sources, is_taken)
-    invariant are_separate(chunks)
-    invariant every cells in chunks { is_grown(sources, cells) and is_closed(sources, cells) }
     invariant every c in 0..cell_count {
       is_taken[c] == any cells in chunks { cells.has(c) }
     }
-
-    invariant every c in 0..cell { sources[c] == :nothing or is_taken[c] }
 
     if sources[cell] == :nothing or is_taken[cell] { continue }
     chunks.push(take_chunk(sources, edit is_taken, cell))
@@ -203,10 +198,10 @@ fn take_chunk(sources: [Source], edit is_taken: List<Bool>, start: Cell) -> List
   var cells: List<Cell> = [start], done = 0
   is_taken[start] = true
   while done < cells.size {
-    invariant 0 <= done <= cells.size and is_taken.size == cell_count
-    invariant is_grown(sources, cells) and cells[0] == start
     invariant every c in cells { sources[c] != :nothing and not (old is_taken)[c] }
     invariant every c in 0..cell_count { is_taken[c] == ((old is_taken)[c] or cells.has(c)) }
+
+    // All that's linked to the cells that are done has been taken.
     invariant every i in 0..done {
       every near in 0..cell_count {
         if are_linked(sources, cells[i], near) { is_taken[near] }

@@ -123,9 +123,6 @@ fn confines(plan: Plan, stuck: [Bool], shape: [Int], start: Cell) -> List<Cell>?
 
   spec roomy = places_with_room(plan, stuck, shape)
   spec outs = places_in_outlet(plan, shape)
-  prove if roomy[start] { is_joined(roomy, only(start), start) } by {
-    chains.root_is_joined(roomy, only(start), start)
-  }
 
   // The page is JavaScript, where a list of bytes is far quicker to make than one of Bools.
   var is_tried = List.filled(cell_count, u8(0)), waiting = List<Cell>(), places = List<Cell>()

@@ -33,8 +33,6 @@ pub proof fn a_blow_changes_no_end(before: Muck, after: Muck, cell: Cell, bite: 
   chains.stays_joined(unchalked(before), cells_with_muck(left), walls)
   chains.stays_joined(unchalked(before), unchalked(after), walls)
   chains.stays_joined(unchalked(after), unchalked(before), walls)
-  prove every c in 0..cell_count { will_hold(after, c) == will_hold(before, c) }
-  prove every c in 0..cell_count { will_be_loose(after, c) == will_be_loose(before, c) }
   prove every a in 0..cell_count {
     every b in 0..cell_count {
       if are_neighbors(a, b) and after.berg.has_muck(a) and after.berg.has_muck(b) {

@@ -36,6 +36,7 @@ proof fn search_is_over(members: [Bool], outs: [Bool], start: Cell, places: [Cel
     if is_joined(members, only(start), place) { places.has(place) }
   }
 
+  // No chain leaves the places that were searched, and so none comes into them from the outlet.
   spec inside = List.filled_by(cell_count, place => places.has(place))
   spec outside = List.filled_by(cell_count, place => members[place] and not inside[place])
   chains.joined_is_reached(members, only(start), inside)
