@@ -15,15 +15,17 @@ A mark stays on its own bit of muck as the chunk moves, splits or sets, and keep
 
 **The forecast** shows, whenever chalk is waiting, each chunk that would be loose once all of it was cut, in the cells where it is now. That includes what's loose already, chalked or not. A line of text counts them, and says what "Fatberg left" would be without the chips and the chunks that can get away. There are three kinds, and a chunk that's really loose is one of the same three, judged by the muck that's stuck now.
 
-| | Means | In the forecast, inside a dashed edge | Really loose |
+| | Means | Its badge in the forecast | Really loose |
 |-|-|-|-|
 | Can get away | It could slide to the outlet, without turning, past the walls and the stuck muck | A tick | Pale and plain |
 | Blocked | The walls would let it out, but the stuck muck wouldn't | A bar | Violet, with bars |
 | Too big | The walls alone would stop it | A cross | Red, with crosses |
 
+A chunk in the forecast has a dashed white edge, or a solid one if it's already loose and has no chalk on it.
+
 The kinds ignore other loose chunks and the water. So a chunk that can get away may still be stranded, or be held up by another.
 
-While you plan, each blocked or too big chunk also has a solid outline where it would jam. That's the furthest place that it could reach past the walls and the muck that would still be stuck, measured along the tunnel's middle line.
+While you plan, each blocked or too big chunk also has a hollow, colored outline where it would jam. That's the furthest place that it could reach past the walls and the muck that would still be stuck, measured along the tunnel's middle line. So a chunk that's too big may be shown jamming on fat before it gets to the bend.
 
 Scroll or pinch to zoom, and drag with two fingers or the right button to look around. A touch counts as half of a pinch if the other finger lands within 150 ms. With a keyboard, Tab to the sewer: the arrows move the tool, holding Space uses it, and + and − zoom.
 
@@ -48,10 +50,16 @@ Fat is counted in whole units, on a grid of cells. The water, the tools and the 
    - Only tested: that the painter puts fat and rags where it's told to, and that a chunk that has left is drawn in the outfall or on the river. Out there, chunks may overlap.
 4. **A street becomes clear just when its solid fat is down to a fifth of what it had at first.** Loose chunks count until they've left. "Fatberg left" is that share, rounded up.
    - Only tested: that the page shows that figure, and the news that the street is clear.
-5. **All muck that the pick is dragged over is chalked,** however much is already waiting. No cell is marked twice, new marks wait behind old ones, and the pick only cuts at the oldest. As it works, it drops a mark only when that cell is empty.
-   - Only tested: which cells lie along a drag, that a line along the brickwork marks the muck beside it, that the pick gets through its marks, and that they're drawn.
+5. **All muck that the pick is dragged over is chalked,** however much is already waiting. No cell is marked twice, new marks wait behind old ones, and the pick only cuts at the oldest. Each mark is on muck. It moves just when its chunk does, and keeps its turn. Unless the player's order rubs it out, it goes just when the last of its muck is cut or leaves, so it never passes to other muck. Each press begins a stroke, which has the marks that it's first to make. Undo rubs out just the marks of the player's latest stroke that has any, and changes no muck.
+   - Only tested: which cells lie along a drag, that a line along the brickwork marks the muck beside it, that the pick gets through its marks, and that they're drawn on their chunk.
 6. **Nothing in the sewer changes while the game is paused,** whatever orders come, and the crew waits too. The clock and the time spent flooded are part of the sewer.
    - Only tested: that opening the help pauses the game, that each way of closing it ends the pause, and that the game doesn't then catch up.
+7. **While the player plans, nothing in the sewer changes but the chalk,** whatever orders come, until a street begins. They have the pick, and there's no crew. Starting to plan rubs out just the crew's chalk, and only Plan or a new street ends it.
+   - Only tested: that the button and the key send that order, that a refused order leaves the chalk alone, that the page shows that it's waiting, and that the game doesn't then catch up.
+8. **The forecast has just the chunks that the chalk would leave.** Its muck is all that has no chalk on it, and is either loose already or has no chain of unchalked muck to the wall. Each of its chunks is in one piece, has all that's joined to it, and is there once. No blow of the pick changes which muck will be stuck, which will be loose, or what will be joined. Nor does a chunk's drifting change which will be stuck or loose. It's worked out afresh for each frame and each report.
+   - Only tested: that all this adds up, so that if only the pick adds or removes muck, and no chunk sets or leaves, finishing the chalk leaves exactly the chunks that were forecast, however they've drifted. That's tried in 300 drawn caves. So are the fat that would be left, and where each outline goes. The line of text and the drawing are only tested too.
+9. **A chunk is said to be able to get away exactly when it has a way out:** a chain of places, a cell apart, that ends with all of it in the outlet, in each of which the walls and the stuck muck leave room for it. It's too big exactly when the walls alone leave no such way, and otherwise it's blocked. That goes for each chunk of the forecast, by the muck that would still be stuck, and for each loose piece that's handed to the painter, by the muck that's stuck now.
+   - Only tested: the counts, the advice, and the signs that are drawn for each kind.
 
 The rest is only tested:
 
@@ -63,7 +71,8 @@ The rest is only tested:
 - The first street floods within four minutes if it's left alone, which is tried with three seeds.
 - The crew clears all three streets if it's called at the start, which is tried with one seed. Called after two minutes, it clears them within five more. The gate tries that in seven games, and slow/rescue.stet in thirty.
 - The mouse, fingers and the keyboard all work the tools, and the game outlasts a lost GPU.
-- The page shows the right words, and its picture has the street, the water, the fat, rags, chalk, a red chunk, the tools and the gate in the right places.
+- The controls fit an upright phone, the text leaves its upper gallery clear, and the help opens at its top.
+- The page shows the right words, and its picture has the street, the water, the fat, rags, chalk, a forecast, a red chunk, the tools and the gate in the right places.
 
 Nothing is proved about how the water moves, where it carries a chunk, or the shaders, which have only been run on a software GPU. The proofs don't rule out a panic or a step that never ends.
 
@@ -73,11 +82,15 @@ These are seconds from the call until the street is clear, as the median and the
 
 | | Called at the start (seeds 1 to 20) | Called after two minutes alone (seeds 1 to 40) |
 |-|-|-|
-| Dripping Lane | 43, 50 | 75, 111 |
-| Lard Street | 58, 110 | 145, 188 |
-| Tallow Row | 103, 128 | 166, 218 |
+| Dripping Lane | 42, 53 | 68, 105 |
+| Lard Street | 54, 104 | 132, 213 |
+| Tallow Row | 70, 121 | 149, 224 |
 
 At least 11 chunks floated out in each game.
+
+## How long the forecast takes
+
+It was timed in Chromium, on Tallow Row after five minutes of neglect, with up to 703 marks and 219 chunks. Working out all that's drawn of it took from 0.4 to 2.5 ms a frame, where a step of the sewer took 4.7. No test keeps to those figures.
 
 ## The code
 
@@ -85,8 +98,8 @@ It's all in site/src. Start with game.stet, and then sewer/sewer.stet.
 
 | | |
 |-|-|
-| rules/ | The ledger of fat, the berg and its chunks. Their longer proofs are in lemmas/ |
-| sewer/ | The water (a FLIP fluid, on the CPU), settling, drifting, the tools and the streets |
+| rules/ | The ledger of fat, the berg, its chunks, the chalk and what that would leave. Their longer proofs are in lemmas/ |
+| sewer/ | The water (a FLIP fluid, on the CPU), settling, drifting, the tools, the ways out, the forecast and the streets |
 | crew/ | The player that plays by itself |
 | draw/ | The shaders. There are no images, since every shape is a formula |
 | app, controls, panel, notices | The page |
