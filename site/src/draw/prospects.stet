@@ -46,8 +46,10 @@ pub fn signs_on(pieces: [Sighting]) -> List<Sign> {
 }
 
 pub fn draw_loose(edit pass: g.RenderPass, stage: Stage, pieces: [Sighting]) {
+  signs = signs_on(pieces)
+  if signs.is_empty() { return }
   pass.draw_quads(
-    gpu.Buffer.of(signs_on(pieces)),
+    gpu.Buffer.of(signs),
     :alpha,
     sign => Quad.square(sign.at, 0.6),
     (pixel, sign) => ink.with_alpha(stage.cover(sign.distance(pixel.position_2d()))),
@@ -116,6 +118,7 @@ fn overlay_of(game: Game) -> Overlay {
 
 pub fn draw_forecast(edit pass: g.RenderPass, stage: Stage, game: Game) {
   overlay = overlay_of(game)
+  if overlay.badges.is_empty() { return }
   pass.draw_quads(
     gpu.Buffer.of(overlay.outlines),
     :alpha,
