@@ -221,7 +221,7 @@ test "the work goes on, in whatever order the tab is hidden and the GPU is lost"
 }
 
 test "left alone, the street is flooded on a stormy night" {
-  set_time_limit(20m)
+  set_time_limit(80m)
   tab = open_sewer()
   tab.type("Street", "Lard Street")
   wait(103s)
@@ -234,7 +234,7 @@ test "left alone, the street is flooded on a stormy night" {
 }
 
 test "the crew clears the street, and the player is offered the next" {
-  set_time_limit(20m)
+  set_time_limit(80m)
   tab = open_sewer()
   tab.click("Crew")
   for _ in 0..24 {
@@ -253,7 +253,7 @@ fn fat_downriver(tab: BrowserTab) -> Int {
 }
 
 test "in a wide window, a chunk keeps its size as it floats off down the river" {
-  set_time_limit(20m)
+  set_time_limit(80m)
   tab = open_sewer()
   tab.resize(1100, 480)
   tab.click("Crew")

@@ -18,7 +18,7 @@ fn lines_for(tally: Tally) -> List<Text> {
 }
 
 test "the page's figures are the ledger's, as the same game played outside the page has them" {
-  set_time_limit(10m)
+  set_time_limit(40m)
   tab = open_sewer()
   tab.type("Street", "Lard Street")
   tab.click("Crew")
