@@ -7,8 +7,9 @@ Get the fatberg down to a fifth of its size, in each of three streets.
 - **The pick** (1) chalks all the muck that you drag it over, and cuts it in that order. Its chips are hauled out. Choosing a tool, even the one in hand, rubs out the chalk. Slice the fat small, cut it off the wall, and it rides away. A chunk that gets nowhere for 14 seconds sets again, as soon as it's touching a wall or stuck muck. So one that's adrift in open water stays loose, as does one that's partly in the outlet. So does one that's being whittled, since cutting a piece off a chunk starts its 14 seconds again, though it doesn't slow it down.
 - **The jet** (2) washes fat back into the water and shoves chunks. It's quick on soft fat, and can't cut rag.
 - **The gate** (G) saves up a flush, which lifts stranded chunks and scours soft fat. If it's left shut in a storm, Tallow Row can flood.
-- **The crew** (C) does the job with the same tools, at the same speed, while you watch. It can take over a street that's already blocked.
-- **Plan** (P) stops the game, and starts it again from where it was. Meanwhile you can look around, chalk, undo and rub out, but not use the jet, the gate or the crew. Starting to plan puts the pick in your hand and keeps your chalk. If the crew is at work, it leaves, and its chalk goes. Reading the help doesn't end planning, and beginning a street does.
+- **The winch** (W) lifts one loose chunk, whole, up the manhole and into the skip, at once. Of those that it can lift, it takes the one with the most fat. It can't lift one of more than 30 cells, or one with no way up: the chunk has to be able to slide to the manhole and up it, without turning, past the walls, the stuck muck and the other chunks. The shaft is 4 cells wide. After a lift it takes 10 seconds of play to wind back. If it lifts nothing it stays ready, and the advice says why for 4 seconds, unless the street is flooding or you start to plan.
+- **The crew** (C) does the job with the same pick, jet and gate, at the same speed, while you watch. It never uses the winch, and stays if you do. It can take over a street that's already blocked.
+- **Plan** (P) stops the game, and starts it again from where it was. Meanwhile you can look around, chalk, undo and rub out, but not use the jet, the gate, the winch or the crew. Starting to plan puts the pick in your hand and keeps your chalk. If the crew is at work, it leaves, and its chalk goes. Reading the help doesn't end planning, and beginning a street does.
 - **Undo** (Z) rubs out what's left of your latest stroke that still has marks, whether or not you're planning. A stroke runs from press to release, and a mark belongs to the first stroke that made it. Undo never puts fat back, or touches the crew's chalk.
 
 A mark stays on its own bit of muck as the chunk moves, splits or sets, and keeps its turn. It goes when that muck goes.
@@ -33,6 +34,8 @@ The game waits while "How to play" is open, and then goes on from where it was. 
 
 Water that's sealed in a pocket can be squeezed to several times its density, and fat may then set around it.
 
+**A question for the owner:** should the winch lift a chunk that's walled in, or too wide for the manhole? The ticket only gave it a limit of weight, but SPEC.md says that a chunk never passes a gap that it can't fit through. So for now it doesn't.
+
     stet run     # serves it at http://127.0.0.1:8080
     stet test    # the page's tests use a software GPU, and take a few minutes
     stet prove
@@ -42,13 +45,13 @@ Water that's sealed in a pocket can be squeezed to several times its density, an
 
 Fat is counted in whole units, on a grid of cells. The water, the tools and the crew can only change it through site/src/rules. Each rule below is proved, as far as the line beneath it says.
 
-1. **Every unit of fat is floating, stuck, hauled out or past the outlet.** The four figures that are reported add up to all that was ever poured, and the last two never go down until a street begins, whoever holds the tools. A street begins only when the player asks for one, or the crew moves on from one that's clear. The crew never changes the water or the fat except by setting the tools going. A loose chunk counts as floating. Fat is hauled out only if the pick chips it off or a flood leaves it on the street. It's past the outlet only if its drop is in the river, or all of its chunk is in the outlet.
+1. **Every unit of fat is floating, stuck, hauled out or past the outlet.** The four figures that are reported add up to all that was ever poured, and the last two never go down until a street begins, whoever holds the tools. A street begins only when the player asks for one, or the crew moves on from one that's clear. The crew never changes the water or the fat except by setting the tools going. A loose chunk counts as floating. Fat is hauled out only if the pick chips it off, the winch lifts its chunk, or a flood leaves it on the street. It's past the outlet only if its drop is in the river, or all of its chunk is in the outlet.
    - Only tested: that drops do leave once they get there, that each drop keeps its own load, that the page keeps to one game and passes it the right orders, and that it shows each figure under its own heading. That there are as many loads as drops is checked at run time, on every step.
 2. **A chunk comes free only when its last connection to the wall is cut.** All stuck muck is always joined to the wall by a chain of fat or rag. Only a cut takes any away, whether it's by the pick, the jet, or water that melts or scours it. After a cut, what's left stays stuck exactly if such a chain still holds it, and the rest is loose in the cells where it was. So a cut that doesn't go right through frees nothing. Cells that only meet at a corner aren't joined, and each street's plan has a wall down both sides, so the end of one row isn't joined to the start of the next.
    - Only tested: where the tools and the water cut, and that cold water that's shut inside fat cuts nothing.
-3. **A chunk never passes a gap that it can't fit through.** Each chunk is in one piece. What comes free side by side is one chunk, which never splits where it's still joined, and never merges with another while it's loose. It moves as one rigid shape, a cell at a time, and a move is allowed exactly when all of it has room. Chunks don't turn. One never overlaps a wall, stuck muck or another chunk. It sets whole, in the cells where it was, and it leaves whole, only when all of it is in the outlet. So that it moves smoothly, each loose piece is handed to the painter up to half a cell from its own cell, along each axis.
+3. **A chunk never passes a gap that it can't fit through.** Each chunk is in one piece. What comes free side by side is one chunk, which never splits where it's still joined, and never merges with another while it's loose. It moves as one rigid shape, a cell at a time, and a move is allowed exactly when all of it has room. Chunks don't turn. One never overlaps a wall, stuck muck or another chunk. It sets whole, in the cells where it was, and it leaves whole, only when all of it is in the outlet, or when the winch lifts it by a way that has room for it. So that it moves smoothly, each loose piece is handed to the painter up to half a cell from its own cell, along each axis.
    - Only tested: that the painter puts fat and rags where it's told to, and that a chunk that has left is drawn in the outfall or on the river. Out there, chunks may overlap.
-4. **A street becomes clear just when its solid fat is down to a fifth of what it had at first.** Loose chunks count until they've left. "Fatberg left" is that share, rounded up.
+4. **A street becomes clear just when its solid fat is down to a fifth of what it had at first.** Loose chunks count until they've left, so a lift can clear a street at once. "Fatberg left" is that share, rounded up.
    - Only tested: that the page shows that figure, and the news that the street is clear.
 5. **All muck that the pick is dragged over is chalked,** however much is already waiting. No cell is marked twice, new marks wait behind old ones, and the pick only cuts at the oldest. Each mark is on muck. It moves just when its chunk does, and keeps its turn. Unless the player's order rubs it out, it goes just when the last of its muck is cut or leaves, so it never passes to other muck. Each press begins a stroke, which has the marks that it's first to make. Undo rubs out just the marks of the player's latest stroke that has any, and changes no muck.
    - Only tested: which cells lie along a drag, that a line along the brickwork marks the muck beside it, that the pick gets through its marks, and that they're drawn on their chunk.
@@ -60,6 +63,7 @@ Fat is counted in whole units, on a grid of cells. The water, the tools and the 
    - Only tested: that all this adds up, so that if only the pick adds or removes muck, and no chunk sets or leaves, finishing the chalk leaves exactly the chunks that were forecast, however they've drifted. That's tried in 300 drawn caves. So are the fat that would be left, and where each outline goes. The line of text and the drawing are only tested too.
 9. **A chunk is said to be able to get away exactly when it has a way out:** a chain of places, a cell apart, that ends with all of it in the outlet, in each of which the walls and the stuck muck leave room for it. It's too big exactly when the walls alone leave no such way, and otherwise it's blocked. That goes for each chunk of the forecast, by the muck that would still be stuck, and for each loose piece that's handed to the painter, by the muck that's stuck now.
    - Only tested: the counts, the advice, and the signs that are drawn for each kind.
+10. **The winch takes all of one chunk, or nothing, and "Hauled out" goes up by exactly the fat in that chunk.** It lifts just when it's ready, the game isn't paused or being planned, and a loose chunk of at most 30 cells has a way up. No other such chunk has more fat. The chunk's chalk goes with it, and it isn't counted as having got away. The other muck and chalk, the tool in hand and the crew stay as they were. The winch is ready when a street begins, and 10 seconds of play after a lift. Only the player's order works it.
 
 The rest is only tested:
 
