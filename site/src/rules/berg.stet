@@ -119,6 +119,10 @@ pub fn Berg.cells_of(self, chunk: Int) -> List<Cell> {
   @loose.filter(piece => piece.chunk == chunk).map(piece => piece.cell)
 }
 
+pub fn Berg.fat_of(self, chunk: Int) -> Int {
+  @loose.filter(piece => piece.chunk == chunk).sum(piece => piece.load.fat)
+}
+
 // What's in a cell, whether it's stuck or loose.
 pub fn Berg.load_at(self, cell: Cell) -> Load {
   claim result.is_empty() == not @has_muck(cell)
@@ -362,6 +366,15 @@ pub fn Berg.discharge(edit self, chunk: Int) -> List<Piece> {
   }
 
   if @is_all_in(chunk, :outlet) { pieces.remove_chunk(edit @loose, chunk) } else { [] }
+}
+
+// Removes a chunk from wherever it is, and returns its pieces.
+pub fn Berg.hoist(edit self, chunk: Int) -> List<Piece> {
+  claim @fat() == old @fat() - fat_in(result)
+  claim is_permutation(result, old @loose.filter(piece => piece.chunk == chunk))
+  claim is_all_but(chunk, old @loose, @loose) and @stuck == old @stuck
+
+  pieces.remove_chunk(edit @loose, chunk)
 }
 
 spec fn Berg.lies_in(self, chunk: Int, ground: Ground) -> Bool {

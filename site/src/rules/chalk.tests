@@ -1,6 +1,6 @@
 import ./grid { Direction, cell_at }
 import ./load { Load }
-import ./muck { Muck }
+import ./muck { Muck, Tally }
 import ./sketch { chalked, everything, lump, muck_of }
 
 // A plank that has just been cut off the roof, in columns 2 to 4 of row 2, and a lump on the floor.
@@ -48,4 +48,11 @@ test "the marks on a chunk leave by the outlet with it" {
   mark_all(edit muck, [cell_at(3, 2), cell_at(1, 4)])
   chunk = push(edit muck, cell_at(2, 2), [:right, :right, :right, :right])
   expect muck.discharge(chunk).size == 3 and chalked(muck) == [cell_at(1, 4)]
+}
+
+test "a chunk that's hoisted is hauled out whole, and takes just its own marks" {
+  var muck = plank_and_lump()
+  mark_all(edit muck, [cell_at(3, 2), cell_at(1, 4), cell_at(2, 2)])
+  expect muck.hoist(muck.berg.loose[0].chunk).size == 3 and chalked(muck) == [cell_at(1, 4)]
+  expect muck.tally() == Tally { floating: 0, stuck: 4, hauled: 12, past_outlet: 0 }
 }

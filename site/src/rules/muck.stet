@@ -5,7 +5,7 @@ import ./chalk { Maker, Mark, are_distinct, has_mark }
 import ./grid { Cell, Direction, cell_count }
 import ./ground { Plan }
 import ./load { Load }
-import ./pieces { Piece, fat_in, is_in, keep_their_bonds }
+import ./pieces { Piece, fat_in, is_all_but, is_in, keep_their_bonds }
 
 // `afloat` has what each drop of water carries. `marks` has the chalk, in the order that it's to be
 // cut. The last three fields count units of fat.
@@ -22,8 +22,8 @@ pub type Muck {
   claim every method except [pour, lay] { @poured == old @poured }
   // Fat that has left the sewer never comes back.
   claim every method { goes_on_from(old self, self) }
-  // It's hauled out only as a chip or a spill, and passes the outlet only in a drop or a chunk.
-  claim every method except [chip, drain] { @hauled == old @hauled }
+  // It's hauled out only as a chip, a hoisted chunk or a spill, and passes the outlet only in a drop or a chunk.
+  claim every method except [chip, hoist, drain] { @hauled == old @hauled }
   claim every method except [discharge, drain] { @past_outlet == old @past_outlet }
   claim every method except [pour, drain, settle, scour] { @afloat == old @afloat }
   // Only a chip or a scour cuts, and nothing that's loose moves, splits or merges on the side.
@@ -35,7 +35,7 @@ pub type Muck {
   claim every mark in @marks { @berg.has_muck(mark.cell) }
   claim are_distinct(@marks)
   // Each of these says what it does to the chalk.
-  claim every method except [mark, rub_out, rub_out_by, scour, chip, move_chunk, discharge] {
+  claim every method except [mark, rub_out, rub_out_by, scour, chip, move_chunk, discharge, hoist] {
     @marks == old @marks
   }
 
@@ -193,6 +193,27 @@ pub fn Muck.discharge(edit self, chunk: Int) -> List<Piece> {
   gone = @berg.discharge(chunk)
   @marks.retain(mark => not gone.any(piece => piece.cell == mark.cell))
   @past_outlet += gone.sum(piece => piece.load.fat)
+  gone
+}
+
+// Whether all of a chunk has been hauled out with its chalk, and nothing else has changed.
+pub spec fn is_hoisted(before: Muck, after: Muck, chunk: Int) -> Bool {
+  is_all_but(chunk, before.berg.loose, after.berg.loose)
+    and after.hauled == before.hauled + before.berg.fat_of(chunk)
+    and after.berg.fat() == before.berg.fat() - before.berg.fat_of(chunk)
+    and after.marks == before.marks.filter(mark => not is_in(before.berg.loose, chunk, mark.cell))
+    and after.berg.stuck == before.berg.stuck
+    and after.afloat == before.afloat
+    and after.past_outlet == before.past_outlet
+}
+
+// Hauls a chunk out, and returns its pieces.
+pub fn Muck.hoist(edit self, chunk: Int) -> List<Piece> {
+  claim is_hoisted(old self, self, chunk)
+
+  gone = @berg.hoist(chunk)
+  @marks.retain(mark => not gone.any(piece => piece.cell == mark.cell))
+  @hauled += gone.sum(piece => piece.load.fat)
   gone
 }
 
