@@ -108,7 +108,14 @@ pub fn clears_the_walls(plan: Plan, cells: [Cell]) -> Bool {
   require cells.size > 0
   claim result == has_way_out(plan, nothing_stuck, shape_of(cells), cells[0])
 
-  confines(plan, nothing_stuck, shape_of(cells), cells[0]) is none
+  can_slide_out(plan, nothing_stuck, cells)
+}
+
+pub fn can_slide_out(plan: Plan, stuck: [Bool], cells: [Cell]) -> Bool {
+  require cells.size > 0 and stuck.size == cell_count
+  claim result == has_way_out(plan, stuck, shape_of(cells), cells[0])
+
+  confines(plan, stuck, shape_of(cells), cells[0]) is none
 }
 
 // Every place that a chunk could reach, or none if it has a way out.
