@@ -2,8 +2,16 @@
 import ./game { Outcome, Outlook, Report }
 import ./sewer/day { Day }
 import ./sewer/escape { Prospect }
+import ./sewer/winch { Snag }
 
 const forecast_hours: F32 = 4
+
+// These stay for a few seconds whatever happens, so they say how things were.
+table excuse_for(snag: Snag) -> Str {
+  :nothing_loose => "The winch found nothing loose to lift."
+  :too_heavy     => "What was loose was too heavy. The winch lifts 30 cells at most."
+  :no_way_up     => "No chunk that was light enough had room to get to the manhole and up it. It's 4 cells wide."
+}
 
 // The one thing that the player most needs to know.
 pub fn advice(report: Report) -> Str {
@@ -11,6 +19,7 @@ pub fn advice(report: Report) -> Str {
     return "The street is flooding! Cut a way through for the water."
   }
 
+  if report.snag is some(snag) { return excuse_for(snag) }
   if report.is_jammed {
     return "That red chunk is too big to get away. Cut it up before it sets."
   }

@@ -37,3 +37,9 @@ test "the forecast counts each kind of chunk, or says that there would be none" 
   expect forecast_text(Outlook { chunks, fat_left: 81 })
     == "Once cut: 1 can get away, 0 blocked, 2 too big. 81% would be left."
 }
+
+test "only a flood comes before the reason that the winch lifted nothing" {
+  snagged = Report { ..Game(:dripping_lane, 1).report(), snag: Snag.no_way_up }
+  expect advice(Report { ..snagged, is_jammed: true, is_blocked: true }).contains("the manhole")
+  expect advice(Report { ..snagged, is_flooding: true }).starts_with("The street is flooding")
+}

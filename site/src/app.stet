@@ -16,12 +16,17 @@ import ./sewer/opening
 import ./sewer/pick { Pick }
 import ./sewer/sewage { Sewage }
 import ./sewer/sewer { step_seconds }
+import ./sewer/winch { Winch }
 
 // Nothing on the page has another way to put fat in the sewer, or to take it out.
 claim never uses Muck.lay except [opening.fill]
 claim never uses Muck.pour except [Sewage.pour]
 claim never uses Muck.drain except [Sewage.drain]
 claim never uses Muck.chip except [Pick.step]
+claim never uses Muck.hoist except [Winch.lift]
+
+// The crew never uses the winch.
+claim never uses Winch.lift except [Game.obey]
 
 // Apart from the pick, only the jet and the water's wear can cut.
 claim never uses Muck.scour except [Jet.step, grease.step]

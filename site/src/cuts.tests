@@ -2,16 +2,20 @@
 import ./advice { advice }
 import ./game { Game, Order }
 import ./rules/grid { Cell, cell_at, column_of, row_of }
+import ./rules/muck { Tally }
 import ./sewer/escape { Prospect }
 import ./sewer/layout { middle_of }
 import ./sewer/sewer { steps_per_second }
 
-// A and B cut a lump off the roof, and C slices it. D cuts off one that's walled in.
+// A and B cut a lump off the roof, and C slices it. D cuts off one that's walled in. The winch's
+// ticket calls that stroke F. E slices its chunk, and G is on the larger part.
 table Stroke | from: Cell      | to: Cell {
   a          | cell_at(84, 31) | cell_at(93, 31)
   b          | cell_at(94, 32) | cell_at(94, 32)
   c          | cell_at(89, 31) | cell_at(89, 36)
   d          | cell_at(52, 30) | cell_at(61, 30)
+  e          | cell_at(58, 30) | cell_at(58, 33)
+  g          | cell_at(61, 34) | cell_at(61, 34)
 }
 
 fn drag(edit game: Game, from: Cell, to: Cell) {
@@ -186,4 +190,111 @@ test "a chunk that would be blocked can get away once its way is chalked too" {
   clear_the_channel(edit game)
   expect plan_of(game) == (54, [(22, :gets_away)], 74)
   expect game.sewer.forecast()?.chunks[0].cells == walled_in
+}
+
+// ## The winch
+
+fn cut_until(strokes: [Stroke], marks_left: Int) -> Game {
+  var game = planned(strokes)
+  game.obey(:plan)
+  while game.sewer.chalked().size > marks_left { game.step() }
+  game
+}
+
+// The cells and the fat of each loose chunk.
+fn loose_chunks(game: Game) -> List<(Int, Int)> {
+  berg = game.sewer.sewage.muck.berg
+  numbers = Set.of(berg.loose.map(piece => piece.chunk))
+  var chunks = List<(Int, Int)>()
+  for chunk in numbers { chunks.push((berg.cells_of(chunk).size, berg.fat_of(chunk))) }
+  chunks.sorted()
+}
+
+fn figures(game: Game) -> (Tally, Int) { (game.report().tally, game.report().fat_left) }
+
+const before_lift = (Tally { floating: 167, stuck: 1910, hauled: 83, past_outlet: 0 }, 97)
+const after_lift = (Tally { floating: 111, stuck: 1910, hauled: 139, past_outlet: 0 }, 94)
+
+test "the winch lifts the fatter of two chunks at once, and it hasn't got away" {
+  var game = cut_until([:e, :d], 0)
+  expect loose_chunks(game) == [(7, 48), (12, 56)] and figures(game) == before_lift
+  for order in [Order.choose(:jet), :winch] { game.obey(order) }
+  expect loose_chunks(game) == [(7, 48)] and figures(game) == after_lift and game.tool == :jet
+
+  game.step()
+  expect game.sewer.chunks.escaped == 0 and game.sewer.chunks.by_number.size == 1
+}
+
+test "the winch takes 10 seconds of play to wind back, and does nothing meanwhile" {
+  var game = cut_until([:e, :d], 0)
+  game.obey(:winch)
+  lifted = copy game
+  game.obey(:winch)
+  expect game == lifted
+
+  for (stop, start) in [(Order.plan, Order.plan), (:pause, :resume)] {
+    game.obey(stop)
+    run(edit game, 60)
+    game.obey(start)
+  }
+
+  run(edit game, 9)
+  expect game.report().winch_seconds == 1 and not game.sewer.winch.is_ready()
+  run(edit game, 2)
+  expect game.report().winch_seconds == 0 and game.sewer.winch.is_ready()
+}
+
+test "a lifted chunk takes its own chalk, and the rest can still be undone" {
+  var game = cut_until([:e, :d, :a, :g], 11)
+  expect riders(game) == [Stroke.g.from]
+  game.obey(:winch)
+  expect loose_chunks(game) == [(7, 48)]
+  expect game.sewer.chalked() == List.filled_by(10, k => cell_at(84 + k, 31))
+  game.obey(:undo)
+  expect game.sewer.chalked().is_empty()
+}
+
+test "a chunk of 42 cells is too heavy, as the advice says for a few seconds" {
+  var game = cut_until([:a, :b], 0)
+  before = copy game.sewer
+  game.obey(:winch)
+  expect game.sewer == before and loose_chunks(game) is [(42, _)]
+  expect game.report().tally.hauled == 88 and game.sewer.winch.is_ready()
+  for _ in 0..4 {
+    expect advice(game.report()).contains("too heavy")
+    run(edit game, 1)
+  }
+
+  run(edit game, 1)
+  expect advice(game.report()).starts_with("That red chunk")
+}
+
+test "a chunk that's light enough, but too wide for the manhole, stays where it is" {
+  var game = cut_until([:d], 0)
+  before = copy game.sewer
+  game.obey(:winch)
+  expect game.sewer == before and loose_chunks(game) is [(22, _)]
+  expect advice(game.report()).contains("the manhole")
+}
+
+test "the winch waits while I plan or read the help, and is ready in a new street" {
+  var game = cut_until([:e, :d], 0)
+  for (stop, start) in [(Order.plan, Order.plan), (:pause, :resume)] {
+    for order in [stop, :winch, start] { game.obey(order) }
+    expect figures(game) == before_lift and game.report().snag is none
+  }
+
+  game.obey(:winch)
+  expect figures(game) == after_lift
+  game.obey(:begin(:lard_street))
+  expect game.sewer.winch.is_ready()
+}
+
+test "a lift or a plan ends the advice on why the winch lifted nothing" {
+  var game = cut_until([:e, :d], 8)
+  game.obey(:winch)
+  while not game.sewer.chalked().is_empty() { game.step() }
+  expect game.report().snag == :nothing_loose
+  game.obey(each(Order.winch, :plan))
+  expect game.report().snag is none
 }

@@ -10,6 +10,7 @@ import ./sewer/layout { street_level }
 import ./sewer/pick { has_chalked, line }
 import ./sewer/sewer { Sewer, differs_only_in_chalk }
 import ./sewer/street { Street }
+import ./sewer/winch { Snag, has_lifted_best, has_work, snag_in }
 
 pub table Tool | label: Str | hint: Str {
   pick         | "Pick"     | "Drag to chalk a cut. Slice the fat small, then cut it off the wall."
@@ -20,6 +21,7 @@ pub table Tool | label: Str | hint: Str {
 pub type Order =
   | choose(Tool)
   | swing_gate
+  | winch
   | call_crew
   | press(Vec2)
   | point(Vec2)
@@ -36,13 +38,17 @@ pub const clear_percent = 20
 // How long the crew stays in a street that it has cleared.
 const rest_seconds: F32 = 12
 
+// How long the player is told why the winch lifted nothing.
+const snag_seconds: F32 = 4
+
 pub const first_hand = vec2(75, 37)
 
 const meters_per_cell: F32 = 0.2
 
 // `fat_left` is a percentage of the fatberg that was there at first. `headroom` is how far the
 // water is below the street, in meters. It `is_jammed` if a loose chunk is too big, and
-// `is_blocked` if one is blocked.
+// `is_blocked` if one is blocked. `winch_seconds` is how long the winch has still to wind back, and
+// `snag` is why it has just lifted nothing.
 pub data Report {
   street: Street,
   tool: Tool,
@@ -53,6 +59,8 @@ pub data Report {
   is_flooding: Bool,
   is_gate_shut: Bool,
   flush_saved: F32,
+  winch_seconds: F32,
+  snag: Snag?,
   is_jammed: Bool,
   is_blocked: Bool,
   has_crew: Bool,
@@ -68,7 +76,8 @@ pub data Outlook { chunks: List<Prospect>, fat_left: Int }
 pub data Outcome { seconds: F32, flooded_seconds: F32, chunks: Int }
 
 // `hand` is where the player is pointing. Pressing there takes the tools back from the crew.
-// `strokes` counts the presses, and so is the number of the stroke that's being made.
+// `strokes` counts the presses, and so is the number of the stroke that's being made. `snag` has
+// why the winch lifted nothing, and when.
 pub type Game {
   pub readonly sewer: Sewer,
   pub readonly tool: Tool = :pick,
@@ -78,6 +87,7 @@ pub type Game {
   is_pressed: Bool = false,
   strokes: Int = 0,
   crew: Crew? = none,
+  snag: (Snag, F32)? = none,
   fat_at_first: Size,
   outcome: Outcome? = none,
   seed: Int,
@@ -102,8 +112,11 @@ spec fn keeps_ledger(before: Game, after: Game) -> Bool {
 }
 
 spec fn Game.has_just_begun(self, street: Street) -> Bool {
-  @sewer.street == street and @sewer.seconds() == 0 and @outcome is none
+  @sewer.street == street and @sewer.seconds() == 0 and @outcome is none and @sewer.winch.is_ready()
 }
+
+// Whether its solid fat, stuck or loose, is down to a fifth.
+spec fn Game.has_met_goal(self) -> Bool { @sewer.sewage.muck.berg.fat() * 5 <= @fat_at_first }
 
 pub fn Game.new(street: Street, seed: Int) -> Game {
   claim result.fat_at_first == result.sewer.sewage.muck.berg.fat() and result.outcome is none
@@ -121,6 +134,11 @@ fn solid_fat(sewer: Sewer) -> Int {
 // While the game is paused, it only hears that a tool is let go or that the pause is over.
 pub fn Game.obey(edit self, order: Order) {
   spec is_playing = not old @is_paused
+  spec is_lift = order is :winch
+    and is_playing
+    and not old @is_planning
+    and (old @sewer.winch).is_ready()
+    and has_work(old @sewer.sewage.muck.berg)
 
   claim @is_paused == (order is :pause or (old @is_paused and order is not :resume))
 
@@ -131,11 +149,31 @@ pub fn Game.obey(edit self, order: Order) {
     keeps_ledger(old self, self)
   }
 
-  // No order clears a street, or moves its goal.
+  // No order moves a street's goal, and only a lift clears one.
   claim if is_playing and order is :begin(_) {
     @outcome is none and @fat_at_first == @sewer.sewage.muck.berg.fat()
+  } else if is_lift and (old @outcome) is none {
+    (@outcome is not none) == @has_met_goal() and @fat_at_first == old @fat_at_first
   } else {
     identical(@outcome, old @outcome) and @fat_at_first == old @fat_at_first
+  }
+
+  // The winch takes all of one chunk, or nothing, and its fat is hauled out.
+  claim if is_lift {
+    has_lifted_best(old @sewer.sewage.muck, @sewer.sewage.muck)
+      and @sewer.winch.steps_left == 10 * sewer.steps_per_second
+  } else if order is :winch {
+    identical(@sewer, old @sewer)
+  } else if order is not :begin(_) {
+    is_only_chalked(old @sewer.sewage.muck, @sewer.sewage.muck)
+      and identical(@sewer.winch, old @sewer.winch)
+  }
+
+  // It leaves the tool in hand and the crew at work, and its chunk hasn't got away.
+  claim if order is :winch {
+    @tool == old @tool
+      and identical(@crew, old @crew)
+      and @sewer.chunks.escaped == old @sewer.chunks.escaped
   }
 
   // All the muck that the pick is dragged over is chalked, however much is already waiting.
@@ -183,13 +221,14 @@ pub fn Game.obey(edit self, order: Order) {
   }
 
   if @is_paused and order is not :release | :resume { return }
-  if @is_planning and order is :choose(:jet) | :swing_gate | :call_crew { return }
+  if @is_planning and order is :choose(:jet) | :swing_gate | :winch | :call_crew { return }
   match order {
     :choose(tool) => {
       @tool = tool
       @sewer.rub_out()
     }
     :swing_gate => @sewer.gate.is_shut = not @sewer.gate.is_shut
+    :winch => @work_winch()
     :call_crew => {
       @crew = if @crew is none { Crew(@hand) } else { none }
       @sewer.rub_out()
@@ -206,11 +245,20 @@ pub fn Game.obey(edit self, order: Order) {
     :plan if @is_planning => @is_planning = false
     :plan => {
       @sewer.rub_out_by(:crew)
-      (@tool, @crew, @is_planning) = (:pick, none, true)
+      (@tool, @crew, @snag, @is_planning) = (:pick, none, none, true)
     }
     :begin(street) => self = Game { ..Game(street, @seed + 1), hand: @hand, crew: @crew }
     :pause => @is_paused = true
     :resume => @is_paused = false
+  }
+}
+
+fn Game.work_winch(edit self) {
+  if @sewer.lift() {
+    @snag = none
+    @note_if_clear()
+  } else if @sewer.winch.is_ready() {
+    @snag = (snag_in(@sewer.sewage.muck.berg), @sewer.seconds())
   }
 }
 
@@ -237,14 +285,25 @@ pub fn Game.step(edit self) {
 
   // A street becomes clear just when its solid fat, stuck or loose, is down to a fifth.
   claim if not is_waiting and (old @outcome) is none {
-    @fat_at_first == old @fat_at_first
-      and (@outcome is not none) == (@sewer.sewage.muck.berg.fat() * 5 <= @fat_at_first)
+    @fat_at_first == old @fat_at_first and (@outcome is not none) == @has_met_goal()
   }
+
+  // The winch only winds back, so the crew never uses it.
+  claim is_waiting
+    or @sewer.winch.steps_left == max(old @sewer.winch.steps_left - 1, 0)
+    or @has_just_begun(old @sewer.street.next())
 
   if @is_paused or @is_planning { return }
   @sewer.spray_at = if @is_pressed and @tool == :jet { @hand } else { none }
   if edit @crew is some(crew) { crew.work(edit @sewer) }
   @sewer.step()
+  @note_if_clear()
+
+  has_rested = @outcome is some(outcome) and @sewer.seconds() > outcome.seconds + rest_seconds
+  if has_rested and @crew is not none { @obey(:begin(@sewer.street.next())) }
+}
+
+fn Game.note_if_clear(edit self) {
   if @outcome is none and @fat_left() <= clear_percent {
     @outcome = Outcome {
       seconds: @sewer.seconds(),
@@ -252,9 +311,6 @@ pub fn Game.step(edit self) {
       chunks: @sewer.chunks.escaped,
     }
   }
-
-  has_rested = @outcome is some(outcome) and @sewer.seconds() > outcome.seconds + rest_seconds
-  if has_rested and @crew is not none { @obey(:begin(@sewer.street.next())) }
 }
 
 // Where the tool is, whoever has it.
@@ -294,6 +350,12 @@ pub fn Game.report(self) -> Report {
     is_flooding: @sewer.is_flooding(),
     is_gate_shut: @sewer.gate.is_shut,
     flush_saved: @sewer.flush_saved(),
+    winch_seconds: @sewer.winch.seconds_left(),
+    snag: if @snag is some((why, since)) and @sewer.seconds() < since + snag_seconds {
+      why
+    } else {
+      none
+    },
     is_jammed: loose.has(:too_big),
     is_blocked: loose.has(:blocked),
     has_crew: @crew is not none,

@@ -1,3 +1,4 @@
+import ./advice
 import ./rules/grid { Cell, Direction, cell_at, cell_count, columns, rows }
 import ./sewer/layout { middle_of }
 
@@ -222,4 +223,31 @@ test "starting to plan keeps my chalk" {
   mine = game.sewer.chalked()
   game.obey(:plan)
   expect mine.size > 0 and game.sewer.chalked() == mine
+}
+
+test "with nothing loose the winch says so, and it doesn't send the crew away" {
+  var game = Game(:lard_street, 1)
+  before = copy game.sewer
+  game.obey(:winch)
+  expect game.sewer == before and advice.advice(game.report()).contains("nothing loose")
+
+  game.obey(:call_crew)
+  while game.sewer.chalked().is_empty() { game.step() }
+  crews = game.sewer.chalked()
+  game.obey(:winch)
+  expect game.report().has_crew and game.sewer.chalked() == crews
+}
+
+test "a lift that meets the goal clears the street at once" {
+  var game = Game(:dripping_lane, 1)
+  drag(edit game, vec2(58.5, 30.5), vec2(58.5, 33.5))
+  drag(edit game, vec2(52.5, 30.5), vec2(61.5, 30.5))
+  while not game.sewer.chalked().is_empty() { game.step() }
+
+  // The chunk has 56 units, so this goal is just met, or missed by a hair.
+  short_by = each(0, 1)
+  game.fat_at_first = (solid_fat(game.sewer) - 56) * 5 - short_by
+  game.obey(:winch)
+  expect game.report().fat_left == 20 + short_by
+  expect game.report().outcome?.chunks == if short_by == 0 { 0 } else { none }
 }

@@ -22,7 +22,8 @@ pub type Muck {
   claim every method except [pour, lay] { @poured == old @poured }
   // Fat that has left the sewer never comes back.
   claim every method { goes_on_from(old self, self) }
-  // It's hauled out only as a chip, a hoisted chunk or a spill, and passes the outlet only in a drop or a chunk.
+  // It's hauled out only as a chip, a hoisted chunk or a spill, and passes the outlet only in a
+  // drop or a chunk.
   claim every method except [chip, hoist, drain] { @hauled == old @hauled }
   claim every method except [discharge, drain] { @past_outlet == old @past_outlet }
   claim every method except [pour, drain, settle, scour] { @afloat == old @afloat }

@@ -18,6 +18,7 @@ import ./passage
 import ./pick { Pick }
 import ./sewage { Sewage }
 import ./street { Street }
+import ./winch { Winch }
 
 pub const steps_per_second = 60
 pub const step_seconds = 1 / F32(steps_per_second)
@@ -31,6 +32,7 @@ pub type Sewer {
   pub readonly duck: Duck = Duck(),
   pub readonly pick: Pick = Pick(),
   pub readonly jet: Jet = Jet(),
+  pub readonly winch: Winch = Winch(),
   pub spray_at: Vec2? = none,
   pub gate: Gate = Gate(),
   pub readonly manhole_level: F32 = opening.pool_level,
@@ -91,6 +93,9 @@ pub fn Sewer.rub_out(edit self) { @sewage.muck.rub_out() }
 
 pub fn Sewer.rub_out_by(edit self, maker: Maker) { @sewage.muck.rub_out_by(maker) }
 
+// Returns false if the winch lifts nothing.
+pub fn Sewer.lift(edit self) -> Bool { @winch.lift(edit @sewage.muck) }
+
 pub fn Sewer.step(edit self) {
   @steps += 1
   day = @day()
@@ -107,6 +112,7 @@ pub fn Sewer.step(edit self) {
 
 fn Sewer.work_tools(edit self) {
   @gate.step(step_seconds)
+  @winch.step()
   @pick.step(edit @sewage.muck, step_seconds)
   if @spray_at is some(target) { @jet.aim(@sewage.muck.berg, target) } else { @jet.stop() }
   @jet.step(edit @sewage, edit @chunks, edit @dice, step_seconds)

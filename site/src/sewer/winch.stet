@@ -23,7 +23,7 @@ const is_gate = List.filled_by(cell_count, cell => gate.clearance(middle_of(cell
 pub type Snag = nothing_loose | too_heavy | no_way_up
 
 // `load` is the chunk that it lifted last, which is only kept to be watched.
-pub type Winch { pub readonly steps_left: Int = 0, pub readonly load: List<Piece> = [] }
+pub type Winch { pub readonly steps_left: Size = 0, pub readonly load: List<Piece> = [] }
 
 pub fn Winch.new() -> Winch { Winch {} }
 
