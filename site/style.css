@@ -36,19 +36,21 @@ canvas:focus-visible { outline: 2px solid var(--primary); outline-offset: -2px; 
 
 .tools { display: flex; flex-wrap: wrap; gap: 0.5rem; }
 .tools [aria-pressed="true"] { background: var(--primary); color: var(--primary-foreground); }
-.gate {
-  min-width: 9.25rem;
+.gate { min-width: 9.25rem; }
+.gate, .winch {
   background-image: linear-gradient(#1b7f7a, #1b7f7a);
   background-repeat: no-repeat;
   transition: background-size 0.2s linear;
 }
+
+.dial { display: grid; place-content: center; width: 1.25em; height: 1.25em; }
 
 .gauges { display: flex; gap: 1rem; }
 .gauges div { min-width: 7.25rem; }
 .gauges dd { font-size: 1.05rem; font-weight: 650; white-space: nowrap; }
 .gauges small { display: inline; color: var(--muted-foreground); font-weight: 400; }
 
-.ledger { flex: 1 1 20rem; }
+.ledger { flex: 1 1 18rem; }
 .ledger dl { display: grid; grid-template-columns: 1fr 1fr 1.2fr 1.5fr; gap: 0.5rem; line-height: 1.25; }
 .ledger dd { color: var(--tone); font-weight: 650; }
 .shares { display: flex; height: 6px; margin-bottom: 0.35rem; overflow: hidden; border-radius: 3px; }
@@ -83,11 +85,12 @@ canvas:focus-visible { outline: 2px solid var(--primary); outline-offset: -2px; 
 .street-sign select { width: auto; border-color: transparent; background-color: transparent; font: 700 1rem var(--font-heading); }
 .clock { min-width: 5.5rem; color: var(--muted-foreground); font-size: 0.85rem; font-variant-numeric: tabular-nums; }
 
-.advice, .cleared { position: absolute; inset: auto 0 0.75rem; width: fit-content; max-width: calc(100% - 3.5rem); margin: 0 auto; }
-.advice { padding: 0.4rem 0.9rem; text-align: center; pointer-events: none; }
+.underfoot { position: absolute; inset: auto 0 0.75rem; display: grid; gap: 0.3rem; pointer-events: none; }
+.advice, .cleared { width: fit-content; max-width: calc(100% - 3.5rem); margin: 0 auto; }
+.advice { padding: 0.4rem 0.9rem; text-align: center; }
 .urgent { background: rgb(150 24 18 / 92%); }
 
-.cleared { display: flex; flex-wrap: wrap; align-items: center; gap: 0.5rem 1.5rem; padding: 0.6rem 1rem; }
+.cleared { display: flex; flex-wrap: wrap; align-items: center; gap: 0.5rem 1.5rem; padding: 0.6rem 1rem; pointer-events: auto; }
 .cleared h2 { margin: 0; color: var(--primary-text); }
 .cleared p { margin: 0; }
 
@@ -95,11 +98,16 @@ canvas:focus-visible { outline: 2px solid var(--primary); outline-offset: -2px; 
 .help h1 { outline: none; }
 .help b { color: var(--primary-text); }
 
-/* Each icon goes above its word, so that all six buttons fit in one row. */
+/* Each icon goes above its word, so that all seven buttons fit in one row. */
 @media (max-width: 480px) {
   .panel { padding-inline: 0.6rem; }
   .tools { flex: 1 1 100%; flex-wrap: nowrap; gap: 0.25rem; min-width: 0; }
   .tools button { flex-direction: column; gap: 0; min-width: 2.75rem; padding: 0.2rem 0.3rem; font-size: 0.8rem; }
   .tools .gate { flex: 1; line-height: 1; white-space: normal; }
   .advice { max-width: calc(100% - 1.2rem); }
+}
+
+@media (max-width: 380px) {
+  .tools { gap: 0.125rem; margin-inline: -0.4rem; }
+  .tools button { min-width: 2.5rem; padding-inline: 0.1rem; font-size: 0.75rem; }
 }

@@ -13,6 +13,11 @@ table excuse_for(snag: Snag) -> Str {
   :no_way_up     => "No chunk that was light enough had room to get to the manhole and up it. It's 4 cells wide."
 }
 
+// Once the street is clear, only the winch has anything to say.
+pub fn has_advice(report: Report) -> Bool {
+  report.outcome is none or (report.snag is not none and not report.is_flooding)
+}
+
 // The one thing that the player most needs to know.
 pub fn advice(report: Report) -> Str {
   if report.is_flooding {

@@ -242,6 +242,7 @@ test "the crew clears the street, and the player is offered the next" {
   }
 
   expect tab.has_text(css(".cleared"), "chunks got away.") and number_in(tab, ".gone dd") > 500
+  expect tab.count(css(".advice")) == 0
   tab.click("On to Lard Street")
   wait(100ms)
   expect tab.count(css(".cleared")) == 0 and number_in(tab, ".gone dd") == 0

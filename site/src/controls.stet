@@ -10,6 +10,7 @@ pub const commands: List<Command<Order>> = [
   Command { id: :choose(:pick), label: "Take the pick", keys: "1" },
   Command { id: :choose(:jet), label: "Take the jet", keys: "2" },
   Command { id: :swing_gate, label: "Shut or open the gate", keys: "g" },
+  Command { id: :winch, label: "Winch a chunk up the manhole", keys: "w" },
   Command { id: :call_crew, label: "Call or dismiss the crew", keys: "c" },
   Command { id: :plan, label: "Plan, or start work", keys: "p" },
   Command { id: :undo, label: "Undo a stroke of chalk", keys: "z" },

@@ -37,7 +37,8 @@ test "each shortcut acts once for each press, whichever control has the focus" {
   set_time_limit(10m)
   tab = open_sewer()
   for control in [
-    "Pick", "Jet", "Crew", "Shut the gate", "Plan", "Undo", "Start again", "How to play", "Street",
+    "Pick", "Jet", "Crew", "Shut the gate", "Winch", "Plan", "Undo", "Start again", "How to play",
+    "Street",
   ] {
     tab.focus(control)
     for key in ["2", "g"] { lean_on(tab, key) }

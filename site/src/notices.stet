@@ -2,10 +2,11 @@
 import icons { Icon }
 import widgets/dialog
 import widgets/shortcuts
-import ./advice { advice, clock, forecast_text, summary }
+import ./advice { advice, clock, forecast_text, has_advice, summary }
 import ./controls
 import ./game { Outcome, Report, clear_percent }
 import ./sewer/street { Street }
+import ./sewer/winch { most_cells, winding_seconds }
 
 pub view Notices(report: Report) {
   var is_helping = false
@@ -44,13 +45,18 @@ pub view Notices(report: Report) {
       if report.outlook is some(outlook) { <p class="forecast">{forecast_text(outlook)}</p> }
     </div>
   </div>
-  if report.outcome is some(outcome) {
-    <Cleared street={report.street} outcome={outcome}/>
-  } else {
-    <p class="advice" class.urgent={report.is_flooding or report.is_jammed} role="status">
-      {advice(report)}
-    </p>
-  }
+  <div class="underfoot">
+    if has_advice(report) {
+      <p
+        class="advice"
+        class.urgent={report.is_flooding or (report.is_jammed and report.snag is none)}
+        role="status"
+      >
+        {advice(report)}
+      </p>
+    }
+    if report.outcome is some(outcome) { <Cleared street={report.street} outcome={outcome}/> }
+  </div>
   if @is_helping { <Help on.close={show_help(false)}/> }
 }
 
@@ -101,6 +107,10 @@ view Help(on.close) {
         <li>
           <b>"The gate"</b>
           " saves up water for a flush, which lifts stranded chunks and scours soft fat."
+        </li>
+        <li>
+          <b>"The winch"</b>
+          " lifts the loose chunk with the most fat into the skip, and then takes {winding_seconds} seconds to wind back. It only takes one of up to {most_cells} cells, with room to get to the manhole and up it. The shaft is 4 cells wide."
         </li>
       </ul>
       <p>"Scroll or pinch to zoom. Drag with two fingers, or the right button, to look around."</p>

@@ -83,13 +83,13 @@ test "a plan waits through keys and the help, and then the game goes on without 
   tab.set_frame_rate(2)
   wait(75s)
   tab.set_frame_rate(30)
-  for key in ["2", "g", "c"] { tab.press(key) }
+  for key in ["2", "g", "w", "c"] { tab.press(key) }
   read_help(tab, 1s)
   tab.click("Back to work")
   wait(1s)
   expect tab.is_visible("Planning. The sewer is waiting.") and figures(tab) == at_first
   expect tab.texts(css("[aria-pressed=true]")) == ["Pick", "Plan"]
-  expect tab.texts(css("[aria-disabled=true]")) == ["Jet", "Shut the gate", "Crew"]
+  expect tab.texts(css("[aria-disabled=true]")) == ["Jet", "Shut the gate", "Winch", "Crew"]
 
   tab.press("p")
   wait(1300ms)

@@ -3,6 +3,7 @@ import icons { Icon }
 import ./controls
 import ./game { Report, Tool, clear_percent }
 import ./rules/muck { Tally }
+import ./sewer/winch { winding_seconds }
 
 // A button that can't be used is only `aria-disabled`, so that it doesn't lose the keyboard's
 // focus.
@@ -24,6 +25,7 @@ pub view Panel(report: Report) {
         }
       </div>
       <GateButton report={report}/>
+      <WinchButton report={report}/>
       <button
         aria-pressed={report.has_crew}
         aria-disabled={report.is_planning}
@@ -72,6 +74,34 @@ view GateButton(report: Report) {
   >
     <Icon name={icons.waves}/>
     if report.is_gate_shut { "Flush!" } else { "Shut the gate" }
+  </button>
+}
+
+// While the winch winds back, the button fills up and counts down the seconds.
+view WinchButton(report: Report) {
+  is_winding = report.winch_seconds > 0
+  wound = if is_winding {
+    (100 - report.winch_seconds * 100 / winding_seconds).to_int_clamped()
+  } else {
+    0
+  }
+
+  <button
+    class="winch"
+    aria-disabled={is_winding or report.is_planning}
+    style.background-size="{wound}% 100%"
+    data-tip="Lift a loose chunk up the manhole. The winch then takes {winding_seconds} seconds to wind back."
+    data-tip-keys="W"
+    on.click={controls.send(:winch)}
+  >
+    <span class="dial" aria-hidden="true">
+      if is_winding {
+        "{report.winch_seconds.ceil().to_int_clamped()}"
+      } else {
+        <Icon name={icons.arrow_up_from_line}/>
+      }
+    </span>
+    "Winch"
   </button>
 }
 

@@ -1,7 +1,7 @@
-import test_tabs { css, wait }
+import test_tabs { becomes_true, css, wait }
 import ./game { Game }
 import ./sewer/sewer { steps_per_second }
-import ./visit { open_sewer }
+import ./visit { drag, number_in, open_sewer }
 
 with test_tabs
 
@@ -54,4 +54,29 @@ test "the page's figures are the ledger's, as the same game played outside the p
     // Otherwise a figure in the wrong place might not show.
     expect units > 0 and shares.count(((_, other)) => other == units) == 1
   }
+}
+
+test "W lifts a chunk or says why not, and its button shows the winch winding back" {
+  set_time_limit(20m)
+  tab = open_sewer()
+  tab.press("w")
+  wait(34ms)
+  expect tab.texts(css(".advice")) == ["The winch found nothing loose to lift."]
+  expect tab.attribute("Winch", "aria-disabled") == "false"
+
+  drag(tab, [(58.5, 30.5), (58.5, 33.5)])
+  drag(tab, [(52.5, 30.5), (61.5, 30.5)])
+  wait(34ms)
+  expect becomes_true(10s, () => tab.count(css(".forecast")) == 0)
+  hauled = number_in(tab, ".hauled dd")
+  tab.press("w")
+  wait(34ms)
+  expect number_in(tab, ".hauled dd") == hauled + 126 and not tab.has_text(css(".advice"), "winch")
+  expect tab.texts(css(".dial")) == ["10"] and tab.attribute("Winch", "aria-disabled") == "true"
+
+  wait(9300ms)
+  expect tab.texts(css(".dial")) == ["1"] and tab.attribute("Winch", "aria-disabled") == "true"
+  expect tab.attribute("Winch", "style")?.starts_with("background-size: 9") == true
+  wait(1s)
+  expect tab.texts(css(".dial")) == [""] and tab.attribute("Winch", "aria-disabled") == "false"
 }

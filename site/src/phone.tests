@@ -1,4 +1,4 @@
-import test_tabs { BrowserTab, css, open_blank_tab, wait }
+import test_tabs { BrowserTab, becomes_true, css, open_blank_tab, wait }
 import ./visit { number_in }
 
 with test_tabs
@@ -59,7 +59,7 @@ test "every control fits an upright phone, and the help opens at its title" {
   set_time_limit(10m)
   (width, height) = each((390, 640), (320, 568))
   tab = open_on_phone(width, height)
-  for control in ["Pick", "Jet", "Shut the gate", "Crew", "Plan", "Undo", "How to play"] {
+  for control in ["Pick", "Jet", "Shut the gate", "Winch", "Crew", "Plan", "Undo", "How to play"] {
     box = tab.bounding_box(control)
     expect box.x >= 0 and box.x + box.width <= F64(width) and box.y + box.height <= F64(height)
     expect box.width >= 40
@@ -69,7 +69,23 @@ test "every control fits an upright phone, and the help opens at its title" {
   wait(300ms)
   expect 0 < tab.bounding_box(css("dialog h1")).y < 100
   expect tab.bounding_box("Back to work").y > F64(height)
-  expect ["Undo", "Plan", "The forecast", "A loose chunk"].all(
+  expect ["Undo", "Plan", "The forecast", "A loose chunk", "The winch"].all(
     topic => tab.texts(css(".help b")).has(topic)
   )
+}
+
+test "on a phone, a tap on Winch lifts a chunk, and the button counts down in its place" {
+  set_time_limit(10m)
+  tab = open_on_phone(390, 640)
+  tab.tap("Plan")
+  swipe(tab, (58.5, 29.5), (58.5, 36.5))
+  swipe(tab, (52.5, 30.5), (62.5, 30.5))
+  tab.tap("Plan")
+  wait(34ms)
+  expect becomes_true(10s, () => tab.count(css(".forecast")) == 0)
+  (hauled, box) = (number_in(tab, ".hauled dd"), tab.bounding_box("Winch"))
+  tab.tap("Winch")
+  wait(34ms)
+  expect number_in(tab, ".hauled dd") > hauled + 20
+  expect tab.texts(css(".dial")) == ["10"] and tab.bounding_box("Winch") == box
 }
