@@ -1,7 +1,7 @@
 import test_tabs { becomes_true, css, wait }
 import ./game { Game }
 import ./sewer/sewer { steps_per_second }
-import ./visit { drag, number_in, open_sewer }
+import ./visit { drag, look, number_in, open_sewer, row_has }
 
 with test_tabs
 
@@ -56,7 +56,7 @@ test "the page's figures are the ledger's, as the same game played outside the p
   }
 }
 
-test "W lifts a chunk or says why not, and its button shows the winch winding back" {
+test "W lifts a chunk out of the manhole or says why not, and its button counts down" {
   set_time_limit(20m)
   tab = open_sewer()
   tab.press("w")
@@ -74,7 +74,14 @@ test "W lifts a chunk or says why not, and its button shows the winch winding ba
   expect number_in(tab, ".hauled dd") == hauled + 126 and not tab.has_text(css(".advice"), "winch")
   expect tab.texts(css(".dial")) == ["10"] and tab.attribute("Winch", "aria-disabled") == "true"
 
-  wait(9300ms)
+  wait(366ms)
+  look(tab)
+  expect row_has(tab, :cream, 29, 31, 19.0)
+  wait(800ms)
+  look(tab)
+  expect not row_has(tab, :cream, 29, 31, 19.0)
+
+  wait(8s)
   expect tab.texts(css(".dial")) == ["1"] and tab.attribute("Winch", "aria-disabled") == "true"
   expect tab.attribute("Winch", "style")?.starts_with("background-size: 9") == true
   wait(1s)

@@ -12,6 +12,7 @@ import ./fat
 import ./figures
 import ./fixtures
 import ./flotsam
+import ./haul
 import ./light
 import ./liquid
 import ./paint { over }
@@ -61,7 +62,7 @@ fn draw_frame(
   sewer = game.sewer
   var frame = g.Frame.new(canvas)
   berg = sewer.sewage.muck.berg
-  pieces = sewer.chunks.sightings(berg)
+  pieces = sewer.chunks.sightings(berg) + haul.sightings(sewer.winch)
   layers = Layers {
     map,
     light: layer(
@@ -96,9 +97,9 @@ fn draw_frame(
     signs.draw(edit pass, stage)
     light.draw_lamps(edit pass, stage)
     fixtures.draw_underground(edit pass, stage)
-    fixtures.draw_skip(edit pass, stage, sewer.sewage.muck.hauled)
     figures.draw_people(edit pass, stage, sewer.manhole_level)
     draw_muck(edit pass, stage, layers, sewer, pieces)
+    fixtures.draw_skip(edit pass, stage, sewer.sewage.muck.hauled)
     figures.draw_duck(edit pass, stage, sewer.duck)
     pass.fill_with_alpha(
       :alpha,

@@ -1,0 +1,38 @@
+import ../game { Game, Order }
+import ../sewer/layout { cell_under }
+
+// The winch has just lifted a chunk of 12 cells, which is as wide as the manhole.
+fn just_lifted() -> Game {
+  var game = Game(:dripping_lane, 1)
+  for (from, to) in [(vec2(58.5, 30.5), vec2(58.5, 33.5)), (vec2(52.5, 30.5), vec2(61.5, 30.5))] {
+    for order in [Order.press(from), :point(to), :release] { game.obey(order) }
+  }
+
+  while not game.sewer.chalked().is_empty() { game.step() }
+  expect sightings(game.sewer.winch).is_empty()
+  game.obey(:winch)
+  game
+}
+
+test "a lifted chunk rises up the manhole, keeps its shape, and is last seen in the skip" {
+  sewer = just_lifted().sewer
+  var winch = copy sewer.winch, last = sightings(winch)
+  expect last.size == 12 and last.all(seen => manhole.clearance(seen.at) >= 0.5)
+  while not winch.is_ready() {
+    winch.step()
+    now = sightings(winch)
+    for seen in now {
+      expect sewer.sewage.muck.berg.plan[cell_under(seen.at)] == :waterway
+      expect (
+        seen.at - now[0].at - middle_of(seen.piece.cell) + middle_of(now[0].piece.cell)
+      ).length() < 0.001
+    }
+
+    for gone in last.filter(seen => not now.any(other => other.piece == seen.piece)) {
+      expect (gone.at.x - skip_at.x).abs() < 2 and (gone.at.y - skip_at.y).abs() < 1
+    }
+
+    expect now.size <= last.size and (winch.seconds_left() > 7 or now.is_empty())
+    last = now
+  }
+}
