@@ -254,6 +254,8 @@ pub fn Game.obey(edit self, order: Order) {
 }
 
 fn Game.work_winch(edit self) {
+  proved require not @is_planning
+
   if @sewer.lift() {
     @snag = none
     @note_if_clear()
@@ -297,9 +299,9 @@ pub fn Game.step(edit self) {
   @sewer.spray_at = if @is_pressed and @tool == :jet { @hand } else { none }
   if edit @crew is some(crew) { crew.work(edit @sewer) }
   @sewer.step()
-  @note_if_clear()
 
   has_rested = @outcome is some(outcome) and @sewer.seconds() > outcome.seconds + rest_seconds
+  @note_if_clear()
   if has_rested and @crew is not none { @obey(:begin(@sewer.street.next())) }
 }
 

@@ -3,7 +3,9 @@ import ./chains { is_joined }
 import ./grid { Cell, Direction, are_neighbors, cell_count, columns }
 import ./ground { Ground, Plan, is_by_wall, takes_chunks }
 import ./load { Load }
-import ./pieces { Piece, are_apart, fat_in, is_all_but, is_in, is_whole, keep_their_bonds }
+import ./pieces {
+  Piece, are_apart, fat_in, fat_in_chunk, is_all_but, is_in, is_whole, keep_their_bonds,
+}
 
 part lemmas/berg
 
@@ -120,6 +122,8 @@ pub fn Berg.cells_of(self, chunk: Int) -> List<Cell> {
 }
 
 pub fn Berg.fat_of(self, chunk: Int) -> Int {
+  claim result == fat_in_chunk(@loose, chunk)
+
   @loose.filter(piece => piece.chunk == chunk).sum(piece => piece.load.fat)
 }
 

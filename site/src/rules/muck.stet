@@ -5,7 +5,7 @@ import ./chalk { Maker, Mark, are_distinct, has_mark }
 import ./grid { Cell, Direction, cell_count }
 import ./ground { Plan }
 import ./load { Load }
-import ./pieces { Piece, fat_in, is_all_but, is_in, keep_their_bonds }
+import ./pieces { Piece, fat_in, fat_in_chunk, is_all_but, is_in, keep_their_bonds }
 
 // `afloat` has what each drop of water carries. `marks` has the chalk, in the order that it's to be
 // cut. The last three fields count units of fat.
@@ -200,8 +200,8 @@ pub fn Muck.discharge(edit self, chunk: Int) -> List<Piece> {
 // Whether all of a chunk has been hauled out with its chalk, and nothing else has changed.
 pub spec fn is_hoisted(before: Muck, after: Muck, chunk: Int) -> Bool {
   is_all_but(chunk, before.berg.loose, after.berg.loose)
-    and after.hauled == before.hauled + before.berg.fat_of(chunk)
-    and after.berg.fat() == before.berg.fat() - before.berg.fat_of(chunk)
+    and after.hauled == before.hauled + fat_in_chunk(before.berg.loose, chunk)
+    and after.berg.fat() == before.berg.fat() - fat_in_chunk(before.berg.loose, chunk)
     and after.marks == before.marks.filter(mark => not is_in(before.berg.loose, chunk, mark.cell))
     and after.berg.stuck == before.berg.stuck
     and after.afloat == before.afloat
@@ -213,6 +213,10 @@ pub fn Muck.hoist(edit self, chunk: Int) -> List<Piece> {
   claim is_hoisted(old self, self, chunk)
 
   gone = @berg.hoist(chunk)
+  prove every mark in @marks {
+    gone.any(piece => piece.cell == mark.cell) == is_in(old @berg.loose, chunk, mark.cell)
+  }
+
   @marks.retain(mark => not gone.any(piece => piece.cell == mark.cell))
   @hauled += gone.sum(piece => piece.load.fat)
   gone

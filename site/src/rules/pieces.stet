@@ -10,6 +10,10 @@ pub data Piece { chunk: Int, cell: Cell, home: Cell, load: Load }
 
 pub spec fn fat_in(pieces: [Piece]) -> Int { pieces.sum(piece => piece.load.fat) }
 
+pub spec fn fat_in_chunk(pieces: [Piece], chunk: Int) -> Int {
+  fat_in(pieces.filter(piece => piece.chunk == chunk))
+}
+
 pub spec fn are_apart(pieces: [Piece]) -> Bool {
   every j in 0..pieces.size {
     every i in 0..j { pieces[i].cell != pieces[j].cell }

@@ -97,6 +97,8 @@ pub fn Sewer.rub_out_by(edit self, maker: Maker) { @sewage.muck.rub_out_by(maker
 pub fn Sewer.lift(edit self) -> Bool { @winch.lift(edit @sewage.muck) }
 
 pub fn Sewer.step(edit self) {
+  claim @street == old @street and @winch.steps_left == max(old @winch.steps_left - 1, 0)
+
   @steps += 1
   day = @day()
   inflow.pour_in(edit @sewage, edit @dice, day, step_seconds)

@@ -3,7 +3,7 @@ import ../rules/berg { Berg, filled }
 import ../rules/grid { Cell, cell_count, columns }
 import ../rules/ground { Ground, Plan }
 import ../rules/muck { Muck, is_hoisted }
-import ../rules/pieces { Piece }
+import ../rules/pieces { Piece, fat_in_chunk }
 import ./escape { can_slide_out, has_way_out, shape_of }
 import ./layout { gate, middle_of, street_level }
 import ./sewer { steps_per_second }
@@ -63,7 +63,9 @@ pub spec fn has_lifted_best(before: Muck, after: Muck) -> Bool {
 
 spec fn is_best(berg: Berg, chunk: Int) -> Bool {
   can_lift(berg, chunk) and every other in berg.loose {
-    if can_lift(berg, other.chunk) { berg.fat_of(other.chunk) <= berg.fat_of(chunk) }
+    if can_lift(berg, other.chunk) {
+      fat_in_chunk(berg.loose, other.chunk) <= fat_in_chunk(berg.loose, chunk)
+    }
   }
 }
 
@@ -81,8 +83,20 @@ fn best_chunk(berg: Berg) -> Int? {
   }
 
   plan = hoistway(berg.plan)
+  chunks = Set.of(berg.loose.map(piece => piece.chunk))
   var best: Int? = none
-  for chunk in Set.of(berg.loose.map(piece => piece.chunk)) {
+  for chunk in chunks {
+    invariant if best is some(found) {
+      can_lift(berg, found) and any piece in berg.loose { piece.chunk == found }
+    }
+
+    invariant every piece in berg.loose {
+      if not _rest.has(piece.chunk) and can_lift(berg, piece.chunk) {
+        best is some(found)
+          and fat_in_chunk(berg.loose, piece.chunk) <= fat_in_chunk(berg.loose, found)
+      }
+    }
+
     if best is some(other) and berg.fat_of(other) >= berg.fat_of(chunk) { continue }
     cells = berg.cells_of(chunk)
     if cells.size <= most_cells and can_slide_out(plan, other_muck(berg, chunk), cells) {
