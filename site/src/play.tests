@@ -114,3 +114,67 @@ test "the crew rescues any street from whatever two minutes of drawn play have l
   game.obey(:release)
   expect is_rescued(game)
 }
+
+// ## The winch, against a slow model
+
+// Whether the pieces could slide until all are above the street, keeping out of the walls, the gate
+// and all other muck.
+fn can_rise(berg: Berg, pieces: [Piece]) -> Bool {
+  others = Set.of(berg.loose.filter(piece => not pieces.has(piece)).map(piece => Int(piece.cell)))
+  var tried = Set.of([0]), waiting: List<Int> = [0]
+  while waiting.pop() is some(shift) {
+    cells = pieces.map(piece => piece.cell + shift)
+    is_stopped = cells.any(cell => {
+      is_gate = cell % 128 is 22 | 23 and 35 <= cell / 128 < 42
+      berg.plan[cell] == :wall or is_gate or berg.is_stuck(cell) or others.has(cell)
+    })
+
+    if is_stopped { continue }
+    if cells.all(cell => cell / 128 < 18) { return true }
+    for way in [1, 128, -1, -128] {
+      if not tried.has(shift + way) { waiting.push(shift + way) }
+      tried.add(shift + way)
+    }
+  }
+
+  false
+}
+
+fn fat_of(pieces: [Piece]) -> Int { pieces.sum(piece => piece.load.fat) }
+
+test "in drawn play, the winch takes all of the fattest chunk that it can lift, or nothing" {
+  set_time_limit(10m)
+  var lifts = 0, passed_over = 0
+  for street in Street.all {
+    var game = Game(street, 3), dice = Dice(Int(street) + 99), watch = Watch {}
+    for step in 0..40 * 60 {
+      if step % 240 == 0 { stroke(edit game, edit dice) }
+      game.step()
+      before = game.sewer.sewage.muck
+      watch.look(before.berg)
+      if step % 20 != 0 { continue }
+
+      chunks = watch.chunks.values().map(chunk => chunk.pieces)
+      light = chunks.filter(pieces => pieces.size <= 30)
+      most =
+        light.filter(pieces => can_rise(before.berg, pieces)).map(pieces => fat_of(pieces)).max()
+      var twin = copy game
+      twin.obey(:winch)
+      after = twin.sewer.sewage.muck
+      gone = before.berg.loose.filter(piece => not after.berg.loose.has(piece))
+      if most is some(fat) {
+        expect light.has(gone) and can_rise(before.berg, gone) and fat_of(gone) == fat
+        expect after.hauled == before.hauled + fat and after.berg.stuck == before.berg.stuck
+        twin.step()
+        lifts += 1
+      } else {
+        expect twin.sewer == game.sewer and twin.report().snag is not none
+      }
+
+      if light.any(pieces => fat_of(pieces) > (most else -1)) { passed_over += 1 }
+    }
+  }
+
+  // Both cases came up.
+  expect lifts >= 20 and passed_over >= 20
+}
