@@ -34,7 +34,7 @@ The game waits while "How to play" is open, and then goes on from where it was. 
 
 Water that's sealed in a pocket can be squeezed to several times its density, and fat may then set around it.
 
-**A question for the owner:** should the winch lift a chunk that's walled in, or too wide for the manhole? The ticket only gave it a limit of weight, but SPEC.md says that a chunk never passes a gap that it can't fit through. So for now it doesn't.
+**A question for the owner:** should the winch lift a chunk that's walled in, or too wide for the manhole? The ticket only gave it a limit of weight, but SPEC.md says that a chunk never passes a gap that it can't fit through. So for now it doesn't, and you have to slice narrow for it. That costs a lot if you cut as the crew does. In nine of its games, counted each second, 16% of the loose chunks of 8 to 30 cells would fit the manhole, and 3% also had a clear way there.
 
     stet run     # serves it at http://127.0.0.1:8080
     stet test    # the page's tests use a software GPU, and take a few minutes
@@ -63,7 +63,8 @@ Fat is counted in whole units, on a grid of cells. The water, the tools and the 
    - Only tested: that all this adds up, so that if only the pick adds or removes muck, and no chunk sets or leaves, finishing the chalk leaves exactly the chunks that were forecast, however they've drifted. That's tried in 300 drawn caves. So are the fat that would be left, and where each outline goes. The line of text and the drawing are only tested too.
 9. **A chunk is said to be able to get away exactly when it has a way out:** a chain of places, a cell apart, that ends with all of it in the outlet, in each of which the walls and the stuck muck leave room for it. It's too big exactly when the walls alone leave no such way, and otherwise it's blocked. That goes for each chunk of the forecast, by the muck that would still be stuck, and for each loose piece that's handed to the painter, by the muck that's stuck now.
    - Only tested: the counts, the advice, and the signs that are drawn for each kind.
-10. **The winch takes all of one chunk, or nothing, and "Hauled out" goes up by exactly the fat in that chunk.** It lifts just when it's ready, the game isn't paused or being planned, and a loose chunk of at most 30 cells has a way up. No other such chunk has more fat. The chunk's chalk goes with it, and it isn't counted as having got away. The other muck and chalk, the tool in hand and the crew stay as they were. The winch is ready when a street begins, and 10 seconds of play after a lift. Only the player's order works it.
+10. **The winch takes all of one chunk, or nothing, and "Hauled out" goes up by exactly the fat in that chunk.** It lifts just when it's ready, the game isn't paused or being planned, and a loose chunk of at most 30 cells has a way up. No other such chunk has more fat. The chunk's chalk goes with it, and it isn't counted as having got away. The other muck and chalk, the tool in hand and the crew stay as they were. The winch is ready when a street begins, and 10 seconds of play after a lift. Only the player's order works it. A way up is a chain of places, a cell apart, that ends with all of the chunk above the street, in each of which the walls, the stuck muck and the other chunks leave room for it. It never goes under the gate.
+    - Only tested: that the button and the key send that order, the countdown, the advice, and where the gate and the street are. So is the chunk's flight to the skip, which is drawn from the shaft on and straight up, whatever its way was. An upright phone starts with the manhole out of view, and the view doesn't follow the chunk.
 
 The rest is only tested:
 
@@ -76,7 +77,7 @@ The rest is only tested:
 - The crew clears all three streets if it's called at the start, which is tried with one seed. Called after two minutes, it clears them within five more. The gate tries that in seven games, and slow/rescue.stet in thirty.
 - The mouse, fingers and the keyboard all work the tools, and the game outlasts a lost GPU.
 - The controls fit an upright phone, the text leaves its upper gallery clear, and the help opens at its top.
-- The page shows the right words, and its picture has the street, the water, the fat, rags, chalk, a forecast, a red chunk, the tools and the gate in the right places.
+- The page shows the right words, and its picture has the street, the water, the fat, rags, chalk, a forecast, a red chunk, a lifted one, the tools and the gate in the right places.
 
 Nothing is proved about how the water moves, where it carries a chunk, or the shaders, which have only been run on a software GPU. The proofs don't rule out a panic or a step that never ends.
 
@@ -92,9 +93,9 @@ These are seconds from the call until the street is clear, as the median and the
 
 At least 11 chunks floated out in each game.
 
-## How long the forecast takes
+## How long the forecast and the winch take
 
-It was timed in Chromium, on Tallow Row after five minutes of neglect, with up to 703 marks and 219 chunks. Working out all that's drawn of it took from 0.4 to 2.5 ms a frame, where a step of the sewer took 4.7. No test keeps to those figures.
+The forecast was timed in Chromium, on Tallow Row after five minutes of neglect, with up to 703 marks and 219 chunks. Working out all that's drawn of it took from 0.4 to 2.5 ms a frame, where a step of the sewer took 4.7. A press of the winch searches for each chunk's way up. With the tunnel dammed and 370 crumbs behind the dam, that took about 140 ms in Node. No test keeps to those figures.
 
 ## The code
 
