@@ -5,7 +5,10 @@ import test_tabs { BrowserTab, TestColor, css, open_blank_tab, wait }
 pub fn open_sewer() -> BrowserTab {
   tab = open_blank_tab()
   tab.add_gpu()
-  tab.resize(896, 640)
+
+  // This leaves the canvas 529 pixels high. At an even height, a thin line would fall between two
+  // rows of pixels, and have its full color in neither.
+  tab.resize(896, 631)
   tab.set_frame_rate(30)
   tab.visit("/")
   tab.set_gpu_drawing(false)
