@@ -43,28 +43,30 @@ Water that's sealed in a pocket can be squeezed to several times its density, an
 
 ## Its rules
 
-Fat is counted in whole units, on a grid of cells. The water, the tools and the crew can only change it through site/src/rules. Each rule below is proved, as far as the line beneath it says.
+Fat is counted in whole units, on a grid of cells. Muck is fat or rag, and a mark is the chalk on one cell of it. A chunk has a *way* to a place if it could slide there a cell at a time, without turning, with room for all of it at every step.
 
-1. **Every unit of fat is floating, stuck, hauled out or past the outlet.** The four figures that are reported add up to all that was ever poured, and the last two never go down until a street begins, whoever holds the tools. A street begins only when the player asks for one, or the crew moves on from one that's clear. The crew never changes the water or the fat except by setting the tools going. A loose chunk counts as floating. Fat is hauled out only if the pick chips it off, the winch lifts its chunk, or a flood leaves it on the street. It's past the outlet only if its drop is in the river, or all of its chunk is in the outlet.
-   - Only tested: that drops do leave once they get there, that each drop keeps its own load, that the page keeps to one game and passes it the right orders, and that it shows each figure under its own heading. That there are as many loads as drops is checked at run time, on every step.
-2. **A chunk comes free only when its last connection to the wall is cut.** All stuck muck is always joined to the wall by a chain of fat or rag. Only a cut takes any away, whether it's by the pick, the jet, or water that melts or scours it. After a cut, what's left stays stuck exactly if such a chain still holds it, and the rest is loose in the cells where it was. So a cut that doesn't go right through frees nothing. Cells that only meet at a corner aren't joined, and each street's plan has a wall down both sides, so the end of one row isn't joined to the start of the next.
+Each rule below is proved, apart from what's listed under it. The proofs are about the game behind the page. So for every rule, it's only tested that the buttons, keys and pointer give the right orders, that the page keeps to one game and runs it at the right speed, and that its figures, advice and picture match that game.
+
+1. **Every unit of fat is floating, stuck, hauled out or past the outlet.** The four figures add up to all that was ever poured, and a loose chunk counts as floating. Fat is hauled out only if the pick chips it off, the winch lifts it, or water carries it onto the street. It's past the outlet only if water carries it into the river, or all of its chunk is in the outlet. Those two figures never go down until a street begins, which happens only when you ask, or when the crew moves on from a clear one. The crew changes the water and the fat only by using the tools.
+   - Only tested: that water does leave once it gets to the street or the river, and that each drop keeps its own fat. That there's one load of fat for each drop is checked on every step, as the game runs.
+2. **A chunk comes free only when its last connection to the wall is cut.** Stuck muck is always joined to the wall by a chain of muck, and cells that only meet at a corner aren't joined. Only a cut takes any away, whether it's by the pick, the jet, or water that melts or scours it. After a cut, all that's still joined to the wall stays stuck, and the rest is loose where it was. So a cut that doesn't go right through frees nothing.
    - Only tested: where the tools and the water cut, and that cold water that's shut inside fat cuts nothing.
-3. **A chunk never passes a gap that it can't fit through.** Each chunk is in one piece. What comes free side by side is one chunk, which never splits where it's still joined, and never merges with another while it's loose. It moves as one rigid shape, a cell at a time, and a move is allowed exactly when all of it has room. Chunks don't turn. One never overlaps a wall, stuck muck or another chunk. It sets whole, in the cells where it was, and it leaves whole, only when all of it is in the outlet, or when the winch lifts it by a way that has room for it. So that it moves smoothly, each loose piece is handed to the painter up to half a cell from its own cell, along each axis.
-   - Only tested: that the painter puts fat and rags where it's told to, and that a chunk that has left is drawn in the outfall or on the river. Out there, chunks may overlap.
-4. **A street becomes clear just when its solid fat is down to a fifth of what it had at first.** Loose chunks count until they've left, so a lift can clear a street at once. "Fatberg left" is that share, rounded up.
-   - Only tested: that the page shows that figure, and the news that the street is clear.
-5. **All muck that the pick is dragged over is chalked,** however much is already waiting. No cell is marked twice, new marks wait behind old ones, and the pick only cuts at the oldest. Each mark is on muck. It moves just when its chunk does, and keeps its turn. Unless the player's order rubs it out, it goes just when the last of its muck is cut or leaves, so it never passes to other muck. Each press begins a stroke, which has the marks that it's first to make. Undo rubs out just the marks of the player's latest stroke that has any, and changes no muck.
-   - Only tested: which cells lie along a drag, that a line along the brickwork marks the muck beside it, that the pick gets through its marks, and that they're drawn on their chunk.
-6. **Nothing in the sewer changes while the game is paused,** whatever orders come, and the crew waits too. The clock and the time spent flooded are part of the sewer.
+3. **A chunk never passes a gap that it can't fit through.** It moves as one shape, a cell at a time and without turning, and may move exactly when all of it has room. It never overlaps a wall, stuck muck or another chunk. Muck that comes free side by side is one chunk, which splits only where it's cut through, and never merges with another while it's loose. It sets whole, where it is. It leaves whole, when all of it is in the outlet or the winch lifts it. So that it moves smoothly, it's placed for drawing up to half a cell from where it is, across and down.
+   - Only tested: that a chunk that has left by the outlet is drawn in the outfall or on the river. Out there, chunks may overlap.
+4. **A street becomes clear just when its solid fat is down to a fifth of what it had at first.** Loose chunks count until they've left, so a lift can clear a street at once. "Fatberg left" is the share that remains, rounded up.
+5. **All muck that the pick is dragged over is chalked,** however much is already waiting. No cell is marked twice, and the pick only cuts at the oldest mark. A mark moves with its chunk, keeps its turn, and never passes to other muck. Unless it's rubbed out, it goes just when the last of its muck is cut or leaves. Undo rubs out just what's left of your latest stroke that still has marks, and changes no muck.
+   - Only tested: which cells lie along a drag, that a line along the brickwork marks the muck beside it, and that the pick gets through its marks.
+   - Not proved: that nothing else you do rubs out your chalk, such as working the gate, opening the help or ending a plan. Choosing a tool does rub it all out, and so does calling or dismissing the crew.
+6. **Nothing in the sewer changes while the game is paused,** whatever you press. The clock, the time spent flooded and the crew all wait.
    - Only tested: that opening the help pauses the game, that each way of closing it ends the pause, and that the game doesn't then catch up.
-7. **While the player plans, nothing in the sewer changes but the chalk,** whatever orders come, until a street begins. They have the pick, and there's no crew. Starting to plan rubs out just the crew's chalk, and only Plan or a new street ends it.
-   - Only tested: that the button and the key send that order, that a refused order leaves the chalk alone, that the page shows that it's waiting, and that the game doesn't then catch up.
-8. **The forecast has just the chunks that the chalk would leave.** Its muck is all that has no chalk on it, and is either loose already or has no chain of unchalked muck to the wall. Each of its chunks is in one piece, has all that's joined to it, and is there once. No blow of the pick changes which muck will be stuck, which will be loose, or what will be joined. Nor does a chunk's drifting change which will be stuck or loose. It's worked out afresh for each frame and each report.
-   - Only tested: that all this adds up, so that if only the pick adds or removes muck, and no chunk sets or leaves, finishing the chalk leaves exactly the chunks that were forecast, however they've drifted. That's tried in 300 drawn caves. So are the fat that would be left, and where each outline goes. The line of text and the drawing are only tested too.
-9. **A chunk is said to be able to get away exactly when it has a way out:** a chain of places, a cell apart, that ends with all of it in the outlet, in each of which the walls and the stuck muck leave room for it. It's too big exactly when the walls alone leave no such way, and otherwise it's blocked. That goes for each chunk of the forecast, by the muck that would still be stuck, and for each loose piece that's handed to the painter, by the muck that's stuck now.
-   - Only tested: the counts, the advice, and the signs that are drawn for each kind.
-10. **The winch takes all of one chunk, or nothing, and "Hauled out" goes up by exactly the fat in that chunk.** It lifts just when it's ready, the game isn't paused or being planned, and a loose chunk of at most 30 cells has a way up. No other such chunk has more fat. The chunk's chalk goes with it, and it isn't counted as having got away. The other muck and chalk, the tool in hand and the crew stay as they were. The winch is ready when a street begins, and 10 seconds of play after a lift. Only the player's order works it. A way up is a chain of places, a cell apart, that ends with all of the chunk above the street, in each of which the walls, the stuck muck and the other chunks leave room for it. It never goes under the gate.
-    - Only tested: that the button and the key send that order, the countdown, the advice, and where the gate and the street are. So is the chunk's flight to the skip, which is drawn from the shaft on and straight up, whatever its way was. An upright phone starts with the manhole out of view, and the view doesn't follow the chunk.
+7. **While you plan, nothing in the sewer changes but the chalk,** unless you begin a street. You have the pick, and there's no crew. Starting to plan rubs out the crew's chalk, and keeps yours. Only Plan or a new street ends it.
+   - Only tested: that the game doesn't then catch up.
+8. **The forecast has just the chunks that the chalk would leave.** They're made of all the unchalked muck that's loose already, or that would lose its hold on the wall once the chalk was cut. Each is whole, and is there once. No blow of the pick changes which muck will end up stuck, loose or joined. Nor does a chunk's drifting change which will end up stuck or loose.
+   - Only tested: that the forecast you're shown is for the sewer as it is now, how much fat it says would be left, and where its outlines go.
+   - Only tested, in 300 random caves: that it comes true. If only the pick adds or removes muck, and no chunk sets or leaves, finishing the chalk leaves exactly the chunks that were forecast, however they've drifted.
+9. **A chunk is said to be able to get away exactly when it has a way into the outlet,** past the walls and the stuck muck. It's too big exactly when the walls alone leave it no way, and otherwise it's blocked. A chunk in the forecast is judged by the muck that would still be stuck, and a loose one by the muck that's stuck now.
+10. **The winch takes all of one chunk, or nothing, and "Hauled out" goes up by exactly the fat in that chunk.** It can lift a loose chunk of at most 30 cells that has a way up to the street, past the walls, the gate, the stuck muck and the other chunks. If there's one, and the winch is ready, a press lifts the one with the most fat, unless the game is paused or you're planning. That chunk's chalk goes with it, and it isn't counted as having got away. The other muck and chalk, your tool and the crew stay as they were. The winch is ready when a street begins, and again 10 seconds of play after a lift. The crew never uses it.
+    - Only tested: that the winch has the gate and the street in the right places, and the chunk's flight to the skip. That's drawn from the shaft on, whatever its way there was. An upright phone starts with the manhole out of view, and the view doesn't follow the chunk.
 
 The rest is only tested:
 
