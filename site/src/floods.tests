@@ -2,6 +2,7 @@
 import ./advice { advice, has_advice }
 import ./game { Game }
 import ./rules/grid { cell_at }
+import ./sewer/dice { Dice }
 import ./sewer/layout { middle_of }
 import ./sewer/sewer { steps_per_second }
 import ./sewer/street { Street }
@@ -67,4 +68,68 @@ test "the jet's spray in the manhole is no flood, and isn't taken for the sewer'
   }
 
   expect game.sewer.flooded_seconds == 0
+}
+
+// ## Against the drops themselves
+
+// It follows the drops at the manhole's mouth. `rising` has how many a second were going up through
+// it, less those going down, at each step.
+data Lookout { rising: List<F32> = [], steps_since_spill: Int = 9999 }
+
+// Returns whether water is plainly coming out: there's a body of it over the mouth, and on the
+// whole it has been rising for half a second. A spill is anything more than a drop or two.
+fn Lookout.sees_flood(edit self, game: Game) -> Bool {
+  near = game.sewer.sewage.water.drops.filter(drop => 28 <= drop.at.x < 32 and drop.at.y < 18.5)
+  @rising.push(near.filter(drop => drop.at.y >= 17.5).sum(drop => -drop.velocity.y))
+  rate = @rising[max(@rising.size - 30, 0)..].sum() / 30
+  over = near.count(drop => drop.at.y < 18)
+  @steps_since_spill = if over >= 3 and rate > 0 { 0 } else { @steps_since_spill + 1 }
+  over >= 10 and rate > 15
+}
+
+test "I'm warned whenever water is coming out of the manhole, and never 5 seconds after that" {
+  set_time_limit(20m)
+  var floods_ended = 0, steps_flooding = 0
+  for seed in 2..8 {
+    var game = Game(Street.all[(seed + 1) % 3], seed), dice = Dice(seed + 55), lookout = Lookout {}
+    var was_warned = false, steps_warned = 0
+    for _ in 0..160 * steps_per_second {
+      // Half of the games have a flush now and then.
+      if seed > 4 and dice.chance(0.0015) { game.obey(:swing_gate) }
+      game.step()
+      (is_flooding, is_warned_now) = (lookout.sees_flood(game), is_warned(game))
+      expect is_warned_now or not is_flooding
+      expect not is_warned_now or lookout.steps_since_spill <= 5 * steps_per_second
+
+      if is_flooding { steps_flooding += 1 }
+      if is_warned_now { steps_warned += 1 }
+      if was_warned and not is_warned_now { floods_ended += 1 }
+      was_warned = is_warned_now
+    }
+
+    expect (game.sewer.flooded_seconds - F32(steps_warned) / 60).abs() < 0.05
+  }
+
+  // Both cases came up.
+  expect steps_flooding > 100 * steps_per_second and floods_ended >= 3
+}
+
+// The sewer's water is in the gallery, over 2.2 m down, for the first 20 seconds of this street. A
+// shut gate soon adds a fall from the weir to the jet's spray.
+test "wherever the jet is held in or near the manhole, it neither floods the street nor seems to" {
+  set_time_limit(10m)
+  is_gate_shut = each(false, true)
+  var start = Game(:dripping_lane, 1)
+  if is_gate_shut { start.obey(:swing_gate) }
+  run_until(edit start, 10)
+  for row in 15..28 {
+    for column in 27 + row % 2..33 by 2 {
+      var game = copy start
+      hold_jet(edit game, column, row)
+      while game.sewer.seconds() < 15 {
+        game.step()
+        expect not is_warned(game) and game.report().headroom > 1.8
+      }
+    }
+  }
 }
