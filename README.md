@@ -4,6 +4,11 @@ A cutaway of a street and its sewer, drawn in the browser by WebGPU. Hot grease 
 
 Get the fatberg down to a fifth of its size, in each of three streets.
 
+**The street is flooding** while the manhole overflows, and for 3 seconds afterward. It overflows when its shaft is full to within 0.6 m of the street, and the water reaches on up over the rim without a gap. "Water", the advice and the flooded seconds all go by that rule. Puddles don't count, and nor does spray, since there's no full shaft beneath them. The rule has its limits:
+
+- A splash of a few drops isn't a flood, and gulps that are more than 3 seconds apart are separate floods.
+- It can't tell whose water is in the shaft. The jet adds to what's in the sewer, so it can fill a manhole that's nearly full or is draining slowly, and what then spills over is a flood.
+
 - **The pick** (1) chalks all the muck that you drag it over, and cuts it in that order. Its chips are hauled out. Choosing a tool, even the one in hand, rubs out the chalk. Slice the fat small, cut it off the wall, and it rides away. A chunk that gets nowhere for 14 seconds sets again, as soon as it's touching a wall or stuck muck. So one that's adrift in open water stays loose, as does one that's partly in the outlet. So does one that's being whittled, since cutting a piece off a chunk starts its 14 seconds again, though it doesn't slow it down.
 - **The jet** (2) washes fat back into the water and shoves chunks. It's quick on soft fat, and can't cut rag.
 - **The gate** (G) saves up a flush, which lifts stranded chunks and scours soft fat. If it's left shut in a storm, Tallow Row can flood.
@@ -75,6 +80,7 @@ The rest is only tested:
 - The jet shoves chunks.
 - A small chunk gets away, a long one jams and sets, and the red warning tells them apart.
 - A chunk sets after 14 seconds of getting nowhere, with the exceptions above. That's tried in small tanks, and on every chunk in six games of random cuts, sprays and flushes.
+- You're warned whenever water is plainly coming out of the manhole, and never 5 seconds after it last spilled. That's checked against the drops, on every step of six games. Spray isn't taken for a flood or for the water's level, which is tried with the jet in 39 places, and the gate open and shut.
 - The first street floods within four minutes if it's left alone, which is tried with three seeds.
 - The crew clears all three streets if it's called at the start, which is tried with one seed. Called after two minutes, it clears them within five more. The gate tries that in seven games, and slow/rescue.stet in thirty.
 - The mouse, fingers and the keyboard all work the tools, and the game outlasts a lost GPU.

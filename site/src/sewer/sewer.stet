@@ -12,7 +12,7 @@ import ./gate { Gate }
 import ./grease
 import ./inflow
 import ./jet { Jet }
-import ./layout { cistern, manhole, street_level }
+import ./layout { cistern, manhole }
 import ./opening
 import ./passage
 import ./pick { Pick }
@@ -22,6 +22,9 @@ import ./winch { Winch }
 
 pub const steps_per_second = 60
 pub const step_seconds = 1 / F32(steps_per_second)
+
+// Water comes out of the manhole in gulps, so a flood lasts this long after the latest.
+const flood_steps = 3 * steps_per_second
 
 // `spray_at` is where the jet is being aimed, if it's on. The two levels are the water's surface in
 // the manhole and in the cistern, smoothed over the waves.
@@ -38,6 +41,7 @@ pub type Sewer {
   pub readonly manhole_level: F32 = opening.pool_level,
   cistern_level: F32 = opening.pool_level,
   pub readonly flooded_seconds: F32 = 0,
+  flood_steps_left: Size = 0,
   steps: Int = 0,
   dice: Dice,
   clean_openness: List<F32>,
@@ -65,7 +69,7 @@ pub fn Sewer.seconds(self) -> F32 { F32(@steps) * step_seconds }
 
 pub fn Sewer.day(self) -> Day { Day.after(@seconds()) }
 
-pub fn Sewer.is_flooding(self) -> Bool { @manhole_level < street_level }
+pub fn Sewer.is_flooding(self) -> Bool { @flood_steps_left > 0 }
 
 // How full the cistern is, from 0 to 1.
 pub fn Sewer.flush_saved(self) -> F32 {
@@ -130,5 +134,11 @@ fn Sewer.update_openness(edit self) {
 fn Sewer.read_gauges(edit self) {
   @manhole_level = mix(@manhole_level, @sewage.surface_at(manhole.left), 0.05)
   @cistern_level = mix(@cistern_level, @sewage.surface_at(cistern.right - 4), 0.05)
+  @flood_steps_left = if @sewage.is_overflowing() {
+    flood_steps
+  } else {
+    max(@flood_steps_left - 1, 0)
+  }
+
   if @is_flooding() { @flooded_seconds += step_seconds }
 }
