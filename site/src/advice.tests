@@ -44,10 +44,13 @@ test "only a flood comes before the reason that the winch lifted nothing" {
   expect advice(Report { ..snagged, is_flooding: true }).starts_with("The street is flooding")
 }
 
-test "in a street that's clear, the only advice is why the winch lifted nothing" {
+test "in a street that's clear, the only advice is of a flood, or why the winch lifted nothing" {
   calm = Game(:dripping_lane, 1).report()
   clear = Report { ..calm, outcome: Outcome { seconds: 50, flooded_seconds: 0, chunks: 9 } }
   snagged = Report { ..clear, snag: Snag.nothing_loose }
   expect has_advice(calm) and has_advice(snagged)
-  expect not has_advice(clear) and not has_advice(Report { ..snagged, is_flooding: true })
+  expect not has_advice(clear)
+  for flooded in [Report { ..clear, is_flooding: true }, Report { ..snagged, is_flooding: true }] {
+    expect has_advice(flooded) and advice(flooded).starts_with("The street is flooding!")
+  }
 }

@@ -70,6 +70,40 @@ test "the jet's spray in the manhole is no flood, and isn't taken for the sewer'
   expect game.sewer.flooded_seconds == 0
 }
 
+// The crew clears Tallow Row and is dismissed at once, and the street floods with the gate open.
+fn cleared_and_flooded() -> Game {
+  var game = Game(:tallow_row, 1)
+  game.obey(:call_crew)
+  while game.report().outcome is none and game.sewer.seconds() < 300 { game.step() }
+  game.obey(:call_crew)
+  if game.sewer.gate.is_shut { game.obey(:swing_gate) }
+  while not game.sewer.is_flooding() and game.sewer.seconds() < 600 { game.step() }
+  expect game.sewer.is_flooding() and game.report().outcome is not none
+  game
+}
+
+test "I'm warned when a clear street floods" {
+  set_time_limit(10m)
+  expect is_warned(cleared_and_flooded())
+}
+
+test "a crew that's called to a clear street works there, and moves on 12 seconds after it's done" {
+  set_time_limit(10m)
+  var game = cleared_and_flooded()
+  (banner, called_at) = (game.report().outcome, game.sewer.seconds())
+  game.obey(:call_crew)
+  expect game.report().fat_left > 20
+  while game.report().fat_left > 20 {
+    game.step()
+    expect game.sewer.street == :tallow_row and game.sewer.seconds() < called_at + 300
+  }
+
+  for _ in 1..12 * steps_per_second { game.step() }
+  expect game.sewer.street == :tallow_row and game.report().outcome == banner
+  for _ in 0..2 { game.step() }
+  expect game.sewer.street == :dripping_lane and game.report().has_crew
+}
+
 // ## Against the drops themselves
 
 // It follows the drops at the manhole's mouth. `rising` has how many a second were going up through
