@@ -6,6 +6,8 @@ import ./sewer/winch { Snag }
 
 const forecast_hours: F32 = 4
 
+const flood_warning = "The street is flooding! Cut a way through for the water."
+
 // These stay for a few seconds whatever happens, so they say how things were.
 table excuse_for(snag: Snag) -> Str {
   :nothing_loose => "The winch found nothing loose to lift."
@@ -15,15 +17,16 @@ table excuse_for(snag: Snag) -> Str {
 
 // Once the street is clear, only the winch has anything to say.
 pub fn has_advice(report: Report) -> Bool {
+  claim if report.is_flooding { result }
+
   report.outcome is none or (report.snag is not none and not report.is_flooding)
 }
 
 // The one thing that the player most needs to know.
 pub fn advice(report: Report) -> Str {
-  if report.is_flooding {
-    return "The street is flooding! Cut a way through for the water."
-  }
+  claim (result == flood_warning) == report.is_flooding
 
+  if report.is_flooding { return flood_warning }
   if report.snag is some(snag) { return excuse_for(snag) }
   if report.is_jammed {
     return "That red chunk is too big to get away. Cut it up before it sets."

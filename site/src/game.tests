@@ -1,5 +1,6 @@
 import ./advice
 import ./rules/grid { Cell, Direction, cell_at, cell_count, columns, rows }
+import ./sewer/dice { Dice }
 import ./sewer/layout { middle_of }
 
 fn run(edit game: Game, seconds: Int) {
@@ -112,6 +113,47 @@ test "the crew can clear every street, and then moves on to the next" {
     run(edit game, 13)
     expect game.sewer.street == street.next()
   }
+}
+
+// Moving the goal stands in for the fat's going and growing back, which would take minutes.
+test "in drawn play, the crew moves on 12 seconds after it first sees the goal met, and only then" {
+  set_time_limit(10m)
+  var game = Game(:dripping_lane, 1), dice = Dice(7)
+  var steps_since_met: Int? = none, moves = 0, calls_when_met = 0, calls_when_regrown = 0
+  for _ in 0..400 * sewer.steps_per_second {
+    if game.crew is not none {
+      if dice.chance(0.001) {
+        game.obey(if dice.chance(0.5) { :call_crew } else { :press(vec2(9, 9)) })
+      }
+    } else if dice.chance(0.004) {
+      game.obey(:release)
+      game.obey(:call_crew)
+      steps_since_met = if game.fat_left() <= 20 { 0 } else { none }
+      if game.fat_left() <= 20 { calls_when_met += 1 }
+      if game.fat_left() > 20 and game.outcome is not none { calls_when_regrown += 1 }
+    }
+
+    if dice.chance(0.002) {
+      game.fat_at_first = solid_fat(game.sewer) * (if game.fat_left() > 20 { 6 } else { 1 })
+    }
+
+    (street, banner) = (game.sewer.street, game.outcome)
+    game.step()
+    steps_since_met = steps_since_met.map(steps => steps + 1)
+    rested = if game.crew is none { 0 } else { steps_since_met else 0 }
+
+    // Rounding may make it a step late.
+    if game.sewer.street == street {
+      expect rested <= 12 * 60 and (banner is none or game.outcome == banner)
+      if steps_since_met is none and game.fat_left() <= 20 { steps_since_met = 0 }
+    } else {
+      expect rested >= 12 * 60
+      (steps_since_met, moves) = (none, moves + 1)
+    }
+  }
+
+  // Each case came up.
+  expect moves >= 3 and calls_when_met >= 3 and calls_when_regrown >= 3
 }
 
 test "a press takes the tools back from the crew" {
