@@ -4,7 +4,7 @@ A cutaway of a street and its sewer, drawn in the browser by WebGPU. Hot grease 
 
 Get the fatberg down to a fifth of its size, in each of three streets.
 
-**The street is flooding** while the manhole overflows, and for 3 seconds afterward. It overflows when its shaft is full to within 0.6 m of the street, and the water reaches on up over the rim without a gap. "Water", the advice and the flooded seconds all go by that rule. Puddles don't count, and nor does spray, since there's no full shaft beneath them. The rule has its limits:
+**The street is flooding** while the manhole overflows, and for 3 seconds afterward. It overflows when its shaft is full to within 0.6 m of the street, and the water reaches on up over the rim without a gap. "Water", the advice and the flooded seconds all go by that rule. In a street that's clear, the warning shows above the banner, which keeps its figures. Puddles don't count, and nor does spray, since there's no full shaft beneath them. The rule has its limits:
 
 - A splash of a few drops isn't a flood, and gulps that are more than 3 seconds apart are separate floods.
 - It can't tell whose water is in the shaft. The jet adds to what's in the sewer, so it can fill a manhole that's nearly full or is draining slowly, and what then spills over is a flood.
@@ -13,7 +13,7 @@ Get the fatberg down to a fifth of its size, in each of three streets.
 - **The jet** (2) washes fat back into the water and shoves chunks. It's quick on soft fat, and can't cut rag.
 - **The gate** (G) saves up a flush, which lifts stranded chunks and scours soft fat. If it's left shut in a storm, Tallow Row can flood.
 - **The winch** (W) lifts one loose chunk, whole, up the manhole and into the skip, at once. Of those that it can lift, it takes the one with the most fat. It can't lift one of more than 30 cells, or one with no way up: the chunk has to be able to slide to the manhole and up it, without turning, past the walls, the stuck muck and the other chunks. The shaft is 4 cells wide. After a lift it takes 10 seconds of play to wind back. If it lifts nothing it stays ready, and the advice says why for 4 seconds, unless the street is flooding or you start to plan.
-- **The crew** (C) does the job with the same pick, jet and gate, at the same speed, while you watch. It never uses the winch, and stays if you do. It can take over a street that's already blocked.
+- **The crew** (C) does the job with the same pick, jet and gate, at the same speed, while you watch. It never uses the winch, and stays if you do. It can take over a street that's already blocked, or one that's clear. It moves on to the next street 12 seconds after the first moment, since you last called it, at which "Fatberg left" is 20% or less.
 - **Plan** (P) stops the game, and starts it again from where it was. Meanwhile you can look around, chalk, undo and rub out, but not use the jet, the gate, the winch or the crew. Starting to plan puts the pick in your hand and keeps your chalk. If the crew is at work, it leaves, and its chalk goes. Reading the help doesn't end planning, and beginning a street does.
 - **Undo** (Z) rubs out what's left of your latest stroke that still has marks, whether or not you're planning. A stroke runs from press to release, and a mark belongs to the first stroke that made it. Undo never puts fat back, or touches the crew's chalk.
 
@@ -58,7 +58,8 @@ Each rule below is proved, apart from what's listed under it. The proofs are abo
    - Only tested: where the tools and the water cut, and that cold water that's shut inside fat cuts nothing.
 3. **A chunk never passes a gap that it can't fit through.** It moves as one shape, a cell at a time and without turning, and may move exactly when all of it has room. It never overlaps a wall, stuck muck or another chunk. Muck that comes free side by side is one chunk, which splits only where it's cut through, and never merges with another while it's loose. It sets whole, where it is. It leaves whole, when all of it is in the outlet or the winch lifts it. So that it moves smoothly, it's placed for drawing up to half a cell from where it is, across and down.
    - Only tested: that a chunk that has left by the outlet is drawn in the outfall or on the river. Out there, chunks may overlap.
-4. **A street becomes clear just when its solid fat is down to a fifth of what it had at first.** Loose chunks count until they've left, so a lift can clear a street at once. "Fatberg left" is the share that remains, rounded up.
+4. **A street becomes clear just when its solid fat is down to a fifth of what it had at first.** Loose chunks count until they've left, so a lift can clear a street at once. "Fatberg left" is the share that remains, rounded up. The banner's figures then stay as they are until a street begins.
+   - Only tested: that the crew moves on just 12 seconds after the goal is met.
 5. **All muck that the pick is dragged over is chalked,** however much is already waiting. No cell is marked twice, and the pick only cuts at the oldest mark. A mark moves with its chunk, keeps its turn, and never passes to other muck. Unless it's rubbed out, it goes just when the last of its muck is cut or leaves. Undo rubs out just what's left of your latest stroke that still has marks, and changes no muck.
    - Only tested: which cells lie along a drag, that a line along the brickwork marks the muck beside it, and that the pick gets through its marks.
    - Not proved: that nothing else you do rubs out your chalk, such as working the gate, opening the help or ending a plan. Choosing a tool does rub it all out, and so does calling or dismissing the crew.
@@ -72,6 +73,8 @@ Each rule below is proved, apart from what's listed under it. The proofs are abo
 9. **A chunk is said to be able to get away exactly when it has a way into the outlet,** past the walls and the stuck muck. It's too big exactly when the walls alone leave it no way, and otherwise it's blocked. A chunk in the forecast is judged by the muck that would still be stuck, and a loose one by the muck that's stuck now.
 10. **The winch takes all of one chunk, or nothing, and "Hauled out" goes up by exactly the fat in that chunk.** It can lift a loose chunk of at most 30 cells that has a way up to the street, past the walls, the gate, the stuck muck and the other chunks. If there's one, and the winch is ready, a press lifts the one with the most fat, unless the game is paused or you're planning. That chunk's chalk goes with it, and it isn't counted as having got away. The other muck and chalk, your tool and the crew stay as they were. The winch is ready when a street begins, and again 10 seconds of play after a lift. The crew never uses it.
     - Only tested: that the winch has the gate and the street in the right places, and the chunk's flight to the skip. That's drawn from the shaft on, whatever its way there was. An upright phone starts with the manhole out of view, and the view doesn't follow the chunk.
+11. **The advice warns of a flood exactly when the game finds one,** whatever else is going on, and even in a street that's clear. Just those steps are counted as flooded.
+    - Only tested: finding the flood. You're warned whenever water is plainly coming out of the manhole, and never 5 seconds after it last spilled, which is checked against the drops on every step of six games. Spray isn't taken for a flood or for the water's level, which is tried with the jet in 39 places, and the gate open and shut.
 
 The rest is only tested:
 
@@ -80,7 +83,6 @@ The rest is only tested:
 - The jet shoves chunks.
 - A small chunk gets away, a long one jams and sets, and the red warning tells them apart.
 - A chunk sets after 14 seconds of getting nowhere, with the exceptions above. That's tried in small tanks, and on every chunk in six games of random cuts, sprays and flushes.
-- You're warned whenever water is plainly coming out of the manhole, and never 5 seconds after it last spilled. That's checked against the drops, on every step of six games. Spray isn't taken for a flood or for the water's level, which is tried with the jet in 39 places, and the gate open and shut.
 - The first street floods within four minutes if it's left alone, which is tried with three seeds.
 - The crew clears all three streets if it's called at the start, which is tried with one seed. Called after two minutes, it clears them within five more. The gate tries that in seven games, and slow/rescue.stet in thirty.
 - The mouse, fingers and the keyboard all work the tools, and the game outlasts a lost GPU.

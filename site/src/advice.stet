@@ -15,11 +15,11 @@ table excuse_for(snag: Snag) -> Str {
   :no_way_up     => "No chunk that was light enough had room to get to the manhole and up it. It's 4 cells wide."
 }
 
-// Once the street is clear, only the winch has anything to say.
+// Once the street is clear, the only news is of a flood or of the winch.
 pub fn has_advice(report: Report) -> Bool {
   claim if report.is_flooding { result }
 
-  report.outcome is none or (report.snag is not none and not report.is_flooding)
+  report.outcome is none or report.is_flooding or report.snag is not none
 }
 
 // The one thing that the player most needs to know.

@@ -35,7 +35,7 @@ pub type Order =
 // A street is clear once no more than this much of its fatberg is left.
 pub const clear_percent = 20
 
-// How long the crew stays in a street that it has cleared.
+// How long the crew stays in a street once the goal is met.
 const rest_seconds: F32 = 12
 
 // How long the player is told why the winch lifted nothing.
@@ -77,7 +77,8 @@ pub data Outcome { seconds: F32, flooded_seconds: F32, chunks: Int }
 
 // `hand` is where the player is pointing. Pressing there takes the tools back from the crew.
 // `strokes` counts the presses, and so is the number of the stroke that's being made. `snag` has
-// why the winch lifted nothing, and when.
+// why the winch lifted nothing, and when. `goal_met_at` is the first moment, since the crew was
+// last called, at which the fat was down to the goal. In a clear street, it may have grown back.
 pub type Game {
   pub readonly sewer: Sewer,
   pub readonly tool: Tool = :pick,
@@ -90,8 +91,10 @@ pub type Game {
   snag: (Snag, F32)? = none,
   fat_at_first: Size,
   outcome: Outcome? = none,
+  goal_met_at: F32? = none,
   seed: Int,
 }
+  claim if @goal_met_at is not none { @outcome is not none }
   // Nothing in the sewer changes while the game is paused, and the crew waits too.
   claim every pub method {
     if old @is_paused {
@@ -156,6 +159,14 @@ pub fn Game.obey(edit self, order: Order) {
     (@outcome is not none) == @has_met_goal() and @fat_at_first == old @fat_at_first
   } else {
     identical(@outcome, old @outcome) and @fat_at_first == old @fat_at_first
+  }
+
+  // A crew that's called takes no account of how the street was before.
+  claim if order is :call_crew and (old @crew) is none and @crew is not none {
+    identical(
+      @goal_met_at,
+      if @outcome is not none and @has_met_goal() { some(@sewer.seconds()) } else { none },
+    )
   }
 
   // The winch takes all of one chunk, or nothing, and its fat is hauled out.
@@ -232,6 +243,8 @@ pub fn Game.obey(edit self, order: Order) {
     :call_crew => {
       @crew = if @crew is none { Crew(@hand) } else { none }
       @sewer.rub_out()
+      @goal_met_at = none
+      @note_if_goal_met()
     }
     :press(at) => {
       if @crew.take() is not none { @sewer.rub_out() }
@@ -279,9 +292,11 @@ pub fn Game.step(edit self) {
 
   claim if is_waiting { identical(self, old self) } else { not @is_paused and not @is_planning }
 
-  // A step begins a street only when the crew moves on from one that was already clear.
+  // A step begins a street only when the crew moves on from one that was already clear, and whose
+  // goal has been met since the crew was called.
   claim keeps_ledger(old self, self)
     or (old @outcome is not none
+      and old @goal_met_at is not none
       and old @crew is not none
       and @has_just_begun(old @sewer.street.next()))
 
@@ -289,6 +304,11 @@ pub fn Game.step(edit self) {
   claim if not is_waiting and (old @outcome) is none {
     @fat_at_first == old @fat_at_first and (@outcome is not none) == @has_met_goal()
   }
+
+  // The figures of a street that's clear stay as they are, until the crew moves on.
+  claim (old @outcome) is none
+    or identical(@outcome, old @outcome)
+    or @has_just_begun(old @sewer.street.next())
 
   // The winch only winds back, so the crew never uses it.
   claim is_waiting
@@ -300,7 +320,7 @@ pub fn Game.step(edit self) {
   if edit @crew is some(crew) { crew.work(edit @sewer) }
   @sewer.step()
 
-  has_rested = @outcome is some(outcome) and @sewer.seconds() > outcome.seconds + rest_seconds
+  has_rested = @goal_met_at is some(met) and @sewer.seconds() > met + rest_seconds
   @note_if_clear()
   if has_rested and @crew is not none { @obey(:begin(@sewer.street.next())) }
 }
@@ -312,6 +332,14 @@ fn Game.note_if_clear(edit self) {
       flooded_seconds: @sewer.flooded_seconds,
       chunks: @sewer.chunks.escaped,
     }
+  }
+
+  @note_if_goal_met()
+}
+
+fn Game.note_if_goal_met(edit self) {
+  if @outcome is not none and @goal_met_at is none and @fat_left() <= clear_percent {
+    @goal_met_at = @sewer.seconds()
   }
 }
 
@@ -340,6 +368,7 @@ fn Game.outlook(self) -> Outlook? {
 pub fn Game.report(self) -> Report {
   claim result.tally == @sewer.sewage.muck.tally()
   claim result.fat_left == @fat_left() and identical(result.outcome, @outcome)
+  claim result.is_flooding == @sewer.is_flooding()
 
   loose = prospects(@sewer.sewage.muck.berg).values()
   Report {

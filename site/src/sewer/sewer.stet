@@ -103,6 +103,12 @@ pub fn Sewer.lift(edit self) -> Bool { @winch.lift(edit @sewage.muck) }
 pub fn Sewer.step(edit self) {
   claim @street == old @street and @winch.steps_left == max(old @winch.steps_left - 1, 0)
 
+  // A step counts as flooded just when the player is told of a flood.
+  claim identical(
+    @flooded_seconds,
+    if @is_flooding() { old @flooded_seconds + step_seconds } else { old @flooded_seconds },
+  )
+
   @steps += 1
   day = @day()
   inflow.pour_in(edit @sewage, edit @dice, day, step_seconds)
