@@ -1,5 +1,7 @@
 import ../rules/grid { cell_at }
 import ../rules/sketch { everything }
+import ./layout { middle_of }
+import ./sewer { Sewer }
 import ./tank { add_block, empty_tank }
 
 fn spray(edit tank: Sewage, target: Vec2, steps: Int) -> Jet {
@@ -52,4 +54,23 @@ fn distance_shoved(fat: Size) -> F32 {
 
 test "the jet shoves a chunk, whether it's hard or soft" {
   expect distance_shoved(each(12, soft_lump)) > 1
+}
+
+// Whether any of the spray, as it's drawn, is in a wall. It's looked at every fiftieth of a cell.
+fn meets_wall(jet: Jet, berg: Berg) -> Bool {
+  jet.is_spraying and any k in 0..=(jet.reach * 50).to_int_clamped() {
+    berg.plan[cell_under(jet.nozzle + jet.heading * (F32(k) / 50))] == :wall
+  }
+}
+
+test "the jet washes the roof's fat just past a drain, and not through the drain's wall" {
+  var sewer = Sewer(:dripping_lane, 1)
+  expect sewer.sewage.muck.tally().stuck == 2097
+  sewer.spray_at = middle_of(cell_at(each(69, 68), 30))
+  for _ in 0..5 * 60 {
+    sewer.step()
+    expect sewer.jet.is_spraying and not meets_wall(sewer.jet, sewer.sewage.muck.berg)
+  }
+
+  expect sewer.sewage.muck.tally().stuck <= 2097 - 10
 }
