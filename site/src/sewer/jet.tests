@@ -1,7 +1,8 @@
-import ../rules/grid { cell_at }
+import ../rules/grid { Direction, cell_at, cell_count }
 import ../rules/sketch { everything }
 import ./layout { middle_of }
 import ./sewer { Sewer }
+import ./street { Street }
 import ./tank { add_block, empty_tank }
 
 fn spray(edit tank: Sewage, target: Vec2, steps: Int) -> Jet {
@@ -73,4 +74,56 @@ test "the jet washes the roof's fat just past a drain, and not through the drain
   }
 
   expect sewer.sewage.muck.tally().stuck <= 2097 - 10
+}
+
+test "wherever the jet is held or dragged, its spray meets no wall" {
+  set_time_limit(5m)
+  berg = Sewer(each(Street.all), 1).sewage.muck.berg
+  var jet = Jet(), dice = Dice(5), sprays = 0
+  for cell in 0..cell_count {
+    // It comes from the last cell or from afar, and the nozzle takes a few steps to follow.
+    if dice.chance(0.2) { jet.aim(berg, middle_of(cell) + dice.scatter(20)) }
+    target = middle_of(cell) + dice.scatter(if dice.chance(0.5) { 0.5 } else { 0 })
+    for _ in 0..3 {
+      jet.aim(berg, target)
+      expect not meets_wall(jet, berg)
+      if jet.reach > 1 and jet.is_spraying { sprays += 1 }
+    }
+  }
+
+  expect sprays > 10_000
+}
+
+// Whether there's an open cell within ten of this one, along its row or its column, and no wall
+// between them.
+fn is_in_reach(berg: Berg, cell: Cell) -> Bool {
+  for way in Direction.all {
+    for distance in 1..=10 {
+      near = cell + way.offset * distance
+      if berg.plan[near] == :wall { break }
+      if berg.stuck[near].fat == 0 { return true }
+    }
+  }
+
+  false
+}
+
+fn fat_in_water(sewage: Sewage) -> Int { sewage.muck.afloat.sum(load => load.fat) }
+
+test "held for a second on any fat that it can reach, the jet washes some away" {
+  set_time_limit(10m)
+  var sewer = Sewer(each(Street.all), 1), dice = Dice(6), tries = 0
+  for _ in 0..each(0, 60) * 60 { sewer.step() }
+  berg = sewer.sewage.muck.berg
+  for cell in 0..cell_count {
+    if berg.stuck[cell].fat == 0 or not is_in_reach(berg, cell) { continue }
+    for target in [middle_of(cell), middle_of(cell) + dice.scatter(0.49)] {
+      var sewage = copy sewer.sewage
+      _ = spray(edit sewage, target, 60)
+      expect fat_in_water(sewage) > fat_in_water(sewer.sewage)
+      tries += 1
+    }
+  }
+
+  expect tries > 500
 }
