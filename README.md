@@ -10,7 +10,7 @@ Get the fatberg down to a fifth of its size, in each of three streets.
 - It can't tell whose water is in the shaft. The jet adds to what's in the sewer, so it can fill a manhole that's nearly full or is draining slowly, and what then spills over is a flood.
 
 - **The pick** (1) chalks all the muck that you drag it over, and cuts it in that order. Its chips are hauled out. Choosing a tool, even the one in hand, rubs out the chalk. Slice the fat small, cut it off the wall, and it rides away. A chunk that gets nowhere for 14 seconds sets again, as soon as it's touching a wall or stuck muck. So one that's adrift in open water stays loose, as does one that's partly in the outlet. So does one that's being whittled, since cutting a piece off a chunk starts its 14 seconds again, though it doesn't slow it down.
-- **The jet** (2) washes fat back into the water and shoves chunks. It's quick on soft fat, and can't cut rag.
+- **The jet** (2) washes fat back into the water and shoves chunks. It's quick on soft fat, and can't cut rag. Its nozzle stands where no wall is in the way, and it reaches fat that's up to 10 cells from open water or air. Its spray stops at the first wall that it meets. The gate isn't a wall to it.
 - **The gate** (G) saves up a flush, which lifts stranded chunks and scours soft fat. If it's left shut in a storm, Tallow Row can flood.
 - **The winch** (W) lifts one loose chunk, whole, up the manhole and into the skip, at once. Of those that it can lift, it takes the one with the most fat. It can't lift one of more than 30 cells, or one with no way up: the chunk has to be able to slide to the manhole and up it, without turning, past the walls, the stuck muck and the other chunks. The shaft is 4 cells wide. After a lift it takes 10 seconds of play to wind back. If it lifts nothing it stays ready, and the advice says why for 4 seconds, unless the street is flooding or you start to plan.
 - **The crew** (C) does the job with the same pick, jet and gate, at the same speed, while you watch. It never uses the winch, and stays if you do. It can take over a street that's already blocked, or one that's clear. It moves on to the next street 12 seconds after the first moment, since you last called it, at which "Fatberg left" is 20% or less.
@@ -80,7 +80,7 @@ The rest is only tested:
 
 - Fat and fiber settle where the flow is cool and slow, and fat settles best on rags.
 - Water finds its level and stays out of the walls, and a plugged drain backs up.
-- The jet shoves chunks.
+- The jet shoves chunks. Its spray meets no wall, which is tried at every cell of each street. It washes any fat that it can reach, which is tried on all that's there at the start and after a minute, with one seed.
 - A small chunk gets away, a long one jams and sets, and the red warning tells them apart.
 - A chunk sets after 14 seconds of getting nowhere, with the exceptions above. That's tried in small tanks, and on every chunk in six games of random cuts, sprays and flushes.
 - The first street floods within four minutes if it's left alone, which is tried with three seeds.

@@ -9,6 +9,7 @@ import ./chunks { Chunks }
 import ./dice { Dice }
 import ./grease { soft_lump }
 import ./layout { cell_under }
+import ./pick { line }
 import ./sewage { Sewage }
 import ./water { Drop }
 
@@ -44,10 +45,14 @@ pub fn Jet.aim(edit self, berg: Berg, target: Vec2) {
   }
 
   chosen = best else return @stop()
-  @nozzle = if @is_spraying { @nozzle.mix(chosen.nozzle, 0.25) } else { chosen.nozzle }
+
+  // The nozzle glides to its place, unless that would take it behind a wall.
+  glided = @nozzle.mix(chosen.nozzle, 0.25)
+  @nozzle = if @is_spraying and is_in_sight(berg, glided, target) { glided } else { chosen.nozzle }
   @heading = (target - @nozzle).normalize() else chosen.heading
-  landing = first_hit(berg, @nozzle, @heading).map(((front, _)) => front) else target
-  @reach = (landing - @nozzle).length()
+  (front, fat) = shoot(berg, @nozzle, @heading)
+  @reach = (front - @nozzle).length()
+  if fat is none { @reach = min(@reach, (target - @nozzle).length()) }
   @is_spraying = true
 }
 
@@ -57,7 +62,9 @@ data Stance { nozzle: Vec2, heading: Vec2, clear: Int, buried: Int }
 fn stance_along(berg: Berg, target: Vec2, heading: Vec2) -> Stance? {
   var clear = 0, buried = 0
   while clear < stand_off and buried < range - stand_off {
-    cell = cell_under(target - heading * F32(clear + buried + 1))
+    place = target - heading * F32(clear + buried + 1)
+    if not is_wall(berg, target) and crosses_wall(berg, place, target) { break }
+    cell = cell_under(place)
     is_solid = berg.plan[cell] == :wall or berg.stuck[cell].fat > 0
     if is_solid and clear > 0 { break }
     if is_solid { buried += 1 } else { clear += 1 }
@@ -83,7 +90,7 @@ pub fn Jet.step(self, edit sewage: Sewage, edit chunks: Chunks, edit dice: Dice,
 
   if not dice.chance(bites * seconds) { return }
   aim = (@heading + dice.scatter(0.2)).normalize_or_zero()
-  (front, cell) = first_hit(sewage.muck.berg, @nozzle, aim) else return
+  (front, some(cell)) = shoot(sewage.muck.berg, @nozzle, aim) else return
   loose = sewage.muck.berg.loose
   if loose.first_where(piece => piece.cell == cell) is some(hit) {
     chunks.shove(hit.chunk, aim * (shove / F32(loose.count(piece => piece.chunk == hit.chunk) + 6)))
@@ -98,14 +105,26 @@ fn is_open(berg: Berg, cell: Cell) -> Bool {
   berg.plan[cell] != :wall and berg.stuck[cell].fat == 0
 }
 
-// The first cell of fat along a ray, and the last open place before it.
-fn first_hit(berg: Berg, from: Vec2, aim: Vec2) -> (Vec2, Cell)? {
+fn is_wall(berg: Berg, at: Vec2) -> Bool { berg.plan[cell_under(at)] == :wall }
+
+// Even the corner of a brick counts.
+fn crosses_wall(berg: Berg, from: Vec2, to: Vec2) -> Bool {
+  line(from, to).any(cell => berg.plan[cell] == :wall)
+}
+
+// A target that's in a wall can be sprayed at from anywhere outside it.
+fn is_in_sight(berg: Berg, nozzle: Vec2, target: Vec2) -> Bool {
+  not crosses_wall(berg, nozzle, if is_wall(berg, target) { nozzle } else { target })
+}
+
+// The last open place that spray gets to, and the cell of fat that stops it there, if any does.
+fn shoot(berg: Berg, from: Vec2, aim: Vec2) -> (Vec2, Cell?) {
   for half_cells in 0..range * 2 {
     front = from + aim * (F32(half_cells) / 2)
     cell = cell_under(front + aim / 2)
-    if berg.plan[cell] == :wall { return none }
+    if crosses_wall(berg, front, front + aim / 2) { return (front, none) }
     if berg.load_at(cell).fat > 0 { return (front, cell) }
   }
 
-  none
+  (from + aim * range, none)
 }
