@@ -132,6 +132,27 @@ test "the jet sprays where it's held, and washes fat into the water" {
   expect number_in(tab, ".stuck dd") < stuck - 15 and number_in(tab, ".hauled dd") == 0
 }
 
+// How much blue there is along a row, just before the chip shop's drain.
+fn blue_along(tab: BrowserTab, y: F64) -> Int {
+  [38.5, 39.0, 39.5, 40.0, 40.5].sum(x => {
+    (left, top) = pixel_of(tab, x, y)
+    tab.color_at(css("canvas"), left, top).b
+  })
+}
+
+test "the jet's spray isn't drawn on the bricks that it hits" {
+  set_time_limit(10m)
+  tab = open_sewer()
+  tab.press("2")
+  point(tab, 40.5, 27.0)
+  look(tab)
+  (on_bricks, under_them) = (blue_along(tab, 28.6), blue_along(tab, 29.8))
+  tab.pointer_down()
+  wait(100ms)
+  look(tab)
+  expect (blue_along(tab, 28.6) - on_bricks).abs() < 15 and blue_along(tab, 29.8) > under_them + 150
+}
+
 test "two fingers zoom in, and cut nothing" {
   set_time_limit(10m)
   tab = open_sewer()
