@@ -101,6 +101,7 @@ fn draw_frame(
     draw_muck(edit pass, stage, layers, sewer, pieces)
     fixtures.draw_skip(edit pass, stage, sewer.sewage.muck.hauled)
     figures.draw_duck(edit pass, stage, sewer.duck)
+    tools.draw_spray(edit pass, stage, game)
     pass.fill_with_alpha(
       :alpha,
       pixel => earth.cutaway(stage, map, layers.light, pixel.position_2d()),

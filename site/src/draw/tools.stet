@@ -25,13 +25,13 @@ pub fn draw(edit pass: g.RenderPass, stage: Stage, game: Game) {
     // Neither tool is at work, and someone at the keyboard has to see where they're chalking.
     draw_pick(edit pass, stage, game.workplace(), 0)
   } else if jet.is_spraying {
-    draw_jet(edit pass, stage, jet.nozzle, jet.heading, jet.reach)
+    draw_jet(edit pass, stage, jet.nozzle, jet.heading)
   } else if marks.first() is some(oldest) {
     draw_pick(edit pass, stage, oldest, pick.swing)
   } else if game.tool == :pick {
     draw_pick(edit pass, stage, game.workplace(), 0)
   } else {
-    draw_jet(edit pass, stage, game.workplace() - vec2(1, 0), vec2(1, 0), 0)
+    draw_jet(edit pass, stage, game.workplace() - vec2(1, 0), vec2(1, 0))
   }
 }
 
@@ -81,10 +81,9 @@ fn draw_pick(edit pass: g.RenderPass, stage: Stage, tip: Vec2, swing: F32) {
   })
 }
 
-// The spray goes `reach` cells from the nozzle.
-fn draw_jet(edit pass: g.RenderPass, stage: Stage, nozzle: Vec2, heading: Vec2, reach: F32) {
-  draw_one(edit pass, nozzle, vec2(18, 18), from_nozzle => {
-    at = vec2(from_nozzle.dot(heading), heading.cross(from_nozzle))
+fn draw_jet(edit pass: g.RenderPass, stage: Stage, nozzle: Vec2, heading: Vec2) {
+  draw_one(edit pass, nozzle, vec2(4, 4), from_nozzle => {
+    at = seen_from(heading, from_nozzle)
     lance = min(
       stroke(at, vec2(-2.2, 0), vec2(-0.2, 0), 0.2),
       box(at, vec2(-0.3, 0), vec2(0.35, 0.33), 0.1),
@@ -93,10 +92,27 @@ fn draw_jet(edit pass: g.RenderPass, stage: Stage, nozzle: Vec2, heading: Vec2, 
       stroke(at, vec2(-3, 0), vec2(-2, 0), 0.36),
       stroke(at, vec2(-2.9, 0), vec2(-3.3, 1.1), 0.26),
     )
-    var color = layer(spray(stage, at, reach), ink, stage.cover(min(lance, grip) - 0.12))
+    var color = layer(transparent, ink, stage.cover(min(lance, grip) - 0.12))
     color = layer(color, brass * (0.9 - at.y * 1.8), stage.cover(lance))
     layer(color, rgb(0.85, 0.08, 0.04), stage.cover(grip))
   })
+}
+
+// It's wider than its line, so it has to go behind the ground, or it would show on the bricks.
+pub fn draw_spray(edit pass: g.RenderPass, stage: Stage, game: Game) {
+  if game.is_planning or not game.sewer.jet.is_spraying { return }
+  (nozzle, heading, reach) = (game.sewer.jet.nozzle, game.sewer.jet.heading, game.sewer.jet.reach)
+  draw_one(
+    edit pass,
+    nozzle,
+    vec2(18, 18),
+    from_nozzle => spray(stage, seen_from(heading, from_nozzle), reach),
+  )
+}
+
+// How far an offset goes along a heading, and how far to its side.
+fn seen_from(heading: Vec2, offset: Vec2) -> Vec2 {
+  vec2(offset.dot(heading), heading.cross(offset))
 }
 
 // A streaky cone, with a cloud of mist where it lands.
