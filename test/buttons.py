@@ -1,5 +1,6 @@
 #!/usr/bin/env python3
 """Holds several mouse buttons at once, at the start of Dripping Lane with seed 1."""
+import random
 import sys
 
 sys.dont_write_bytecode = True
@@ -58,7 +59,7 @@ def the_drag_then_looks_around(page):
     page.mouse("mouseWheel", deltaX=0, deltaY=-400)
     for button in ["left", "right"]:
         page.down(button)
-    page.point((70, 12))
+    page.point((70, 21))
     for button in ["left", "right"]:
         page.up(button)
     page.press("z")
@@ -69,8 +70,38 @@ def the_drag_then_looks_around(page):
     assert has_chalk(page)
 
 
+def no_tool_works_while_another_button_is_down(page):
+    """Presses and lets go of the three buttons and Space at random, and drags over the fat."""
+    page.open(seed=1)
+    page.press("p")
+    page.point((70, 31))
+    page.press("left")  # This gives the sewer the keyboard.
+    names, dice = ["left", "right", "middle", " "], random.Random(1)
+    is_looking, column, seen = False, 70, set()
+
+    # It goes on until each of the four has changed with every mix of the others held.
+    while len(seen) < 64:
+        name = dice.choice([name for name in names if (frozenset(page.held), name) not in seen] or names)
+        seen.add((frozenset(page.held), name))
+        page.press("1")  # This rubs out the chalk.
+        if name in page.held:
+            page.up(name)
+            is_using = False
+        else:
+            page.down(name)
+            is_looking = is_looking or name in ["right", "middle"]
+            is_using = not is_looking
+
+        # Looking around lasts until all the buttons are up.
+        is_looking = is_looking and any(name != " " for name in page.held)
+        column = 73 if column == 70 else 70
+        page.point((column, 31))
+        assert has_chalk(page) == is_using, (name, page.held)
+
+
 with Page() as page:
     the_right_button_ends_a_stroke(page, lets_go_of_left=True)
     the_right_button_ends_a_stroke(page, lets_go_of_left=False)
     the_right_button_ends_a_spray(page)
     the_drag_then_looks_around(page)
+    no_tool_works_while_another_button_is_down(page)
