@@ -33,7 +33,7 @@ The kinds ignore other loose chunks and the water. So a chunk that can get away 
 
 While you plan, each blocked or too big chunk also has a hollow, colored outline where it would jam. That's the furthest place that it could reach past the walls and the muck that would still be stuck, measured along the tunnel's middle line. So a chunk that's too big may be shown jamming on fat before it gets to the bend.
 
-Scroll or pinch to zoom, and drag with two fingers or the right button to look around. A touch counts as half of a pinch if the other finger lands within 150 ms. With a keyboard, Tab to the sewer: the arrows move the tool, holding Space uses it, and + and − zoom.
+Scroll or pinch to zoom, and drag with two fingers or the right button to look around. A stroke or a spray ends as soon as the right or the middle button goes down, and you can't start another, even with Space, until all the buttons are up. Chalk that's already made stays, and the pick and the crew go on with their work. A touch counts as half of a pinch if the other finger lands within 150 ms. With a keyboard, Tab to the sewer: the arrows move the tool, holding Space uses it, and + and − zoom.
 
 The game waits while "How to play" is open, and then goes on from where it was. Neither that time nor planning counts toward "It took", or as flooding. A reload, "Start again" or choosing a street ends the game without asking.
 
@@ -43,6 +43,7 @@ Water that's sealed in a pocket can be squeezed to several times its density, an
 
     stet run     # serves it at http://127.0.0.1:8080
     stet test    # the page's tests use a software GPU, and take a few minutes
+    stet test --scripts   # also plays the built page, which takes Python
     stet prove
     stet build slow/rescue.stet && tmp/rescue   # after changing the crew or the sewer
 
@@ -86,6 +87,7 @@ The rest is only tested:
 - The first street floods within four minutes if it's left alone, which is tried with three seeds.
 - The crew clears all three streets if it's called at the start, which is tried with one seed. Called after two minutes, it clears them within five more. The gate tries that in seven games, and slow/rescue.stet in thirty.
 - The mouse, fingers and the keyboard all work the tools, and the game outlasts a lost GPU.
+- The right button ends a stroke or a spray, and no other starts while it's down. test/buttons.py tries every mix of the three buttons and Space, in Chromium.
 - The controls fit an upright phone, the text leaves its upper gallery clear, and the help opens at its top.
 - The page shows the right words, and its picture has the street, the water, the fat, rags, chalk, a forecast, a red chunk, a lifted one, the tools and the gate in the right places.
 

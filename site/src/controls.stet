@@ -53,7 +53,7 @@ pub fn press_key(event: KeyEvent) {
 pub fn steer(event: KeyEvent, canvas: Vec2) {
   if event.ctrl or event.meta or event.alt { return }
   match event.key {
-    " " => if not event.repeat { send(:press(@hand)) }
+    " " => if not event.repeat and not is_looking_around() { send(:press(@hand)) }
     "ArrowLeft" => nudge(canvas, vec2(-1, 0))
     "ArrowRight" => nudge(canvas, vec2(1, 0))
     "ArrowUp" => nudge(canvas, vec2(0, -1))
@@ -76,14 +76,18 @@ fn nudge(canvas: Vec2, step: Vec2) {
 pub fn press(event: PointerEvent) {
   @pointers.press(event)
   @is_working = event.button == 0 and @pointers.count() == 1
-  if not @is_working {
-    @held_back = none
-    return send(:release)
-  }
-
+  if not @is_working { return look_around() }
   if event.touch { wait_for_second_finger() }
   send_or_hold_back(:press(place_of(event)))
 }
+
+// Ends the stroke or the spray. From here on, a drag moves the view.
+fn look_around() {
+  (@is_working, @held_back) = (false, none)
+  send(:release)
+}
+
+fn is_looking_around() -> Bool { @pointers.count() > 0 and not @is_working }
 
 action wait_for_second_finger() {
   restart if running
@@ -103,6 +107,8 @@ fn stop_holding_back() {
 }
 
 pub fn move(event: PointerEvent) {
+  // While one button is down, the browser tells of another as a move, and not as a press.
+  if @is_working and event.button > 0 { look_around() }
   motion = @pointers.move(event)
   if @is_working or @pointers.count() == 0 {
     send_or_hold_back(:point(place_of(event)))
