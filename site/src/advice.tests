@@ -35,7 +35,7 @@ test "the forecast counts each kind of chunk, or says that there would be none" 
     == "Once cut: nothing would come free. 97% would be left."
   chunks: List<Prospect> = [:too_big, :gets_away, :too_big]
   expect forecast_text(Outlook { chunks, fat_left: 81 })
-    == "Once cut: 1 can get away, 0 blocked, 2 too big. 81% would be left."
+    == "Once cut: 1 can get away, 0 blocked, 2 too big. At best, 81% would be left."
 }
 
 test "only a flood comes before the reason that the winch lifted nothing" {

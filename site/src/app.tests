@@ -72,7 +72,7 @@ test "a plan shows each chunk, and where one would jam, as the line is drawn" {
   wait(34ms)
   point(tab, 58.5, 36.5)
   wait(34ms)
-  expect tab.has_text(css(".forecast"), "1 can get away, 1 blocked, 0 too big.")
+  expect tab.has_text(css(".forecast"), "1 can get away, 1 blocked, 0 too big. At best, ")
   tab.pointer_up()
   point(tab, 120.0, 66.0)
   look(tab)
@@ -176,6 +176,7 @@ test "another street has its own tunnel, and the help opens and closes" {
   tab.click("How to play")
   expect tab.has_text(css("dialog"), "Get the fatberg down to 20% of its size.")
   expect tab.has_text(css("dialog"), "Choosing a tool, even the one in hand, rubs out the chalk.")
+  expect tab.has_text(css("dialog"), "It ignores the water and the other chunks")
   tab.click("Back to work")
   expect tab.count(css("dialog")) == 0
 }

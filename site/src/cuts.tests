@@ -1,5 +1,5 @@
 // Cuts that are laid out at the start of Dripping Lane, and what comes of them.
-import ./advice { advice }
+import ./advice { advice, forecast_text }
 import ./game { Game, Order }
 import ./rules/grid { Cell, cell_at, column_of, row_of }
 import ./rules/muck { Tally }
@@ -297,4 +297,16 @@ test "a lift or a plan ends the advice on why the winch lifted nothing" {
   expect game.report().snag == :nothing_loose
   game.obey(each(Order.winch, :plan))
   expect game.report().snag is none
+}
+
+test "the forecast gives its figure as the best case, once a chunk can get away" {
+  var game = Game(:dripping_lane, 1)
+  game.obey(:plan)
+  chalk(edit game, [:e])
+  expect game.report().outlook.map(outlook => forecast_text(outlook))
+    == "Once cut: nothing would come free. 99% would be left."
+
+  chalk(edit game, [:d])
+  expect game.report().outlook.map(outlook => forecast_text(outlook))
+    == "Once cut: 1 can get away, 1 blocked, 0 too big. At best, 94% would be left."
 }
