@@ -38,6 +38,13 @@ test "the forecast counts each kind of chunk, or says that there would be none" 
     == "Once cut: 1 can get away, 0 blocked, 2 too big. At best, 81% would be left."
 }
 
+test "the forecast says \"At best\" just when its figure counts on a chunk's getting away" (
+  outlook: Outlook,
+) {
+  opening = if outlook.chunks.any(chunk => chunk is :gets_away) { ". At best, " } else { ". " }
+  expect forecast_text(outlook).ends_with("{opening}{outlook.fat_left}% would be left.")
+}
+
 test "only a flood comes before the reason that the winch lifted nothing" {
   snagged = Report { ..Game(:dripping_lane, 1).report(), snag: Snag.no_way_up }
   expect advice(Report { ..snagged, is_jammed: true, is_blocked: true }).contains("the manhole")
