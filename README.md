@@ -19,7 +19,7 @@ Get the fatberg down to a fifth of its size, in each of three streets.
 
 A mark stays on its own bit of muck as the chunk moves, splits or sets, and keeps its turn. It goes when that muck goes.
 
-**The forecast** shows, whenever chalk is waiting, each chunk that would be loose once all of it was cut, in the cells where it is now. That includes what's loose already, chalked or not. A line of text counts them, and says what "Fatberg left" would be without the chips and the chunks that can get away. There are three kinds, and a chunk that's really loose is one of the same three, judged by the muck that's stuck now.
+**The forecast** shows, whenever chalk is waiting, each chunk that would be loose once all of it was cut, in the cells where it is now. That includes what's loose already, chalked or not. A line of text counts them, and says what "Fatberg left" would be without the chips and the chunks that can get away. If it counts any of those, it says "At best". There are three kinds, and a chunk that's really loose is one of the same three, judged by the muck that's stuck now.
 
 | | Means | Its badge in the forecast | Really loose |
 |-|-|-|-|
@@ -29,7 +29,7 @@ A mark stays on its own bit of muck as the chunk moves, splits or sets, and keep
 
 A chunk in the forecast has a dashed white edge, or a solid one if it's already loose and has no chalk on it.
 
-The kinds ignore other loose chunks and the water. So a chunk that can get away may still be stranded, or be held up by another.
+The kinds ignore other loose chunks and the water. So a chunk that can get away may still be stranded, or be held up by another, and chunks that are freed together may crowd the bend and set.
 
 While you plan, each blocked or too big chunk also has a hollow, colored outline where it would jam. That's the furthest place that it could reach past the walls and the muck that would still be stuck, measured along the tunnel's middle line. So a chunk that's too big may be shown jamming on fat before it gets to the bend.
 

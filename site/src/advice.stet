@@ -53,7 +53,8 @@ pub fn advice(report: Report) -> Str {
 pub fn forecast_text(outlook: Outlook) -> Text {
   counts = Prospect.all.map(kind => "{outlook.chunks.count(chunk => chunk == kind)} {kind.label}")
   freed = if outlook.chunks.is_empty() { "nothing would come free" } else { counts.join(", ") }
-  "Once cut: {freed}. {outlook.fat_left}% would be left."
+  caveat = if outlook.chunks.has(:gets_away) { "At best, " } else { "" }
+  "Once cut: {freed}. {caveat}{outlook.fat_left}% would be left."
 }
 
 pub fn clock(day: Day) -> Text {

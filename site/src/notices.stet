@@ -95,6 +95,7 @@ view Help(on.close) {
         <li>
           <b>"The forecast"</b>
           " puts a dashed edge round each chunk that your chalk would free. A tick means that it can get away, a bar that stuck fat would block it, and a cross that it's too big. While you plan, an outline shows where it would jam."
+          " It ignores the water and the other chunks, so chunks that are freed together may crowd the bend and set."
         </li>
         <li>
           <b>"A loose chunk"</b>
