@@ -39,8 +39,6 @@ The game waits while "How to play" is open, and then goes on from where it was. 
 
 Water that's sealed in a pocket can be squeezed to several times its density, and fat may then set around it.
 
-**A question for the owner:** should the winch lift a chunk that's walled in, or too wide for the manhole? The ticket only gave it a limit of weight, but SPEC.md says that a chunk never passes a gap that it can't fit through. So for now it doesn't, and you have to slice narrow for it. That costs a lot if you cut as the crew does. In nine of its games, counted each second, 16% of the loose chunks of 8 to 30 cells would fit the manhole, and 3% also had a clear way there.
-
     stet run     # serves it at http://127.0.0.1:8080
     stet test    # the page's tests use a software GPU, and take a few minutes
     stet test --scripts   # also plays the built page, which takes Python
