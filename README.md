@@ -44,6 +44,7 @@ Water that's sealed in a pocket can be squeezed to several times its density, an
     stet test --scripts   # also plays the built page, which takes Python
     stet prove
     stet build slow/rescue.stet && tmp/rescue   # after changing the crew or the sewer
+    stet build && SITE=site/tmp/site slow/clear_flood.py   # after changing the banner or the advice
 
 ## Its rules
 
@@ -84,6 +85,7 @@ The rest is only tested:
 - A chunk sets after 14 seconds of getting nowhere, with the exceptions above. That's tried in small tanks, and on every chunk in six games of random cuts, sprays and flushes.
 - The first street floods within four minutes if it's left alone, which is tried with three seeds.
 - The crew clears all three streets if it's called at the start, which is tried with one seed. Called after two minutes, it clears them within five more. The gate tries that in seven games, and slow/rescue.stet in thirty.
+- When a clear street floods, the warning and the banner both show and neither covers the other. slow/clear_flood.py tries that in four sizes of window, and the gate doesn't.
 - The mouse, fingers and the keyboard all work the tools, and the game outlasts a lost GPU.
 - The right button ends a stroke or a spray, and no other starts while it's down. test/buttons.py tries every mix of the three buttons and Space, in Chromium.
 - The controls fit an upright phone, the text leaves its upper gallery clear, and the help opens at its top.
