@@ -99,9 +99,9 @@ These are seconds from the call until the street is clear, as the median and the
 
 | | Called at the start (seeds 1 to 20) | Called after two minutes alone (seeds 1 to 40) |
 |-|-|-|
-| Dripping Lane | 42, 53 | 68, 105 |
-| Lard Street | 54, 104 | 132, 213 |
-| Tallow Row | 70, 121 | 149, 224 |
+| Dripping Lane | 42, 49 | 69, 116 |
+| Lard Street | 54, 118 | 128, 213 |
+| Tallow Row | 70, 121 | 151, 229 |
 
 At least 11 chunks floated out in each game.
 
