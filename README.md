@@ -7,7 +7,7 @@ Get the fatberg down to a fifth of its size, in each of three streets.
 **The street is flooding** while the manhole overflows, and for 3 seconds afterward. It overflows when its shaft is full to within 0.6 m of the street, and the water reaches on up over the rim without a gap. "Water", the advice and the flooded seconds all go by that rule. In a street that's clear, the warning shows above the banner, which keeps its figures. Puddles don't count, and nor does spray, since there's no full shaft beneath them. The rule has its limits:
 
 - A splash of a few drops isn't a flood, and gulps that are more than 3 seconds apart are separate floods.
-- It can't tell whose water is in the shaft. The jet adds to what's in the sewer, so it can fill a manhole that's nearly full or is draining slowly, and what then spills over is a flood.
+- It can't tell whose water is in the shaft. The jet adds to what's in the sewer, so it can fill a manhole that's nearly full or is draining slowly, and what then spills over is a flood. Aimed up the shaft with the gate shut, it can hold up the fall from the weir, and "Water" may then read too high for a moment.
 
 - **The pick** (1) chalks all the muck that you drag it over, and cuts it in that order. Its chips are hauled out. Choosing a tool, even the one in hand, rubs out the chalk. Slice the fat small, cut it off the wall, and it rides away. A chunk that gets nowhere for 14 seconds sets again, as soon as it's touching a wall or stuck muck. So one that's adrift in open water stays loose, as does one that's partly in the outlet. So does one that's being whittled, since cutting a piece off a chunk starts its 14 seconds again, though it doesn't slow it down.
 - **The jet** (2) washes fat back into the water and shoves chunks. It's quick on soft fat, and can't cut rag. Its nozzle stands where no wall is in the way, and it reaches fat that's up to 10 cells from open water or air. Its spray stops at the first wall that it meets. The gate isn't a wall to it.
@@ -99,9 +99,9 @@ These are seconds from the call until the street is clear, as the median and the
 
 | | Called at the start (seeds 1 to 20) | Called after two minutes alone (seeds 1 to 40) |
 |-|-|-|
-| Dripping Lane | 42, 49 | 69, 116 |
-| Lard Street | 54, 118 | 128, 213 |
-| Tallow Row | 70, 121 | 151, 229 |
+| Dripping Lane | 43, 49 | 68, 116 |
+| Lard Street | 54, 132 | 126, 214 |
+| Tallow Row | 72, 121 | 150, 229 |
 
 At least 11 chunks floated out in each game.
 

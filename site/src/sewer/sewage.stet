@@ -8,9 +8,6 @@ import ../rules/muck { Exit, Muck, goes_on_from }
 import ./layout { manhole, river_level, street_level }
 import ./water { Drop, Water }
 
-// Below this, the manhole opens into the upper gallery, and fat can hold up the water in it.
-const shaft_foot: F32 = 29
-
 // A spout can leave the top of the manhole partly empty, to a depth of this many rows.
 const spout_rows: F32 = 3
 
@@ -62,7 +59,7 @@ spec fn fat_leaving(drops: [Drop], loads: [Load], exit: Exit, first: Int) -> Int
 
 // The water's surface above the upper gallery's floor, in the four columns from `left`. It's the
 // highest place where two rows are wet all the way across, so a splash or a fall doesn't count.
-// Nor does spray that the jet holds in the air, since the shaft has to be mostly full beneath it.
+// Nor does spray that the jet holds in the air, since water has to stand on the floor or on muck.
 pub fn Sewage.surface_at(self, left: F32) -> F32 {
   var surface = street_level - 2
   while surface < layout.cistern.bottom and not @is_pool(vec2(left, surface)) { surface += 1 }
@@ -75,7 +72,18 @@ fn Sewage.is_pool(self, top_left: Vec2) -> Bool {
     @water.flow.is_wet(corner + across) and @water.flow.is_wet(corner + across + columns)
   }
 
-  is_wet_across and @is_filled(top_left + vec2(0, 2), shaft_foot, 0.5)
+  is_wet_across and @is_filled(top_left + vec2(0, 2), @bed_under(top_left), 0.5)
+}
+
+// Going down four columns, the first row that has any stuck muck, or else the floor.
+fn Sewage.bed_under(self, top_left: Vec2) -> F32 {
+  var bed = top_left
+  while bed.y < layout.cistern.bottom {
+    if any across in 0..4 { @muck.berg.is_stuck(layout.cell_under(bed) + across) } { break }
+    bed.y += 1
+  }
+
+  bed.y
 }
 
 // Whether the manhole is full, or all but, and its water reaches on up to the street without a gap.
