@@ -1,37 +1,14 @@
 // Cuts that are laid out at the start of Dripping Lane, and what comes of them.
 import ./advice { advice, forecast_text }
 import ./game { Game, Order }
+import ./play/player {
+  Stroke, carry_out, chalk, clear_the_channel, drag, planned, run, sliced_nose, sliced_tail,
+  whole_tail,
+}
 import ./rules/grid { Cell, cell_at, column_of, row_of }
 import ./rules/muck { Tally }
 import ./sewer/escape { Prospect }
 import ./sewer/layout { middle_of }
-import ./sewer/sewer { steps_per_second }
-
-// A and B cut a lump off the roof, and C slices it. D cuts off one that's walled in. The winch's
-// ticket calls that stroke F. E slices its chunk, and G is on the larger part.
-table Stroke | from: Cell      | to: Cell {
-  a          | cell_at(84, 31) | cell_at(93, 31)
-  b          | cell_at(94, 32) | cell_at(94, 32)
-  c          | cell_at(89, 31) | cell_at(89, 36)
-  d          | cell_at(52, 30) | cell_at(61, 30)
-  e          | cell_at(58, 30) | cell_at(58, 33)
-  g          | cell_at(61, 34) | cell_at(61, 34)
-}
-
-fn drag(edit game: Game, from: Cell, to: Cell) {
-  game.obey(:press(middle_of(from)))
-  game.obey(:point(middle_of(to)))
-  game.obey(:release)
-}
-
-fn chalk(edit game: Game, strokes: [Stroke]) {
-  for stroke in strokes { drag(edit game, stroke.from, stroke.to) }
-}
-
-// Opens a way for the chunk that D cuts off.
-fn clear_the_channel(edit game: Game) {
-  for row in 39..=41 { drag(edit game, cell_at(50, row), cell_at(95, row)) }
-}
 
 // The kinds that the painter is given.
 fn loose_kinds(game: Game) -> List<Prospect> {
@@ -54,17 +31,6 @@ fn jams_in(game: Game) -> List<List<Cell>> {
   game.sewer.jams(game.sewer.forecast() else panic("chalk is waiting")).map(jam => jam.cells)
 }
 
-fn planned(strokes: [Stroke]) -> Game {
-  var game = Game(:dripping_lane, 1)
-  game.obey(:plan)
-  chalk(edit game, strokes)
-  game
-}
-
-fn run(edit game: Game, seconds: Int) {
-  for _ in 0..seconds * steps_per_second { game.step() }
-}
-
 // The cells that the marks on loose muck were made in.
 fn riders(game: Game) -> List<Cell> {
   loose = game.sewer.sewage.muck.berg.loose
@@ -72,9 +38,7 @@ fn riders(game: Game) -> List<Cell> {
 }
 
 test "a lump that's cut off the wall first falls with its slice chalked on it, and is sliced" {
-  var game = planned([:a, :b, :c])
-  game.obey(:plan)
-  while game.sewer.chalked().size > 4 { game.step() }
+  var game = carry_out(planned(sliced_tail), marks_left: 4)
   slice = List.filled_by(4, k => cell_at(89, 32 + k))
   expect game.sewer.sewage.muck.berg.loose.size == 42 and riders(game) == slice
 
@@ -89,7 +53,7 @@ test "a lump that's cut off the wall first falls with its slice chalked on it, a
 }
 
 test "undo rubs out a stroke at a time, and a mark belongs to the first stroke that made it" {
-  var game = planned([:a, :b, :c])
+  var game = planned(sliced_tail)
   expect game.sewer.chalked().size == 15
   game.obey(:undo)
   expect game.sewer.chalked().size == 11 and game.sewer.chalked().has(cell_at(89, 31))
@@ -103,19 +67,18 @@ test "undo rubs out a stroke at a time, and a mark belongs to the first stroke t
 
 test "undo passes over strokes that have no marks, and takes all of one that has turned a corner" {
   var game = Game(:dripping_lane, 1)
-  chalk(edit game, [:d])
-  game.obey(:press(middle_of(Stroke.a.from)))
-  for cell in [Stroke.c.from, Stroke.c.to] { game.obey(:point(middle_of(cell))) }
-  game.obey(:release)
-  chalk(edit game, [:c])
-  drag(edit game, cell_at(60, 57), cell_at(70, 57))
+  chalk(edit game, [:above_nose])
+  bent = [Stroke.above_tail.from, Stroke.through_tail.from, Stroke.through_tail.to]
+  drag(edit game, bent.map(middle_of))
+  chalk(edit game, [:through_tail])
+  drag(edit game, [cell_at(60, 57), cell_at(70, 57)].map(middle_of))
   game.obey(:undo)
   expect game.sewer.chalked() == List.filled_by(10, k => cell_at(52 + k, 30))
 }
 
 test "undo stops a cut that has begun, and puts no fat back" {
   var game = Game(:dripping_lane, 1)
-  chalk(edit game, [:a])
+  chalk(edit game, [:above_tail])
   run(edit game, 1)
   tally = game.report().tally
   expect tally.hauled > 0 and not game.sewer.chalked().is_empty()
@@ -125,10 +88,10 @@ test "undo stops a cut that has begun, and puts no fat back" {
 
 test "undo leaves the crew's chalk, even when a stroke went on after the crew was called" {
   var game = Game(:dripping_lane, 1)
-  for order in [Order.press(middle_of(Stroke.d.from)), :call_crew] { game.obey(order) }
+  for order in [Order.press(middle_of(Stroke.above_nose.from)), :call_crew] { game.obey(order) }
   game.step()
   crews = game.sewer.chalked()
-  game.obey(:point(middle_of(Stroke.d.to)))
+  game.obey(:point(middle_of(Stroke.above_nose.to)))
   expect crews.size > 0 and game.sewer.chalked().size == crews.size + 10
   for _ in 0..2 {
     game.obey(:undo)
@@ -137,7 +100,7 @@ test "undo leaves the crew's chalk, even when a stroke went on after the crew wa
 }
 
 test "while I plan, time, the jet, the gate, the crew and the help change nothing" {
-  var game = planned([:a])
+  var game = planned([:above_tail])
   before = copy game
   run(edit game, 75)
   for order in [Order.choose(:jet), :swing_gate, :call_crew, :pause, :plan, :resume] {
@@ -150,11 +113,11 @@ test "while I plan, time, the jet, the gate, the crew and the help change nothin
   game.obey(:plan)
   run(edit game, 1)
   expect (game.report().day.hours * 60 - (10 * 60 + 10)).abs() < 0.1
-  expect game.report().tally.hauled > 0 and not game.sewer.chalked().has(Stroke.a.from)
+  expect game.report().tally.hauled > 0 and not game.sewer.chalked().has(Stroke.above_tail.from)
 }
 
 test "a chunk that's walled in is blocked until its way is cleared" {
-  var game = planned([:d])
+  var game = planned([:above_nose])
   game.obey(:plan)
   run(edit game, 3)
   expect loose_kinds(game) == [:blocked] and advice(game.report()).contains("Clear its way")
@@ -169,20 +132,20 @@ test "a chunk that's walled in is blocked until its way is cleared" {
 }
 
 test "the forecast follows each stroke, while the gauge stays as it was" {
-  var game = planned([:a])
+  var game = planned([:above_tail])
   expect plan_of(game) == (10, [], 97)
-  chalk(edit game, [:b])
+  chalk(edit game, [:last_link_of_tail])
   expect plan_of(game) == (11, [(42, :too_big)], 96)
   expect jams_in(game) is [jam] and jam.size == 42
   expect jams_in(game)[0].all(cell => column_of(cell) > 106 and 36 < row_of(cell) < 52)
-  chalk(edit game, [:c])
+  chalk(edit game, [:through_tail])
   expect plan_of(game) == (15, [(23, :gets_away), (15, :gets_away)], 81)
   expect jams_in(game).is_empty()
   expect game.report().fat_left == 100 and game.report().tally.hauled == 0
 }
 
 test "a chunk that would be blocked can get away once its way is chalked too" {
-  var game = planned([:d])
+  var game = planned([:above_nose])
   expect plan_of(game) == (10, [(22, :blocked)], 97)
   walled_in = game.sewer.forecast()?.chunks[0].cells else panic("chalk is waiting")
   expect jams_in(game) is [jam] and 0 <= column_of(jam[0]) - column_of(walled_in[0]) <= 8
@@ -193,13 +156,6 @@ test "a chunk that would be blocked can get away once its way is chalked too" {
 }
 
 // ## The winch
-
-fn cut_until(strokes: [Stroke], marks_left: Int) -> Game {
-  var game = planned(strokes)
-  game.obey(:plan)
-  while game.sewer.chalked().size > marks_left { game.step() }
-  game
-}
 
 // The cells and the fat of each loose chunk.
 fn loose_chunks(game: Game) -> List<(Int, Int)> {
@@ -216,7 +172,7 @@ const before_lift = (Tally { floating: 167, stuck: 1910, hauled: 83, past_outlet
 const after_lift = (Tally { floating: 111, stuck: 1910, hauled: 139, past_outlet: 0 }, 94)
 
 test "the winch lifts the fatter of two chunks at once, and it hasn't got away" {
-  var game = cut_until([:e, :d], 0)
+  var game = carry_out(planned(sliced_nose))
   expect loose_chunks(game) == [(7, 48), (12, 56)] and figures(game) == before_lift
   for order in [Order.choose(:jet), :winch] { game.obey(order) }
   expect loose_chunks(game) == [(7, 48)] and figures(game) == after_lift and game.tool == :jet
@@ -226,7 +182,7 @@ test "the winch lifts the fatter of two chunks at once, and it hasn't got away" 
 }
 
 test "the winch takes 10 seconds of play to wind back, and does nothing meanwhile" {
-  var game = cut_until([:e, :d], 0)
+  var game = carry_out(planned(sliced_nose))
   game.obey(:winch)
   lifted = copy game
   game.obey(:winch)
@@ -245,8 +201,8 @@ test "the winch takes 10 seconds of play to wind back, and does nothing meanwhil
 }
 
 test "a lifted chunk takes its own chalk, and the rest can still be undone" {
-  var game = cut_until([:e, :d, :a, :g], 11)
-  expect riders(game) == [Stroke.g.from]
+  var game = carry_out(planned(sliced_nose + [Stroke.above_tail, :dot_on_nose]), marks_left: 11)
+  expect riders(game) == [Stroke.dot_on_nose.from]
   game.obey(:winch)
   expect loose_chunks(game) == [(7, 48)]
   expect game.sewer.chalked() == List.filled_by(10, k => cell_at(84 + k, 31))
@@ -255,7 +211,7 @@ test "a lifted chunk takes its own chalk, and the rest can still be undone" {
 }
 
 test "a chunk of 42 cells is too heavy, as the advice says for a few seconds" {
-  var game = cut_until([:a, :b], 0)
+  var game = carry_out(planned(whole_tail))
   before = copy game.sewer
   game.obey(:winch)
   expect game.sewer == before and loose_chunks(game) is [(42, _)]
@@ -270,7 +226,7 @@ test "a chunk of 42 cells is too heavy, as the advice says for a few seconds" {
 }
 
 test "a chunk that's light enough, but too wide for the manhole, stays where it is" {
-  var game = cut_until([:d], 0)
+  var game = carry_out(planned([:above_nose]))
   before = copy game.sewer
   game.obey(:winch)
   expect game.sewer == before and loose_chunks(game) is [(22, _)]
@@ -278,7 +234,7 @@ test "a chunk that's light enough, but too wide for the manhole, stays where it 
 }
 
 test "the winch waits while I plan or read the help, and is ready in a new street" {
-  var game = cut_until([:e, :d], 0)
+  var game = carry_out(planned(sliced_nose))
   for (stop, start) in [(Order.plan, Order.plan), (:pause, :resume)] {
     for order in [stop, :winch, start] { game.obey(order) }
     expect figures(game) == before_lift and game.report().snag is none
@@ -291,7 +247,7 @@ test "the winch waits while I plan or read the help, and is ready in a new stree
 }
 
 test "a lift or a plan ends the advice on why the winch lifted nothing" {
-  var game = cut_until([:e, :d], 8)
+  var game = carry_out(planned(sliced_nose), marks_left: 8)
   game.obey(:winch)
   while not game.sewer.chalked().is_empty() { game.step() }
   expect game.report().snag == :nothing_loose
@@ -302,11 +258,11 @@ test "a lift or a plan ends the advice on why the winch lifted nothing" {
 test "the forecast gives its figure as the best case, once a chunk can get away" {
   var game = Game(:dripping_lane, 1)
   game.obey(:plan)
-  chalk(edit game, [:e])
+  chalk(edit game, [:through_nose])
   expect game.report().outlook.map(outlook => forecast_text(outlook))
     == "Once cut: nothing would come free. 99% would be left."
 
-  chalk(edit game, [:d])
+  chalk(edit game, [:above_nose])
   expect game.report().outlook.map(outlook => forecast_text(outlook))
     == "Once cut: 1 can get away, 1 blocked, 0 too big. At best, 94% would be left."
 }

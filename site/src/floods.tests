@@ -1,15 +1,12 @@
 // When the player is told that the street is flooding.
 import ./advice { advice, has_advice }
 import ./game { Game }
+import ./play/player { left_alone, run }
 import ./rules/grid { cell_at }
 import ./sewer/dice { Dice }
 import ./sewer/layout { middle_of }
 import ./sewer/sewer { steps_per_second }
 import ./sewer/street { Street }
-
-fn run_until(edit game: Game, seconds: F32) {
-  while game.sewer.seconds() < seconds { game.step() }
-}
 
 // Whether the player is warned, on which "Water" and the advice have to agree.
 fn is_warned(game: Game) -> Bool {
@@ -28,8 +25,7 @@ test "a flood has no break while water gushes from the manhole, and all of it is
   set_time_limit(10m)
   (street, seed, from, to) =
     each((Street.lard_street, 2, 150, 165), (Street.tallow_row, 1, 91, 112))
-  var game = Game(street, seed)
-  run_until(edit game, F32(from))
+  var game = left_alone(street, seed, from)
   before = game.sewer.flooded_seconds
   for _ in from * steps_per_second..to * steps_per_second {
     game.step()
@@ -41,14 +37,13 @@ test "a flood has no break while water gushes from the manhole, and all of it is
 
 test "a flood ends once the water has sunk, though it leaves drops on the street" {
   set_time_limit(10m)
-  var game = Game(:dripping_lane, 1)
-  run_until(edit game, 116)
+  var game = left_alone(:dripping_lane, 1, 116)
   expect is_warned(game)
 
-  run_until(edit game, 123)
+  run(edit game, 7)
   expect not is_warned(game) and game.sewer.sewage.water.drops.any(drop => drop.at.y < 18)
 
-  run_until(edit game, 128)
+  run(edit game, 5)
   flooded = game.sewer.flooded_seconds
   while game.sewer.seconds() < 140 {
     game.step()
@@ -155,7 +150,7 @@ test "wherever the jet is held in or near the manhole, it neither floods the str
   is_gate_shut = each(false, true)
   var start = Game(:dripping_lane, 1)
   if is_gate_shut { start.obey(:swing_gate) }
-  run_until(edit start, 10)
+  run(edit start, 10)
   for row in 15..28 {
     for column in 27 + row % 2..33 by 2 {
       var game = copy start

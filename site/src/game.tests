@@ -1,19 +1,8 @@
 import ./advice
+import ./play/player { carry_out, drag, planned, run, sliced_nose }
 import ./rules/grid { Cell, Direction, cell_at, cell_count, columns, rows }
 import ./sewer/dice { Dice }
 import ./sewer/layout { middle_of }
-
-fn run(edit game: Game, seconds: Int) {
-  for _ in 0..seconds * sewer.steps_per_second { game.step() }
-}
-
-fn drag(edit game: Game, from: Vec2, to: Vec2) { drag_along(edit game, [from, to]) }
-
-fn drag_along(edit game: Game, path: [Vec2]) {
-  game.obey(:press(path[0]))
-  for at in path[1..] { game.obey(:point(at)) }
-  game.obey(:release)
-}
 
 fn stuck_cells(game: Game) -> List<Cell> {
   List
@@ -27,14 +16,14 @@ test "a drag with the pick is cut, and pointing alone does nothing" {
   run(edit game, 1)
   expect game.report().tally.hauled == 0
 
-  drag(edit game, vec2(72, 28), vec2(72, 46))
+  drag(edit game, [vec2(72, 28), vec2(72, 46)])
   run(edit game, 3)
   expect game.report().tally.hauled > 30 and game.sewer.chalked().is_empty()
 }
 
 test "changing tools rubs out the chalk, and the jet runs only while it's held" {
   var game = Game(:dripping_lane, 1)
-  drag(edit game, vec2(72, 28), vec2(72, 46))
+  drag(edit game, [vec2(72, 28), vec2(72, 46)])
   game.obey(:choose(:jet))
   game.obey(:press(vec2(92, 34)))
   run(edit game, 1)
@@ -58,7 +47,7 @@ fn gallery_bricks(game: Game, way: Direction) -> List<Cell> {
 test "one drag along the roof and back along the floor chalks all that touches those bricks" {
   var game = Game(:lard_street, 1)
   bricks = gallery_bricks(game, :up) + gallery_bricks(game, :down).reversed()
-  drag_along(edit game, bricks.map(middle_of))
+  drag(edit game, bricks.map(middle_of))
 
   touching =
     stuck_cells(game).filter(cell => Direction.all.any(way => bricks.has(cell + way.offset)))
@@ -68,7 +57,7 @@ test "one drag along the roof and back along the floor chalks all that touches t
 test "a drag across every row chalks all the muck, and choosing the pick again rubs it out" {
   var game = Game(:tallow_row, 1)
   for row in 0..rows {
-    drag(edit game, middle_of(cell_at(0, row)), middle_of(cell_at(columns - 1, row)))
+    drag(edit game, [middle_of(cell_at(0, row)), middle_of(cell_at(columns - 1, row))])
   }
 
   expect stuck_cells(game).size > 450 and game.sewer.chalked().sorted() == stuck_cells(game)
@@ -91,7 +80,7 @@ test "a new street starts with all of its fatberg" {
 test "a slab that has been cut free still counts as fatberg" {
   var game = Game(:dripping_lane, 1)
   at_first = game.report().tally.stuck
-  drag(edit game, vec2(62, 29.6), vec2(84, 30.5))
+  drag(edit game, [vec2(62, 29.6), vec2(84, 30.5)])
   run(edit game, 6)
 
   report = game.report()
@@ -231,7 +220,7 @@ test "a game in which a plan was made and rubbed out goes on just as one in whic
   var twin = copy game
 
   game.obey(:plan)
-  drag(edit game, vec2(72, 28), vec2(72, 46))
+  drag(edit game, [vec2(72, 28), vec2(72, 46)])
   for order in meanwhile.filter(order => order is not :plan | :begin(_)) {
     game.obey(order)
     game.step()
@@ -261,7 +250,7 @@ test "starting to plan sends the crew away with its chalk, and a new street ends
 
 test "starting to plan keeps my chalk" {
   var game = Game(:dripping_lane, 1)
-  drag(edit game, vec2(72, 28), vec2(72, 46))
+  drag(edit game, [vec2(72, 28), vec2(72, 46)])
   mine = game.sewer.chalked()
   game.obey(:plan)
   expect mine.size > 0 and game.sewer.chalked() == mine
@@ -281,10 +270,7 @@ test "with nothing loose the winch says so, and it doesn't send the crew away" {
 }
 
 test "a lift that meets the goal clears the street at once" {
-  var game = Game(:dripping_lane, 1)
-  drag(edit game, vec2(58.5, 30.5), vec2(58.5, 33.5))
-  drag(edit game, vec2(52.5, 30.5), vec2(61.5, 30.5))
-  while not game.sewer.chalked().is_empty() { game.step() }
+  var game = carry_out(planned(sliced_nose))
 
   // The chunk has 56 units, so this goal is just met, or missed by a hair.
   short_by = each(0, 1)

@@ -1,18 +1,11 @@
 import ../game { Game }
-import ../sewer/sewer { steps_per_second }
-import ../sewer/street { Street }
-
-fn left_alone(street: Street, seed: Int, seconds: Int) -> Game {
-  var game = Game(street, seed)
-  for _ in 0..seconds * steps_per_second { game.step() }
-  game
-}
+import ../play/player { left_alone, run }
 
 // Calls the crew, and says whether it clears the street within five minutes.
 pub fn is_rescued(take game: Game) -> Bool {
   game.obey(:call_crew)
   for _ in 0..300 {
-    for _ in 0..steps_per_second { game.step() }
+    run(edit game, 1)
     if game.report().outcome is not none { return true }
   }
 

@@ -1,14 +1,10 @@
-import ../game { Game, Order }
+import ../game { Game }
+import ../play/player { carry_out, planned, sliced_nose }
 import ../sewer/layout { cell_under }
 
 // The winch has just lifted a chunk of 12 cells, which is as wide as the manhole.
 fn just_lifted() -> Game {
-  var game = Game(:dripping_lane, 1)
-  for (from, to) in [(vec2(58.5, 30.5), vec2(58.5, 33.5)), (vec2(52.5, 30.5), vec2(61.5, 30.5))] {
-    for order in [Order.press(from), :point(to), :release] { game.obey(order) }
-  }
-
-  while not game.sewer.chalked().is_empty() { game.step() }
+  var game = carry_out(planned(sliced_nose))
   expect sightings(game.sewer.winch).is_empty()
   game.obey(:winch)
   game

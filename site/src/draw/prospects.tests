@@ -1,15 +1,5 @@
-import ../game { Order }
+import ../play/player { clear_the_channel, planned, run }
 import ../rules/grid { cell_at }
-
-// The first street, with a cut chalked that would free a chunk that's walled in.
-fn planning_a_cut() -> Game {
-  var game = Game(:dripping_lane, 1)
-  for order in [Order.plan, :press(vec2(52.5, 30.5)), :point(vec2(61.5, 30.5)), :release] {
-    game.obey(order)
-  }
-
-  game
-}
 
 test "a shape's edge goes round its outside, and not between its cells" {
   sides = sides_of([cell_at(5, 5), cell_at(6, 5)])
@@ -18,24 +8,22 @@ test "a shape's edge goes round its outside, and not between its cells" {
 }
 
 test "the forecast is drawn whenever chalk is waiting, and its outlines only while I plan" {
-  var game = planning_a_cut()
-  planned = overlay_of(game)
-  expect planned.badges.map(badge => badge.prospect) == [:blocked]
-  expect planned.edges.all(side => side.is_dashed) and planned.outlines.size == planned.edges.size
+  var game = planned([:above_nose])
+  drawn = overlay_of(game)
+  expect drawn.badges.map(badge => badge.prospect) == [:blocked]
+  expect drawn.edges.all(side => side.is_dashed) and drawn.outlines.size == drawn.edges.size
 
   game.obey(:plan)
-  expect overlay_of(game) == Overlay { ..planned, outlines: [] }
+  expect overlay_of(game) == Overlay { ..drawn, outlines: [] }
   game.obey(:undo)
   expect overlay_of(game) == Overlay {}
 }
 
 test "a loose chunk shows how it stands now, and its forecast how it will" {
-  var game = planning_a_cut()
+  var game = planned([:above_nose])
   game.obey(:plan)
-  for _ in 0..180 { game.step() }
-  for y in [F32(39.5), 40.5, 41.5] {
-    for order in [Order.press(vec2(50.5, y)), :point(vec2(95.5, y))] { game.obey(order) }
-  }
+  run(edit game, 3)
+  clear_the_channel(edit game)
 
   signs = signs_on(game.sewer.chunks.sightings(game.sewer.sewage.muck.berg))
   expect signs.size == 22 and signs.all(sign => sign.prospect == :blocked)
