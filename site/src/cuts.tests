@@ -2,8 +2,8 @@
 import ./advice { advice, forecast_text }
 import ./game { Game, Order }
 import ./play/player {
-  Stroke, carry_out, chalk, clear_the_channel, drag, planned, run, sliced_nose, sliced_tail,
-  whole_tail,
+  Stroke, carry_out, chalk, clear_the_channel, drag, loose_chunks, planned, run, sliced_nose,
+  sliced_tail, whole_tail,
 }
 import ./rules/grid { Cell, cell_at, column_of, row_of }
 import ./rules/muck { Tally }
@@ -156,15 +156,6 @@ test "a chunk that would be blocked can get away once its way is chalked too" {
 }
 
 // ## The winch
-
-// The cells and the fat of each loose chunk.
-fn loose_chunks(game: Game) -> List<(Int, Int)> {
-  berg = game.sewer.sewage.muck.berg
-  numbers = Set.of(berg.loose.map(piece => piece.chunk))
-  var chunks = List<(Int, Int)>()
-  for chunk in numbers { chunks.push((berg.cells_of(chunk).size, berg.fat_of(chunk))) }
-  chunks.sorted()
-}
 
 fn figures(game: Game) -> (Tally, Int) { (game.report().tally, game.report().fat_left) }
 

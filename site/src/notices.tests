@@ -1,5 +1,5 @@
 import test_tabs { BrowserTab, css, wait }
-import ./visit { drag, number_in, open_sewer }
+import ./visit { drag, ends_of, number_in, open_sewer }
 
 with test_tabs
 
@@ -77,7 +77,7 @@ test "a plan waits through keys and the help, and then the game goes on without 
   tab = open_sewer()
   tab.click("Start again")
   tab.press("p")
-  drag(tab, [(84.5, 31.5), (93.5, 31.5)])
+  drag(tab, ends_of(:above_tail))
   wait(100ms)
   at_first = figures(tab)
   tab.set_frame_rate(2)

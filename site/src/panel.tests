@@ -1,7 +1,8 @@
 import test_tabs { becomes_true, css, wait }
 import ./game { Game }
+import ./play/player { carry_out, loose_chunks, planned, sliced_nose }
 import ./sewer/sewer { steps_per_second }
-import ./visit { drag, look, number_in, open_sewer, row_has }
+import ./visit { drag, ends_of, look, number_in, open_sewer, row_has }
 
 with test_tabs
 
@@ -64,14 +65,19 @@ test "W lifts a chunk out of the manhole or says why not, and its button counts 
   expect tab.texts(css(".advice")) == ["The winch found nothing loose to lift."]
   expect tab.attribute("Winch", "aria-disabled") == "false"
 
-  drag(tab, [(58.5, 30.5), (58.5, 33.5)])
-  drag(tab, [(52.5, 30.5), (61.5, 30.5)])
+  // The same cuts, made outside the page, show which chunks come free. The winch takes the fatter.
+  chunks = loose_chunks(carry_out(planned(sliced_nose, seed: seed_in_tab)))
+  (_, fattest) = chunks[1]
+  expect chunks == [(6, 50), (14, 126)]
+
+  for stroke in sliced_nose { drag(tab, ends_of(stroke)) }
   wait(34ms)
   expect becomes_true(10s, () => tab.count(css(".forecast")) == 0)
   hauled = number_in(tab, ".hauled dd")
   tab.press("w")
   wait(34ms)
-  expect number_in(tab, ".hauled dd") == hauled + 126 and not tab.has_text(css(".advice"), "winch")
+  expect number_in(tab, ".hauled dd") == hauled + fattest
+    and not tab.has_text(css(".advice"), "winch")
   expect tab.texts(css(".dial")) == ["10"] and tab.attribute("Winch", "aria-disabled") == "true"
 
   wait(366ms)

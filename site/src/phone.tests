@@ -1,19 +1,8 @@
-import test_tabs { BrowserTab, becomes_true, css, open_blank_tab, wait }
-import ./visit { number_in }
+import test_tabs { BrowserTab, becomes_true, css, wait }
+import ./play/player { sliced_nose }
+import ./visit { ends_of, number_in, open_on_phone }
 
 with test_tabs
-
-fn open_on_phone(width: Int, height: Int) -> BrowserTab {
-  tab = open_blank_tab()
-  tab.add_gpu()
-  tab.add_touch_screen()
-  tab.resize(width, height)
-  tab.set_frame_rate(30)
-  tab.visit("/")
-  tab.set_gpu_drawing(false)
-  wait(300ms)
-  tab
-}
 
 // A tall window starts zoomed in, on column 76 of row 36.
 fn pixel_of(tab: BrowserTab, x: F64, y: F64) -> (F64, F64) {
@@ -78,8 +67,7 @@ test "on a phone, a tap on Winch lifts a chunk, and the button counts down in it
   set_time_limit(10m)
   tab = open_on_phone(390, 640)
   tab.tap("Plan")
-  swipe(tab, (58.5, 29.5), (58.5, 36.5))
-  swipe(tab, (52.5, 30.5), (62.5, 30.5))
+  for ends in sliced_nose.map(ends_of) { swipe(tab, ends[0], ends[1]) }
   tab.tap("Plan")
   wait(34ms)
   expect becomes_true(10s, () => tab.count(css(".forecast")) == 0)

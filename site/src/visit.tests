@@ -1,14 +1,22 @@
 // Helps a test to play the page, and to look at its picture. Places are in cells.
 import test_tabs { BrowserTab, TestColor, css, open_blank_tab, wait }
+import ./play/player { Stroke }
+import ./rules/grid { column_of, row_of }
+
+// This leaves the canvas 529 pixels high. At an even height, a thin line would fall between two
+// rows of pixels, and have its full color in neither.
+pub fn open_sewer() -> BrowserTab { open_in(open_blank_tab(), 896, 631) }
+
+pub fn open_on_phone(width: Int, height: Int) -> BrowserTab {
+  tab = open_blank_tab()
+  tab.add_touch_screen()
+  open_in(tab, width, height)
+}
 
 // The canvas is drawn only when a test looks, since a software GPU is slow.
-pub fn open_sewer() -> BrowserTab {
-  tab = open_blank_tab()
+fn open_in(tab: BrowserTab, width: Int, height: Int) -> BrowserTab {
   tab.add_gpu()
-
-  // This leaves the canvas 529 pixels high. At an even height, a thin line would fall between two
-  // rows of pixels, and have its full color in neither.
-  tab.resize(896, 631)
+  tab.resize(width, height)
   tab.set_frame_rate(30)
   tab.visit("/")
   tab.set_gpu_drawing(false)
@@ -39,6 +47,10 @@ pub fn drag(tab: BrowserTab, path: [(F64, F64)]) {
   tab.pointer_down()
   for (x, y) in path { point(tab, x, y) }
   tab.pointer_up()
+}
+
+pub fn ends_of(stroke: Stroke) -> List<(F64, F64)> {
+  [stroke.from, stroke.to].map(cell => (F64(column_of(cell)) + 0.5, F64(row_of(cell)) + 0.5))
 }
 
 pub type Hue = dark | white | red | orange | yellow | cream | green | teal | blue | other

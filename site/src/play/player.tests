@@ -24,6 +24,15 @@ pub fn drag(edit game: Game, path: [Vec2]) {
   game.obey(:release)
 }
 
+// The cells and the fat of each loose chunk, from the smallest.
+pub fn loose_chunks(game: Game) -> List<(Int, Int)> {
+  berg = game.sewer.sewage.muck.berg
+  numbers = Set.of(berg.loose.map(piece => piece.chunk))
+  var chunks = List<(Int, Int)>()
+  for chunk in numbers { chunks.push((berg.cells_of(chunk).size, berg.fat_of(chunk))) }
+  chunks.sorted()
+}
+
 // ## Cuts in the roof of Dripping Lane, with seed 1
 
 // The fatberg's nose is its upstream end, and its tail is its downstream end. The nose comes off
@@ -60,8 +69,8 @@ pub fn clear_the_channel(edit game: Game) {
 }
 
 // A game that's being planned, with these strokes chalked.
-pub fn planned(strokes: [Stroke]) -> Game {
-  var game = Game(:dripping_lane, 1)
+pub fn planned(strokes: [Stroke], seed: Int = 1) -> Game {
+  var game = Game(:dripping_lane, seed)
   game.obey(:plan)
   chalk(edit game, strokes)
   game

@@ -1,9 +1,8 @@
 import ../rules/grid { cell_at }
 import ../rules/load { Load }
 import ../rules/sketch { everything, lump, plan_of, sketch_of }
+import ./sewer { step_seconds, steps_per_second }
 import ./tank { empty_tank }
-
-const step_seconds: F32 = 1.0 / 60.0
 
 // A lump that has just been cut off the roof of a dry tank.
 fn tank_with_chunk() -> Sewage {
@@ -31,7 +30,9 @@ test "however long a step is, a chunk moves by one cell at most" {
 }
 
 fn run(edit chunks: Chunks, edit tank: Sewage, seconds: F32) {
-  for _ in 0..(seconds * 60).round().to_int_clamped() { chunks.step(edit tank, step_seconds) }
+  for _ in 0..(seconds * F32(steps_per_second)).round().to_int_clamped() {
+    chunks.step(edit tank, step_seconds)
+  }
 }
 
 // Two lumps side by side in the second row, which have just been cut off the roof.

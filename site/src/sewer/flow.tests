@@ -1,4 +1,5 @@
 import ../rules/grid { cell_at }
+import ./sewer { step_seconds }
 
 test "the pressure in a sealed and overfull pocket stops rising" {
   var flow = Flow(), openness = zeros()
@@ -6,7 +7,7 @@ test "the pressure in a sealed and overfull pocket stops rising" {
   for _ in 0..200 {
     flow.clear()
     for k in 0..40 { flow.lend(vec2(5.5 + F32(k % 2), 5.5), Vec2.zero()) }
-    flow.solve(openness, 1.0 / 60.0)
+    flow.solve(openness, step_seconds)
   }
 
   expect 0 < flow.pressure[cell_at(5, 5)] <= 80

@@ -1,4 +1,5 @@
 import ../rules/grid { cell_at }
+import ./sewer { step_seconds }
 import ./tank { add_block, add_drop, empty_tank, flow_in }
 
 // Holds the drops where they are, at their speeds, for this many steps.
@@ -6,7 +7,7 @@ fn hold(edit tank: Sewage, steps: Int, seed: Int = 1) {
   var dice = Dice(seed)
   drops = copy tank.water.drops
   for _ in 0..steps {
-    step(edit tank, edit dice, 1.0 / 60.0)
+    step(edit tank, edit dice, step_seconds)
     tank.water.drops = copy drops
   }
 }
@@ -71,7 +72,7 @@ fn cells_worn(edit tank: Sewage, steps: Int) -> List<Int> {
   for _ in 0..steps {
     before = copy tank.muck.berg.stuck[..cell_at(0, 11)]
     flow_in(edit tank)
-    step(edit tank, edit dice, 1.0 / 60.0)
+    step(edit tank, edit dice, step_seconds)
     for cell, load in before {
       if tank.muck.berg.stuck[cell].fat < load.fat { worn.push(cell) }
     }

@@ -1,7 +1,7 @@
 import ../rules/grid { Direction, cell_at, cell_count }
 import ../rules/sketch { everything }
 import ./layout { middle_of }
-import ./sewer { Sewer }
+import ./sewer { Sewer, step_seconds }
 import ./street { Street }
 import ./tank { add_block, empty_tank }
 
@@ -9,7 +9,7 @@ fn spray(edit tank: Sewage, target: Vec2, steps: Int) -> Jet {
   var jet = Jet(), chunks = Chunks(), dice = Dice(1)
   for _ in 0..steps {
     jet.aim(tank.muck.berg, target)
-    jet.step(edit tank, edit chunks, edit dice, 1.0 / 60.0)
+    jet.step(edit tank, edit chunks, edit dice, step_seconds)
   }
 
   jet
@@ -43,10 +43,10 @@ fn distance_shoved(fat: Size) -> F32 {
   for step in 0..60 {
     if step >= 30 {
       jet.aim(tank.muck.berg, vec2(12, 9.5))
-      jet.step(edit tank, edit chunks, edit dice, 1.0 / 60.0)
+      jet.step(edit tank, edit chunks, edit dice, step_seconds)
     }
 
-    chunks.step(edit tank, 1.0 / 60.0)
+    chunks.step(edit tank, step_seconds)
   }
 
   front = chunks.sightings(tank.muck.berg).map(seen => seen.at.x).max() else panic("some is left")

@@ -5,11 +5,12 @@ import ../rules/sketch { chalked, lump, muck_of }
 import ./dice { Dice }
 import ./layout
 import ./sewage { Sewage }
+import ./sewer { step_seconds }
 import ./street { Street }
 import ./tank { add_block, empty_tank }
 
 fn work(edit pick: Pick, edit tank: Sewage, steps: Int) {
-  for _ in 0..steps { pick.step(edit tank.muck, 1.0 / 60.0) }
+  for _ in 0..steps { pick.step(edit tank.muck, step_seconds) }
 }
 
 fn tank_with_block(load: Load) -> Sewage {

@@ -6,6 +6,7 @@ import ../rules/sketch { plan_of }
 import ./layout { middle_of }
 import ./passage
 import ./sewage { Sewage }
+import ./sewer { step_seconds }
 import ./water { Drop }
 
 // It's 30 cells wide and 10 high, from column 1 and row 1.
@@ -26,5 +27,5 @@ pub fn add_block(edit tank: Sewage, left: Int, right: Int, top: Int, load: Load)
 pub fn flow_in(edit tank: Sewage) {
   var openness = passage.when_clean(tank.muck.berg.plan)
   passage.add_stuck_muck(edit openness, tank.muck.berg)
-  tank.water.step(openness, 1.0 / 60.0)
+  tank.water.step(openness, step_seconds)
 }

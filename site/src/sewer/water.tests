@@ -1,6 +1,7 @@
 import shading { random }
 import ../rules/grid { cell_at }
 import ../rules/sketch { plan_of }
+import ./sewer { step_seconds, steps_per_second }
 
 fn openness_of(sketch: Str) -> List<F32> {
   plan_of(sketch).map(ground => if ground == :wall { F32(0) } else { 1 })
@@ -23,7 +24,7 @@ fn pool(left: Int, right: Int, top: Int, bottom: Int) -> Water {
 }
 
 fn run(edit water: Water, openness: [F32], seconds: Int) {
-  for _ in 0..seconds * 60 { water.step(openness, 1.0 / 60.0) }
+  for _ in 0..seconds * steps_per_second { water.step(openness, step_seconds) }
 }
 
 fn depth_in(water: Water, column: Int) -> Int {
