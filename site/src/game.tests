@@ -1,25 +1,6 @@
-import ./advice
 import ./play/player { carry_out, drag, planned, run, sliced_nose }
-import ./rules/grid { Cell, Direction, cell_at, cell_count, columns, rows }
 import ./sewer/dice { Dice }
-import ./sewer/layout { middle_of }
-
-fn stuck_cells(game: Game) -> List<Cell> {
-  List
-    .filled_by(cell_count, cell => Cell(cell))
-    .filter(cell => game.sewer.sewage.muck.berg.is_stuck(cell))
-}
-
-test "a drag with the pick is cut, and pointing alone does nothing" {
-  var game = Game(:dripping_lane, 1)
-  for at in [vec2(72, 28), vec2(72, 46)] { game.obey(:point(at)) }
-  run(edit game, 1)
-  expect game.report().tally.hauled == 0
-
-  drag(edit game, [vec2(72, 28), vec2(72, 46)])
-  run(edit game, 3)
-  expect game.report().tally.hauled > 30 and game.sewer.chalked().is_empty()
-}
+import ./sewer/layout
 
 test "changing tools rubs out the chalk, and the jet runs only while it's held" {
   var game = Game(:dripping_lane, 1)
@@ -32,40 +13,6 @@ test "changing tools rubs out the chalk, and the jet runs only while it's held" 
   game.obey(:release)
   game.step()
   expect not game.sewer.jet.is_spraying
-}
-
-// The first brick above or below the middle of the upper gallery, in each column but the drains'.
-fn gallery_bricks(game: Game, way: Direction) -> List<Cell> {
-  plan = game.sewer.sewage.muck.berg.plan
-  List.filled_by(78, k => cell_at(36 + k, 37)).filter_map(middle => {
-    var cell = middle
-    while plan[cell] == :tunnel { cell += way.offset }
-    if plan[cell] == :wall { cell } else { none }
-  })
-}
-
-test "one drag along the roof and back along the floor chalks all that touches those bricks" {
-  var game = Game(:lard_street, 1)
-  bricks = gallery_bricks(game, :up) + gallery_bricks(game, :down).reversed()
-  drag(edit game, bricks.map(middle_of))
-
-  touching =
-    stuck_cells(game).filter(cell => Direction.all.any(way => bricks.has(cell + way.offset)))
-  expect touching.size > 100 and game.sewer.chalked().sorted() == touching
-}
-
-test "a drag across every row chalks all the muck, and choosing the pick again rubs it out" {
-  var game = Game(:tallow_row, 1)
-  for row in 0..rows {
-    drag(edit game, [middle_of(cell_at(0, row)), middle_of(cell_at(columns - 1, row))])
-  }
-
-  expect stuck_cells(game).size > 450 and game.sewer.chalked().sorted() == stuck_cells(game)
-
-  game.obey(:choose(:pick))
-  expect game.sewer.chalked().is_empty()
-  run(edit game, 1)
-  expect game.report().tally.hauled == 0
 }
 
 test "a new street starts with all of its fatberg" {
@@ -208,65 +155,6 @@ test "through a shift, each drop has a load and stays out of the walls" {
       drop => sewage.muck.berg.plan[layout.cell_under(drop.at)] != :wall
     )
   }
-}
-
-test "a game in which a plan was made and rubbed out goes on just as one in which none was" (
-  meanwhile: List<Order>,
-) {
-  set_time_limit(120s)
-  var game = Game(:dripping_lane, 1)
-  game.obey(:swing_gate)
-  for _ in 0..3 { game.step() }
-  var twin = copy game
-
-  game.obey(:plan)
-  drag(edit game, [vec2(72, 28), vec2(72, 46)])
-  for order in meanwhile.filter(order => order is not :plan | :begin(_)) {
-    game.obey(order)
-    game.step()
-  }
-
-  for order in [Order.resume, :choose(:pick), :plan] { game.obey(order) }
-  game.step()
-  twin.step()
-  expect game.sewer == twin.sewer
-}
-
-test "starting to plan sends the crew away with its chalk, and a new street ends planning" {
-  var game = Game(:lard_street, 1)
-  for order in [Order.choose(:jet), :call_crew] { game.obey(order) }
-  while game.sewer.chalked().is_empty() { game.step() }
-  crews = game.sewer.chalked()
-  game.obey(:undo)
-  expect game.sewer.chalked() == crews and not game.report().can_undo
-
-  game.obey(:plan)
-  expect not game.report().has_crew and game.sewer.chalked().is_empty() and game.tool == :pick
-
-  game.obey(:begin(:tallow_row))
-  game.step()
-  expect not game.is_planning and game.sewer.seconds() > 0
-}
-
-test "starting to plan keeps my chalk" {
-  var game = Game(:dripping_lane, 1)
-  drag(edit game, [vec2(72, 28), vec2(72, 46)])
-  mine = game.sewer.chalked()
-  game.obey(:plan)
-  expect mine.size > 0 and game.sewer.chalked() == mine
-}
-
-test "with nothing loose the winch says so, and it doesn't send the crew away" {
-  var game = Game(:lard_street, 1)
-  before = copy game.sewer
-  game.obey(:winch)
-  expect game.sewer == before and advice.advice(game.report()).contains("nothing loose")
-
-  game.obey(:call_crew)
-  while game.sewer.chalked().is_empty() { game.step() }
-  crews = game.sewer.chalked()
-  game.obey(:winch)
-  expect game.report().has_crew and game.sewer.chalked() == crews
 }
 
 test "a lift that meets the goal clears the street at once" {

@@ -1,8 +1,10 @@
 import ../game { Game }
-import ../play/player { left_alone, run }
+import ../play/player { left_alone, run, stroke_at_random }
+import ../sewer/dice { Dice }
+import ../sewer/street { Street }
 
 // Calls the crew, and says whether it clears the street within five minutes.
-pub fn is_rescued(take game: Game) -> Bool {
+fn is_rescued(take game: Game) -> Bool {
   game.obey(:call_crew)
   for _ in 0..300 {
     run(edit game, 1)
@@ -37,4 +39,17 @@ test "what has left a flooded street stays counted while the crew clears it" {
     expect game.sewer.seconds() < 160 + 300
     before = now
   }
+}
+
+test "the crew rescues any street from whatever two minutes of drawn play have left" {
+  set_time_limit(20m)
+  street = each(Street.all)
+  var game = Game(street, Int(street) + 4), dice = Dice(Int(street) + 88)
+  for step in 0..120 * 60 {
+    if step % (20 * 60) == 0 { stroke_at_random(edit game, edit dice) }
+    game.step()
+  }
+
+  game.obey(:release)
+  expect is_rescued(game)
 }

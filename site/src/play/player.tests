@@ -2,7 +2,9 @@
 // each file has one subject.
 import shading { Vec2 }
 import ../game { Game }
-import ../rules/grid { Cell, cell_at }
+import ../rules/grid { Cell, cell_at, cell_count }
+import ../sewer/dice { Dice }
+import ../sewer/escape { Prospect }
 import ../sewer/layout { middle_of }
 import ../sewer/sewer { steps_per_second }
 import ../sewer/street { Street }
@@ -24,6 +26,25 @@ pub fn drag(edit game: Game, path: [Vec2]) {
   game.obey(:release)
 }
 
+// Drags a tool across some stuck muck, and keeps it pressed until the next stroke.
+pub fn stroke_at_random(edit game: Game, edit dice: Dice) {
+  stuck = stuck_cells(game)
+  middle = middle_of(stuck[(dice.roll() * F32(stuck.size)).to_int_clamped(0, stuck.size - 1)])
+  reach = dice.scatter(10)
+  if dice.chance(0.15) { game.obey(:swing_gate) }
+  game.obey(:choose(if dice.chance(0.2) { :jet } else { :pick }))
+  game.obey(:press(middle - reach))
+  game.obey(:point(middle + reach))
+}
+
+// ## What a test reads back
+
+pub fn stuck_cells(game: Game) -> List<Cell> {
+  List
+    .filled_by(cell_count, cell => Cell(cell))
+    .filter(cell => game.sewer.sewage.muck.berg.is_stuck(cell))
+}
+
 // The cells and the fat of each loose chunk, from the smallest.
 pub fn loose_chunks(game: Game) -> List<(Int, Int)> {
   berg = game.sewer.sewage.muck.berg
@@ -31,6 +52,22 @@ pub fn loose_chunks(game: Game) -> List<(Int, Int)> {
   var chunks = List<(Int, Int)>()
   for chunk in numbers { chunks.push((berg.cells_of(chunk).size, berg.fat_of(chunk))) }
   chunks.sorted()
+}
+
+// The cells that the marks on loose muck were made in.
+pub fn riders(game: Game) -> List<Cell> {
+  loose = game.sewer.sewage.muck.berg.loose
+  game.sewer.chalked().filter_map(cell => loose.first_where(piece => piece.cell == cell)?.home)
+}
+
+// The number of marks, the size and kind of each chunk in the forecast, and what would be left.
+pub fn forecast_of(game: Game) -> (Int, List<(Int, Prospect)>, Int?) {
+  chunks = game.sewer.forecast()?.chunks else []
+  (
+    game.sewer.chalked().size,
+    chunks.map(chunk => (Int(chunk.cells.size), chunk.prospect)),
+    game.report().outlook?.fat_left,
+  )
 }
 
 // ## Cuts in the roof of Dripping Lane, with seed 1

@@ -1,12 +1,12 @@
 // When the player is told that the street is flooding.
-import ./advice { advice, has_advice }
-import ./game { Game }
-import ./play/player { left_alone, run }
-import ./rules/grid { cell_at }
-import ./sewer/dice { Dice }
-import ./sewer/layout { middle_of }
-import ./sewer/sewer { steps_per_second }
-import ./sewer/street { Street }
+import ../advice { advice, has_advice }
+import ../game { Game }
+import ../rules/grid { cell_at }
+import ../sewer/dice { Dice }
+import ../sewer/layout { middle_of }
+import ../sewer/sewer { steps_per_second }
+import ../sewer/street { Street }
+import ./player { left_alone, run }
 
 // Whether the player is warned, on which "Water" and the advice have to agree.
 fn is_warned(game: Game) -> Bool {
