@@ -67,6 +67,19 @@ test "a lump that's cut off the wall first falls with its slice chalked on it, a
     == [15, 23]
 }
 
+test "calling the crew rubs out my chalk, and neither dismissing it nor undo brings that back" {
+  var game = planned([:above_tail])
+  game.obey(:plan)
+  expect game.sewer.chalked().size == 10
+  for order in [Order.call_crew, :call_crew, :undo] {
+    game.obey(order)
+    expect game.sewer.chalked().is_empty()
+  }
+
+  run(edit game, 5)
+  expect game.report().tally.hauled == 0
+}
+
 test "undo rubs out a stroke at a time, and a mark belongs to the first stroke that made it" {
   var game = planned(sliced_tail)
   expect game.sewer.chalked().size == 15

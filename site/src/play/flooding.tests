@@ -6,7 +6,7 @@ import ../sewer/dice { Dice }
 import ../sewer/layout { middle_of }
 import ../sewer/sewer { steps_per_second }
 import ../sewer/street { Street }
-import ./player { left_alone, run }
+import ./player { four_figures, left_alone, run }
 
 // Whether the player is warned, on which "Water" and the advice have to agree.
 fn is_warned(game: Game) -> Bool {
@@ -19,6 +19,43 @@ fn is_warned(game: Game) -> Bool {
 fn hold_jet(edit game: Game, column: Int, row: Int) {
   game.obey(:choose(:jet))
   game.obey(:press(middle_of(cell_at(column, row))))
+}
+
+test "left alone, Lard Street's water climbs, and then floods it" {
+  set_time_limit(5m)
+  var game = left_alone(:lard_street, 1, 50)
+  expect game.report().headroom.to_fixed(1) == "2.0"
+  expect advice(game.report())
+    == "That barred chunk is blocked by stuck fat. Clear its way before it sets."
+
+  run(edit game, 5)
+  expect game.report().headroom.to_fixed(1) == "1.0" and not is_warned(game)
+
+  run(edit game, 15)
+  expect is_warned(game) and four_figures(game) == (550, 3959, 161, 52)
+}
+
+test "while I plan, the flood warning stays, but the time isn't counted as flooded" {
+  set_time_limit(5m)
+  var game = left_alone(:lard_street, 1, 70)
+  expect game.sewer.flooded_seconds.to_fixed(1) == "10.7"
+  for (seconds, flooded) in [(30, "10.7"), (10, "20.7")] {
+    game.obey(:plan)
+    run(edit game, seconds)
+    expect is_warned(game) and game.sewer.flooded_seconds.to_fixed(1) == flooded
+  }
+}
+
+test "a flush, and then the jet on the fatberg, bring the water halfway up the manhole" {
+  var game = Game(:dripping_lane, 1)
+  game.obey(:swing_gate)
+  run(edit game, 10)
+  expect advice(game.report()) == "The cistern is full. Flush!"
+
+  game.obey(:swing_gate)
+  hold_jet(edit game, 80, 33)
+  run(edit game, 10)
+  expect four_figures(game) == (385, 2251, 0, 19) and game.report().headroom.to_fixed(1) == "1.6"
 }
 
 test "a flood has no break while water gushes from the manhole, and all of it is counted" {

@@ -39,6 +39,12 @@ pub fn stroke_at_random(edit game: Game, edit dice: Dice) {
 
 // ## What a test reads back
 
+// "Floating", "Stuck", "Hauled out" and "Past the outlet".
+pub fn four_figures(game: Game) -> (Int, Int, Int, Int) {
+  tally = game.report().tally
+  (tally.floating, tally.stuck, tally.hauled, tally.past_outlet)
+}
+
 pub fn stuck_cells(game: Game) -> List<Cell> {
   List
     .filled_by(cell_count, cell => Cell(cell))

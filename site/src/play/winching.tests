@@ -9,7 +9,8 @@ import ../sewer/dice { Dice }
 import ../sewer/street { Street }
 import ./drifting { Watch }
 import ./player {
-  Stroke, carry_out, loose_chunks, planned, riders, run, sliced_nose, stroke_at_random, whole_tail,
+  Stroke, carry_out, chalk, left_alone, loose_chunks, planned, riders, run, sliced_nose,
+  stroke_at_random, whole_tail,
 }
 
 fn figures(game: Game) -> (Tally, Int) { (game.report().tally, game.report().fat_left) }
@@ -90,6 +91,19 @@ test "a chunk that's light enough, but too wide for the manhole, stays where it 
   game.obey(:winch)
   expect game.sewer == before and loose_chunks(game) is [(22, _)]
   expect advice(game.report()).contains("the manhole")
+}
+
+test "after 20 seconds, new fat keeps the winch from the chunk that it would have lifted" {
+  var game = left_alone(:dripping_lane, 1, 20)
+  game.obey(:plan)
+  chalk(edit game, sliced_nose)
+  game = carry_out(game)
+  expect loose_chunks(game) is [(13, _), (25, _)] and game.report().tally.hauled == 84
+
+  game.obey(:winch)
+  expect game.report().tally.hauled == 84 and game.sewer.winch.is_ready()
+  expect advice(game.report())
+    == "No chunk that was light enough had room to get to the manhole and up it. It's 4 cells wide."
 }
 
 test "the winch waits while I plan or read the help, and is ready in a new street" {
