@@ -1,5 +1,6 @@
 // The words that tell the player how things stand.
-import ./game { Outcome, Outlook, Report }
+import ./game { Outlook, Report }
+import ./goal { Outcome }
 import ./sewer/day { Day }
 import ./sewer/escape { Prospect }
 import ./sewer/winch { Snag }

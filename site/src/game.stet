@@ -1,6 +1,7 @@
 // The job of clearing a street: it takes the player's orders, and reports how the work is going.
 import shading { Vec2, vec2 }
 import ./crew/crew { Crew }
+import ./goal { Goal, Outcome }
 import ./rules/chalk { Maker }
 import ./rules/muck { Tally, goes_on_from, is_only_chalked }
 import ./sewer/chunks { prospects }
@@ -31,12 +32,6 @@ pub type Order =
   | begin(Street)
   | pause
   | resume
-
-// A street is clear once no more than this much of its fatberg is left.
-pub const clear_percent = 20
-
-// How long the crew stays in a street once the goal is met.
-const rest_seconds: F32 = 12
 
 // How long the player is told why the winch lifted nothing.
 const snag_seconds: F32 = 4
@@ -73,14 +68,14 @@ pub data Report {
 // The forecast in figures: the kind of each chunk, and what `fat_left` would be.
 pub data Outlook { chunks: List<Prospect>, fat_left: Int }
 
-pub data Outcome { seconds: F32, flooded_seconds: F32, chunks: Int }
+// Why the winch lifted nothing, and when.
+data Refusal { snag: Snag, at: F32 }
 
 // `hand` is where the player is pointing. Pressing there takes the tools back from the crew.
-// `strokes` counts the presses, and so is the number of the stroke that's being made. `snag` has
-// why the winch lifted nothing, and when. `goal_met_at` is the first moment, since the crew was
-// last called, at which the fat was down to the goal. In a clear street, it may have grown back.
+// `strokes` counts the presses, and so is the number of the stroke that's being made.
 pub type Game {
   pub readonly sewer: Sewer,
+  pub readonly goal: Goal,
   pub readonly tool: Tool = :pick,
   pub readonly is_paused: Bool = false,
   pub readonly is_planning: Bool = false,
@@ -88,13 +83,9 @@ pub type Game {
   is_pressed: Bool = false,
   strokes: Int = 0,
   crew: Crew? = none,
-  snag: (Snag, F32)? = none,
-  fat_at_first: Size,
-  outcome: Outcome? = none,
-  goal_met_at: F32? = none,
+  refusal: Refusal? = none,
   seed: Int,
 }
-  claim if @goal_met_at is not none { @outcome is not none }
   // Nothing in the sewer changes while the game is paused, and the crew waits too.
   claim every pub method {
     if old @is_paused {
@@ -115,23 +106,21 @@ spec fn keeps_ledger(before: Game, after: Game) -> Bool {
 }
 
 spec fn Game.has_just_begun(self, street: Street) -> Bool {
-  @sewer.street == street and @sewer.seconds() == 0 and @outcome is none and @sewer.winch.is_ready()
+  @sewer.street == street
+    and @sewer.seconds() == 0
+    and @goal.outcome() is none
+    and @sewer.winch.is_ready()
 }
 
 // Whether its solid fat, stuck or loose, is down to a fifth.
-spec fn Game.has_met_goal(self) -> Bool { @sewer.sewage.muck.berg.fat() * 5 <= @fat_at_first }
+spec fn Game.has_met_goal(self) -> Bool { @sewer.sewage.muck.berg.fat() * 5 <= @goal.fat_at_first }
 
 pub fn Game.new(street: Street, seed: Int) -> Game {
-  claim result.fat_at_first == result.sewer.sewage.muck.berg.fat() and result.outcome is none
+  claim result.goal.fat_at_first == result.sewer.sewage.muck.berg.fat()
+    and result.goal.outcome() is none
 
   sewer = Sewer(street, seed)
-  Game { fat_at_first: solid_fat(sewer), sewer, seed }
-}
-
-// Cutting a chunk free isn't enough. It has to leave.
-fn solid_fat(sewer: Sewer) -> Int {
-  berg = sewer.sewage.muck.berg
-  berg.stuck.sum(load => load.fat) + berg.loose.sum(piece => piece.load.fat)
+  Game { goal: Goal(sewer), sewer, seed }
 }
 
 // While the game is paused, it only hears that a tool is let go or that the pause is over.
@@ -154,18 +143,19 @@ pub fn Game.obey(edit self, order: Order) {
 
   // No order moves a street's goal, and only a lift clears one.
   claim if is_playing and order is :begin(_) {
-    @outcome is none and @fat_at_first == @sewer.sewage.muck.berg.fat()
-  } else if is_lift and (old @outcome) is none {
-    (@outcome is not none) == @has_met_goal() and @fat_at_first == old @fat_at_first
+    @goal.outcome() is none and @goal.fat_at_first == @sewer.sewage.muck.berg.fat()
+  } else if is_lift and (old @goal.outcome()) is none {
+    (@goal.outcome() is not none) == @has_met_goal()
+      and @goal.fat_at_first == old @goal.fat_at_first
   } else {
-    identical(@outcome, old @outcome) and @fat_at_first == old @fat_at_first
+    identical(@goal.outcome(), old @goal.outcome()) and @goal.fat_at_first == old @goal.fat_at_first
   }
 
   // A crew that's called takes no account of how the street was before.
   claim if order is :call_crew and (old @crew) is none and @crew is not none {
     identical(
-      @goal_met_at,
-      if @outcome is not none and @has_met_goal() { some(@sewer.seconds()) } else { none },
+      @goal.met_at(),
+      if @goal.outcome() is not none and @has_met_goal() { some(@sewer.seconds()) } else { none },
     )
   }
 
@@ -243,8 +233,7 @@ pub fn Game.obey(edit self, order: Order) {
     :call_crew => {
       @crew = if @crew is none { Crew(@hand) } else { none }
       @sewer.rub_out()
-      @goal_met_at = none
-      @note_if_goal_met()
+      @goal.reopen(@sewer)
     }
     :press(at) => {
       if @crew.take() is not none { @sewer.rub_out() }
@@ -258,7 +247,7 @@ pub fn Game.obey(edit self, order: Order) {
     :plan if @is_planning => @is_planning = false
     :plan => {
       @sewer.rub_out_by(:crew)
-      (@tool, @crew, @snag, @is_planning) = (:pick, none, none, true)
+      (@tool, @crew, @refusal, @is_planning) = (:pick, none, none, true)
     }
     :begin(street) => self = Game { ..Game(street, @seed + 1), hand: @hand, crew: @crew }
     :pause => @is_paused = true
@@ -270,10 +259,10 @@ fn Game.work_winch(edit self) {
   proved require not @is_planning
 
   if @sewer.lift() {
-    @snag = none
-    @note_if_clear()
+    @refusal = none
+    @goal.note_if_met(@sewer)
   } else if @sewer.winch.is_ready() {
-    @snag = (snag_in(@sewer.sewage.muck.berg), @sewer.seconds())
+    @refusal = Refusal { snag: snag_in(@sewer.sewage.muck.berg), at: @sewer.seconds() }
   }
 }
 
@@ -295,19 +284,20 @@ pub fn Game.step(edit self) {
   // A step begins a street only when the crew moves on from one that was already clear, and whose
   // goal has been met since the crew was called.
   claim keeps_ledger(old self, self)
-    or (old @outcome is not none
-      and old @goal_met_at is not none
+    or (old @goal.outcome() is not none
+      and old @goal.met_at() is not none
       and old @crew is not none
       and @has_just_begun(old @sewer.street.next()))
 
   // A street becomes clear just when its solid fat, stuck or loose, is down to a fifth.
-  claim if not is_waiting and (old @outcome) is none {
-    @fat_at_first == old @fat_at_first and (@outcome is not none) == @has_met_goal()
+  claim if not is_waiting and (old @goal.outcome()) is none {
+    @goal.fat_at_first == old @goal.fat_at_first
+      and (@goal.outcome() is not none) == @has_met_goal()
   }
 
   // The figures of a street that's clear stay as they are, until the crew moves on.
-  claim (old @outcome) is none
-    or identical(@outcome, old @outcome)
+  claim (old @goal.outcome()) is none
+    or identical(@goal.outcome(), old @goal.outcome())
     or @has_just_begun(old @sewer.street.next())
 
   // The winch only winds back, so the crew never uses it.
@@ -319,40 +309,19 @@ pub fn Game.step(edit self) {
   @sewer.spray_at = if @is_pressed and @tool == :jet { @hand } else { none }
   if edit @crew is some(crew) { crew.work(edit @sewer) }
   @sewer.step()
-
-  has_rested = @goal_met_at is some(met) and @sewer.seconds() > met + rest_seconds
-  @note_if_clear()
-  if has_rested and @crew is not none { @obey(:begin(@sewer.street.next())) }
-}
-
-fn Game.note_if_clear(edit self) {
-  if @outcome is none and @fat_left() <= clear_percent {
-    @outcome = Outcome {
-      seconds: @sewer.seconds(),
-      flooded_seconds: @sewer.flooded_seconds,
-      chunks: @sewer.chunks.escaped,
-    }
-  }
-
-  @note_if_goal_met()
-}
-
-fn Game.note_if_goal_met(edit self) {
-  if @outcome is not none and @goal_met_at is none and @fat_left() <= clear_percent {
-    @goal_met_at = @sewer.seconds()
+  if @crew is not none and @goal.is_time_to_move_on(@sewer) {
+    @obey(:begin(@sewer.street.next()))
+  } else {
+    @goal.note_if_met(@sewer)
   }
 }
 
 // Where the tool is, whoever has it.
 pub fn Game.workplace(self) -> Vec2 { @crew?.spot else @hand }
 
-// It's rounded up, so the gauge never shows the goal before it's reached.
-fn Game.fat_left(self) -> Int {
-  spec left = @sewer.sewage.muck.berg.fat()
-
-  claim (result - 1) * @fat_at_first < left * 100 <= result * @fat_at_first
-
-  (solid_fat(@sewer) * 100).ceil_div(@fat_at_first)
+fn Game.recent_snag(self) -> Snag? {
+  refusal = try @refusal
+  if @sewer.seconds() < refusal.at + snag_seconds { refusal.snag } else { none }
 }
 
 fn Game.outlook(self) -> Outlook? {
@@ -361,13 +330,13 @@ fn Game.outlook(self) -> Outlook? {
   forecast = try @sewer.forecast()
   Outlook {
     chunks: forecast.chunks.map(chunk => chunk.prospect),
-    fat_left: (forecast.fat_left(@sewer.sewage.muck) * 100).ceil_div(@fat_at_first),
+    fat_left: @goal.as_percent(forecast.fat_left(@sewer.sewage.muck)),
   }
 }
 
 pub fn Game.report(self) -> Report {
   claim result.tally == @sewer.sewage.muck.tally()
-  claim result.fat_left == @fat_left() and identical(result.outcome, @outcome)
+  claim result.fat_left == @goal.fat_left(@sewer) and identical(result.outcome, @goal.outcome())
   claim result.is_flooding == @sewer.is_flooding()
 
   loose = prospects(@sewer.sewage.muck.berg).values()
@@ -376,23 +345,19 @@ pub fn Game.report(self) -> Report {
     tool: @tool,
     day: @sewer.day(),
     tally: @sewer.sewage.muck.tally(),
-    fat_left: @fat_left(),
+    fat_left: @goal.fat_left(@sewer),
     headroom: max(@sewer.manhole_level - street_level, 0) * meters_per_cell,
     is_flooding: @sewer.is_flooding(),
     is_gate_shut: @sewer.gate.is_shut,
     flush_saved: @sewer.flush_saved(),
     winch_seconds: @sewer.winch.seconds_left(),
-    snag: if @snag is some((why, since)) and @sewer.seconds() < since + snag_seconds {
-      why
-    } else {
-      none
-    },
+    snag: @recent_snag(),
     is_jammed: loose.has(:too_big),
     is_blocked: loose.has(:blocked),
     has_crew: @crew is not none,
     can_undo: @latest_stroke() is not none,
     is_planning: @is_planning,
     outlook: @outlook(),
-    outcome: @outcome,
+    outcome: @goal.outcome(),
   }
 }

@@ -4,7 +4,8 @@ import widgets/dialog
 import widgets/shortcuts
 import ./advice { advice, clock, forecast_text, has_advice, summary }
 import ./controls
-import ./game { Outcome, Report, clear_percent }
+import ./game { Report }
+import ./goal { Outcome, clear_percent }
 import ./sewer/street { Street }
 import ./sewer/winch { most_cells, winding_seconds }
 

@@ -1,7 +1,8 @@
 // The tools and the gauges along the bottom of the window.
 import icons { Icon }
 import ./controls
-import ./game { Report, Tool, clear_percent }
+import ./game { Report, Tool }
+import ./goal { clear_percent }
 import ./rules/muck { Tally }
 import ./sewer/winch { winding_seconds }
 
