@@ -3,7 +3,7 @@ import shading { Vec2, vec2 }
 import ./crew/crew { Crew }
 import ./goal { Goal, Outcome }
 import ./rules/chalk { Maker }
-import ./rules/muck { Tally, goes_on_from, is_only_chalked }
+import ./rules/muck { Muck, Tally, goes_on_from, is_only_chalked }
 import ./sewer/chunks { prospects }
 import ./sewer/day { Day }
 import ./sewer/escape { Prospect }
@@ -12,6 +12,9 @@ import ./sewer/pick { has_chalked, line }
 import ./sewer/sewer { Sewer, differs_only_in_chalk }
 import ./sewer/street { Street }
 import ./sewer/winch { Snag, has_lifted_best, has_work, snag_in }
+
+// The promises that this file claims are spelled out there, each with the others of its rule.
+part promises
 
 pub table Tool | label: Str | hint: Str {
   pick         | "Pick"     | "Drag to chalk a cut. Slice the fat small, then cut it off the wall."
@@ -86,38 +89,13 @@ pub type Game {
   refusal: Refusal? = none,
   seed: Int,
 }
-  // Nothing in the sewer changes while the game is paused, and the crew waits too.
-  claim every pub method {
-    if old @is_paused {
-      identical(@sewer, old @sewer) and identical(@crew, old @crew)
-    }
-  }
-  // A player who's planning has the pick and no crew, and nothing in the sewer changes but the
-  // chalk. `obey` says so too, of every order but the one to begin a street.
-  claim if @is_planning { @tool == :pick and @crew is none }
-  claim every method except [obey] {
-    if old @is_planning { @is_planning and differs_only_in_chalk(old @sewer, @sewer) }
-  }
-  // Only beginning a street starts the ledger afresh. `obey` and `step` say when they may.
+  claim every pub method { waits_while_paused(old self, self) }
+  claim plans_alone(@is_planning, @tool, @crew)
+  claim every method except [obey] { plan_goes_on(old self, self) }
   claim every method except [obey, step] { keeps_ledger(old self, self) }
 
-spec fn keeps_ledger(before: Game, after: Game) -> Bool {
-  goes_on_from(before.sewer.sewage.muck, after.sewer.sewage.muck)
-}
-
-spec fn Game.has_just_begun(self, street: Street) -> Bool {
-  @sewer.street == street
-    and @sewer.seconds() == 0
-    and @goal.outcome() is none
-    and @sewer.winch.is_ready()
-}
-
-// Whether its solid fat, stuck or loose, is down to a fifth.
-spec fn Game.has_met_goal(self) -> Bool { @sewer.sewage.muck.berg.fat() * 5 <= @goal.fat_at_first }
-
 pub fn Game.new(street: Street, seed: Int) -> Game {
-  claim result.goal.fat_at_first == result.sewer.sewage.muck.berg.fat()
-    and result.goal.outcome() is none
+  claim result.has_new_goal()
 
   sewer = Sewer(street, seed)
   Game { goal: Goal(sewer), sewer, seed }
@@ -125,101 +103,20 @@ pub fn Game.new(street: Street, seed: Int) -> Game {
 
 // While the game is paused, it only hears that a tool is let go or that the pause is over.
 pub fn Game.obey(edit self, order: Order) {
-  spec is_playing = not old @is_paused
-  spec is_lift = order is :winch
-    and is_playing
-    and not old @is_planning
-    and (old @sewer.winch).is_ready()
-    and has_work(old @sewer.sewage.muck.berg)
-
-  claim @is_paused == (order is :pause or (old @is_paused and order is not :resume))
-
-  // Only an order to begin a street can start the ledger afresh.
-  claim if is_playing and order is :begin(street) {
-    @has_just_begun(street)
-  } else {
-    keeps_ledger(old self, self)
-  }
-
-  // No order moves a street's goal, and only a lift clears one.
-  claim if is_playing and order is :begin(_) {
-    @goal.outcome() is none and @goal.fat_at_first == @sewer.sewage.muck.berg.fat()
-  } else if is_lift and (old @goal.outcome()) is none {
-    (@goal.outcome() is not none) == @has_met_goal()
-      and @goal.fat_at_first == old @goal.fat_at_first
-  } else {
-    identical(@goal.outcome(), old @goal.outcome()) and @goal.fat_at_first == old @goal.fat_at_first
-  }
-
-  // A crew that's called takes no account of how the street was before.
-  claim if order is :call_crew and (old @crew) is none and @crew is not none {
-    identical(
-      @goal.met_at(),
-      if @goal.outcome() is not none and @has_met_goal() { some(@sewer.seconds()) } else { none },
-    )
-  }
-
-  // The winch takes all of one chunk, or nothing, and its fat is hauled out.
-  claim if is_lift {
-    has_lifted_best(old @sewer.sewage.muck, @sewer.sewage.muck)
-      and @sewer.winch.steps_left == 10 * sewer.steps_per_second
-  } else if order is :winch {
-    identical(@sewer, old @sewer)
-  } else if order is not :begin(_) {
-    is_only_chalked(old @sewer.sewage.muck, @sewer.sewage.muck)
-      and identical(@sewer.winch, old @sewer.winch)
-  }
-
-  // It leaves the tool in hand and the crew at work, and its chunk hasn't got away.
-  claim if order is :winch {
-    @tool == old @tool
-      and identical(@crew, old @crew)
-      and @sewer.chunks.escaped == old @sewer.chunks.escaped
-  }
-
-  // All the muck that the pick is dragged over is chalked, however much is already waiting.
-  claim if is_playing and order is :point(to) and old @is_pressed and old @tool == :pick {
-    has_chalked(@sewer.sewage.muck, line(old @hand, to))
-  }
-
-  claim if is_playing and order is :press(at) and old @tool == :pick {
-    has_chalked(@sewer.sewage.muck, line(at, at))
-  }
-
-  // Undo rubs out what's left of the player's latest stroke. It never puts fat back, or touches the
-  // crew's chalk.
-  claim if is_playing and order is :undo {
-    before = old @sewer.sewage.muck
-    latest = before.marks.last_where(mark => mark.maker != :crew)?.maker
-    is_only_chalked(before, @sewer.sewage.muck)
-      and @sewer.sewage.muck.marks == before.marks.filter(mark => mark.maker != latest)
-  }
-
-  // Planning starts and ends only when it's asked to, or ends when a street begins.
-  claim @is_planning == match order {
-    :plan if is_playing => not old @is_planning
-    :begin(_) if is_playing => false
-    else => old @is_planning
-  }
-
-  claim if (old @is_planning or @is_planning) and order is not :begin(_) {
-    differs_only_in_chalk(old @sewer, @sewer)
-  }
-
-  // Starting to plan keeps the player's chalk, and not the crew's.
-  claim if @is_planning and not old @is_planning {
-    @sewer.sewage.muck.marks == (old @sewer.sewage.muck.marks).filter(mark => mark.maker != :crew)
-  }
-
-  // A press begins a stroke. Chalking only adds marks, behind the old ones and as part of that
-  // stroke.
-  claim @strokes == old @strokes + (if is_playing and order is :press(_) { 1 } else { 0 })
-    or order is :begin(_)
-  claim if order is :point(_) or (order is :press(_) and (old @crew) is none) {
-    (before, after) = (old @sewer.sewage.muck.marks, @sewer.sewage.muck.marks)
-    before.is_prefix_of(after)
-      and every mark in after[before.size..] { mark.maker == :stroke(@strokes) }
-  }
+  claim pauses_on_request(old self, order, self)
+  claim plans_on_request(old self, order, self)
+  claim plan_keeps_own_chalk(old self, self)
+  claim plan_only_chalks(old self, order, self)
+  claim begins_on_request(old self, order, self)
+  claim clears_only_by_lift(old self, order, self)
+  claim crew_starts_afresh(old self, order, self)
+  claim chalks_whole_drag(old self, order, self)
+  claim chalks_under_press(old self, order, self)
+  claim counts_strokes(old self, order, self)
+  claim only_adds_marks(old self, order, self)
+  claim undoes_latest_stroke(old self, order, self)
+  claim lifts_best_or_nothing(old self, order, self)
+  claim winch_leaves_the_rest(old self, order, self)
 
   if @is_paused and order is not :release | :resume { return }
   if @is_planning and order is :choose(:jet) | :swing_gate | :winch | :call_crew { return }
@@ -277,33 +174,11 @@ fn Game.latest_stroke(self) -> Maker? {
 }
 
 pub fn Game.step(edit self) {
-  spec is_waiting = old @is_paused or old @is_planning
-
-  claim if is_waiting { identical(self, old self) } else { not @is_paused and not @is_planning }
-
-  // A step begins a street only when the crew moves on from one that was already clear, and whose
-  // goal has been met since the crew was called.
-  claim keeps_ledger(old self, self)
-    or (old @goal.outcome() is not none
-      and old @goal.met_at() is not none
-      and old @crew is not none
-      and @has_just_begun(old @sewer.street.next()))
-
-  // A street becomes clear just when its solid fat, stuck or loose, is down to a fifth.
-  claim if not is_waiting and (old @goal.outcome()) is none {
-    @goal.fat_at_first == old @goal.fat_at_first
-      and (@goal.outcome() is not none) == @has_met_goal()
-  }
-
-  // The figures of a street that's clear stay as they are, until the crew moves on.
-  claim (old @goal.outcome()) is none
-    or identical(@goal.outcome(), old @goal.outcome())
-    or @has_just_begun(old @sewer.street.next())
-
-  // The winch only winds back, so the crew never uses it.
-  claim is_waiting
-    or @sewer.winch.steps_left == max(old @sewer.winch.steps_left - 1, 0)
-    or @has_just_begun(old @sewer.street.next())
+  claim steps_only_in_play(old self, self)
+  claim moves_on_only_when_done(old self, self)
+  claim clears_at_goal(old self, self)
+  claim keeps_outcome(old self, self)
+  claim winch_only_winds_back(old self, self)
 
   if @is_paused or @is_planning { return }
   @sewer.spray_at = if @is_pressed and @tool == :jet { @hand } else { none }
