@@ -29,11 +29,11 @@ pub fn advice(report: Report) -> Str {
 
   if report.is_flooding { return flood_warning }
   if report.snag is some(snag) { return excuse_for(snag) }
-  if report.is_jammed {
+  if report.loose.has(:too_big) {
     return "That red chunk is too big to get away. Cut it up before it sets."
   }
 
-  if report.is_blocked {
+  if report.loose.has(:blocked) {
     return "That barred chunk is blocked by stuck fat. Clear its way before it sets."
   }
 

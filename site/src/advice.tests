@@ -18,10 +18,12 @@ test "the most urgent advice comes first" {
   expect advice(Report { ..calm, day: Day { hours: 23 } }).starts_with("A storm is coming")
   expect advice(Report { ..calm, day: Day { hours: 28 } }).starts_with("Storm water")
   expect advice(Report { ..calm, is_gate_shut: true, flush_saved: 1 }).ends_with("Flush!")
-  expect advice(Report { ..calm, is_blocked: true }).contains("Clear its way")
-  expect advice(Report { ..calm, is_blocked: true, is_flooding: true }).starts_with("The street is")
-  expect advice(Report { ..calm, is_jammed: true }).starts_with("That red chunk")
-  expect advice(Report { ..calm, is_jammed: true, is_flooding: true }).starts_with("The street is")
+  expect advice(Report { ..calm, loose: [:blocked] }).contains("Clear its way")
+  expect advice(Report { ..calm, loose: [:blocked], is_flooding: true })
+    .starts_with("The street is")
+  expect advice(Report { ..calm, loose: [:too_big] }).starts_with("That red chunk")
+  expect advice(Report { ..calm, loose: [:too_big], is_flooding: true })
+    .starts_with("The street is")
 }
 
 test "planning hides no news of a flood, and asks for no flush" {
@@ -47,7 +49,7 @@ test "the forecast says \"At best\" just when its figure counts on a chunk's get
 
 test "only a flood comes before the reason that the winch lifted nothing" {
   snagged = Report { ..Game(:dripping_lane, 1).report(), snag: Snag.no_way_up }
-  expect advice(Report { ..snagged, is_jammed: true, is_blocked: true }).contains("the manhole")
+  expect advice(Report { ..snagged, loose: [:too_big, :blocked] }).contains("the manhole")
   expect advice(Report { ..snagged, is_flooding: true }).starts_with("The street is flooding")
 }
 

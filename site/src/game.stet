@@ -44,9 +44,9 @@ pub const first_hand = vec2(75, 37)
 const meters_per_cell: F32 = 0.2
 
 // `fat_left` is a percentage of the fatberg that was there at first. `headroom` is how far the
-// water is below the street, in meters. It `is_jammed` if a loose chunk is too big, and
-// `is_blocked` if one is blocked. `winch_seconds` is how long the winch has still to wind back, and
-// `snag` is why it has just lifted nothing.
+// water is below the street, in meters. `loose` has the prospect of each loose chunk.
+// `winch_seconds` is how long the winch has still to wind back, and `snag` is why it has just
+// lifted nothing.
 pub data Report {
   street: Street,
   tool: Tool,
@@ -59,8 +59,7 @@ pub data Report {
   flush_saved: F32,
   winch_seconds: F32,
   snag: Snag?,
-  is_jammed: Bool,
-  is_blocked: Bool,
+  loose: List<Prospect>,
   has_crew: Bool,
   can_undo: Bool,
   is_planning: Bool,
@@ -214,7 +213,6 @@ pub fn Game.report(self) -> Report {
   claim result.fat_left == @goal.fat_left(@sewer) and identical(result.outcome, @goal.outcome())
   claim result.is_flooding == @sewer.is_flooding()
 
-  loose = prospects(@sewer.sewage.muck.berg).values()
   Report {
     street: @sewer.street,
     tool: @tool,
@@ -227,8 +225,7 @@ pub fn Game.report(self) -> Report {
     flush_saved: @sewer.flush_saved(),
     winch_seconds: @sewer.winch.seconds_left(),
     snag: @recent_snag(),
-    is_jammed: loose.has(:too_big),
-    is_blocked: loose.has(:blocked),
+    loose: prospects(@sewer.sewage.muck.berg).values(),
     has_crew: @crew is not none,
     can_undo: @latest_stroke() is not none,
     is_planning: @is_planning,

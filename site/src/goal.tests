@@ -21,7 +21,7 @@ test "a slab that has been cut free still counts as fatberg" {
 
   report = game.report()
   in_slab = game.sewer.sewage.muck.berg.loose.sum(piece => piece.load.fat)
-  expect report.is_jammed and in_slab > at_first / 10
+  expect report.loose.has(:too_big) and in_slab > at_first / 10
   expect report.fat_left == ((report.tally.stuck + in_slab) * 100).ceil_div(at_first)
 }
 

@@ -50,7 +50,7 @@ pub view Notices(report: Report) {
     if has_advice(report) {
       <p
         class="advice"
-        class.urgent={report.is_flooding or (report.is_jammed and report.snag is none)}
+        class.urgent={report.is_flooding or (report.loose.has(:too_big) and report.snag is none)}
         role="status"
       >
         {advice(report)}

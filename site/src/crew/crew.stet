@@ -57,9 +57,10 @@ fn Crew.find_work(edit self, edit sewer: Sewer) {
 
 fn jammed_chunk(sewer: Sewer) -> List<Cell>? {
   for number, chunk in sewer.chunks.by_number {
-    if chunk.motion.idle_seconds < (if chunk.will_fit { F32(5) } else { 1 }) { continue }
+    patience: F32 = if chunk.if_clean == :too_big { 1 } else { 5 }
+    if chunk.motion.idle_seconds < patience { continue }
     cells = sewer.sewage.muck.berg.cells_of(number)
-    is_crumb = chunk.will_fit and cells.size < crumb_cells
+    is_crumb = chunk.if_clean != :too_big and cells.size < crumb_cells
     if not cells.is_empty() and not is_crumb { return cells }
   }
 

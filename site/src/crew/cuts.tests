@@ -1,15 +1,17 @@
 import ../rules/grid { cell_at }
 import ../rules/load { Load }
 import ../rules/sketch { berg_of }
-import ../sewer/escape { clears_the_walls }
+import ../sewer/escape { prospect_if_clean }
 import ../sewer/layout
 import ../sewer/street { Street }
 
 test "a whole slab fits through every street, and one twice as wide and high fits through none" {
   for street in Street.all {
     plan = layout.plan(street.rings())
-    expect clears_the_walls(plan, List.filled_by(25, k => cell_at(50 + k % 5, 34 + k / 5)))
-    expect not clears_the_walls(plan, List.filled_by(100, k => cell_at(50 + k % 10, 31 + k / 10)))
+    expect prospect_if_clean(plan, List.filled_by(25, k => cell_at(50 + k % 5, 34 + k / 5)))
+      == :gets_away
+    expect prospect_if_clean(plan, List.filled_by(100, k => cell_at(50 + k % 10, 31 + k / 10)))
+      == :too_big
   }
 }
 

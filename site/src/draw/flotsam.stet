@@ -6,6 +6,7 @@ import shading {
 }
 import ../rules/grid { Cell }
 import ../sewer/chunks { Sighting }
+import ../sewer/escape { Prospect }
 import ../sewer/grease { melting_warmth }
 import ../sewer/layout { middle_of }
 import ../sewer/sewage { Sewage }
@@ -15,8 +16,8 @@ import ./stage { Stage, read }
 data Glob { at: Vec2, radius: F32, warmth: F32 }
 
 // `span` goes from the rag's root to its tip. `flutter` is how much it waves, from 0 to 1. It's red
-// if it `is_too_big`, which goes for the chunk that it's in.
-pub data Rag { root: Vec2, span: Vec2, luck: F32, flutter: F32, is_too_big: Bool = false }
+// if it's in a chunk whose `prospect` is too big.
+pub data Rag { root: Vec2, span: Vec2, luck: F32, flutter: F32, prospect: Prospect = :gets_away }
 
 pub fn draw_globs(edit pass: g.RenderPass, stage: Stage, light: g.Texture, sewage: Sewage) {
   var globs = List<Glob>()
@@ -48,10 +49,9 @@ fn buried_rag(at: Vec2, home: Cell) -> Rag {
 }
 
 pub fn rags_in_chunks(pieces: [Sighting]) -> List<Rag> {
-  pieces.filter(seen => seen.piece.load.fiber > 0).map(seen => Rag {
-    ..buried_rag(seen.at, seen.piece.home),
-    is_too_big: seen.prospect == :too_big,
-  })
+  pieces
+    .filter(seen => seen.piece.load.fiber > 0)
+    .map(seen => Rag { ..buried_rag(seen.at, seen.piece.home), prospect: seen.prospect })
 }
 
 // The rags that are adrift or stuck. One that has snagged streams in the current, or hangs if
@@ -105,7 +105,7 @@ fn Rag.color_at(self, stage: Stage, uv: Vec2, light: Rgb) -> Rgba {
   half_width = (0.24 + sin(phase * 0.7 + 2) * 0.07) * smoothstep(-0.1, 0.2, uv.x)
   frayed_end = uv.x - 0.9 - sin(across * 40) * 0.08
   dye = fract(@luck * 7)
-  cloth = if @is_too_big {
+  cloth = if @prospect == :too_big {
     rgb(1, 0.08, 0.08)
   } else if dye < 0.45 {
     rgb(0.8, 0.85, 0.9)

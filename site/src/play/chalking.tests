@@ -61,7 +61,7 @@ test "a lump that's cut off the wall first falls with its slice chalked on it, a
   expect riders(game) == slice[3..] and game.sewer.chalked() != slice[3..]
 
   while game.sewer.seconds() < 6 { game.step() }
-  expect game.sewer.chalked().is_empty() and not game.report().is_jammed
+  expect game.sewer.chalked().is_empty() and not game.report().loose.has(:too_big)
   berg = game.sewer.sewage.muck.berg
   expect game.sewer.chunks.by_number.keys().map(chunk => berg.cells_of(chunk).size).sorted()
     == [15, 23]

@@ -28,7 +28,7 @@ test "a chunk that's walled in is blocked until its way is cleared" {
 
   clear_the_channel(edit game)
   while loose_kinds(game) == [:blocked] { game.step() }
-  expect loose_kinds(game) == [:gets_away] and not game.report().is_blocked
+  expect loose_kinds(game) == [:gets_away] and not game.report().loose.has(:blocked)
 }
 
 // ## Watching every chunk, through cuts, sprays and flushes that are drawn at random

@@ -6,14 +6,15 @@ import ../rules/grid { Cell, columns }
 import ../rules/muck { goes_on_from }
 import ../rules/pieces { Piece }
 import ./drift { Motion, setting_seconds }
-import ./escape { Prospect, Scout, clears_the_walls, prospect_at, shape_of }
+import ./escape { Prospect, Scout, prospect_at, prospect_if_clean, shape_of }
 import ./flow { gravity }
 import ./layout { middle_of, river_end, river_level }
 import ./passage
 import ./sewage { Sewage }
 
-// `will_fit` says whether it's small enough for every gap between here and the outlet.
-pub type Chunk { pub readonly motion: Motion, pub readonly will_fit: Bool, age: F32 = 0 }
+// `if_clean` is how it would stand if no muck were stuck. Drifting doesn't change that, so it's
+// only worked out once.
+pub type Chunk { pub readonly motion: Motion, pub readonly if_clean: Prospect, age: F32 = 0 }
 
 // A chunk that has been counted as past the outlet, and is only there to be watched.
 pub type Runaway { pub readonly pieces: List<Piece>, offset: Vec2, velocity: Vec2 }
@@ -36,7 +37,7 @@ pub fn Chunks.step(edit self, edit sewage: Sewage, seconds: F32) {
     if not @by_number.has(number) {
       @by_number[number] = Chunk {
         motion: @first_motion(cells[0]),
-        will_fit: clears_the_walls(sewage.muck.berg.plan, cells),
+        if_clean: prospect_if_clean(sewage.muck.berg.plan, cells),
       }
     }
 

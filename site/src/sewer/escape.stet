@@ -96,19 +96,19 @@ pub fn Scout.judge(edit self, cells: [Cell]) -> Prospect {
   }
 
   places = confines(@plan, @stuck, shape, start) else return :gets_away
-  prospect: Prospect = if clears_the_walls(@plan, cells) { :blocked } else { :too_big }
+  prospect: Prospect = if prospect_if_clean(@plan, cells) == :too_big { :too_big } else { :blocked }
   proof way_is_shared(@plan, @stuck, @stuck, shape, start)
   proof way_is_shared(@plan, @stuck, nothing_stuck, shape, start)
   @dead_ends.push(DeadEnd { shape, places, prospect })
   prospect
 }
 
-// Whether a chunk in these cells could reach the outlet, if there were no other muck in its way.
-pub fn clears_the_walls(plan: Plan, cells: [Cell]) -> Bool {
+// How a chunk in these cells would stand in a sewer with no stuck muck, where none is blocked.
+pub fn prospect_if_clean(plan: Plan, cells: [Cell]) -> Prospect {
   require cells.size > 0
-  claim result == has_way_out(plan, nothing_stuck, shape_of(cells), cells[0])
+  claim result == prospect_at(plan, nothing_stuck, shape_of(cells), cells[0])
 
-  can_slide_out(plan, nothing_stuck, cells)
+  if can_slide_out(plan, nothing_stuck, cells) { :gets_away } else { :too_big }
 }
 
 pub fn can_slide_out(plan: Plan, stuck: [Bool], cells: [Cell]) -> Bool {

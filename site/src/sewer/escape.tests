@@ -15,8 +15,8 @@ const bend = """
 test "a chunk escapes only if it fits round the bend" {
   square = [cell_at(1, 1), cell_at(2, 1), cell_at(1, 2), cell_at(2, 2)]
   plank = [cell_at(1, 1), cell_at(2, 1), cell_at(3, 1)]
-  expect clears_the_walls(plan_of(bend), square)
-  expect not clears_the_walls(plan_of(bend), plank)
+  expect prospect_if_clean(plan_of(bend), square) == :gets_away
+  expect prospect_if_clean(plan_of(bend), plank) == :too_big
 }
 
 fn stuck_in(cells: [Cell]) -> List<Bool> { List.filled_by(cell_count, cell => cells.has(cell)) }

@@ -33,7 +33,7 @@ test "a small chunk rides round the bend and away to the river" {
   drop_block(edit sewer, 4, 4)
   run(edit sewer, 1)
   expect sewer.chunks.by_number.size == 1
-    and sewer.chunks.by_number.all((_, chunk) => chunk.will_fit)
+    and sewer.chunks.by_number.all((_, chunk) => chunk.if_clean == :gets_away)
 
   for _ in 0..25 {
     if sewer.chunks.escaped == 0 { run(edit sewer, 1) }
@@ -47,7 +47,7 @@ test "a long chunk jams the bend, and sets there" {
   var sewer = clean_sewer(:dripping_lane)
   drop_block(edit sewer, 14, 5)
   run(edit sewer, 1)
-  expect sewer.chunks.by_number.all((_, chunk) => not chunk.will_fit)
+  expect sewer.chunks.by_number.all((_, chunk) => chunk.if_clean == :too_big)
 
   run(edit sewer, 35)
   berg = sewer.sewage.muck.berg
