@@ -42,7 +42,7 @@ pub fn Crew.work(edit self, edit sewer: Sewer) {
 
 fn Crew.find_work(edit self, edit sewer: Sewer) {
   (@is_spraying, @busy_seconds) = (false, pause_seconds)
-  if jammed_chunk(sewer) is some(cells) { return sewer.chalk(cuts.halving(cells), :crew) }
+  if chunk_to_halve(sewer) is some(cells) { return sewer.chalk(cuts.halving(cells), :crew) }
 
   berg = sewer.sewage.muck.berg
   slab = cuts.best_slab(berg) else return
@@ -55,7 +55,8 @@ fn Crew.find_work(edit self, edit sewer: Sewer) {
   }
 }
 
-fn jammed_chunk(sewer: Sewer) -> List<Cell>? {
+// A chunk that has been getting nowhere. One that isn't too big may yet move on, so it gets longer.
+fn chunk_to_halve(sewer: Sewer) -> List<Cell>? {
   for number, chunk in sewer.chunks.by_number {
     patience: F32 = if chunk.if_clean == :too_big { 1 } else { 5 }
     if chunk.motion.idle_seconds < patience { continue }

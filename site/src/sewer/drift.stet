@@ -1,4 +1,4 @@
-// How loose chunks float, fall and jam. This only proposes moves. The berg decides which ones fit.
+// How loose chunks float, fall and stop. This only proposes moves, and the berg decides which fit.
 import shading { Vec2, abs, mix, saturate, sign, vec2 }
 import ../rules/grid { Cell, Direction }
 import ../rules/muck { Muck }
@@ -28,7 +28,7 @@ pub fn Motion.new() -> Motion { Motion {} }
 // The motion of a part that's cut from this chunk. Its time to set starts again.
 pub fn Motion.carried_on(self) -> Motion { Motion { offset: @offset, velocity: @velocity } }
 
-// Water goes freely through a chunk that moves with it, but only seeps through one that has jammed.
+// Water goes freely through a chunk that moves with it, but only seeps through one that's idle.
 pub fn Motion.openness(self) -> F32 { mix(1, 0.6, saturate(@idle_seconds - 0.8)) }
 
 pub fn Motion.step(

@@ -1,8 +1,8 @@
-// Whether a chunk can get away, so that the player can be warned if it can't. This ignores other
-// loose chunks, and the water.
+// Whether a chunk has a way out, and so what its Prospect is. The water is no part of this.
 //
-// `stuck` says of each cell whether stuck muck is in it. A chunk's `shape` has the offset of each
-// of its cells from the first, and its `place` is the cell that the first is in.
+// `obstacles` says of each cell whether any muck is in the chunk's way there. A Prospect goes by
+// the `stuck` muck alone, but the winch counts the other loose chunks too. A chunk's `shape` has
+// the offset of each of its cells from the first, and its `place` is the cell that the first is in.
 import ../rules/chains { is_joined }
 import ../rules/grid { Cell, are_neighbors, cell_count, columns }
 import ../rules/ground { Plan, takes_chunks }
@@ -21,16 +21,16 @@ const nothing_stuck = List.filled(cell_count, false)
 // From this cell on, the water runs to the left.
 const lower_gallery = outfall.top.to_int_clamped() * columns
 
-// Whether the walls and the stuck muck leave room for all of a chunk in this place.
-spec fn has_room(plan: Plan, stuck: [Bool], shape: [Int], place: Int) -> Bool {
+// Whether the walls and the obstacles leave room for all of a chunk in this place.
+spec fn has_room(plan: Plan, obstacles: [Bool], shape: [Int], place: Int) -> Bool {
   every offset in shape {
     cell = place + offset
-    0 <= cell < cell_count and plan[cell] is :tunnel | :outlet and stuck.get(cell) == false
+    0 <= cell < cell_count and plan[cell] is :tunnel | :outlet and obstacles.get(cell) == false
   }
 }
 
-spec fn places_with_room(plan: Plan, stuck: [Bool], shape: [Int]) -> [Bool] {
-  List.filled_by(cell_count, place => has_room(plan, stuck, shape, place))
+spec fn places_with_room(plan: Plan, obstacles: [Bool], shape: [Int]) -> [Bool] {
+  List.filled_by(cell_count, place => has_room(plan, obstacles, shape, place))
 }
 
 spec fn places_in_outlet(plan: Plan, shape: [Int]) -> [Bool] {
@@ -39,15 +39,15 @@ spec fn places_in_outlet(plan: Plan, shape: [Int]) -> [Bool] {
 
 // Whether a chunk could slide from this place until all of it is in the outlet, a cell at a time
 // and without turning.
-pub spec fn has_way_out(plan: Plan, stuck: [Bool], shape: [Int], place: Cell) -> Bool {
-  is_joined(places_with_room(plan, stuck, shape), places_in_outlet(plan, shape), place)
+pub spec fn has_way_out(plan: Plan, obstacles: [Bool], shape: [Int], place: Cell) -> Bool {
+  is_joined(places_with_room(plan, obstacles, shape), places_in_outlet(plan, shape), place)
 }
 
 spec fn only(start: Cell) -> [Bool] { List.filled_by(cell_count, place => place == start) }
 
 // Whether it could slide from one place to another.
-spec fn can_reach(plan: Plan, stuck: [Bool], shape: [Int], start: Cell, place: Cell) -> Bool {
-  is_joined(places_with_room(plan, stuck, shape), only(start), place)
+spec fn can_reach(plan: Plan, obstacles: [Bool], shape: [Int], start: Cell, place: Cell) -> Bool {
+  is_joined(places_with_room(plan, obstacles, shape), only(start), place)
 }
 
 pub spec fn prospect_at(plan: Plan, stuck: [Bool], shape: [Int], place: Cell) -> Prospect {
@@ -64,12 +64,14 @@ pub fn shape_of(cells: [Cell]) -> List<Int> {
 // Every place that a chunk with no way out could reach.
 pub data DeadEnd { shape: List<Int>, places: List<Cell>, prospect: Prospect }
 
-// The cells that the chunk would jam in. That's at its furthest place along the tunnel, going by
-// the sum of its cells' `distances`.
-pub fn DeadEnd.jam(self, distances: [Int]) -> List<Cell> {
+// The cells that a chunk with no way out would end up in.
+pub data Jam { cells: List<Cell>, prospect: Prospect }
+
+// It jams at its furthest place along the tunnel, going by the sum of its cells' `distances`.
+pub fn DeadEnd.jam(self, distances: [Int]) -> Jam {
   furthest = @places.max_by(place => @shape.sum(offset => distances[place + offset]))
     else panic("a chunk has room where it is")
-  @shape.map(offset => Cell(furthest + offset))
+  Jam { cells: @shape.map(offset => Cell(furthest + offset)), prospect: @prospect }
 }
 
 // Judges chunks, while the stuck muck stays as it is. It takes a long search to find that there's
@@ -111,24 +113,24 @@ pub fn prospect_if_clean(plan: Plan, cells: [Cell]) -> Prospect {
   if can_slide_out(plan, nothing_stuck, cells) { :gets_away } else { :too_big }
 }
 
-pub fn can_slide_out(plan: Plan, stuck: [Bool], cells: [Cell]) -> Bool {
-  require cells.size > 0 and stuck.size == cell_count
-  claim result == has_way_out(plan, stuck, shape_of(cells), cells[0])
+pub fn can_slide_out(plan: Plan, obstacles: [Bool], cells: [Cell]) -> Bool {
+  require cells.size > 0 and obstacles.size == cell_count
+  claim result == has_way_out(plan, obstacles, shape_of(cells), cells[0])
 
-  confines(plan, stuck, shape_of(cells), cells[0]) is none
+  confines(plan, obstacles, shape_of(cells), cells[0]) is none
 }
 
 // Every place that a chunk could reach, or none if it has a way out.
-fn confines(plan: Plan, stuck: [Bool], shape: [Int], start: Cell) -> List<Cell>? {
-  require stuck.size == cell_count
-  claim (result is none) == has_way_out(plan, stuck, shape, start)
+fn confines(plan: Plan, obstacles: [Bool], shape: [Int], start: Cell) -> List<Cell>? {
+  require obstacles.size == cell_count
+  claim (result is none) == has_way_out(plan, obstacles, shape, start)
   claim if result is some(places) {
     every place in 0..cell_count {
-      places.has(place) == can_reach(plan, stuck, shape, start, place)
+      places.has(place) == can_reach(plan, obstacles, shape, start, place)
     }
   }
 
-  spec roomy = places_with_room(plan, stuck, shape)
+  spec roomy = places_with_room(plan, obstacles, shape)
   spec outs = places_in_outlet(plan, shape)
 
   // The page is JavaScript, where a list of bytes is far quicker to make than one of Bools.
@@ -149,10 +151,10 @@ fn confines(plan: Plan, stuck: [Bool], shape: [Int], start: Cell) -> List<Cell>?
       }
     }
 
-    if not fits(plan, stuck, shape, place) { continue }
+    if not fits(plan, obstacles, shape, place) { continue }
     if is_in_outlet(plan, shape, place) {
       proof chains.root_is_joined(roomy, outs, place)
-      proof way_is_shared(plan, stuck, stuck, shape, start)
+      proof way_is_shared(plan, obstacles, obstacles, shape, start)
       return none
     }
 
@@ -175,11 +177,11 @@ fn confines(plan: Plan, stuck: [Bool], shape: [Int], start: Cell) -> List<Cell>?
   places
 }
 
-fn fits(plan: Plan, stuck: [Bool], shape: [Int], place: Cell) -> Bool {
-  claim result == has_room(plan, stuck, shape, place)
+fn fits(plan: Plan, obstacles: [Bool], shape: [Int], place: Cell) -> Bool {
+  claim result == has_room(plan, obstacles, shape, place)
 
   for offset in shape {
-    if not takes_chunks(plan, place + offset) or stuck[place + offset] { return false }
+    if not takes_chunks(plan, place + offset) or obstacles[place + offset] { return false }
   }
 
   true

@@ -29,7 +29,7 @@ fn prospect_of(plan: Plan, stuck: List<Bool>, cells: [Cell]) -> Prospect {
 fn jam_of(plan: Plan, stuck: List<Bool>, cells: [Cell], distances: [Int]) -> List<Cell>? {
   var scout = Scout(plan, stuck)
   _ = scout.judge(cells)
-  scout.dead_ends.first()?.jam(distances)
+  scout.dead_ends.first()?.jam(distances).cells
 }
 
 test "stuck muck blocks a chunk that it leaves no room for, and the walls come first" {

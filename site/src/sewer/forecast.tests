@@ -126,7 +126,7 @@ test "finishing the chalk leaves just what was forecast, however the chunks drif
     }
 
     expect forecast.fat_left(before) == fat_left
-    expect forecast.dead_ends.map(end => end.jam(distances)) == jams
+    expect forecast.dead_ends.map(end => end.jam(distances).cells) == jams
   }
 
   // Every kind came up.

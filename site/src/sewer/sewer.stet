@@ -7,7 +7,8 @@ import ./chunks { Chunks }
 import ./day { Day }
 import ./dice { Dice }
 import ./duck { Duck }
-import ./forecast { Forecast, Foreseen }
+import ./escape { Jam }
+import ./forecast { Forecast }
 import ./gate { Gate }
 import ./grease
 import ./inflow
@@ -85,8 +86,8 @@ pub fn Sewer.forecast(self) -> Forecast? {
 }
 
 // Where a forecast's blocked and too big chunks would jam.
-pub fn Sewer.jams(self, forecast: Forecast) -> List<Foreseen> {
-  forecast.dead_ends.map(end => Foreseen { cells: end.jam(@distances), prospect: end.prospect })
+pub fn Sewer.jams(self, forecast: Forecast) -> List<Jam> {
+  forecast.dead_ends.map(end => end.jam(@distances))
 }
 
 pub fn Sewer.chalk(edit self, cells: [Cell], maker: Maker) {

@@ -2,18 +2,18 @@
 part of escape
 
 // A chunk has the same way out from every place that it can reach. That also holds if some of the
-// stuck muck is taken away, and only `fewer` is left.
-proof fn way_is_shared(plan: Plan, stuck: [Bool], fewer: [Bool], shape: [Int], start: Cell) {
-  require stuck.size == cell_count and fewer.size == cell_count
-  require every cell in 0..cell_count { stuck[cell] or not fewer[cell] }
+// obstacles are taken away, and only `fewer` are left.
+proof fn way_is_shared(plan: Plan, obstacles: [Bool], fewer: [Bool], shape: [Int], start: Cell) {
+  require obstacles.size == cell_count and fewer.size == cell_count
+  require every cell in 0..cell_count { obstacles[cell] or not fewer[cell] }
   claim every place in 0..cell_count {
-    if can_reach(plan, stuck, shape, start, place) {
+    if can_reach(plan, obstacles, shape, start, place) {
       has_way_out(plan, fewer, shape, place) == has_way_out(plan, fewer, shape, start)
     }
   }
 
   chains.joined_are_alike(
-    places_with_room(plan, stuck, shape),
+    places_with_room(plan, obstacles, shape),
     only(start),
     places_with_room(plan, fewer, shape),
     places_in_outlet(plan, shape),
