@@ -7,7 +7,6 @@ import ./rules/muck { Muck, Tally, goes_on_from, is_only_chalked }
 import ./sewer/chunks { prospects }
 import ./sewer/day { Day }
 import ./sewer/escape { Prospect }
-import ./sewer/layout { street_level }
 import ./sewer/pick { has_chalked, line }
 import ./sewer/sewer { Sewer, differs_only_in_chalk }
 import ./sewer/street { Street }
@@ -40,8 +39,6 @@ pub type Order =
 const snag_seconds: F32 = 4
 
 pub const first_hand = vec2(75, 37)
-
-const meters_per_cell: F32 = 0.2
 
 // `fat_left` is a percentage of the fatberg that was there at first. `headroom` is how far the
 // water is below the street, in meters. `loose` has the prospect of each loose chunk.
@@ -211,7 +208,7 @@ fn Game.outlook(self) -> Outlook? {
 pub fn Game.report(self) -> Report {
   claim result.tally == @sewer.sewage.muck.tally()
   claim result.fat_left == @goal.fat_left(@sewer) and identical(result.outcome, @goal.outcome())
-  claim result.is_flooding == @sewer.is_flooding()
+  claim result.is_flooding == @sewer.gauges.is_flooding()
 
   Report {
     street: @sewer.street,
@@ -219,10 +216,10 @@ pub fn Game.report(self) -> Report {
     day: @sewer.day(),
     tally: @sewer.sewage.muck.tally(),
     fat_left: @goal.fat_left(@sewer),
-    headroom: max(@sewer.manhole_level - street_level, 0) * meters_per_cell,
-    is_flooding: @sewer.is_flooding(),
+    headroom: @sewer.gauges.headroom(),
+    is_flooding: @sewer.gauges.is_flooding(),
     is_gate_shut: @sewer.gate.is_shut,
-    flush_saved: @sewer.flush_saved(),
+    flush_saved: @sewer.gauges.flush_saved(),
     winch_seconds: @sewer.winch.seconds_left(),
     snag: @recent_snag(),
     loose: prospects(@sewer.sewage.muck.berg).values(),

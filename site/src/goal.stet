@@ -51,7 +51,7 @@ pub fn Goal.note_if_met(edit self, sewer: Sewer) {
   if @progress is :met(_, _) or @fat_left(sewer) > clear_percent { return }
   outcome = @outcome() else Outcome {
     seconds: sewer.seconds(),
-    flooded_seconds: sewer.flooded_seconds,
+    flooded_seconds: sewer.gauges.flooded_seconds,
     chunks: sewer.chunks.escaped,
   }
 

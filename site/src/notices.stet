@@ -6,6 +6,7 @@ import ./advice { advice, clock, forecast_text, has_advice, summary }
 import ./controls
 import ./game { Report }
 import ./goal { Outcome, clear_percent }
+import ./sewer/layout { manhole_width }
 import ./sewer/street { Street }
 import ./sewer/winch { most_cells, winding_seconds }
 
@@ -112,7 +113,7 @@ view Help(on.close) {
         </li>
         <li>
           <b>"The winch"</b>
-          " lifts the loose chunk with the most fat into the skip, and then takes {winding_seconds} seconds to wind back. It only takes one of up to {most_cells} cells, with room to get to the manhole and up it. The shaft is 4 cells wide."
+          " lifts the loose chunk with the most fat into the skip, and then takes {winding_seconds} seconds to wind back. It only takes one of up to {most_cells} cells, with room to get to the manhole and up it. The shaft is {manhole_width} cells wide."
         </li>
       </ul>
       <p>"Scroll or pinch to zoom. Drag with two fingers, or the right button, to look around."</p>

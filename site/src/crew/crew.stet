@@ -2,6 +2,7 @@
 import shading { Vec2, direction }
 import ../rules/grid { Cell }
 import ../rules/muck { is_only_chalked }
+import ../sewer/gauges { full_cistern }
 import ../sewer/grease { soft_lump }
 import ../sewer/layout { middle_of, street_level }
 import ../sewer/sewer { Sewer, step_seconds }
@@ -71,10 +72,10 @@ fn chunk_to_halve(sewer: Sewer) -> List<Cell>? {
 // Saves up a flush whenever there's room for one, and lets it go when the cistern is full.
 fn tend_gate(edit sewer: Sewer) {
   if sewer.gate.is_shut {
-    sewer.gate.is_shut = sewer.flush_saved() < 0.95
+    sewer.gate.is_shut = sewer.gauges.flush_saved() < full_cistern
   } else {
     is_needed = sewer.chunks.by_number.any((_, chunk) => chunk.motion.idle_seconds > 2)
     sewer.gate.is_shut =
-      is_needed and sewer.manhole_level > safe_level and sewer.flush_saved() < 0.5
+      is_needed and sewer.gauges.manhole_level > safe_level and sewer.gauges.flush_saved() < 0.5
   }
 }

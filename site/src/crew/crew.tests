@@ -27,7 +27,7 @@ test "the crew rescues Lard Street after two minutes" {
 test "what has left a flooded street stays counted while the crew clears it" {
   set_time_limit(10m)
   var game = left_alone(:tallow_row, 1, 160)
-  expect game.sewer.flooded_seconds > 60
+  expect game.sewer.gauges.flooded_seconds > 60
   game.obey(:call_crew)
   var before = game.report()
   expect before.tally.hauled > 0 and before.tally.past_outlet > 0

@@ -97,7 +97,7 @@ fn draw_frame(
     signs.draw(edit pass, stage)
     light.draw_lamps(edit pass, stage)
     fixtures.draw_underground(edit pass, stage)
-    figures.draw_people(edit pass, stage, sewer.manhole_level)
+    figures.draw_people(edit pass, stage, sewer.gauges.manhole_level)
     draw_muck(edit pass, stage, layers, sewer, pieces)
     fixtures.draw_skip(edit pass, stage, sewer.sewage.muck.hauled)
     figures.draw_duck(edit pass, stage, sewer.duck)

@@ -38,11 +38,11 @@ test "left alone, Lard Street's water climbs, and then floods it" {
 test "while I plan, the flood warning stays, but the time isn't counted as flooded" {
   set_time_limit(5m)
   var game = left_alone(:lard_street, 1, 70)
-  expect game.sewer.flooded_seconds.to_fixed(1) == "10.7"
+  expect game.sewer.gauges.flooded_seconds.to_fixed(1) == "10.7"
   for (seconds, flooded) in [(30, "10.7"), (10, "20.7")] {
     game.obey(:plan)
     run(edit game, seconds)
-    expect is_warned(game) and game.sewer.flooded_seconds.to_fixed(1) == flooded
+    expect is_warned(game) and game.sewer.gauges.flooded_seconds.to_fixed(1) == flooded
   }
 }
 
@@ -63,13 +63,13 @@ test "a flood has no break while water gushes from the manhole, and all of it is
   (street, seed, from, to) =
     each((Street.lard_street, 2, 150, 165), (Street.tallow_row, 1, 91, 112))
   var game = left_alone(street, seed, from)
-  before = game.sewer.flooded_seconds
+  before = game.sewer.gauges.flooded_seconds
   for _ in from * steps_per_second..to * steps_per_second {
     game.step()
     expect is_warned(game)
   }
 
-  expect (game.sewer.flooded_seconds - before - F32(to - from)).abs() < 0.01
+  expect (game.sewer.gauges.flooded_seconds - before - F32(to - from)).abs() < 0.01
 }
 
 test "a flood ends once the water has sunk, though it leaves drops on the street" {
@@ -81,13 +81,13 @@ test "a flood ends once the water has sunk, though it leaves drops on the street
   expect not is_warned(game) and game.sewer.sewage.water.drops.any(drop => drop.at.y < 18)
 
   run(edit game, 5)
-  flooded = game.sewer.flooded_seconds
+  flooded = game.sewer.gauges.flooded_seconds
   while game.sewer.seconds() < 140 {
     game.step()
     expect not is_warned(game) and 0.7 < game.report().headroom < 1
   }
 
-  expect game.sewer.flooded_seconds == flooded
+  expect game.sewer.gauges.flooded_seconds == flooded
 }
 
 test "the jet's spray in the manhole is no flood, and isn't taken for the sewer's water" {
@@ -99,7 +99,7 @@ test "the jet's spray in the manhole is no flood, and isn't taken for the sewer'
     expect not is_warned(game) and game.report().headroom > 2.5
   }
 
-  expect game.sewer.flooded_seconds == 0
+  expect game.sewer.gauges.flooded_seconds == 0
 }
 
 // The crew clears Tallow Row and is dismissed at once, and the street floods with the gate open.
@@ -109,8 +109,8 @@ fn cleared_and_flooded() -> Game {
   while game.report().outcome is none and game.sewer.seconds() < 300 { game.step() }
   game.obey(:call_crew)
   if game.sewer.gate.is_shut { game.obey(:swing_gate) }
-  while not game.sewer.is_flooding() and game.sewer.seconds() < 600 { game.step() }
-  expect game.sewer.is_flooding() and game.report().outcome is not none
+  while not game.sewer.gauges.is_flooding() and game.sewer.seconds() < 600 { game.step() }
+  expect game.sewer.gauges.is_flooding() and game.report().outcome is not none
   game
 }
 
@@ -173,7 +173,7 @@ test "I'm warned whenever water is coming out of the manhole, and never 5 second
       was_warned = is_warned_now
     }
 
-    expect (game.sewer.flooded_seconds - F32(steps_warned) / 60).abs() < 0.05
+    expect (game.sewer.gauges.flooded_seconds - F32(steps_warned) / 60).abs() < 0.05
   }
 
   // Both cases came up.

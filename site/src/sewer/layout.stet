@@ -19,6 +19,8 @@ pub const gate = Room { left: 22, top: 35, right: 24, bottom: 42 }
 pub const manhole = Room { left: 28, top: 10, right: 32, bottom: 36 }
 pub const outfall = Room { left: -99, top: 48, right: 27, bottom: 72 }
 
+pub const manhole_width = (manhole.right - manhole.left).to_int_clamped()
+
 // A full cistern spills over this into the manhole, so water gets past a shut gate.
 pub const weir = Room { left: 18, top: 21, right: 30, bottom: 25 }
 const sluice = Room { left: 18, top: gate.top, right: 35, bottom: gate.bottom }

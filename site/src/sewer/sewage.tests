@@ -1,3 +1,4 @@
+import shading { Vec2, vec2 }
 import ../rules/muck { Tally }
 import ../rules/sketch { plan_of }
 import ./dice { Dice }

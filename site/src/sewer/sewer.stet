@@ -1,5 +1,5 @@
 // One street's sewer, and everything that happens in it.
-import shading { Vec2, mix, saturate }
+import shading { Vec2 }
 import ../rules/chalk { Maker }
 import ../rules/grid { Cell }
 import ../rules/muck { goes_on_from, is_only_chalked }
@@ -10,10 +10,11 @@ import ./duck { Duck }
 import ./escape { Jam }
 import ./forecast { Forecast }
 import ./gate { Gate }
+import ./gauges { Gauges }
 import ./grease
 import ./inflow
 import ./jet { Jet }
-import ./layout { cistern, manhole }
+import ./layout
 import ./opening
 import ./passage
 import ./pick { Pick }
@@ -24,11 +25,7 @@ import ./winch { Winch }
 pub const steps_per_second = 60
 pub const step_seconds = 1 / F32(steps_per_second)
 
-// Water comes out of the manhole in gulps, so a flood lasts this long after the latest.
-const flood_steps = 3 * steps_per_second
-
-// `spray_at` is where the jet is being aimed, if it's on. The two levels are the water's surface in
-// the manhole and in the cistern, smoothed over the waves.
+// `spray_at` is where the jet is being aimed, if it's on.
 pub type Sewer {
   pub readonly street: Street,
   pub readonly sewage: Sewage,
@@ -37,12 +34,9 @@ pub type Sewer {
   pub readonly pick: Pick = Pick(),
   pub readonly jet: Jet = Jet(),
   pub readonly winch: Winch = Winch(),
+  pub readonly gauges: Gauges = Gauges(),
   pub spray_at: Vec2? = none,
   pub gate: Gate = Gate(),
-  pub readonly manhole_level: F32 = opening.pool_level,
-  cistern_level: F32 = opening.pool_level,
-  pub readonly flooded_seconds: F32 = 0,
-  flood_steps_left: Size = 0,
   steps: Int = 0,
   dice: Dice,
   clean_openness: List<F32>,
@@ -69,13 +63,6 @@ pub fn Sewer.new(street: Street, seed: Int) -> Sewer {
 pub fn Sewer.seconds(self) -> F32 { F32(@steps) * step_seconds }
 
 pub fn Sewer.day(self) -> Day { Day.after(@seconds()) }
-
-pub fn Sewer.is_flooding(self) -> Bool { @flood_steps_left > 0 }
-
-// How full the cistern is, from 0 to 1.
-pub fn Sewer.flush_saved(self) -> F32 {
-  saturate((cistern.bottom - @cistern_level) / (cistern.bottom - layout.weir.bottom))
-}
 
 // The cells that are still to be cut, in order.
 pub fn Sewer.chalked(self) -> List<Cell> { @sewage.muck.marks.map(mark => mark.cell) }
@@ -106,8 +93,12 @@ pub fn Sewer.step(edit self) {
 
   // A step counts as flooded just when the player is told of a flood.
   claim identical(
-    @flooded_seconds,
-    if @is_flooding() { old @flooded_seconds + step_seconds } else { old @flooded_seconds },
+    @gauges.flooded_seconds,
+    if @gauges.is_flooding() {
+      old @gauges.flooded_seconds + step_seconds
+    } else {
+      old @gauges.flooded_seconds
+    },
   )
 
   @steps += 1
@@ -120,7 +111,7 @@ pub fn Sewer.step(edit self) {
   grease.step(edit @sewage, edit @dice, step_seconds)
   @chunks.step(edit @sewage, step_seconds)
   @sewage.drain()
-  @read_gauges()
+  @gauges.step(@sewage)
 }
 
 fn Sewer.work_tools(edit self) {
@@ -136,16 +127,4 @@ fn Sewer.update_openness(edit self) {
   passage.add_stuck_muck(edit @openness, @sewage.muck.berg)
   @chunks.clog(edit @openness, @sewage.muck.berg)
   @gate.block(edit @openness)
-}
-
-fn Sewer.read_gauges(edit self) {
-  @manhole_level = mix(@manhole_level, @sewage.surface_at(manhole.left), 0.05)
-  @cistern_level = mix(@cistern_level, @sewage.surface_at(cistern.right - 4), 0.05)
-  @flood_steps_left = if @sewage.is_overflowing() {
-    flood_steps
-  } else {
-    max(@flood_steps_left - 1, 0)
-  }
-
-  if @is_flooding() { @flooded_seconds += step_seconds }
 }

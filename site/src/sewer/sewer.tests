@@ -66,13 +66,13 @@ test "a shut gate saves up water without flooding the street, and opening it sen
   var sewer = clean_sewer(:dripping_lane)
   run(edit sewer, 12)
   usual_flow = flow_in_gallery(sewer)
-  expect sewer.flush_saved() < 0.6
+  expect sewer.gauges.flush_saved() < 0.6
 
   sewer.gate.is_shut = true
   run(edit sewer, 4)
   expect flow_in_gallery(sewer) < usual_flow / 2
   run(edit sewer, 12)
-  expect sewer.flush_saved() > 0.95 and sewer.flooded_seconds == 0
+  expect sewer.gauges.flush_saved() > 0.95 and sewer.gauges.flooded_seconds == 0
 
   sewer.gate.is_shut = false
   run(edit sewer, 2)
@@ -84,15 +84,16 @@ test "left alone, the fatberg grows and the water climbs to the street" {
   var sewer = Sewer(:dripping_lane, each(1, 2, 3))
   at_first = sewer.sewage.muck.tally().stuck
   run(edit sewer, 30)
-  expect sewer.flooded_seconds == 0 and sewer.sewage.muck.hauled == 0
+  expect sewer.gauges.flooded_seconds == 0 and sewer.sewage.muck.hauled == 0
 
   // When the flood comes is down to chance. It's most often in the second minute.
-  while not (sewer.is_flooding() and sewer.sewage.muck.hauled > 0) and sewer.seconds() < 240 {
+  while not (sewer.gauges.is_flooding() and sewer.sewage.muck.hauled > 0)
+      and sewer.seconds() < 240 {
     run(edit sewer, 1)
   }
 
   expect sewer.sewage.muck.hauled > 0  // No pick has been swung, so that's what ran off the street.
-  expect sewer.is_flooding() and sewer.sewage.muck.tally().stuck > at_first + 200
+  expect sewer.gauges.is_flooding() and sewer.sewage.muck.tally().stuck > at_first + 200
 }
 
 test "the duck sails through a clean sewer, and comes back at the inlet" {
@@ -101,5 +102,5 @@ test "the duck sails through a clean sewer, and comes back at the inlet" {
   expect sewer.duck.body.at.y >= layout.river_level
 
   run(edit sewer, 4)
-  expect sewer.duck.body.at.y < cistern.bottom + 1
+  expect sewer.duck.body.at.y < layout.cistern.bottom + 1
 }
