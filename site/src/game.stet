@@ -7,7 +7,8 @@ import ./rules/muck { Muck, Tally, goes_on_from, is_only_chalked }
 import ./sewer/chunks { prospects }
 import ./sewer/day { Day }
 import ./sewer/escape { Prospect }
-import ./sewer/pick { has_chalked, line }
+import ./sewer/layout { line }
+import ./sewer/pick { has_chalked }
 import ./sewer/sewer { Sewer, differs_only_in_chalk }
 import ./sewer/street { Street }
 import ./sewer/winch { Snag, has_lifted_best, has_work, snag_in }

@@ -43,6 +43,27 @@ pub fn cell_under(at: Vec2) -> Cell {
   cell_at(at.x.to_int_clamped(0, columns - 1), at.y.to_int_clamped(0, rows - 1))
 }
 
+// The cells that a straight line passes over. It takes no diagonal steps, so a cut along it leaves
+// a gap that can be seen, and it can't slip past the corner of a brick.
+pub fn line(from: Vec2, to: Vec2) -> List<Cell> {
+  var here = cell_under(from), cells = List<Cell>()
+  goal = cell_under(to)
+  loop {
+    cells.push(here)
+    if here == goal { return cells }
+    across =
+      cell_at(column_of(here) + (column_of(goal) - column_of(here)).clamp(-1, 1), row_of(here))
+    down = cell_at(column_of(here), row_of(here) + (row_of(goal) - row_of(here)).clamp(-1, 1))
+    is_across_better = stray(across, from, to) < stray(down, from, to)
+    here = if down == here or (across != here and is_across_better) { across } else { down }
+  }
+}
+
+// How far a cell is from the line, on some scale.
+fn stray(cell: Cell, from: Vec2, to: Vec2) -> F32 {
+  (middle_of(cell) - from).cross(to - from).abs()
+}
+
 // Roughly which way the water runs.
 pub fn downstream(at: Vec2) -> Vec2 {
   vec2(if at.y < outfall.top { F32(1) } else { -1 }, 0)

@@ -4,10 +4,10 @@ import shading { Vec2 }
 import ../rules/aftermath { ends_the_same }
 import ../rules/berg { Berg, is_cut }
 import ../rules/chalk { Maker, Mark, has_mark }
-import ../rules/grid { Cell, Direction, cell_at, column_of, row_of }
+import ../rules/grid { Cell, Direction }
 import ../rules/load { Load }
 import ../rules/muck { Muck, is_only_chalked, marks_left }
-import ./layout { cell_under, middle_of }
+import ./layout { middle_of }
 
 // How long a chip takes to be thrown up to the street.
 pub const flight_seconds: F32 = 1.1
@@ -38,27 +38,6 @@ pub fn chalk(edit muck: Muck, cells: [Cell], maker: Maker) {
 // Whether all the muck in these cells is marked, whether it's stuck or loose.
 pub spec fn has_chalked(muck: Muck, cells: [Cell]) -> Bool {
   every cell in cells { not muck.berg.has_muck(cell) or has_mark(muck.marks, cell) }
-}
-
-// The cells that a drag passes over. It takes no diagonal steps, so that it leaves a gap that can
-// be seen.
-pub fn line(from: Vec2, to: Vec2) -> List<Cell> {
-  var here = cell_under(from), cells = List<Cell>()
-  goal = cell_under(to)
-  loop {
-    cells.push(here)
-    if here == goal { return cells }
-    across =
-      cell_at(column_of(here) + (column_of(goal) - column_of(here)).clamp(-1, 1), row_of(here))
-    down = cell_at(column_of(here), row_of(here) + (row_of(goal) - row_of(here)).clamp(-1, 1))
-    is_across_better = stray(across, from, to) < stray(down, from, to)
-    here = if down == here or (across != here and is_across_better) { across } else { down }
-  }
-}
-
-// How far a cell is from the line, on some scale.
-fn stray(cell: Cell, from: Vec2, to: Vec2) -> F32 {
-  (middle_of(cell) - from).cross(to - from).abs()
 }
 
 // A line that strays onto the brickwork marks the muck next to it, so a wall is easy to follow.

@@ -1,9 +1,9 @@
 import shading { vec2 }
-import ../rules/grid { cell_count }
+import ../rules/grid { cell_at, cell_count, column_of, row_of }
 import ../rules/ground { is_by_wall }
 import ../rules/sketch { chalked, lump, muck_of }
 import ./dice { Dice }
-import ./layout
+import ./layout { cell_under, line }
 import ./sewage { Sewage }
 import ./sewer { step_seconds }
 import ./street { Street }
