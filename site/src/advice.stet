@@ -3,36 +3,42 @@ import ./game { Outlook, Report }
 import ./goal { Outcome }
 import ./sewer/day { Day }
 import ./sewer/escape { Prospect }
-import ./sewer/winch { Snag }
+import ./sewer/gauges { full_cistern }
+import ./sewer/layout { manhole_width }
+import ./sewer/winch { Snag, most_cells }
 
-const forecast_hours: F32 = 4
+// The player is told of a storm this long before it comes.
+const storm_warning_hours: F32 = 4
 
 const flood_warning = "The street is flooding! Cut a way through for the water."
+const too_big_warning = "That red chunk is too big to get away. Cut it up before it sets."
 
 // These stay for a few seconds whatever happens, so they say how things were.
-table excuse_for(snag: Snag) -> Str {
+table excuse_for(snag: Snag) -> Text {
   :nothing_loose => "The winch found nothing loose to lift."
-  :too_heavy     => "What was loose was too heavy. The winch lifts 30 cells at most."
-  :no_way_up     => "No chunk that was light enough had room to get to the manhole and up it. It's 4 cells wide."
+  :too_heavy     => "What was loose was too heavy. The winch lifts {most_cells} cells at most."
+  :no_way_up     => "No chunk that was light enough had room to get to the manhole and up it. It's {manhole_width} cells wide."
 }
 
-// Once the street is clear, the only news is of a flood or of the winch.
-pub fn has_advice(report: Report) -> Bool {
-  claim if report.is_flooding { result }
-
-  report.outcome is none or report.is_flooding or report.snag is not none
-}
+// Urgent advice is shown on red.
+pub data Advice { text: Text, is_urgent: Bool = false }
 
 // The one thing that the player most needs to know.
-pub fn advice(report: Report) -> Str {
-  claim (result == flood_warning) == report.is_flooding
+pub fn advice(report: Report) -> Advice? {
+  claim (result?.text == flood_warning) == report.is_flooding
+  claim if report.is_flooding { result?.is_urgent == true }
 
-  if report.is_flooding { return flood_warning }
-  if report.snag is some(snag) { return excuse_for(snag) }
-  if report.loose.has(:too_big) {
-    return "That red chunk is too big to get away. Cut it up before it sets."
-  }
+  if report.is_flooding { return Advice { text: flood_warning, is_urgent: true } }
+  if report.snag is some(snag) { return Advice { text: excuse_for(snag) } }
 
+  // Once the street is clear, those two are the only news.
+  if report.outcome is not none { return none }
+  if report.loose.has(:too_big) { return Advice { text: too_big_warning, is_urgent: true } }
+  Advice { text: tip_for(report) }
+}
+
+// What's most worth saying when nothing is urgent.
+fn tip_for(report: Report) -> Str {
   if report.loose.has(:blocked) {
     return "That barred chunk is blocked by stuck fat. Clear its way before it sets."
   }
@@ -41,9 +47,15 @@ pub fn advice(report: Report) -> Str {
     return "Chalk your cuts, and press Plan again to start work."
   }
 
-  if report.is_gate_shut and report.flush_saved > 0.95 { return "The cistern is full. Flush!" }
+  if report.is_gate_shut and report.flush_saved > full_cistern {
+    return "The cistern is full. Flush!"
+  }
+
   if report.day.rain() > 0 { return "Storm water is pouring in." }
-  if report.day.hours_to_storm() < forecast_hours { return "A storm is coming. Make room for it." }
+  if report.day.hours_to_storm() < storm_warning_hours {
+    return "A storm is coming. Make room for it."
+  }
+
   if report.has_crew {
     "The crew is at work. Touch the sewer to take over."
   } else {

@@ -1,5 +1,7 @@
 import ./game { Game }
 
+pub fn words_for(report: Report) -> Text { advice(report)?.text else panic("there's no advice") }
+
 test "the clock counts days and tens of minutes" {
   expect clock(Day { hours: 10 }) == "Day 1, 10:00"
   expect clock(Day { hours: 49.6 }) == "Day 3, 01:30"
@@ -14,22 +16,31 @@ test "the summary gives the time, the chunks and the flooding" {
 
 test "the most urgent advice comes first" {
   calm = Game(:dripping_lane, 1).report()
-  expect advice(calm) == calm.tool.hint
-  expect advice(Report { ..calm, day: Day { hours: 23 } }).starts_with("A storm is coming")
-  expect advice(Report { ..calm, day: Day { hours: 28 } }).starts_with("Storm water")
-  expect advice(Report { ..calm, is_gate_shut: true, flush_saved: 1 }).ends_with("Flush!")
-  expect advice(Report { ..calm, loose: [:blocked] }).contains("Clear its way")
-  expect advice(Report { ..calm, loose: [:blocked], is_flooding: true })
+  expect words_for(calm) == calm.tool.hint
+  expect words_for(Report { ..calm, day: Day { hours: 23 } }).starts_with("A storm is coming")
+  expect words_for(Report { ..calm, day: Day { hours: 28 } }).starts_with("Storm water")
+  expect words_for(Report { ..calm, is_gate_shut: true, flush_saved: 1 }).ends_with("Flush!")
+  expect words_for(Report { ..calm, loose: [:blocked] }).contains("Clear its way")
+  expect words_for(Report { ..calm, loose: [:blocked], is_flooding: true })
     .starts_with("The street is")
-  expect advice(Report { ..calm, loose: [:too_big] }).starts_with("That red chunk")
-  expect advice(Report { ..calm, loose: [:too_big], is_flooding: true })
+  expect words_for(Report { ..calm, loose: [:too_big] }).starts_with("That red chunk")
+  expect words_for(Report { ..calm, loose: [:too_big], is_flooding: true })
     .starts_with("The street is")
+}
+
+test "the advice is urgent just when it's of a flood, or of a chunk that's too big" (
+  report: Report,
+) {
+  news = advice(report) else return
+  expect news.is_urgent
+    == (news.text.starts_with("The street is flooding") or news.text.starts_with("That red chunk"))
 }
 
 test "planning hides no news of a flood, and asks for no flush" {
   planning = Report { ..Game(:dripping_lane, 1).report(), is_planning: true }
-  expect advice(Report { ..planning, is_gate_shut: true, flush_saved: 1 }).starts_with("Chalk your")
-  expect advice(Report { ..planning, is_flooding: true }).starts_with("The street is flooding")
+  expect words_for(Report { ..planning, is_gate_shut: true, flush_saved: 1 })
+    .starts_with("Chalk your")
+  expect words_for(Report { ..planning, is_flooding: true }).starts_with("The street is flooding")
 }
 
 test "the forecast counts each kind of chunk, or says that there would be none" {
@@ -49,17 +60,19 @@ test "the forecast says \"At best\" just when its figure counts on a chunk's get
 
 test "only a flood comes before the reason that the winch lifted nothing" {
   snagged = Report { ..Game(:dripping_lane, 1).report(), snag: Snag.no_way_up }
-  expect advice(Report { ..snagged, loose: [:too_big, :blocked] }).contains("the manhole")
-  expect advice(Report { ..snagged, is_flooding: true }).starts_with("The street is flooding")
+  expect words_for(Report { ..snagged, loose: [:too_big, :blocked] }).contains("the manhole")
+  expect words_for(Report { ..snagged, snag: Snag.too_heavy })
+    == "What was loose was too heavy. The winch lifts 30 cells at most."
+  expect words_for(Report { ..snagged, is_flooding: true }).starts_with("The street is flooding")
 }
 
 test "in a street that's clear, the only advice is of a flood, or why the winch lifted nothing" {
   calm = Game(:dripping_lane, 1).report()
   clear = Report { ..calm, outcome: Outcome { seconds: 50, flooded_seconds: 0, chunks: 9 } }
   snagged = Report { ..clear, snag: Snag.nothing_loose }
-  expect has_advice(calm) and has_advice(snagged)
-  expect not has_advice(clear)
+  expect advice(calm) is not none and advice(snagged) is not none
+  expect advice(clear) is none and advice(Report { ..clear, loose: [:too_big] }) is none
   for flooded in [Report { ..clear, is_flooding: true }, Report { ..snagged, is_flooding: true }] {
-    expect has_advice(flooded) and advice(flooded).starts_with("The street is flooding!")
+    expect words_for(flooded).starts_with("The street is flooding!")
   }
 }

@@ -39,7 +39,7 @@ test "the pick follows the chalk, and a slab that's too big comes free in red" {
   expect not row_has(tab, :red, 66, 80, 35.0)
 
   wait(6s)
-  expect tab.has_text(css(".advice"), "That red chunk is too big")
+  expect tab.has_text(css(".advice.urgent"), "That red chunk is too big")
   look(tab)
   expect row_has(tab, :red, 66, 84, 35.0)
   expect number_in(tab, ".hauled dd") > 50 and number_in(tab, ".floating dd") > 200

@@ -2,7 +2,7 @@
 import icons { Icon }
 import widgets/dialog
 import widgets/shortcuts
-import ./advice { advice, clock, forecast_text, has_advice, summary }
+import ./advice { advice, clock, forecast_text, summary }
 import ./controls
 import ./game { Report }
 import ./goal { Outcome, clear_percent }
@@ -48,14 +48,8 @@ pub view Notices(report: Report) {
     </div>
   </div>
   <div class="underfoot">
-    if has_advice(report) {
-      <p
-        class="advice"
-        class.urgent={report.is_flooding or (report.loose.has(:too_big) and report.snag is none)}
-        role="status"
-      >
-        {advice(report)}
-      </p>
+    if advice(report) is some(news) {
+      <p class="advice" class.urgent={news.is_urgent} role="status">{news.text}</p>
     }
     if report.outcome is some(outcome) { <Cleared street={report.street} outcome={outcome}/> }
   </div>

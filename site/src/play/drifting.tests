@@ -1,6 +1,6 @@
 // What becomes of a loose chunk, until it sets or leaves.
 import shading { Vec2 }
-import ../advice { advice }
+import ../advice { words_for }
 import ../game { Game }
 import ../rules/berg { Berg }
 import ../rules/pieces { Piece }
@@ -20,7 +20,7 @@ test "a chunk that's walled in is blocked until its way is cleared" {
   var game = planned([:above_nose])
   game.obey(:plan)
   run(edit game, 3)
-  expect loose_kinds(game) == [:blocked] and advice(game.report()).contains("Clear its way")
+  expect loose_kinds(game) == [:blocked] and words_for(game.report()).contains("Clear its way")
 
   before = copy game
   game.obey(:undo)

@@ -1,5 +1,5 @@
 // When the player is told that the street is flooding.
-import ../advice { advice, has_advice }
+import ../advice { advice, words_for }
 import ../game { Game }
 import ../rules/grid { cell_at }
 import ../sewer/dice { Dice }
@@ -11,7 +11,7 @@ import ./player { four_figures, left_alone, run }
 // Whether the player is warned, on which "Water" and the advice have to agree.
 fn is_warned(game: Game) -> Bool {
   report = game.report()
-  is_advised = has_advice(report) and advice(report).starts_with("The street is flooding!")
+  is_advised = advice(report)?.text.starts_with("The street is flooding!") == true
   expect is_advised == report.is_flooding
   is_advised
 }
@@ -25,7 +25,7 @@ test "left alone, Lard Street's water climbs, and then floods it" {
   set_time_limit(5m)
   var game = left_alone(:lard_street, 1, 50)
   expect game.report().headroom.to_fixed(1) == "2.0"
-  expect advice(game.report())
+  expect words_for(game.report())
     == "That barred chunk is blocked by stuck fat. Clear its way before it sets."
 
   run(edit game, 5)
@@ -50,7 +50,7 @@ test "a flush, and then the jet on the fatberg, bring the water halfway up the m
   var game = Game(:dripping_lane, 1)
   game.obey(:swing_gate)
   run(edit game, 10)
-  expect advice(game.report()) == "The cistern is full. Flush!"
+  expect words_for(game.report()) == "The cistern is full. Flush!"
 
   game.obey(:swing_gate)
   hold_jet(edit game, 80, 33)

@@ -1,5 +1,5 @@
 // What a press of the winch lifts, and what the player is told if it lifts nothing.
-import ../advice { advice }
+import ../advice { words_for }
 import ../game { Game, Order }
 import ../rules/berg { Berg }
 import ../rules/grid { cell_at }
@@ -61,7 +61,7 @@ test "with nothing loose the winch says so, and it doesn't send the crew away" {
   var game = Game(:lard_street, 1)
   before = copy game.sewer
   game.obey(:winch)
-  expect game.sewer == before and advice(game.report()).contains("nothing loose")
+  expect game.sewer == before and words_for(game.report()).contains("nothing loose")
 
   game.obey(:call_crew)
   while game.sewer.chalked().is_empty() { game.step() }
@@ -77,12 +77,12 @@ test "a chunk of 42 cells is too heavy, as the advice says for a few seconds" {
   expect game.sewer == before and loose_chunks(game) is [(42, _)]
   expect game.report().tally.hauled == 88 and game.sewer.winch.is_ready()
   for _ in 0..4 {
-    expect advice(game.report()).contains("too heavy")
+    expect words_for(game.report()).contains("too heavy")
     run(edit game, 1)
   }
 
   run(edit game, 1)
-  expect advice(game.report()).starts_with("That red chunk")
+  expect words_for(game.report()).starts_with("That red chunk")
 }
 
 test "a chunk that's light enough, but too wide for the manhole, stays where it is" {
@@ -90,7 +90,7 @@ test "a chunk that's light enough, but too wide for the manhole, stays where it 
   before = copy game.sewer
   game.obey(:winch)
   expect game.sewer == before and loose_chunks(game) is [(22, _)]
-  expect advice(game.report()).contains("the manhole")
+  expect words_for(game.report()).contains("the manhole")
 }
 
 test "after 20 seconds, new fat keeps the winch from the chunk that it would have lifted" {
@@ -102,7 +102,7 @@ test "after 20 seconds, new fat keeps the winch from the chunk that it would hav
 
   game.obey(:winch)
   expect game.report().tally.hauled == 84 and game.sewer.winch.is_ready()
-  expect advice(game.report())
+  expect words_for(game.report())
     == "No chunk that was light enough had room to get to the manhole and up it. It's 4 cells wide."
 }
 

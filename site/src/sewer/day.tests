@@ -2,7 +2,7 @@ test "noon is light, and midnight is dark" {
   expect Day { hours: 12 }.daylight() == 1 and Day { hours: 48 }.daylight() == 0
 }
 
-test "a storm comes when it's forecast, and then blows over" {
+test "a storm comes when it's due, and then blows over" {
   expect Day { hours: 23 }.hours_to_storm() == 3 and Day { hours: 23 }.rain() == 0
   expect Day { hours: 28 }.rain() == 1 and Day { hours: 31 }.rain() == 0
   expect Day { hours: 59 }.rain() == 1
