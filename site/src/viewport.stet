@@ -1,8 +1,7 @@
 // Which part of the world the canvas shows. Sizes and positions on the canvas are in CSS pixels.
 import shading { Camera2d, Vec2, clamp, vec2 }
-import ./rules/grid { columns, rows }
+import ./sewer/layout { world_size }
 
-const world = vec2(F32(columns), F32(rows))
 const most_zoom: F32 = 5
 
 // At a `zoom` of 1 the whole world just fits. Until it's chosen, a tall window zooms in on the
@@ -16,8 +15,9 @@ fn Viewport.zoom_on(self, canvas: Vec2) -> F32 {
 }
 
 pub fn Viewport.camera(self, canvas: Vec2) -> Camera2d {
-  size = canvas * (max(world.x / canvas.x, world.y / canvas.y) / @zoom_on(canvas))
-  center = vec2(keep_inside(@center.x, size.x, world.x), keep_inside(@center.y, size.y, world.y))
+  size = canvas * (max(world_size.x / canvas.x, world_size.y / canvas.y) / @zoom_on(canvas))
+  center =
+    vec2(keep_inside(@center.x, size.x, world_size.x), keep_inside(@center.y, size.y, world_size.y))
   Camera2d { top_left: center - size / 2, size }
 }
 

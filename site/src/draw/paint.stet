@@ -1,7 +1,10 @@
 // Shapes and patterns that the shaders share. A shape is its distance, which is negative inside.
 import gpu
 import graphics as g
-import shading { Quad, Rgb, Rgba, Vec2, abs, floor, fract, noise, random, saturate, vec2 }
+import shading { Quad, Rgb, Rgba, Vec2, abs, floor, fract, noise, random, rgb, saturate, vec2 }
+
+// For outlines, and for symbols.
+pub const ink = rgb(0.01, 0.008, 0.008)
 
 pub fn disc(at: Vec2, center: Vec2, radius: F32) -> F32 { (at - center).length() - radius }
 

@@ -17,7 +17,7 @@ import ./light
 import ./liquid
 import ./paint { over }
 import ./prospects
-import ./signs
+import ./shop_signs
 import ./sky
 import ./stage { Field, Stage, hollows_at, read, survey, whole_world, world_and_river }
 import ./tools
@@ -94,7 +94,7 @@ fn draw_frame(
   frame.render_to_screen(black, (edit pass) => {
     pass.camera = camera
     pass.fill(pixel => backdrop(stage, layers, pixel.position_2d()))
-    signs.draw(edit pass, stage)
+    shop_signs.draw(edit pass, stage)
     light.draw_lamps(edit pass, stage)
     fixtures.draw_underground(edit pass, stage)
     figures.draw_people(edit pass, stage, sewer.gauges.manhole_level)

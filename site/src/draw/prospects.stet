@@ -1,6 +1,6 @@
 // Shows which chunks can get away, by shapes as well as by colors. A chunk that's really loose has
-// a small sign on each piece. One that's forecast has one sign on a badge, and an edge, which is
-// dashed unless the chunk is loose already just as it will be.
+// a small symbol on each piece. One that's forecast has one symbol on a badge, and an edge, which
+// is dashed unless the chunk is loose already just as it will be.
 import gpu
 import graphics as g
 import shading { Quad, Rgb, Vec2, abs, rgb, transparent, vec2, white }
@@ -10,10 +10,8 @@ import ../sewer/chunks { Sighting }
 import ../sewer/escape { Prospect }
 import ../sewer/forecast { Foreseen }
 import ../sewer/layout { middle_of }
-import ./paint { box, disc, layer, stroke }
+import ./paint { box, disc, ink, layer, stroke }
 import ./stage { Stage }
-
-const ink = rgb(0.01, 0.008, 0.008)
 
 table color_of(prospect: Prospect) -> Rgb {
   :gets_away => rgb(0.15, 0.9, 0.3)
@@ -22,9 +20,9 @@ table color_of(prospect: Prospect) -> Rgb {
 }
 
 // A tick, a bar or a cross, which reaches `size` cells from its middle.
-pub data Sign { at: Vec2, prospect: Prospect, size: F32 }
+pub data Symbol { at: Vec2, prospect: Prospect, size: F32 }
 
-fn Sign.distance(self, at: Vec2) -> F32 {
+fn Symbol.distance(self, at: Vec2) -> F32 {
   from_middle = (at - @at) / @size
   line = match @prospect {
     :gets_away => min(
@@ -39,20 +37,20 @@ fn Sign.distance(self, at: Vec2) -> F32 {
 }
 
 // Each piece of a loose chunk has a bar or a cross on it, unless the chunk can get away.
-pub fn signs_on(pieces: [Sighting]) -> List<Sign> {
+pub fn symbols_on(pieces: [Sighting]) -> List<Symbol> {
   pieces
     .filter(seen => seen.prospect != :gets_away)
-    .map(seen => Sign { at: seen.at, prospect: seen.prospect, size: 0.42 })
+    .map(seen => Symbol { at: seen.at, prospect: seen.prospect, size: 0.42 })
 }
 
 pub fn draw_loose(edit pass: g.RenderPass, stage: Stage, pieces: [Sighting]) {
-  signs = signs_on(pieces)
-  if signs.is_empty() { return }
+  symbols = symbols_on(pieces)
+  if symbols.is_empty() { return }
   pass.draw_quads(
-    gpu.Buffer.of(signs),
+    gpu.Buffer.of(symbols),
     :alpha,
-    sign => Quad.square(sign.at, 0.6),
-    (pixel, sign) => ink.with_alpha(stage.cover(sign.distance(pixel.position_2d()))),
+    symbol => Quad.square(symbol.at, 0.6),
+    (pixel, symbol) => ink.with_alpha(stage.cover(symbol.distance(pixel.position_2d()))),
   )
 }
 
@@ -73,20 +71,20 @@ fn sides_of(cells: [Cell]) -> List<Side> {
   sides
 }
 
-// A badge goes on the cell that's nearest the middle, or above muck that's loose and so has signs
+// A badge goes on the cell that's nearest the middle, or above muck that's loose and so has symbols
 // of its own. It's smaller on a crumb.
-fn badge_on(chunk: Foreseen, is_loose: Bool) -> Sign {
+fn badge_on(chunk: Foreseen, is_loose: Bool) -> Symbol {
   places = chunk.cells.map(middle_of)
   var middle = Vec2.zero()
   for at in places { middle += at / F32(places.size) }
   goal = if is_loose { middle - vec2(0, 99) } else { middle }
   at = places.min_by(at => (at - goal).length_squared()) else panic("a chunk has a cell")
   size = min(0.2 + F32(places.size).sqrt() * 0.15, 0.7)
-  Sign { at: at - vec2(0, if is_loose { 0.5 + size } else { 0 }), prospect: chunk.prospect, size }
+  Symbol { at: at - vec2(0, if is_loose { 0.5 + size } else { 0 }), prospect: chunk.prospect, size }
 }
 
 // All that's drawn of a forecast. `outlines` are where its chunks would jam.
-data Overlay { edges: List<Side> = [], badges: List<Sign> = [], outlines: List<Side> = [] }
+data Overlay { edges: List<Side> = [], badges: List<Symbol> = [], outlines: List<Side> = [] }
 
 fn overlay_of(game: Game) -> Overlay {
   forecast = game.sewer.forecast() else return Overlay {}
@@ -103,7 +101,7 @@ fn overlay_of(game: Game) -> Overlay {
     }
 
     badge = badge_on(chunk, source is not none)
-    overlay.badges.push(Sign { ..badge, at: badge.at + lean })
+    overlay.badges.push(Symbol { ..badge, at: badge.at + lean })
   }
 
   if not game.is_planning { return overlay }

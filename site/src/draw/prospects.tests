@@ -25,19 +25,19 @@ test "a loose chunk shows how it stands now, and its forecast how it will" {
   run(edit game, 3)
   clear_the_channel(edit game)
 
-  signs = signs_on(game.sewer.chunks.sightings(game.sewer.sewage.muck.berg))
-  expect signs.size == 22 and signs.all(sign => sign.prospect == :blocked)
+  symbols = symbols_on(game.sewer.chunks.sightings(game.sewer.sewage.muck.berg))
+  expect symbols.size == 22 and symbols.all(symbol => symbol.prospect == :blocked)
 
   overlay = overlay_of(game)
   expect overlay.badges is [badge] and badge.prospect == :gets_away
-  expect signs.all(sign => sign.at.y > overlay.badges[0].at.y + 1)
+  expect symbols.all(symbol => symbol.at.y > overlay.badges[0].at.y + 1)
   expect overlay.edges.all(side => not side.is_dashed)
 }
 
-test "no two kinds of sign have the same shape" {
+test "no two kinds of symbol have the same shape" {
   spots = List.filled_by(25, k => vec2(F32(k % 5 - 2), F32(k / 5 - 2)) * 0.3)
   shapes = Prospect.all.map(prospect => {
-    spots.map(at => Sign { at: Vec2.zero(), prospect, size: 1 }.distance(at) < 0)
+    spots.map(at => Symbol { at: Vec2.zero(), prospect, size: 1 }.distance(at) < 0)
   })
 
   expect Set.of(shapes).size == 3

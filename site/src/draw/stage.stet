@@ -3,10 +3,8 @@ import gpu
 import graphics as g
 import shading { Camera2d, Rgb, Rgba, Vec2, rgb, rgba, transparent, vec2 }
 import ../rules/grid { cell_count, columns, rows }
-import ../sewer/layout { Ring, middle_of, river_end }
+import ../sewer/layout { Ring, middle_of, river_end, world_size }
 import ./paint
-
-pub const world_size = vec2(F32(columns), F32(rows))
 
 // A camera for the textures that cover just the grid.
 pub const whole_world = Camera2d { top_left: vec2(0, 0), size: world_size }
@@ -14,7 +12,7 @@ pub const whole_world = Camera2d { top_left: vec2(0, 0), size: world_size }
 // The same, with as much of the river as a chunk floats down.
 pub const world_and_river = Camera2d {
   top_left: vec2(river_end, 0),
-  size: vec2(F32(columns) - river_end, F32(rows)),
+  size: world_size - vec2(river_end, 0),
 }
 
 // `pixel_size` is in cells. `daylight` and `rain` go from 0 to 1. `headlamp` is where the player
@@ -46,13 +44,13 @@ pub fn Field.at(self, place: Vec2) -> Rgba {
   if 0 <= uv.x <= 1 and 0 <= uv.y <= 1 { @texture.sample(uv) } else { transparent }
 }
 
-// A map of the hollows. Red is how far a place is inside the masonry, green is the same for the
-// drains, and blue is for the tunnel alone.
+// A map of the hollows. Red is how far a place is inside the masonry, and green is the same for the
+// drains.
 pub fn survey(rings: [Ring]) -> g.Texture {
   clearances = gpu.Buffer.of(List.filled_by(cell_count, cell => {
     at = middle_of(cell)
-    tunnel = layout.tunnel_clearance(rings, at)
-    rgba(max(tunnel, layout.chamber_clearance(at)), layout.drain_clearance(at), tunnel, 1)
+    masonry = max(layout.tunnel_clearance(rings, at), layout.chamber_clearance(at))
+    rgba(masonry, layout.drain_clearance(at), 0, 1)
   }))
 
   map = g.create_writable_texture(columns, rows)

@@ -7,10 +7,9 @@ import ../game { Game }
 import ../sewer/layout { street_level }
 import ../sewer/pick { Chip, flight_seconds }
 import ./fixtures { skip_at }
-import ./paint { box, disc, draw_one, layer, stroke }
+import ./paint { box, disc, draw_one, ink, layer, stroke }
 import ./stage { Stage }
 
-const ink = rgb(0.01, 0.008, 0.008)
 const steel = rgb(0.55, 0.62, 0.7)
 const wood = rgb(0.6, 0.24, 0.06)
 const brass = rgb(0.9, 0.55, 0.1)

@@ -6,6 +6,8 @@ import shading { Vec2, mix, saturate, vec2 }
 import ../rules/grid { Cell, cell_at, cell_count, column_of, columns, row_of, rows }
 import ../rules/ground { Ground, Plan, takes_chunks }
 
+pub const world_size = vec2(F32(columns), F32(rows))
+
 pub const street_level: F32 = 18
 pub const river_level: F32 = 67.5
 
