@@ -1,5 +1,5 @@
 // What becomes of a loose chunk, until it sets or leaves.
-import shading { Vec2 }
+import shading { Vec2, vec2 }
 import ../advice { words_for }
 import ../game { Game }
 import ../rules/berg { Berg }
@@ -8,7 +8,21 @@ import ../sewer/dice { Dice }
 import ../sewer/escape { Prospect }
 import ../sewer/layout { middle_of, outfall }
 import ../sewer/street { Street }
-import ./player { clear_the_channel, planned, run, stroke_at_random }
+import ./player { clear_the_channel, drag, left_alone, planned, run, stroke_at_random }
+
+// The kebab shop's door is over column 89, and the laundry's drain is at 103.
+test "README.md's first chunk has a tick, and soon floats out to the river" {
+  set_time_limit(5m)
+  var game = left_alone(:dripping_lane, each(0..12), 5)
+  game.obey(:plan)
+  drag(edit game, [vec2(89.4, 30), vec2(89.4, 38)])
+  drag(edit game, [vec2(89.4, 30.6), vec2(103, 31.2)])
+  expect game.report().outlook?.chunks == [Prospect.gets_away]
+
+  game.obey(:plan)
+  while game.sewer.chunks.escaped == 0 and game.sewer.seconds() < 5 + 20 { game.step() }
+  expect game.sewer.chunks.runaways is [runaway] and runaway.pieces.size >= 4
+}
 
 // The kinds that the painter is given.
 fn loose_kinds(game: Game) -> List<Prospect> {
