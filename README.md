@@ -104,7 +104,7 @@ The game outlasts a lost GPU. On an upright phone, the controls fit, the text le
 
 Fat and fiber settle where the flow is cool and slow, and fat settles best on rags. Water finds its level and stays out of the walls, and a plugged drain backs up. Water that's sealed in a pocket can be squeezed to several times its density, and fat may then set around it.
 
-**Proved:** The four figures add up to all the fat that was ever poured, and a loose chunk counts as floating. Fat is hauled out only if the pick chips it off, the winch lifts it, or water carries it onto the street. It's past the outlet only if water carries it into the river, or all of its chunk is in the outlet. Those two figures never go down until a street begins, which happens only when you ask, or when the crew moves on.
+**Proved:** The panel's four figures add up to all the fat that was ever poured, and a loose chunk counts as floating. Fat is hauled out only if the pick chips it off, the winch lifts it, or water carries it onto the street. It's past the outlet only if water carries it into the river, or all of its chunk is in the outlet. "Hauled out" and "Past the outlet" never go down until a street begins, which happens only when you ask, or when the crew moves on.
 
 **Only tested:** that water does leave once it gets to the street or the river, and that each drop keeps its own fat. That there's one load of fat for each drop is checked on every step, as the game runs.
 
@@ -126,7 +126,7 @@ A chunk that gets nowhere for 14 seconds sets again, as soon as it's touching a 
 
 The street is flooding while the manhole overflows, and for 3 seconds afterward. It overflows when its shaft is full to within 0.6 m of the street, and the water reaches on up over the rim without a gap. "Water" goes by this rule too, and it has its limits:
 
-- Puddles and spray don't count, since there's no full shaft beneath them. A splash of a few drops isn't a flood, and gulps that are more than 3 seconds apart are separate floods.
+- Puddles and spray count neither as a flood nor as the water's level, since there's no full shaft beneath them. A splash of a few drops isn't a flood, and gulps that are more than 3 seconds apart are separate floods.
 - It can't tell whose water is in the shaft. The jet adds to what's in the sewer, so it can fill a manhole that's nearly full or is draining slowly, and what then spills over is a flood. Aimed up the shaft with the gate shut, it can hold up the fall from the weir, and "Water" may then read too high for a moment.
 
 **Proved:** The advice warns of a flood exactly when the game finds one, whatever else is going on, and even in a street that's clear. Just those steps are counted as flooded.

@@ -90,7 +90,7 @@ pub table Stroke    | from: Cell      | to: Cell {
   through_tail      | cell_at(89, 31) | cell_at(89, 36)
 }
 
-// This frees two chunks, of which one is narrow enough for the winch.
+// This frees two chunks, and the winch can lift the fatter.
 pub const sliced_nose: List<Stroke> = [:through_nose, :above_nose]
 
 pub const whole_tail: List<Stroke> = [:above_tail, :last_link_of_tail]
