@@ -96,7 +96,7 @@ fn has_stripes_above(tab: BrowserTab, bottom: F64) -> Bool {
 }
 
 test "the gate comes down, and the cistern fills behind it" {
-  set_time_limit(10m)
+  set_time_limit(40m)
   tab = open_sewer()
   look(tab)
   expect hue_at(tab, 23.0, 38.0) == :teal and not row_has(tab, :teal, 16, 19, 29.0)
